@@ -1,0 +1,86 @@
+// A trip is a service with all of its times filled in.
+import ./line { Line }
+import ./service { Car, Direction, Service }
+
+// `time` is what the grid shows, which is the departure, or at the last call the arrival.
+// `earliest` is the soonest that this could be, given when the train left the station before.
+pub data Call { station: Size, arrival: Int, time: Int, earliest: Int, is_typed: Bool }
+
+pub fn Call.is_too_fast(self) -> Bool { @time < @earliest }
+
+pub fn Call.extra_minutes(self) -> Int { @time - @earliest }
+
+pub data Trip { number: Int, car: Car, calls: List<Call> } where calls.size >= 2
+
+pub fn Trip.first(self) -> Call { @calls[0] }
+
+pub fn Trip.last(self) -> Call { @calls[@calls.size - 1] }
+
+pub fn Trip.direction(self) -> Direction {
+  if @first().station < @last().station { :down } else { :up }
+}
+
+pub fn Trip.call_at(self, station: Size) -> Call? {
+  @calls.first_where(call => call.station == station)
+}
+
+pub fn Trip.is_too_fast(self) -> Bool { @calls.any(call => call.is_too_fast()) }
+
+// The least time between two neighboring cells of a column is the run and then the stop.
+spec fn minutes_needed(line: Line, service: Service, leg: Size) -> Int {
+  require 1 <= leg <= service.leg_count()
+  require service.from < line.stations.size and service.to < line.stations.size
+
+  (before, here) = (service.station_after(leg - 1), service.station_after(leg))
+  line.stations[max(before, here)].run
+    + if here == service.to { 0 } else { line.stations[here].stop }
+}
+
+pub fn fill_in(line: Line, number: Int, service: Service) -> Trip {
+  require service.from < line.stations.size and service.to < line.stations.size
+  claim result.number == number and result.car == service.car
+  claim result.calls.size == service.leg_count() + 1
+  claim every leg, call in result.calls { call.station == service.station_after(leg) }
+
+  // Typed times stay fixed.
+  claim every call in result.calls {
+    call.is_typed == service.typed.has(call.station)
+      and if call.is_typed { call.time == service.typed[call.station] }
+  }
+
+  // Each other time follows from the one before it, and just the impossible times are marked.
+  claim every leg in 1..result.calls.size {
+    call = result.calls[leg]
+    allowed = call.time - result.calls[leg - 1].time
+    (call.is_typed or allowed == minutes_needed(line, service, leg))
+      and call.is_too_fast() == (allowed < minutes_needed(line, service, leg))
+  }
+
+  // No train arrives before it has left, and none leaves before it has arrived without a mark.
+  claim every leg in 1..result.calls.size {
+    call = result.calls[leg]
+    result.calls[leg - 1].time < call.arrival and (call.arrival <= call.time or call.is_too_fast())
+  }
+
+  start = service.start()
+  var calls: List<Call> = [
+    Call { station: service.from, arrival: start, time: start, earliest: start, is_typed: true },
+  ]
+  for leg in 1..=service.leg_count() {
+    calls.push(next_call(line, service, calls[leg - 1], service.station_after(leg)))
+  }
+
+  Trip { number, car: service.car, calls }
+}
+
+fn next_call(line: Line, service: Service, previous: Call, station: Size) -> Call {
+  is_last = station == service.to
+  reached = previous.time + line.stations[max(previous.station, station)].run
+  earliest = if is_last { reached } else { reached + line.stations[station].stop }
+  is_typed = service.typed.has(station)
+  time: Int = if is_typed { service.typed[station] } else { earliest }
+
+  // A typed arrival can slow a train down, but typing can't get it off the track any sooner.
+  arrival = if is_last { max(reached, time) } else { reached }
+  Call { station, arrival, time, earliest, is_typed }
+}
