@@ -1,0 +1,95 @@
+// A duty is one car's day: the trips that it works, each linked to the one before.
+import ./service { Car }
+import ./trip { Trip }
+
+// This is a trip that its car can't work. `station` is where the car is, or is heading, and `ready`
+// is when it could leave there.
+pub data Stranded { trip: Trip, station: Size, ready: Int }
+
+pub type Duty {
+  pub readonly car: Car,
+  pub readonly home: Size,
+  pub readonly turnaround: Size,
+  pub readonly trips: List<Trip> = [],
+  pub readonly stranded: List<Stranded> = [],
+}
+  // A car leaves only from where it spent the night or last arrived, and after it has turned round.
+  claim if not @trips.is_empty() { @trips[0].first().station == @home }
+  claim every i in 1..@trips.size {
+    @trips[i].first().station == @trips[i - 1].last().station
+      and @trips[i].first().time >= @trips[i - 1].last().arrival + @turnaround
+  }
+
+// Offers the car each of its trips in order of departure.
+pub fn Duty.new(car: Car, home: Size, turnaround: Size, trips: [Trip]) -> Duty {
+  claim result.car == car and result.home == home and result.turnaround == turnaround
+
+  // No trip is quietly dropped.
+  claim every trip in trips {
+    if trip.car == car { result.works(trip.number) or result.strands(trip.number) }
+  }
+
+  var duty = Duty { car, home, turnaround }
+  for trip in trips.sorted_by(trip => (trip.first().time, trip.number)) {
+    if trip.car == car { duty.offer(trip) }
+  }
+
+  duty
+}
+
+fn Duty.offer(edit self, trip: Trip) {
+  // A trip is only refused if the car really can't be there.
+  spec can_work = match (old @trips).last() {
+    some(last) => trip.first().station == last.last().station
+      and trip.first().time - last.last().arrival >= (old @turnaround)
+    none => trip.first().station == (old @home)
+  }
+
+  claim @trips.size == (old @trips).size + if can_work { 1 } else { 0 }
+  claim @stranded.size == (old @stranded).size + if can_work { 0 } else { 1 }
+
+  start = trip.first()
+  ready = if @trips.last() is some(last) { last.last().arrival + @turnaround } else { start.time }
+  if start.station == @ends_at() and start.time >= ready {
+    @trips.push(trip)
+  } else {
+    @stranded.push(Stranded { trip, station: @ends_at(), ready })
+  }
+}
+
+pub fn Duty.ends_at(self) -> Size {
+  if @trips.last() is some(last) { last.last().station } else { @home }
+}
+
+pub fn Duty.works(self, number: Int) -> Bool { @trips.any(trip => trip.number == number) }
+
+pub fn Duty.strands(self, number: Int) -> Bool { @stranded.any(left => left.trip.number == number) }
+
+pub fn Duty.trip_after(self, number: Int) -> Trip? {
+  position = try @trips.find_where(trip => trip.number == number)
+  @trips.get(position + 1)
+}
+
+// These two stand for last night and tomorrow morning, and are outside any trip's times.
+pub const last_night = 0
+pub const tomorrow = 1_000_000
+
+// A stand is the time that a car spends at a station between trips, or overnight.
+pub data Stand { station: Size, from: Int, until: Int }
+
+pub fn Duty.stands(self) -> List<Stand> {
+  claim result.size == @trips.size + 1
+  claim result[0].station == @home and result[0].from == last_night
+  claim result[@trips.size].until == tomorrow
+  claim every i, trip in @trips {
+    result[i].until == trip.first().time
+      and result[i + 1].station == trip.last().station
+      and result[i + 1].from == trip.last().arrival
+  }
+
+  List.filled_by(@trips.size + 1, i => Stand {
+    station: if i == 0 { @home } else { @trips[i - 1].last().station },
+    from: if i == 0 { last_night } else { @trips[i - 1].last().arrival },
+    until: if i == @trips.size { tomorrow } else { @trips[i].first().time },
+  })
+}
