@@ -75,10 +75,10 @@ pub const last_night = 0
 pub const tomorrow = 1_000_000
 
 // A stand is the time that a car spends at a station between trips, or overnight.
-pub data Stand { station: Size, from: Int, until: Int }
+pub data Stand { car: Car, station: Size, from: Int, until: Int }
 
 pub fn Duty.stands(self) -> List<Stand> {
-  claim result.size == @trips.size + 1
+  claim result.size == @trips.size + 1 and every stand in result { stand.car == @car }
   claim result[0].station == @home and result[0].from == last_night
   claim result[@trips.size].until == tomorrow
   claim every i, trip in @trips {
@@ -88,6 +88,7 @@ pub fn Duty.stands(self) -> List<Stand> {
   }
 
   List.filled_by(@trips.size + 1, i => Stand {
+    car: @car,
     station: if i == 0 { @home } else { @trips[i - 1].last().station },
     from: if i == 0 { last_night } else { @trips[i - 1].last().arrival },
     until: if i == @trips.size { tomorrow } else { @trips[i].first().time },

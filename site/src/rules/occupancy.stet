@@ -1,0 +1,103 @@
+// Works out who is in which single-track section, and when.
+import ./duty { Stand }
+import ./line { Line }
+import ./service { Car }
+import ./trip { Call, Trip }
+
+// A car that stands at a halt between trips blocks the line just as a moving train does.
+pub type Holder = train(number: Int) | parked(Car)
+
+// The section is free again at `until`, so another train may enter it in that very minute.
+pub data Occupancy { holder: Holder, section: Size, from: Int, until: Int }
+
+// A sighting is one holder in one section during one minute.
+pub data Sighting { holder: Holder, section: Size, minute: Int }
+
+pub spec fn Occupancy.covers(self, seen: Sighting) -> Bool {
+  @holder == seen.holder and @section == seen.section and @from <= seen.minute < @until
+}
+
+pub spec fn is_covered(all: [Occupancy], seen: Sighting) -> Bool {
+  any held in all { held.covers(seen) }
+}
+
+spec fn is_at_halt(line: Line, station: Size, section: Size) -> Bool {
+  station < line.stations.size
+    and not line.stations[station].can_pass
+    and line.section_at(station) == section
+}
+
+// A train is in a section while it runs between two of its stations, or stops at one of its halts.
+spec fn is_on_leg(line: Line, left: Call, next: Call, seen: Sighting) -> Bool {
+  lower = min(left.station, next.station)
+  is_running = left.time <= seen.minute < next.arrival
+  is_stopped = next.arrival <= seen.minute < next.time
+  (is_running and lower < line.stations.size and line.section_at(lower) == seen.section)
+    or (is_stopped and is_at_halt(line, next.station, seen.section))
+}
+
+pub spec fn is_train_there(line: Line, trip: Trip, seen: Sighting) -> Bool {
+  seen.holder == :train(trip.number) and any leg in 1..trip.calls.size {
+    is_on_leg(line, trip.calls[leg - 1], trip.calls[leg], seen)
+  }
+}
+
+pub spec fn is_car_there(line: Line, stand: Stand, seen: Sighting) -> Bool {
+  seen.holder == :parked(stand.car)
+    and stand.from <= seen.minute < stand.until
+    and is_at_halt(line, stand.station, seen.section)
+}
+
+pub spec fn is_there(line: Line, trips: [Trip], stands: [Stand], seen: Sighting) -> Bool {
+  (any trip in trips { is_train_there(line, trip, seen) })
+    or (any stand in stands { is_car_there(line, stand, seen) })
+}
+
+pub fn of_day(line: Line, trips: [Trip], stands: [Stand]) -> List<Occupancy> {
+  claim every seen: Sighting {
+    is_covered(result, seen) == is_there(line, trips, stands, seen)
+  }
+
+  trips.flat_map(trip => of_trip(line, trip)) + stands.filter_map(stand => of_stand(line, stand))
+}
+
+fn of_stand(line: Line, stand: Stand) -> Occupancy? {
+  if line.stations[stand.station].can_pass { return none }
+  section = line.section_at(stand.station)
+  Occupancy { holder: :parked(stand.car), section, from: stand.from, until: stand.until }
+}
+
+fn of_trip(line: Line, trip: Trip) -> List<Occupancy> {
+  claim every seen: Sighting { is_covered(result, seen) == is_train_there(line, trip, seen) }
+
+  holder = Holder.train(trip.number)
+  var all = List<Occupancy>()
+  for leg in 1..trip.calls.size {
+    (left, next) = (trip.calls[leg - 1], trip.calls[leg])
+    track = line.section_at(min(left.station, next.station))
+    add(edit all, Occupancy { holder, section: track, from: left.time, until: next.arrival })
+    if not line.stations[next.station].can_pass {
+      platform = line.section_at(next.station)
+      add(edit all, Occupancy { holder, section: platform, from: next.arrival, until: next.time })
+    }
+  }
+
+  all
+}
+
+// Joins the pieces of one run through a section, so that a meeting there is reported just once.
+fn add(edit all: List<Occupancy>, piece: Occupancy) {
+  claim every seen: Sighting {
+    is_covered(all, seen) == (is_covered(old all, seen) or piece.covers(seen))
+  }
+
+  if all.last() is some(last) and last.runs_into(piece) {
+    all[all.size - 1].until = max(last.until, piece.until)
+  } else {
+    all.push(piece)
+  }
+}
+
+fn Occupancy.runs_into(self, piece: Occupancy) -> Bool {
+  @holder == piece.holder and @section == piece.section and @from <= piece.from <= @until
+}
