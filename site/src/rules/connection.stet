@@ -1,0 +1,95 @@
+// The journeys that people depend on, and whether a timetable keeps them.
+import json { Json }
+import ./clock { Minute }
+import ./line { Minutes, Name }
+import ./trip { Trip }
+
+// Where the time is a deadline, people must arrive by it. Otherwise they set off after it.
+pub table Kind  | is_school: Bool | is_deadline: Bool {
+  to_mainline   | false           | true
+  from_mainline | false           | false
+  to_school     | true            | true
+  from_school   | true            | false
+}
+
+pub Kind is Json
+
+// `time` is that of the mainline train or the school bell, which is `walk` minutes from our
+// platform.
+pub data Connection is Json {
+  name: Name,
+  kind: Kind,
+  from: Size,
+  to: Size,
+  time: Minute,
+  walk: Minutes,
+  longest_wait: Minutes,
+} where from != to
+
+// This is a train that goes the right way. `time` is its arrival for a deadline, and otherwise its
+// departure. `spare` is negative if there isn't time for the walk.
+pub data Ride { number: Int, time: Int, spare: Int }
+
+pub type Verdict = kept(Ride) | cannot_run(Ride) | missed(nearest: Ride) | no_train
+
+fn Connection.ride_on(self, trip: Trip) -> Ride? {
+  // Nobody is promised a train that skips their station, goes the wrong way or leaves no time to
+  // walk.
+  claim if result is some(ride) and ride.spare >= 0 {
+    any j, alights in trip.calls {
+      any i, boards in trip.calls {
+        i < j
+          and boards.station == @from
+          and alights.station == @to
+          and if @kind.is_deadline {
+            alights.arrival + @walk <= @time
+          } else {
+            @time + @walk <= boards.time
+          }
+      }
+    }
+  }
+
+  boards = try trip.calls.find_where(call => call.station == @from)
+  alights = try trip.calls.find_where(call => call.station == @to)
+  if alights < boards { return none }
+  time = if @kind.is_deadline { trip.calls[alights].arrival } else { trip.calls[boards].time }
+  gap = if @kind.is_deadline { @time - time } else { time - @time }
+  Ride { number: trip.number, time, spare: gap - @walk }
+}
+
+fn Connection.suits(self, ride: Ride) -> Bool { 0 <= ride.spare <= @longest_wait }
+
+fn Connection.best_ride(self, trips: [Trip]) -> Ride? {
+  claim (result is not none) == any trip in trips { @ride_on(trip) is some(ride) and @suits(ride) }
+
+  trips.filter_map(trip => @ride_on(trip)).filter(ride => @suits(ride)).min_by(ride => ride.spare)
+}
+
+// `running` has those of the `planned` trips that have a car and can keep their times.
+pub fn Connection.judge(self, planned: [Trip], running: [Trip]) -> Verdict {
+  claim (result is :kept(_))
+    == any trip in running { @ride_on(trip) is some(ride) and @suits(ride) }
+
+  if @best_ride(running) is some(ride) { return :kept(ride) }
+  if @best_ride(planned) is some(ride) { return :cannot_run(ride) }
+  rides = planned.filter_map(trip => @ride_on(trip))
+  nearest = rides.min_by(ride => max(-ride.spare, ride.spare - @longest_wait)) else return :no_train
+  :missed(nearest)
+}
+
+pub data Outcome { key id: Int, connection: Connection, verdict: Verdict }
+
+pub fn Outcome.is_kept(self) -> Bool { @verdict is :kept(_) }
+
+// To find what a change gains, swap the arguments.
+pub fn lost(before: [Outcome], after: [Outcome]) -> List<Outcome> {
+  claim every now: Outcome {
+    result.has(now)
+      == (after.has(now)
+        and not now.is_kept()
+        and any was in before { was.id == now.id and was.is_kept() })
+  }
+
+  after.filter(now => not now.is_kept() and before.any(was => was.id == now.id and was.is_kept()))
+}
