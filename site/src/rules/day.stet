@@ -1,0 +1,73 @@
+// A day is a plan worked out in full.
+import ./conflict { Conflict, collide }
+import ./connection { Outcome }
+import ./duty { Duty }
+import ./occupancy { Sighting, is_train_there }
+import ./plan { Plan }
+import ./service { Car }
+import ./trip { Trip, fill_in }
+
+// The trips are in order of departure, and the conflicts and outcomes in order of time.
+pub type Day {
+  pub readonly plan: Plan,
+  pub readonly trips: List<Trip>,
+  pub readonly duties: List<Duty>,
+  pub readonly conflicts: List<Conflict>,
+  pub readonly outcomes: List<Outcome>,
+}
+
+pub fn Day.new(plan: Plan) -> Day {
+  // Every service is checked for conflicts, even one that has no car or an impossible time.
+  claim every number, _ in plan.services {
+    any trip in result.trips { trip.number == number }
+  }
+
+  claim every one: Sighting {
+    every other: Sighting {
+      if collide(one, other) and result.has_train(one) and result.has_train(other) {
+        any found in result.conflicts { found.reports(one, other) }
+      }
+    }
+  }
+
+  trips = trips_of(plan)
+  duties = Car.all.map(car => Duty(car, plan.home(car), plan.line.turnaround, trips))
+  stands = duties.flat_map(duty => duty.stands())
+  conflicts = conflict.find(plan.line, trips, stands).sorted_by(found => found.from())
+  Day { plan, trips, duties, conflicts, outcomes: outcomes_of(plan, trips, duties) }
+}
+
+spec fn Day.has_train(self, seen: Sighting) -> Bool {
+  any trip in @trips { is_train_there(@plan.line, trip, seen) }
+}
+
+fn trips_of(plan: Plan) -> List<Trip> {
+  trips = plan.services.map((number, service) => fill_in(plan.line, number, service))
+  trips.sorted_by(trip => (trip.first().time, trip.number))
+}
+
+fn outcomes_of(plan: Plan, trips: [Trip], duties: [Duty]) -> List<Outcome> {
+  running = duties.flat_map(duty => duty.trips.filter(trip => not trip.is_too_fast()))
+  outcomes = plan.connections.map((id, connection) => {
+    Outcome { id, connection, verdict: connection.judge(trips, running) }
+  })
+
+  outcomes.sorted_by(outcome => (outcome.connection.time, outcome.id))
+}
+
+pub fn Day.trip(self, number: Int) -> Trip? { @trips.first_where(trip => trip.number == number) }
+
+pub fn Day.duty(self, car: Car) -> read Duty { @duties[Int(car)] }
+
+pub fn Day.has_car_for(self, trip: Trip) -> Bool { @duty(trip.car).works(trip.number) }
+
+// Returns the opposing train that this one passes at a station.
+pub fn Day.passed_at(self, trip: Trip, station: Size) -> Trip? {
+  if not @plan.line.stations[station].can_pass { return none }
+  ours = try trip.call_at(station)
+  @trips.first_where(other => {
+    other.direction() != trip.direction()
+      and other.call_at(station) is some(theirs)
+      and max(ours.arrival, theirs.arrival) <= min(ours.time, theirs.time)
+  })
+}

@@ -1,0 +1,40 @@
+import ./clock { at }
+import ./sample
+import ./service { Service }
+
+fn names_lost_by(plan: Plan) -> List<Text> {
+  lost = connection.lost(Day(sample.plan()).outcomes, Day(plan).outcomes)
+  lost.map(outcome => outcome.connection.name)
+}
+
+test "the sample has one conflict, a car for every trip, and keeps every connection" {
+  day = Day(sample.plan())
+  expect day.conflicts.map(found => (found.section(), found.from(), found.until()))
+    == [(2, at(7, 42), at(7, 49))]
+  expect day.duty(:a).trips.map(trip => trip.number) == [101, 104, 105, 108, 109, 112, 113, 116]
+  expect day.duty(:b).trips.map(trip => trip.number) == [102, 103, 106, 107, 110, 111, 114, 115]
+  expect day.outcomes.count(outcome => outcome.is_kept()) == 10
+}
+
+test "a train passes another only where both are at the platform" {
+  day = Day(sample.plan())
+  trip = day.trip(105) else panic("the sample has a 105")
+  expect day.passed_at(trip, 6)?.number == 106
+  expect day.passed_at(trip, each(2, 4, 5)) is none
+}
+
+test "deleting a train also loses what its car would have done next" {
+  expect names_lost_by(sample.plan().without_service(101))
+    == ["Morning express", "Valley pupils to school"]
+}
+
+test "a train with an impossible time keeps no connection" {
+  var hurried = Service(:b, 8, 0, at(5, 50))
+  hurried.typed[4] = at(6, 10)
+  expect names_lost_by(sample.plan().with_service(102, hurried)) == ["First train to the city"]
+}
+
+test "a new train takes the first free number for its direction" {
+  expect sample.plan().free_number(:down) == 117
+  expect sample.plan().without_service(106).free_number(:up) == 106
+}

@@ -1,0 +1,44 @@
+// A plan is all that the scheduler has entered. Everything else on the page is worked out from it.
+import json { Json }
+import ./connection { Connection }
+import ./line { Line }
+import ./service { Car, Direction, Service }
+
+// Services are kept by train number, and a car's home is where it spends the night.
+pub data Plan is Json {
+  line: Line,
+  home_a: Size,
+  home_b: Size,
+  services: Map<Size, Service>,
+  connections: Map<Size, Connection>,
+}
+  where max(home_a, home_b) < line.stations.size
+    and services.all((_, service) => max(service.from, service.to) < line.stations.size)
+    and connections.all((_, journey) => max(journey.from, journey.to) < line.stations.size)
+
+pub fn Plan.home(self, car: Car) -> Size {
+  if car == :a { @home_a } else { @home_b }
+}
+
+pub fn Plan.with_service(self, number: Size, service: Service) -> Plan {
+  // Changing one train never touches a time that was typed for another.
+  claim result.services.get(number) == service
+  claim every other, kept in @services { other == number or result.services.get(other) == kept }
+
+  var services = @services
+  services[number] = service
+  Plan { ..self, services }
+}
+
+pub fn Plan.without_service(self, number: Size) -> Plan {
+  Plan { ..self, services: @services.filter((other, _) => other != number) }
+}
+
+// By Japanese custom, down trains have odd numbers and up trains have even ones.
+pub fn Plan.free_number(self, direction: Direction) -> Size {
+  claim not @services.has(result)
+
+  var number = if direction == :down { 101 } else { 102 }
+  while @services.has(number) { number += 2 }
+  number
+}
