@@ -71,3 +71,11 @@ pub fn Day.passed_at(self, trip: Trip, station: Size) -> Trip? {
       and max(ours.arrival, theirs.arrival) <= min(ours.time, theirs.time)
   })
 }
+
+// Returns whether a train has a conflict in a section that this station is in, or at an end of.
+pub fn Day.is_in_conflict(self, trip: Trip, station: Size) -> Bool {
+  trip.call_at(station) is not none and @conflicts.any(found => {
+    found.involves(:train(trip.number))
+      and found.section() <= station <= @plan.line.section_end(found.section())
+  })
+}

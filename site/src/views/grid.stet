@@ -1,0 +1,84 @@
+// The grid has a row for each station and a column for each train. Up trains read upward, so that
+// opposing trains sit side by side.
+import icons { Icon }
+import ../rules/clock
+import ../rules/service { Direction }
+import ../rules/trip { Trip }
+import ../rules/words
+import ../state/timetable
+import ./cell { TimeCell }
+
+pub view Grid() {
+  live trips = timetable.today.trips
+
+  <section class="panel" aria-label="Timetable">
+    <header>
+      <h2>"Timetable"</h2>
+      <Legend/>
+    </header>
+    <div class="scroller">
+      <table>
+        <thead>
+          <tr>
+            <th scope="col" class="station">"Station"</th>
+            for trip in @trips key trip.number { <TrainHeading trip={trip}/> }
+          </tr>
+        </thead>
+        <tbody>
+          for position, station in timetable.today.plan.line.stations key position {
+            <tr class.passing={station.can_pass}>
+              <th scope="row" class="station">
+                {station.name}
+                if station.can_pass { <span class="sr-only">", a passing station"</span> }
+              </th>
+              for trip in @trips key trip.number { <TimeCell trip={trip} station={position}/> }
+            </tr>
+          }
+        </tbody>
+        <tfoot>
+          <tr>
+            <th scope="row" class="station">"Car's next trip"</th>
+            for trip in @trips key trip.number { <NextTrip trip={trip}/> }
+          </tr>
+        </tfoot>
+      </table>
+    </div>
+  </section>
+}
+
+view Legend() {
+  <ul class="legend" aria-label="Key to the timetable">
+    <li><b>"7:31"</b>" typed"</li>
+    <li>"7:36 filled in"</li>
+    <li><span class="pass">"◆"</span>" trains pass"</li>
+    <li><span class="clash">"conflict"</span></li>
+    <li><span class="fast">"too fast"</span></li>
+  </ul>
+}
+
+view Arrow(direction: Direction) {
+  <Icon name={if direction == :down { icons.arrow_down } else { icons.arrow_up }}/>
+  <span class="sr-only">" {direction.name} "</span>
+}
+
+view TrainHeading(trip: Trip) {
+  <th scope="col" class="train car-{trip.car.name}">
+    <strong>{words.train(trip.number)}</strong>
+    <small><Arrow direction={trip.direction()}/>"Car {trip.car.letter}"</small>
+  </th>
+}
+
+view NextTrip(trip: Trip) {
+  live duty = timetable.today.duty(trip.car)
+
+  <td class="next car-{trip.car.name}">
+    if not @duty.works(trip.number) {
+      <span class="no-car">"No car"</span>
+    } else if @duty.trip_after(trip.number) is some(next) {
+      "{words.train(next.number)} "
+      <small>{clock.show(next.first().time)}</small>
+    } else {
+      <small>"Day ends"</small>
+    }
+  </td>
+}
