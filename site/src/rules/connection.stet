@@ -28,7 +28,7 @@ pub data Connection is Json {
 
 // This is a train that goes the right way. `time` is its arrival for a deadline, and otherwise its
 // departure. `spare` is negative if there isn't time for the walk.
-pub data Ride { number: Int, time: Int, spare: Int }
+pub data Ride { number: Size, time: Int, spare: Int }
 
 pub type Verdict = kept(Ride) | cannot_run(Ride) | missed(nearest: Ride) | no_train
 

@@ -55,7 +55,7 @@ fn outcomes_of(plan: Plan, trips: [Trip], duties: [Duty]) -> List<Outcome> {
   outcomes.sorted_by(outcome => (outcome.connection.time, outcome.id))
 }
 
-pub fn Day.trip(self, number: Int) -> Trip? { @trips.first_where(trip => trip.number == number) }
+pub fn Day.trip(self, number: Size) -> Trip? { @trips.first_where(trip => trip.number == number) }
 
 pub fn Day.duty(self, car: Car) -> read Duty { @duties[Int(car)] }
 

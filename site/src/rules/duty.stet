@@ -61,11 +61,13 @@ pub fn Duty.ends_at(self) -> Size {
   if @trips.last() is some(last) { last.last().station } else { @home }
 }
 
-pub fn Duty.works(self, number: Int) -> Bool { @trips.any(trip => trip.number == number) }
+pub fn Duty.works(self, number: Size) -> Bool { @trips.any(trip => trip.number == number) }
 
-pub fn Duty.strands(self, number: Int) -> Bool { @stranded.any(left => left.trip.number == number) }
+pub fn Duty.strands(self, number: Size) -> Bool {
+  @stranded.any(left => left.trip.number == number)
+}
 
-pub fn Duty.trip_after(self, number: Int) -> Trip? {
+pub fn Duty.trip_after(self, number: Size) -> Trip? {
   position = try @trips.find_where(trip => trip.number == number)
   @trips.get(position + 1)
 }

@@ -17,6 +17,6 @@ pub const short_line = Line {
   ],
 }
 
-pub fn plain_trip(number: Int, car: Car, from: Size, to: Size, start: Int) -> Trip {
+pub fn plain_trip(number: Size, car: Car, from: Size, to: Size, start: Int) -> Trip {
   fill_in(short_line, number, Service(car, from, to, start))
 }

@@ -5,7 +5,7 @@ import ./service { Car }
 import ./trip { Call, Trip }
 
 // A car that stands at a halt between trips blocks the line just as a moving train does.
-pub type Holder = train(number: Int) | parked(Car)
+pub type Holder = train(number: Size) | parked(Car)
 
 // The section is free again at `until`, so another train may enter it in that very minute.
 pub data Occupancy { holder: Holder, section: Size, from: Int, until: Int }

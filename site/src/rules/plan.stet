@@ -42,3 +42,9 @@ pub fn Plan.free_number(self, direction: Direction) -> Size {
   while @services.has(number) { number += 2 }
   number
 }
+
+pub fn Plan.with_new_service(self, service: Service) -> Plan {
+  claim every number, kept in @services { result.services.get(number) == kept }
+
+  @with_service(@free_number(service.direction()), service)
+}

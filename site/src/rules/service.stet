@@ -39,3 +39,37 @@ pub fn Service.station_after(self, legs: Size) -> Size {
 
   if @from < @to { @from + legs } else { @from - legs }
 }
+
+pub fn Service.calls_at(self, station: Size) -> Bool {
+  min(@from, @to) <= station <= max(@from, @to)
+}
+
+// A time that's typed beyond either end of the service extends it to that station.
+pub fn Service.with_time(self, station: Size, time: Minute) -> Service {
+  claim result.calls_at(station) and result.typed.get(station) == time
+  claim result.direction() == @direction() and result.car == @car
+  claim every other: Size {
+    (other == station or result.typed.get(other) == @typed.get(other))
+      and if @calls_at(other) { result.calls_at(other) }
+  }
+
+  var typed = @typed
+  typed[station] = time
+  match @direction() {
+    :down => Service { ..self, from: min(@from, station), to: max(@to, station), typed }
+    :up => Service { ..self, from: max(@from, station), to: min(@to, station), typed }
+  }
+}
+
+// Returns none for the first departure, since there's nothing to fill that in from.
+pub fn Service.without_time(self, station: Size) -> Service? {
+  claim (result is none) == (station == @from)
+  claim if result is some(cleared) {
+    every other: Size {
+      cleared.typed.get(other) == if other == station { none } else { @typed.get(other) }
+    }
+  }
+
+  if station == @from { return none }
+  Service { ..self, typed: @typed.filter((other, _) => other != station) }
+}

@@ -10,7 +10,7 @@ pub fn Call.is_too_fast(self) -> Bool { @time < @earliest }
 
 pub fn Call.extra_minutes(self) -> Int { @time - @earliest }
 
-pub data Trip { number: Int, car: Car, calls: List<Call> } where calls.size >= 2
+pub data Trip { number: Size, car: Car, calls: List<Call> } where calls.size >= 2
 
 pub fn Trip.first(self) -> Call { @calls[0] }
 
@@ -36,7 +36,7 @@ spec fn minutes_needed(line: Line, service: Service, leg: Size) -> Int {
     + if here == service.to { 0 } else { line.stations[here].stop }
 }
 
-pub fn fill_in(line: Line, number: Int, service: Service) -> Trip {
+pub fn fill_in(line: Line, number: Size, service: Service) -> Trip {
   require service.from < line.stations.size and service.to < line.stations.size
   claim result.number == number and result.car == service.car
   claim result.calls.size == service.leg_count() + 1

@@ -1,4 +1,4 @@
 // The names and sentences that the page uses.
 
 // The D is for diesel railcar, as in any Japanese train number.
-pub fn train(number: Int) -> Text { "{number}D" }
+pub fn train(number: Size) -> Text { "{number}D" }

@@ -1,0 +1,53 @@
+// What it means to type some text in a cell of the grid.
+import ./clock { Minute }
+import ./day { Day }
+import ./plan { Plan }
+import ./service { Car, Direction, Service }
+
+// The grid ends with a blank column for each direction, where a typed time starts a new train.
+pub type Column = train(number: Size) | blank(Direction)
+
+pub data Cell { column: Column, station: Size }
+
+pub table Refusal | message: Str {
+  not_a_time      | "Type a time such as 7:05 or 705."
+  needs_a_start   | "A train needs its first departure. Start it elsewhere, or delete it."
+  nowhere_to_go   | "The line ends there. Use the new column for the other direction."
+  train_is_gone   | "That train has been deleted."
+}
+
+// Returns the plan as it would be with this text in the cell. Blank text lets the time fill in.
+pub fn enter(day: Day, cell: Cell, text: Str) -> Plan {
+  match cell.column {
+    :train(number) => {
+      service = day.plan.services.get(number) else fail Refusal.train_is_gone
+      day.plan.with_service(number, retyped(service, cell.station, text))
+    }
+    :blank(_) if text.is_blank() => day.plan
+    :blank(direction) => {
+      terminus = if direction == :down { day.plan.line.last() } else { 0 }
+      if cell.station == terminus { fail Refusal.nowhere_to_go }
+      start = read_time(text)
+      day.plan.with_new_service(
+        Service(best_car(day, cell.station, start), cell.station, terminus, start)
+      )
+    }
+  }
+}
+
+fn read_time(text: Str) -> Minute { clock.parse(text) else fail Refusal.not_a_time }
+
+fn retyped(service: Service, station: Size, text: Str) -> Service {
+  if text.is_blank() {
+    return service.without_time(station) else fail Refusal.needs_a_start
+  }
+
+  service.with_time(station, read_time(text))
+}
+
+// A new train goes to the car that has been standing at its station the longest.
+fn best_car(day: Day, station: Size, start: Minute) -> Car {
+  stands = day.duties.flat_map(duty => duty.stands())
+  waiting = stands.filter(stand => stand.station == station and stand.from <= start < stand.until)
+  waiting.min_by(stand => stand.from)?.car else :a
+}
