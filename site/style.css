@@ -18,9 +18,10 @@
   --bad: light-dark(#c2261d, #ff8f85);
   --bad-wash: light-dark(#fde5e0, #4a2522);
   --good: light-dark(#1b7343, #72d39c);
+  --trial-wash: light-dark(#fdf3c8, #453f1e);
 }
 
-body { background: var(--desk) }
+html, body { background: var(--desk) }
 
 /* Whatever belongs to a car is drawn in its color. */
 .car-a { --car: var(--car-a) }

@@ -1,16 +1,3 @@
-.masthead {
-  display: flex;
-  flex-wrap: wrap;
-  align-items: center;
-  gap: 4px 14px;
-  padding: 8px 26px;
-  color: #f6f2e4;
-  background: var(--forest);
-}
-
-.masthead h1 { margin: 0; font-size: 23px }
-.masthead p { margin: 0; color: #bcd2c4 }
-
 main { display: grid; gap: 12px; padding: 12px }
 
 .work { display: grid; gap: 12px; align-content: start; min-width: 0 }

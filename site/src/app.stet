@@ -1,14 +1,31 @@
+import widgets/shortcuts
+import widgets/toasts
+import widgets/tooltips
 import ./state/timetable
 import ./views/grid { Grid }
+import ./views/masthead { Masthead }
+
+type Shortcut = undo | redo
+
+const commands = [
+  shortcuts.Command { id: Shortcut.undo, label: "Undo", keys: "mod+z" },
+  shortcuts.Command { id: Shortcut.redo, label: "Redo", keys: "mod+shift+z" },
+]
 
 view Page() {
-  <div>
-    <header class="masthead">
-      <h1>{timetable.today.plan.line.name}</h1>
-      <p>"One track, two cars"</p>
-    </header>
+  var listener = shortcuts.Listener()
+
+  <div
+    on.keydown={match @listener.press(event, commands) else return {
+      :undo => timetable.step_back()
+      :redo => timetable.step_forward()
+    }}
+  >
+    <Masthead/>
     <main>
       <div class="work"><Grid/></div>
     </main>
+    <toasts.ToastList/>
+    <tooltips.Tooltips/>
   </div>
 }

@@ -1,4 +1,34 @@
+// The saved plan, and its history.
+import storage
+import extra/undo
 import ../rules/day { Day }
+import ../rules/plan { Plan }
 import ../rules/sample
 
-pub live today = Day(sample.plan())
+live saved = storage.slot("plan", sample.plan(), on.outside_change: forget_history())
+var history = undo.History<Plan>.new()
+
+pub live today = Day(@saved.value)
+pub live can_undo = @history.can_undo()
+pub live can_redo = @history.can_redo()
+
+pub fn commit(next: Plan) {
+  if next == @saved.value { return }
+  @history.record(@saved.value)
+  save(next)
+}
+
+pub fn step_back() {
+  var earlier = copy @saved.value
+  if @history.undo(edit earlier) { save(earlier) }
+}
+
+pub fn step_forward() {
+  var later = copy @saved.value
+  if @history.redo(edit later) { save(later) }
+}
+
+fn save(next: Plan) { @saved.set(next) }
+
+// Once another tab has changed the plan, Undo here would erase its work.
+fn forget_history() { @history.clear() }

@@ -1,16 +1,84 @@
+import browser
+import extra/data_table/cells
 import ../rules/clock
-import ../rules/trip { Trip }
+import ../rules/entry { Cell }
+import ../rules/words
+import ../state/preview
 import ../state/timetable
+import ../state/typing
 
-pub view TimeCell(trip: Trip, station: Size) {
-  live call = trip.call_at(station)
+pub view TimeCell(cell: Cell, station_name: Str, is_tab_stop: Bool) {
+  live trip = preview.trip_in(cell.column)
+  live call = @trip?.call_at(cell.station)
+  live draft: Text? = if typing.draft is some(typed) and typed.cell == cell {
+    typed.text
+  } else {
+    none
+  }
+
+  live text = @draft else @call.map(call => clock.show(call.time)) else ""
+  live saved_call = if @trip is some(trip) {
+    timetable.today.trip(trip.number)?.call_at(cell.station)
+  } else {
+    none
+  }
+
+  // Typing should replace the whole time, even after Escape or Undo has rewritten it.
+  task keep_selected {
+    run while is_tab_stop and @draft is none
+    restart on @text
+
+    await next_draw()
+    select_text(cell)
+  }
 
   <td
     class.typed={@call?.is_typed else false}
+    class.moved={@call?.time != @saved_call?.time}
     class.too-fast={@call?.is_too_fast() else false}
-    class.conflict={timetable.today.is_in_conflict(trip, station)}
-    class.passes={timetable.today.passed_at(trip, station) is not none}
+    class.conflict={@trip is some(trip) and preview.shown.is_in_conflict(trip, cell.station)}
+    class.passes={@trip is some(trip) and preview.shown.passed_at(trip, cell.station) is not none}
   >
-    if @call is some(call) { {clock.show(call.time)} }
+    <input
+      id={typing.id_of(cell)}
+      aria-label="{words.column(cell.column)} at {station_name}"
+      inputmode="numeric"
+      autocomplete="off"
+      placeholder="··"
+      tabindex={if is_tab_stop { 0 } else { -1 }}
+      value={@text}
+      on.focus={
+        typing.visit(cell)
+        select_text(cell)
+      }
+      on.input={typing.write(cell, value)}
+      on.keydown={press(event)}
+      on.blur={typing.leave()}
+    />
   </td>
+}
+
+fn select_text(cell: Cell) {
+  field = document.active_element?.as<HTMLInputElement>() else return
+  if field.id == "{typing.id_of(cell)}" { field.select() }
+}
+
+fn press(event: KeyEvent) {
+  is_command = event.ctrl or event.meta
+  match event.key {
+    "Enter" => typing.move_on()
+    "Escape" => typing.cancel()
+    "ArrowUp" => typing.move(:up)
+    "ArrowDown" => typing.move(:down)
+    // Partway through a time, the other keys edit its text.
+    _ if typing.draft is not none => return
+    "z" | "Z" if is_command => if event.shift {
+      timetable.step_forward()
+    } else {
+      timetable.step_back()
+    }
+    else => typing.move(cells.move_for(event.key, is_command, false) else return)
+  }
+
+  event.prevent_default()
 }

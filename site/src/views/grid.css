@@ -37,6 +37,7 @@ tbody .passing .station::after { width: 13px; height: 13px; border: 2px solid va
   border-left: 1px solid var(--rule);
 }
 
+.train.current { color: var(--paper); background: var(--car) }
 .train strong { font-size: 13px }
 .train small { display: flex; align-items: center; justify-content: center; font-size: 11px; color: inherit }
 

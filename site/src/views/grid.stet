@@ -2,14 +2,17 @@
 // opposing trains sit side by side.
 import icons { Icon }
 import ../rules/clock
+import ../rules/entry { Cell, Column }
 import ../rules/service { Direction }
 import ../rules/trip { Trip }
 import ../rules/words
+import ../state/preview
 import ../state/timetable
+import ../state/typing
 import ./cell { TimeCell }
 
 pub view Grid() {
-  live trips = timetable.today.trips
+  live tab_stop = typing.cursor else Cell { column: typing.columns[0], station: 0 }
 
   <section class="panel" aria-label="Timetable">
     <header>
@@ -21,7 +24,7 @@ pub view Grid() {
         <thead>
           <tr>
             <th scope="col" class="station">"Station"</th>
-            for trip in @trips key trip.number { <TrainHeading trip={trip}/> }
+            for column in typing.columns key column { <Heading column={column}/> }
           </tr>
         </thead>
         <tbody>
@@ -31,14 +34,23 @@ pub view Grid() {
                 {station.name}
                 if station.can_pass { <span class="sr-only">", a passing station"</span> }
               </th>
-              for trip in @trips key trip.number { <TimeCell trip={trip} station={position}/> }
+              for column in typing.columns key column {
+                cell = Cell { column, station: position }
+                <TimeCell cell={cell} station_name={station.name} is_tab_stop={cell == @tab_stop}/>
+              }
             </tr>
           }
         </tbody>
         <tfoot>
           <tr>
             <th scope="row" class="station">"Car's next trip"</th>
-            for trip in @trips key trip.number { <NextTrip trip={trip}/> }
+            for column in typing.columns key column {
+              if preview.trip_in(column) is some(trip) {
+                <NextTrip trip={trip}/>
+              } else {
+                <td class="next"></td>
+              }
+            }
           </tr>
         </tfoot>
       </table>
@@ -61,15 +73,27 @@ view Arrow(direction: Direction) {
   <span class="sr-only">" {direction.name} "</span>
 }
 
-view TrainHeading(trip: Trip) {
-  <th scope="col" class="train car-{trip.car.name}">
-    <strong>{words.train(trip.number)}</strong>
-    <small><Arrow direction={trip.direction()}/>"Car {trip.car.letter}"</small>
-  </th>
+view Heading(column: Column) {
+  match column {
+    :train(number) => {
+      trip = preview.shown.trip(number) else timetable.today.trip(number) else return
+      <th
+        scope="col"
+        class="train car-{trip.car.name}"
+        class.current={typing.cursor?.column == column}
+      >
+        <strong>{words.train(number)}</strong>
+        <small><Arrow direction={trip.direction()}/>"Car {trip.car.letter}"</small>
+      </th>
+    }
+    :blank(direction) => {
+      <th scope="col" class="train">"New"<small><Arrow direction={direction}/></small></th>
+    }
+  }
 }
 
 view NextTrip(trip: Trip) {
-  live duty = timetable.today.duty(trip.car)
+  live duty = preview.shown.duty(trip.car)
 
   <td class="next car-{trip.car.name}">
     if not @duty.works(trip.number) {

@@ -1,0 +1,95 @@
+// The grid's current cell, and what's being typed in it.
+import extra/data_table/cells
+import widgets/toasts
+import ../rules/entry { Cell, Column, Refusal }
+import ../rules/plan { Plan }
+import ./timetable
+
+pub data Draft { cell: Cell, text: Text }
+pub type Reading = idle | accepted(Plan) | refused(Refusal)
+
+var last_visited: Cell? = none
+pub var draft: Draft? = none
+
+// The columns follow the saved plan, so they don't change places during a preview.
+pub live columns: List<Column> = timetable.today.trips.map(trip => Column.train(trip.number))
+  + [Column.blank(:down), Column.blank(:up)]
+
+pub live cursor: Cell? = if @last_visited is some(cell) and is_in_grid(cell) { cell } else { none }
+
+pub live reading: Reading = if @draft is some(draft) { read_draft(draft) } else { :idle }
+
+fn is_in_grid(cell: Cell) -> Bool {
+  @columns.has(cell.column) and cell.station <= timetable.today.plan.line.last()
+}
+
+fn read_draft(typed: Draft) -> Reading {
+  next = entry.enter(timetable.today, typed.cell, typed.text) catch refusal {
+    return :refused(refusal)
+  }
+
+  :accepted(next)
+}
+
+pub fn id_of(cell: Cell) -> HtmlName {
+  match cell.column {
+    :train(number) => "cell-{number}-{cell.station}"
+    :blank(direction) => "cell-{direction.name}-{cell.station}"
+  }
+}
+
+pub fn visit(cell: Cell) { @last_visited = cell }
+
+pub fn go_to(cell: Cell) {
+  visit(cell)
+  Window.focus(id_of(cell))
+}
+
+pub fn write(cell: Cell, text: Str) { @draft = Draft { cell, text } }
+
+pub fn cancel() { @draft = none }
+
+// Saves the draft. If it's refused, it stays to be corrected, and this returns false.
+fn keep() -> Bool {
+  match copy @reading {
+    :idle => {}
+    :refused(refusal) => {
+      toasts.show("Nothing was changed. {refusal.message}")
+      return false
+    }
+    :accepted(next) => {
+      // The cursor follows a new train to its place among the others.
+      if @cursor is some(cell) and cell.column is :blank(direction) {
+        visit(Cell { ..cell, column: :train(timetable.today.plan.free_number(direction)) })
+      }
+
+      cancel()
+      timetable.commit(next)
+    }
+  }
+
+  true
+}
+
+pub fn leave() {
+  if not keep() { cancel() }
+}
+
+pub fn move(step: cells.Move) {
+  if not keep() { return }
+  cell = @cursor else return
+  here = cells.Cell { line: cell.station, column: @columns.find(cell.column) else return }
+  last = cells.Cell { line: timetable.today.plan.line.last(), column: @columns.size - 1 }
+  there = here.after(step, last, last.line)
+  go_to(Cell { column: @columns[there.column], station: there.line })
+}
+
+// Moves to the next station in the train's own direction.
+pub fn move_on() {
+  direction = match (@cursor else return).column {
+    :train(number) => timetable.today.plan.services[number].direction()
+    :blank(direction) => direction
+  }
+
+  move(if direction == :down { :down } else { :up })
+}
