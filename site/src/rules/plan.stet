@@ -48,3 +48,8 @@ pub fn Plan.with_new_service(self, service: Service) -> Plan {
 
   @with_service(@free_number(service.direction()), service)
 }
+
+// Returns none if there's no such train, or if the change can't be made to it.
+pub fn Plan.changing(self, number: Size, change: fn(Service) -> Service?) -> Plan? {
+  @with_service(number, try change(try @services.get(number)))
+}

@@ -73,3 +73,10 @@ pub fn Service.without_time(self, station: Size) -> Service? {
   if station == @from { return none }
   Service { ..self, typed: @typed.filter((other, _) => other != station) }
 }
+
+// Moves every typed time together. Returns none if one would fall outside the railway's day.
+pub fn Service.shifted(self, minutes: Int) -> Service? {
+  var typed = @typed
+  for station, time in @typed { typed[station] = try Minute.of(time + minutes) }
+  Service { ..self, typed }
+}

@@ -1,0 +1,85 @@
+// What's wrong with a day, and what an edit would do to it.
+import ./conflict { Conflict }
+import ./connection { Outcome }
+import ./day { Day }
+import ./duty { Stranded }
+import ./service { Car }
+import ./trip { Call, Trip }
+
+// A car that's `away` ends the day somewhere other than where it has to start tomorrow.
+pub type Problem =
+  | conflict(Conflict)
+  | too_fast(number: Size, call: Call)
+  | no_car(Stranded)
+  | away(car: Car, station: Size)
+
+// Lists the problems in order of time, since an early one is often the cause of later ones.
+pub fn problems_of(day: Day) -> List<Problem> {
+  claim every found in day.conflicts { result.has(:conflict(found)) }
+  claim every trip in day.trips {
+    every call in trip.calls {
+      if call.is_too_fast() { result.has(:too_fast(trip.number, call)) }
+    }
+  }
+
+  claim every duty in day.duties {
+    every left in duty.stranded { result.has(:no_car(left)) }
+  }
+
+  conflicts = day.conflicts.map(found => Problem.conflict(found))
+  too_fast = day.trips.flat_map(too_fast_in)
+
+  no_car = day.duties.flat_map(duty => duty.stranded.map(left => Problem.no_car(left)))
+  strays = day.duties.filter(duty => duty.ends_at() != duty.home)
+  away = strays.map(duty => Problem.away(duty.car, duty.ends_at()))
+  (conflicts + too_fast + no_car + away).sorted_by(problem => problem.time())
+}
+
+fn too_fast_in(trip: Trip) -> List<Problem> {
+  claim every call in trip.calls {
+    if call.is_too_fast() { result.has(:too_fast(trip.number, call)) }
+  }
+
+  trip.calls.filter(call => call.is_too_fast()).map(call => Problem.too_fast(trip.number, call))
+}
+
+fn Problem.time(self) -> Int {
+  match self {
+    :conflict(found) => found.from()
+    :too_fast(_, call) => call.time
+    :no_car(left) => left.trip.first().time
+    :away(_, _) => duty.tomorrow
+  }
+}
+
+// A problem is still the same one if only its times have changed.
+pub fn Problem.is_like(self, other: Problem) -> Bool {
+  match self {
+    :conflict(found) => other is :conflict(theirs)
+      and theirs.section() == found.section()
+      and theirs.involves(found.first.holder)
+      and theirs.involves(found.second.holder)
+    :too_fast(number, call) => other is :too_fast(theirs, their_call)
+      and theirs == number
+      and their_call.station == call.station
+    :no_car(left) => other is :no_car(theirs) and theirs.trip.number == left.trip.number
+    :away(car, _) => other is :away(theirs, _) and theirs == car
+  }
+}
+
+pub data Impact {
+  lost: List<Outcome>,
+  gained: List<Outcome>,
+  raised: List<Problem>,
+  solved: List<Problem>,
+}
+
+pub fn Impact.new(before: Day, after: Day) -> Impact {
+  (earlier, later) = (problems_of(before), problems_of(after))
+  Impact {
+    lost: connection.lost(before.outcomes, after.outcomes),
+    gained: connection.lost(after.outcomes, before.outcomes),
+    raised: later.filter(problem => not earlier.any(other => problem.is_like(other))),
+    solved: earlier.filter(problem => not later.any(other => problem.is_like(other))),
+  }
+}

@@ -1,0 +1,94 @@
+// Ways out of a problem. Each idea is tried on a copy of the plan, and is only offered if it works.
+import ./clock { Minute }
+import ./day { Day }
+import ./duty { Stranded }
+import ./occupancy { Occupancy }
+import ./plan { Plan }
+import ./problem { Impact, Problem }
+import ./service { Car, Service }
+import ./trip { Call, fill_in }
+
+pub type Remedy =
+  | wait(number: Size, call: Call, until: Minute)
+  | let_fill_in(number: Size, call: Call)
+  | run_later(number: Size, minutes: Int)
+  | use_car(number: Size, car: Car)
+  | add_trip(Service)
+
+pub data Proposal { remedy: Remedy, plan: Plan, impact: Impact }
+
+// The one that does the least harm comes first.
+pub fn proposals_for(day: Day, problem: Problem) -> List<Proposal> {
+  tried = remedies(day, problem).filter_map(remedy => {
+    plan = try remedy.applied_to(day.plan)
+    Proposal { remedy, plan, impact: Impact(day, Day(plan)) }
+  })
+
+  working = tried.filter(proposal => proposal.impact.solved.has(problem))
+  working.sorted_by(proposal => proposal.harm())
+}
+
+fn Proposal.harm(self) -> (Int, Int, Int) {
+  delay = if @remedy is :wait(_, call, until) { until - call.time } else { 0 }
+  (@impact.lost.size, @impact.raised.size, delay)
+}
+
+fn remedies(day: Day, problem: Problem) -> List<Remedy> {
+  ideas: List<Remedy?> = match problem {
+    :conflict(found) => [
+      wait_for(day, found.first, found.second),
+      wait_for(day, found.second, found.first),
+    ]
+    :too_fast(number, call) => [Remedy.let_fill_in(number, call)]
+    :no_car(left) => [
+      wait_for_car(left),
+      Remedy.use_car(left.trip.number, left.trip.car.other()),
+      fetch_car(day, left),
+    ]
+    :away(car, station) => [send_home(day, car, station)]
+  }
+
+  ideas.filter_map(idea => idea)
+}
+
+// Holds a train at the passing station where it enters a section, until the other is out of it.
+fn wait_for(day: Day, ours: Occupancy, theirs: Occupancy) -> Remedy? {
+  // No train is ever told to wait where it would block the line.
+  claim if result is some(:wait(_, call, until)) {
+    day.plan.line.stations[call.station].can_pass and until == theirs.until
+  }
+
+  :train(number) = ours.holder else return none
+  entrance = try (try day.trip(number)).calls.first_where(call => call.time == ours.from)
+  if not day.plan.line.stations[entrance.station].can_pass { return none }
+  Remedy.wait(number, entrance, try Minute.of(theirs.until))
+}
+
+fn wait_for_car(left: Stranded) -> Remedy? {
+  minutes = left.ready - left.trip.first().time
+  if minutes > 0 { Remedy.run_later(left.trip.number, minutes) } else { none }
+}
+
+// Brings the car over just in time for the trip that needs it.
+fn fetch_car(day: Day, left: Stranded) -> Remedy? {
+  needed = left.trip.first()
+  if needed.station == left.station { return none }
+  service = Service(left.trip.car, left.station, needed.station, try Minute.of(needed.time))
+  ready = fill_in(day.plan.line, 0, service).last().arrival + day.plan.line.turnaround
+  Remedy.add_trip(try service.shifted(needed.time - ready))
+}
+
+fn send_home(day: Day, car: Car, station: Size) -> Remedy? {
+  ready = (try day.duty(car).trips.last()).last().arrival + day.plan.line.turnaround
+  Remedy.add_trip(Service(car, station, day.plan.home(car), try Minute.of(ready)))
+}
+
+fn Remedy.applied_to(self, plan: Plan) -> Plan? {
+  match self {
+    :wait(number, call, until) => plan.changing(number, it => it.with_time(call.station, until))
+    :let_fill_in(number, call) => plan.changing(number, it => it.without_time(call.station))
+    :run_later(number, minutes) => plan.changing(number, it => it.shifted(minutes))
+    :use_car(number, car) => plan.changing(number, it => Service { ..it, car })
+    :add_trip(service) => plan.with_new_service(service)
+  }
+}

@@ -1,0 +1,50 @@
+import ./clock { at }
+import ./problem { problems_of }
+import ./sample
+
+fn first_proposals(plan: Plan) -> List<Proposal> {
+  day = Day(plan)
+  proposals_for(day, problems_of(day)[0])
+}
+
+fn moved(number: Size, minutes: Int) -> Plan {
+  sample.plan().changing(number, it => it.shifted(minutes)) else panic("that's within the day")
+}
+
+test "either train can wait, and the wait that loses nothing comes first" {
+  [best, worse] = first_proposals(sample.plan()) else panic("there should be two")
+  expect best.remedy is :wait(103, call, until) and call.station == 2 and until == at(7, 49)
+  expect best.impact.lost.is_empty() and problems_of(Day(best.plan)).is_empty()
+  expect worse.remedy is :wait(104, call, until) and call.station == 4 and until == at(7, 53)
+  expect worse.impact.lost.map(lost => lost.connection.name)
+    == ["Morning express", "Valley pupils to school"]
+}
+
+test "a train that leaves before its car is ready can run later" {
+  expect first_proposals(moved(104, -30)).any(it => it.remedy == :run_later(104, 3))
+}
+
+test "a car that's at the wrong end is fetched just in time" {
+  best = first_proposals(sample.plan().without_service(101))[0]
+  expect best.remedy == :add_trip(Service(:a, 0, 8, at(6, 20)))
+}
+
+test "a car that ends the day away is sent home" {
+  day = Day(sample.plan().without_service(116))
+  expect problems_of(day).last() == Problem.away(:a, 8)
+  expect proposals_for(day, :away(:a, 8)).map(it => it.remedy)
+    == [:add_trip(Service(:a, 8, 0, at(18, 57)))]
+}
+
+test "wherever two opposing trains meet, one wait lets them pass" {
+  day = Day(moved(109, each(0..=90) - 48))
+  for found in day.conflicts {
+    if not found.involves(:train(109)) { continue }
+    waits = proposals_for(day, :conflict(found))
+    expect waits.size == 2
+    for wait in waits {
+      expect not Day(wait.plan).conflicts
+        .any(it => it.involves(:train(109)) and it.involves(:train(110)))
+    }
+  }
+}
