@@ -1,3 +1,7 @@
 main { display: grid; gap: 12px; padding: 12px }
 
-.work { display: grid; gap: 12px; align-content: start; min-width: 0 }
+.work, aside { display: grid; gap: 12px; align-content: start; min-width: 0 }
+
+@media screen and (min-width: 1000px) {
+  main { grid-template-columns: minmax(0, 1fr) 320px }
+}

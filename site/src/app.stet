@@ -4,6 +4,7 @@ import widgets/tooltips
 import ./state/timetable
 import ./views/grid { Grid }
 import ./views/masthead { Masthead }
+import ./views/problems { Problems }
 
 type Shortcut = undo | redo
 
@@ -24,6 +25,7 @@ view Page() {
     <Masthead/>
     <main>
       <div class="work"><Grid/></div>
+      <aside><Problems/></aside>
     </main>
     <toasts.ToastList/>
     <tooltips.Tooltips/>

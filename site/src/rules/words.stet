@@ -1,5 +1,13 @@
 // The names and sentences that the page uses.
+import ./clock { show }
+import ./conflict { Conflict }
+import ./duty
 import ./entry { Column }
+import ./line { Line }
+import ./occupancy { Holder }
+import ./plan { Plan }
+import ./problem { Problem }
+import ./proposal { Remedy }
 
 // The D is for diesel railcar, as in any Japanese train number.
 pub fn train(number: Size) -> Text { "{number}D" }
@@ -8,5 +16,68 @@ pub fn column(heading: Column) -> Text {
   match heading {
     :train(number) => train(number)
     :blank(direction) => "New {direction.name} train"
+  }
+}
+
+fn holder(who: Holder) -> Text {
+  match who {
+    :train(number) => train(number)
+    :parked(car) => "Car {car.letter} (parked)"
+  }
+}
+
+pub fn problem_title(line: Line, problem: Problem) -> Text {
+  match problem {
+    :conflict(found) => "{holder(found.first.holder)} and {holder(found.second.holder)} conflict"
+    :too_fast(number, call) => "{train(number)} is too fast to {line.name_of(call.station)}"
+    :no_car(left) => "{train(left.trip.number)} has no car"
+    :away(car, _) => "Car {car.letter} doesn't get home"
+  }
+}
+
+pub fn problem_detail(plan: Plan, problem: Problem) -> Text {
+  line = plan.line
+  match problem {
+    :conflict(found) => {
+      (near, far) = (line.name_of(found.section()), line.name_of(line.section_end(found.section())))
+      "Both are on the single track between {near} and {far} {period(found)}."
+    }
+    :too_fast(_, call) =>
+      "You typed {show(call.time)}, but the earliest it can manage is {show(call.earliest)}."
+    :no_car(left) => {
+      (start, car) = (left.trip.first(), "Car {left.trip.car.letter}")
+      leaves = "It leaves {line.name_of(start.station)} at {show(start.time)}"
+      if left.station == start.station {
+        "{leaves}, but {car} isn't ready until {show(left.ready)}."
+      } else {
+        "{leaves}, but {car} can only leave from {line.name_of(left.station)}."
+      }
+    }
+    :away(car, station) => "It ends the day at {line.name_of(station)}, but starts the next at {line.name_of(plan.home(car))}."
+  }
+}
+
+// Two parked cars can be in each other's way through the night.
+fn period(found: Conflict) -> Text {
+  from = if found.from() == duty.last_night { "last night" } else { show(found.from()) }
+  until = if found.until() == duty.tomorrow { "tomorrow" } else { show(found.until()) }
+  "from {from} to {until}"
+}
+
+pub fn remedy(line: Line, idea: Remedy) -> Text {
+  match idea {
+    :wait(number, call, until) => {
+      change = if call.is_typed {
+        "replaces your {show(call.time)}"
+      } else {
+        "+{until - call.time} min"
+      }
+
+      "Hold {train(number)} at {line.name_of(call.station)} until {show(until)} ({change})"
+    }
+    :let_fill_in(number, call) => "Let {train(number)} fill in as {show(call.earliest)}"
+    :run_later(number, minutes) => "Run {train(number)} {minutes} min later"
+    :use_car(number, car) => "Give {train(number)} to Car {car.letter}"
+    :add_trip(service) => "Add a trip from {line.name_of(service.from)} to {line.name_of(service.to)} at {show(service.start())}"
   }
 }

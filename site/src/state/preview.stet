@@ -6,9 +6,24 @@ import ../rules/trip { Trip }
 import ./timetable
 import ./typing
 
-live trial: Plan? = if typing.reading is :accepted(next) { next } else { none }
+// An offer lapses as soon as the plan that it was made from has changed.
+data Offer { plan: Plan, revision: Int }
+
+var offered: Offer? = none
+
+live trial: Plan? = match typing.reading {
+  :accepted(next) => next
+  :refused(_) => none
+  :idle => if @offered is some(it) and it.revision == timetable.revision { it.plan } else { none }
+}
 
 pub live shown = if @trial is some(next) { Day(next) } else { timetable.today }
+
+pub fn offer(next: Plan?) {
+  @offered = next.map(plan => Offer { plan, revision: timetable.revision })
+}
+
+pub fn withdraw() { @offered = none }
 
 // A train that would be added is shown in the blank column for its direction.
 pub fn trip_in(column: Column) -> Trip? {

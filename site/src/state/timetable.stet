@@ -7,6 +7,7 @@ import ../rules/sample
 
 live saved = storage.slot("plan", sample.plan(), on.outside_change: forget_history())
 var history = undo.History<Plan>.new()
+pub var revision = 0
 
 pub live today = Day(@saved.value)
 pub live can_undo = @history.can_undo()
@@ -28,7 +29,13 @@ pub fn step_forward() {
   if @history.redo(edit later) { save(later) }
 }
 
-fn save(next: Plan) { @saved.set(next) }
+fn save(next: Plan) {
+  @saved.set(next)
+  @revision += 1
+}
 
 // Once another tab has changed the plan, Undo here would erase its work.
-fn forget_history() { @history.clear() }
+fn forget_history() {
+  @history.clear()
+  @revision += 1
+}

@@ -48,6 +48,7 @@ pub view TimeCell(cell: Cell, station_name: Str, is_tab_stop: Bool) {
       tabindex={if is_tab_stop { 0 } else { -1 }}
       value={@text}
       on.focus={
+        preview.withdraw()
         typing.visit(cell)
         select_text(cell)
       }

@@ -1,0 +1,66 @@
+import test_tabs { css, open_tab }
+import ../helpers { enter }
+
+with test_tabs
+
+const hold_103 = "Hold 103D at Sakurazaka until 7:49 (+7 min)"
+const hold_104 = "Hold 104D at Kawabata until 7:53 (+15 min)"
+
+fn proposed(text: Str) -> Text { css(".proposal strong", text: text) }
+
+test "a conflict is described, with a wait for each train and what it would lose" {
+  tab = open_tab("/")
+  expect tab.texts(css(".problem h3")) == ["104D and 103D conflict"]
+  expect tab.is_visible(
+    "Both are on the single track between Sakurazaka and Kawabata from 7:42 to 7:49."
+  )
+  expect tab.texts(css(".proposal > *")) == [
+    hold_103,
+    "Loses no connections",
+    hold_104,
+    "Loses: Morning express",
+    "Loses: Valley pupils to school",
+  ]
+}
+
+test "pointing at a wait previews it, and pressing makes it" {
+  tab = open_tab("/")
+  tab.hover(proposed(hold_104))
+  expect tab.value("104D at Minase") == "8:15" and tab.is_disabled("Undo")
+  tab.hover(css("h1"))
+  expect tab.value("104D at Minase") == "8:00"
+  tab.click(proposed(hold_103))
+  expect tab.value("103D at Okukiri") == "8:26" and tab.is_visible("All clear")
+  tab.press("ctrl+z")
+  expect tab.value("103D at Okukiri") == "8:19" and not tab.is_visible("All clear")
+}
+
+test "taking a proposal keeps a time that was still being typed" {
+  tab = open_tab("/")
+  tab.type("105D at Minase", "921")
+  tab.click(proposed(hold_103))
+  tab.reload()
+  expect tab.value("105D at Minase") == "9:21" and tab.value("103D at Sakurazaka") == "7:49"
+}
+
+test "a wait says so if it replaces a typed time, or makes a later one impossible" {
+  tab = open_tab("/")
+  enter(tab, "103D at Sakurazaka", "743")
+  enter(tab, "103D at Kawabata", "755")
+  expect tab.is_visible("Hold 103D at Sakurazaka until 7:49 (replaces your 7:43)")
+  tab.click(css(".proposal small", text: "Then 103D is too fast to Kawabata"))
+  expect tab.is_visible("You typed 7:55, but the earliest it can manage is 8:01.")
+  tab.click(proposed("Let 103D fill in as 8:01"))
+  expect tab.is_visible("All clear")
+}
+
+test "a trip has no car until its car has arrived and turned round" {
+  tab = open_tab("/")
+  enter(tab, "104D at Okukiri", "644")
+  expect tab.is_visible("It leaves Okukiri at 6:44, but Car A isn't ready until 6:45.")
+  expect tab.is_visible("It leaves Minase at 9:20, but Car A can only leave from Okukiri.")
+  expect tab.count(css(".no-car")) == 2
+  tab.click(proposed("Run 104D 1 min later"))
+  tab.hover(css("h1"))
+  expect tab.count(css(".no-car")) == 0
+}
