@@ -44,3 +44,7 @@ html, body { background: var(--desk) }
 }
 
 .panel h2 { margin: 0; font-size: 17px }
+
+/* The impact bar lies along the bottom of the window. */
+html { scroll-padding-bottom: 80px }
+.toasts { --toasts-inset: auto 1rem 4rem auto }

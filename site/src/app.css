@@ -1,4 +1,4 @@
-main { display: grid; gap: 12px; padding: 12px }
+main { display: grid; gap: 12px; padding: 12px 12px 72px }
 
 .work, aside { display: grid; gap: 12px; align-content: start; min-width: 0 }
 

@@ -2,7 +2,9 @@ import widgets/shortcuts
 import widgets/toasts
 import widgets/tooltips
 import ./state/timetable
+import ./views/connections { Connections }
 import ./views/grid { Grid }
+import ./views/impact_bar { ImpactBar }
 import ./views/masthead { Masthead }
 import ./views/problems { Problems }
 
@@ -25,8 +27,9 @@ view Page() {
     <Masthead/>
     <main>
       <div class="work"><Grid/></div>
-      <aside><Problems/></aside>
+      <aside><Problems/><Connections/></aside>
     </main>
+    <ImpactBar/>
     <toasts.ToastList/>
     <tooltips.Tooltips/>
   </div>

@@ -1,4 +1,4 @@
-import test_tabs { BrowserTab }
+import test_tabs { BrowserTab, css }
 
 const stations = [
   "Minase", "Tanoguchi", "Sakurazaka", "Nakahara", "Kawabata", "Sugisawa", "Yunotaira", "Takimi",
@@ -14,3 +14,5 @@ pub fn enter(tab: BrowserTab, cell: Str, text: Str) {
   tab.type(cell, text)
   tab.press("enter")
 }
+
+pub fn impact(tab: BrowserTab) -> List<Text> { tab.texts(css(".impact > *")) }

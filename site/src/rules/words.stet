@@ -1,6 +1,7 @@
 // The names and sentences that the page uses.
 import ./clock { show }
 import ./conflict { Conflict }
+import ./connection { Connection, Outcome, Ride }
 import ./duty
 import ./entry { Column }
 import ./line { Line }
@@ -80,4 +81,20 @@ pub fn remedy(line: Line, idea: Remedy) -> Text {
     :use_car(number, car) => "Give {train(number)} to Car {car.letter}"
     :add_trip(service) => "Add a trip from {line.name_of(service.from)} to {line.name_of(service.to)} at {show(service.start())}"
   }
+}
+
+pub fn verdict(line: Line, outcome: Outcome) -> Text {
+  journey = outcome.connection
+  match outcome.verdict {
+    :kept(ride) => "{calling(journey, ride)}, {ride.spare} min to spare"
+    :missed(ride) if ride.spare < 0 => "{calling(journey, ride)}, {-ride.spare} min too {if journey.kind.is_deadline { "late" } else { "soon" }}"
+    :missed(ride) => "{calling(journey, ride)}, a wait of {ride.spare} min"
+    :cannot_run(ride) => "{train(ride.number)} can't run as it's typed"
+    :no_train => "No train runs from {line.name_of(journey.from)} to {line.name_of(journey.to)}"
+  }
+}
+
+fn calling(journey: Connection, ride: Ride) -> Text {
+  verb = if journey.kind.is_deadline { "arrives" } else { "leaves" }
+  "{train(ride.number)} {verb} {show(ride.time)}"
 }

@@ -17,6 +17,7 @@ live trial: Plan? = match typing.reading {
   :idle => if @offered is some(it) and it.revision == timetable.revision { it.plan } else { none }
 }
 
+pub live is_trying = @trial is not none
 pub live shown = if @trial is some(next) { Day(next) } else { timetable.today }
 
 pub fn offer(next: Plan?) {

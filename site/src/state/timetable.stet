@@ -5,9 +5,14 @@ import ../rules/day { Day }
 import ../rules/plan { Plan }
 import ../rules/sample
 
+pub type Step = change | undo | redo
+
+pub data Latest { step: Step, before: Plan }
+
 live saved = storage.slot("plan", sample.plan(), on.outside_change: forget_history())
 var history = undo.History<Plan>.new()
 pub var revision = 0
+pub var latest: Latest? = none
 
 pub live today = Day(@saved.value)
 pub live can_undo = @history.can_undo()
@@ -16,20 +21,21 @@ pub live can_redo = @history.can_redo()
 pub fn commit(next: Plan) {
   if next == @saved.value { return }
   @history.record(@saved.value)
-  save(next)
+  save(:change, next)
 }
 
 pub fn step_back() {
   var earlier = copy @saved.value
-  if @history.undo(edit earlier) { save(earlier) }
+  if @history.undo(edit earlier) { save(:undo, earlier) }
 }
 
 pub fn step_forward() {
   var later = copy @saved.value
-  if @history.redo(edit later) { save(later) }
+  if @history.redo(edit later) { save(:redo, later) }
 }
 
-fn save(next: Plan) {
+fn save(step: Step, next: Plan) {
+  @latest = Latest { step, before: @saved.value }
   @saved.set(next)
   @revision += 1
 }
@@ -37,5 +43,6 @@ fn save(next: Plan) {
 // Once another tab has changed the plan, Undo here would erase its work.
 fn forget_history() {
   @history.clear()
+  @latest = none
   @revision += 1
 }

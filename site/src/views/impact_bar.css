@@ -1,0 +1,26 @@
+.impact {
+  position: fixed;
+  inset: auto 0 0;
+  z-index: 5;
+  display: flex;
+  flex-wrap: wrap;
+  align-items: center;
+  gap: 4px 10px;
+  min-height: 44px;
+  padding: 6px 26px;
+  color: #f6f2e4;
+  background: #12291f;
+  border-top: 3px solid transparent;
+
+  /* If it grew over the button that's being previewed and took the pointer, it would flicker. */
+  pointer-events: none;
+}
+
+strong { font-size: 11px; letter-spacing: 0.08em; text-transform: uppercase; color: #a5c4b1 }
+.trying { border-color: #f3cf55 }
+.trying strong { color: #f3cf55 }
+
+.chip { padding: 1px 10px; font-size: 13px; border: 1px solid; border-radius: 12px }
+.lost { font-weight: 700; color: white; background: #c2261d; border-color: transparent }
+.good { color: var(--good) }
+.raised { color: var(--bad) }

@@ -1,0 +1,60 @@
+// Says what the edit that's being tried would do, or else what the latest one did.
+import ../rules/clock
+import ../rules/day { Day }
+import ../rules/problem { Impact }
+import ../rules/words
+import ../state/preview
+import ../state/timetable { Step }
+import ../state/typing
+
+table step_label(step: Step) -> Str {
+  :change => "Last edit"
+  :undo   => "Undone"
+  :redo   => "Redone"
+}
+
+pub view ImpactBar() {
+  <div class="impact dark" class.trying={preview.is_trying} role="status">
+    if typing.reading is :refused(refusal) {
+      <strong>"Typing"</strong>
+      <span>{refusal.message}</span>
+    } else if preview.is_trying {
+      <strong>"Preview"</strong>
+      <Effects impact={Impact(timetable.today, preview.shown)} is_done={false}/>
+    } else if timetable.latest is some(latest) {
+      <strong>{step_label(latest.step)}</strong>
+      <Effects impact={Impact(Day(latest.before), timetable.today)} is_done={true}/>
+    } else {
+      <strong>"Try it"</strong>
+      <span>"Type a time such as 705 in any cell. What that would lose shows here."</span>
+    }
+  </div>
+}
+
+view Effects(impact: Impact, is_done: Bool) {
+  line = timetable.today.plan.line
+  (lose, restore, solve) = if is_done {
+    ("Lost", "Restored", "Solved")
+  } else {
+    ("Would lose", "Would restore", "Would solve")
+  }
+
+  if impact.lost.is_empty() { <span>"{lose} no connections"</span> }
+  for lost in impact.lost {
+    <span class="chip lost">
+      "{lose}: {lost.connection.name}, {clock.show(lost.connection.time)}"
+    </span>
+  }
+  for gained in impact.gained {
+    <span class="chip good">"{restore}: {gained.connection.name}"</span>
+  }
+  if not impact.solved.is_empty() {
+    <span class="chip good">"{solve} {impact.solved.size.with_noun("problem", "problems")}"</span>
+  }
+  if impact.raised.first() is some(first) {
+    <span class="chip raised">
+      {words.problem_title(line, first)}
+      if impact.raised.size > 1 { ", and {impact.raised.size - 1} more" }
+    </span>
+  }
+}
