@@ -1,10 +1,11 @@
 // A day is a plan worked out in full.
+import ./clock { Minute }
 import ./conflict { Conflict, collide }
 import ./connection { Outcome }
 import ./duty { Duty }
 import ./occupancy { Sighting, is_train_there }
 import ./plan { Plan }
-import ./service { Car }
+import ./service { Car, Service }
 import ./trip { Trip, fill_in }
 
 // The trips are in order of departure, and the conflicts and outcomes in order of time.
@@ -59,7 +60,11 @@ pub fn Day.trip(self, number: Size) -> Trip? { @trips.first_where(trip => trip.n
 
 pub fn Day.duty(self, car: Car) -> read Duty { @duties[Int(car)] }
 
-pub fn Day.has_car_for(self, trip: Trip) -> Bool { @duty(trip.car).works(trip.number) }
+// Returns the plan with a trip that takes this one's car straight back.
+pub fn Day.with_return_of(self, trip: Trip) -> Plan? {
+  start = try Minute.of(trip.last().arrival + @plan.line.turnaround)
+  @plan.with_new_service(Service(trip.car, trip.last().station, trip.first().station, start))
+}
 
 // Returns the opposing train that this one passes at a station.
 pub fn Day.passed_at(self, trip: Trip, station: Size) -> Trip? {

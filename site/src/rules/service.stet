@@ -80,3 +80,25 @@ pub fn Service.shifted(self, minutes: Int) -> Service? {
   for station, time in @typed { typed[station] = try Minute.of(time + minutes) }
   Service { ..self, typed }
 }
+
+fn Service.passes_through(self, station: Size) -> Bool {
+  min(@from, @to) < station < max(@from, @to)
+}
+
+// Cuts off the part before a station on the way, which the train then leaves at `time`.
+pub fn Service.starting_at(self, station: Size, time: Int) -> Service? {
+  if not @passes_through(station) { return none }
+  var typed = @typed.filter((other, _) => min(station, @to) <= other <= max(station, @to))
+  typed[station] = try Minute.of(time)
+  Service { ..self, from: station, typed }
+}
+
+// Cuts off the part after a station on the way. A departure that was typed there goes too, or it
+// would be taken for the arrival.
+pub fn Service.ending_at(self, station: Size) -> Service? {
+  if not @passes_through(station) { return none }
+  typed = @typed.filter(
+    (other, _) => other != station and min(@from, station) <= other <= max(@from, station)
+  )
+  Service { ..self, to: station, typed }
+}

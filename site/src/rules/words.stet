@@ -2,6 +2,7 @@
 import ./clock { show }
 import ./conflict { Conflict }
 import ./connection { Connection, Outcome, Ride }
+import ./day { Day }
 import ./duty
 import ./entry { Column }
 import ./line { Line }
@@ -9,6 +10,7 @@ import ./occupancy { Holder }
 import ./plan { Plan }
 import ./problem { Problem }
 import ./proposal { Remedy }
+import ./trip { Trip }
 
 // The D is for diesel railcar, as in any Japanese train number.
 pub fn train(number: Size) -> Text { "{number}D" }
@@ -97,4 +99,14 @@ pub fn verdict(line: Line, outcome: Outcome) -> Text {
 fn calling(journey: Connection, ride: Ride) -> Text {
   verb = if journey.kind.is_deadline { "arrives" } else { "leaves" }
   "{train(ride.number)} {verb} {show(ride.time)}"
+}
+
+// Gives the whole story of a cell, which only has room for one time.
+pub fn call_detail(day: Day, trip: Trip, station: Size) -> Text {
+  name = day.plan.line.name_of(station)
+  here = trip.call_at(station) else return "Type a time to extend it to {name}"
+  if station == trip.first().station { return "Leaves {name} {show(here.time)}" }
+  if station == trip.last().station { return "Reaches {name} {show(here.arrival)}" }
+  passing = day.passed_at(trip, station).map(other => ", passes {train(other.number)}") else ""
+  "{name} {show(here.arrival)} to {show(here.time)}{passing}"
 }

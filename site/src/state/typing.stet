@@ -16,6 +16,7 @@ pub live columns: List<Column> = timetable.today.trips.map(trip => Column.train(
   + [Column.blank(:down), Column.blank(:up)]
 
 pub live cursor: Cell? = if @last_visited is some(cell) and is_in_grid(cell) { cell } else { none }
+pub live train: Size? = if @cursor?.column is some(:train(number)) { number } else { none }
 
 pub live reading: Reading = if @draft is some(draft) { read_draft(draft) } else { :idle }
 

@@ -10,6 +10,7 @@ import ../state/preview
 import ../state/timetable
 import ../state/typing
 import ./cell { TimeCell }
+import ./train_bar { TrainBar }
 
 pub view Grid() {
   live tab_stop = typing.cursor else Cell { column: typing.columns[0], station: 0 }
@@ -55,6 +56,7 @@ pub view Grid() {
         </tfoot>
       </table>
     </div>
+    <TrainBar/>
   </section>
 }
 

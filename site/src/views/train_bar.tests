@@ -1,0 +1,70 @@
+import test_tabs { css, open_tab }
+import ../helpers { column, enter, impact }
+
+with test_tabs
+
+test "the bar gives a cell's arrival, and the train that's passed there" {
+  tab = open_tab("/")
+  tab.click("107D at Kawabata")
+  expect tab.texts(css(".train-bar p")) == ["107D Kawabata 12:27 to 12:33, passes 108D"]
+}
+
+test "each nudge moves all of a train's typed times" {
+  tab = open_tab("/")
+  tab.click("107D at Minase")
+  for button in ["−1 min", "+1 min", "+1 min", "+1 min"] { tab.click(button) }
+  expect column(tab, "107D") == "12:07 12:12 12:18 12:23 12:35 12:41 12:48 12:54 13:00"
+}
+
+test "a train can't be nudged out of the day, or cut down to nothing" {
+  tab = open_tab("/")
+  enter(tab, "101D at Minase", "400")
+  tab.click("101D at Minase")
+  expect ["−1 min", "Start here", "End here"].all(button => tab.is_disabled(button))
+}
+
+test "a car that turns back early has to start its next trip from there" {
+  tab = open_tab("/")
+  tab.click("107D at Kawabata")
+  tab.click("End here")
+  expect column(tab, "107D") == "12:05 12:10 12:16 12:21 12:27"
+  expect tab.is_visible("It leaves Okukiri at 13:40, but Car B can only leave from Kawabata.")
+  tab.click("110D at Kawabata")
+  tab.click("Start here")
+  expect column(tab, "110D") == "14:28 14:24 14:18 14:13 14:06"
+  expect tab.texts(css(".problem h3")) == ["104D and 103D conflict"]
+}
+
+test "a car that's left at a halt is in the other's way" {
+  tab = open_tab("/")
+  tab.click("115D at Nakahara")
+  tab.click("End here")
+  expect tab.texts(css(".problem h3"))[1..]
+    == ["116D and Car B (parked) conflict", "Car B doesn't get home"]
+}
+
+test "a return trip leaves as soon as the car has turned round" {
+  tab = open_tab("/")
+  tab.click("115D at Minase")
+  tab.click("Add return")
+  expect tab.value("118D at Okukiri") == "21:25" and tab.value("118D at Minase") == "22:13"
+}
+
+test "a train that's given to the other car needs that car to be there" {
+  tab = open_tab("/")
+  tab.click("116D at Minase")
+  tab.click("Use Car B")
+  expect tab.is_visible("It leaves Okukiri at 20:30, but Car B can only leave from Minase.")
+}
+
+test "Delete shows what it would lose first, and can be undone" {
+  tab = open_tab("/")
+  tab.click("115D at Minase")
+  tab.hover("Delete")
+  expect impact(tab)
+    == ["Preview", "Would lose: Last train from the city, 20:26", "Car B doesn't get home"]
+  tab.click("Delete")
+  expect not tab.is_visible("115D at Minase") and not tab.is_visible("Delete")
+  tab.click("Undo")
+  expect tab.value("115D at Minase") == "20:33"
+}
