@@ -3,6 +3,7 @@ import widgets/toasts
 import widgets/tooltips
 import ./state/timetable
 import ./views/connections { Connections }
+import ./views/diagram { Diagram }
 import ./views/grid { Grid }
 import ./views/impact_bar { ImpactBar }
 import ./views/masthead { Masthead }
@@ -26,7 +27,7 @@ view Page() {
   >
     <Masthead/>
     <main>
-      <div class="work"><Grid/></div>
+      <div class="work"><Grid/><Diagram/></div>
       <aside><Problems/><Connections/></aside>
     </main>
     <ImpactBar/>
