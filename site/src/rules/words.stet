@@ -70,13 +70,9 @@ fn period(found: Conflict) -> Text {
 pub fn remedy(line: Line, idea: Remedy) -> Text {
   match idea {
     :wait(number, call, until) => {
-      change = if call.is_typed {
-        "replaces your {show(call.time)}"
-      } else {
-        "+{until - call.time} min"
-      }
-
-      "Hold {train(number)} at {line.name_of(call.station)} until {show(until)} ({change})"
+      place = line.name_of(call.station)
+      hold = "Hold {train(number)} {until - call.time} min at {place}, to {show(until)}"
+      if call.is_typed { "{hold}, in place of your {show(call.time)}" } else { hold }
     }
     :let_fill_in(number, call) => "Let {train(number)} fill in as {show(call.earliest)}"
     :run_later(number, minutes) => "Run {train(number)} {minutes} min later"

@@ -3,8 +3,8 @@ import ../helpers { enter }
 
 with test_tabs
 
-const hold_103 = "Hold 103D at Sakurazaka until 7:49 (+7 min)"
-const hold_104 = "Hold 104D at Kawabata until 7:53 (+15 min)"
+const hold_103 = "Hold 103D 7 min at Sakurazaka, to 7:49"
+const hold_104 = "Hold 104D 15 min at Kawabata, to 7:53"
 
 fn proposed(text: Str) -> Text { css(".proposal strong", text: text) }
 
@@ -47,7 +47,7 @@ test "a wait says so if it replaces a typed time, or makes a later one impossibl
   tab = open_tab("/")
   enter(tab, "103D at Sakurazaka", "743")
   enter(tab, "103D at Kawabata", "755")
-  expect tab.is_visible("Hold 103D at Sakurazaka until 7:49 (replaces your 7:43)")
+  expect tab.is_visible("Hold 103D 6 min at Sakurazaka, to 7:49, in place of your 7:43")
   tab.click(css(".proposal small", text: "Then 103D is too fast to Kawabata"))
   expect tab.is_visible("You typed 7:55, but the earliest it can manage is 8:01.")
   tab.click(proposed("Let 103D fill in as 8:01"))
