@@ -1,6 +1,7 @@
 import widgets/shortcuts
 import widgets/toasts
 import widgets/tooltips
+import ./state/dragging
 import ./state/timetable
 import ./views/connections { Connections }
 import ./views/diagram { Diagram }
@@ -9,11 +10,12 @@ import ./views/impact_bar { ImpactBar }
 import ./views/masthead { Masthead }
 import ./views/problems { Problems }
 
-type Shortcut = undo | redo
+type Shortcut = undo | redo | cancel
 
 const commands = [
   shortcuts.Command { id: Shortcut.undo, label: "Undo", keys: "mod+z" },
   shortcuts.Command { id: Shortcut.redo, label: "Redo", keys: "mod+shift+z" },
+  shortcuts.Command { id: Shortcut.cancel, label: "Cancel a drag", keys: "escape" },
 ]
 
 view Page() {
@@ -23,6 +25,7 @@ view Page() {
     on.keydown={match @listener.press(event, commands) else return {
       :undo => timetable.step_back()
       :redo => timetable.step_forward()
+      :cancel => dragging.cancel()
     }}
   >
     <Masthead/>

@@ -3,12 +3,12 @@ import ../rules/day { Day }
 import ../rules/line { Line }
 import ../rules/trip { Trip }
 
-pub const width = 1080.0
 pub const left = 96.0
-pub const right = 1056.0
+const right_margin = 24.0
 const top = 32.0
 const usual_depth = 184.0
 const least_gap = 14.0
+const label_width = 40.0
 
 pub table Period | label: Str {
   whole          | "All day"
@@ -17,9 +17,9 @@ pub table Period | label: Str {
   evening        | "Evening"
 }
 
-pub data Chart { first_hour: Int, last_hour: Int, rows: List<F64> }
+pub data Chart { width: F64, first_hour: Int, last_hour: Int, rows: List<F64> }
 
-pub fn Chart.new(day: Day, period: Period) -> Chart {
+pub fn Chart.new(day: Day, period: Period, width: F64) -> Chart {
   times = day.trips.flat_map(trip => trip.calls.map(call => call.time))
     + day.outcomes.map(outcome => Int(outcome.connection.time))
   opens = min(6, (times.min() else (6 * 60)) / 60)
@@ -31,7 +31,7 @@ pub fn Chart.new(day: Day, period: Period) -> Chart {
     :evening => (15, closes)
   }
 
-  Chart { first_hour, last_hour, rows: rows_for(day.plan.line) }
+  Chart { width, first_hour, last_hour, rows: rows_for(day.plan.line) }
 }
 
 // Stations are spaced by running time, so far as their names have room.
@@ -47,7 +47,13 @@ fn rows_for(line: Line) -> List<F64> {
   rows
 }
 
-pub fn Chart.per_minute(self) -> F64 { (right - left) / F64((@last_hour - @first_hour) * 60) }
+pub fn Chart.span(self) -> F64 { @width - left - right_margin }
+
+pub fn Chart.per_minute(self) -> F64 { @span() / F64((@last_hour - @first_hour) * 60) }
+
+pub fn Chart.hours_between_labels(self) -> Int {
+  (label_width / (60.0 * @per_minute())).ceil().to_int_clamped(1, 24)
+}
 
 pub fn Chart.x(self, time: Int) -> F64 { left + F64(time - @first_hour * 60) * @per_minute() }
 

@@ -1,8 +1,7 @@
 header p { flex: 1 1 200px; margin: 0; font-size: 12px; color: var(--muted-foreground) }
 header .key { flex: none }
 .key b { margin-left: 10px; color: var(--good) }
-.scroller { overflow-x: auto }
-.diagram { display: block; width: 100%; min-width: 860px; user-select: none }
+.diagram { display: block; width: 100%; user-select: none; touch-action: pan-y pinch-zoom }
 polyline, .turn { fill: none; stroke-linejoin: round; stroke-linecap: round }
 
 .axis { font-size: 11px; fill: var(--muted-foreground) }
@@ -23,3 +22,8 @@ polyline, .turn { fill: none; stroke-linejoin: round; stroke-linecap: round }
 .rushed { stroke: var(--bad); stroke-width: 5 }
 .meet { fill: var(--paper); stroke: var(--good); stroke-width: 2 }
 .thread text { font-size: 9.5px; font-weight: 700; fill: var(--car); stroke: var(--paper); stroke-width: 2.5; paint-order: stroke }
+
+.handle { stroke: var(--car); stroke-opacity: 0; stroke-width: 12; cursor: ew-resize }
+.handle:hover { stroke-opacity: 0.15 }
+.meet, .thread text { pointer-events: none }
+.crowded .thread:not(.current) text { display: none }

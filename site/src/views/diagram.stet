@@ -6,10 +6,12 @@ import ../rules/duty { Duty }
 import ../rules/line { Line }
 import ../rules/trip { Trip }
 import ../rules/words
+import ../state/dragging
 import ../state/preview
+import ../state/screen
 import ../state/timetable
 import ../state/typing
-import ./chart { Chart, Period, left, right, width }
+import ./chart { Chart, Period, left }
 
 pub view Diagram() {
   var period = Period.whole
@@ -17,7 +19,7 @@ pub view Diagram() {
   <section class="panel" aria-label="Diagram">
     <header>
       <h2>"Diagram"</h2>
-      <p>"Lines may cross only at a passing station."</p>
+      <p>"Drag a train to move it. Lines may cross only at a passing station."</p>
       <p class="key"><b>"■"</b>" mainline train"<b>"▲"</b>" school bell"</p>
       <div class="segmented" role="group" aria-label="Hours to show">
         for choice in Period.all {
@@ -27,26 +29,31 @@ pub view Diagram() {
         }
       </div>
     </header>
-    <div class="scroller">
-      <Drawing chart={Chart(timetable.today, @period)} day={preview.shown}/>
-    </div>
+    <Drawing chart={Chart(timetable.today, @period, screen.picture_width)} day={preview.shown}/>
   </section>
 }
 
 view Drawing(chart: Chart, day: Day) {
   <svg
     class="diagram"
-    viewBox="0 0 {width} {chart.height()}"
+    class.crowded={chart.hours_between_labels() > 1}
+    viewBox="0 0 {chart.width} {chart.height()}"
     role="img"
     aria-label="Each train's place on the line through the day"
+    on.pointermove={dragging.move_to(
+      event.client_x,
+      chart.per_minute() * event.width / chart.width,
+    )}
+    on.pointerup={dragging.release()}
+    on.pointercancel={dragging.cancel()}
   >
     <Axes chart={chart} line={day.plan.line}/>
     // This inner picture crops whatever is outside the chosen hours.
     <svg
       x={left}
-      width={right - left}
+      width={chart.span()}
       height={chart.height()}
-      viewBox="{left} 0 {right - left} {chart.height()}"
+      viewBox="{left} 0 {chart.span()} {chart.height()}"
     >
       <Conflicts chart={chart} day={day}/>
       for duty in day.duties key duty.car { <Links chart={chart} duty={duty}/> }
@@ -66,12 +73,14 @@ view Axes(chart: Chart, line: Line) {
   for hour in chart.first_hour..=chart.last_hour {
     x = chart.x(hour * 60)
     <line class="hour" x1={x} x2={x} y1={chart.y(0)} y2={chart.y(line.last())}/>
-    <text class="axis" x={x} y="12" text-anchor="middle">{clock.show(hour * 60)}</text>
+    if hour % chart.hours_between_labels() == 0 {
+      <text class="axis" x={x} y="12" text-anchor="middle">{clock.show(hour * 60)}</text>
+    }
   }
   for position, station in line.stations key position {
     y = chart.y(position)
     <g class.passing={station.can_pass}>
-      <line class="level" x1={left} x2={right} y1={y} y2={y}/>
+      <line class="level" x1={left} x2={left + chart.span()} y1={y} y2={y}/>
       <text class="axis" x={left - 8.0} y={y + 4.0} text-anchor="end">{station.name}</text>
     </g>
   }
@@ -150,6 +159,13 @@ view Thread(chart: Chart, day: Day, trip: Trip) {
         />
       }
     }
+    // With both handlers, this keeps the pointer outside the picture. The moves bubble up.
+    <polyline
+      class="handle"
+      points={chart.points(trip)}
+      on.pointerdown={if event.button == 0 { dragging.grab(trip, event.client_x) }}
+      on.pointermove={}
+    />
     <text x={chart.x(start.time) - 2.0} y={label_y} text-anchor="end">
       {words.train(trip.number)}
     </text>

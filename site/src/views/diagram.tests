@@ -7,6 +7,7 @@ with test_tabs
 // stations are at y = 32, 50, 72, 90, 117, 139, 166, 188 and 215.
 test "trains, conflicts and links are drawn where their times say" {
   tab = open_tab("/")
+  tab.resize(1440, 900)
   tab.click("Morning")
   points = tab.attribute(css("#thread-103 .path"), "points") else ""
   expect points.starts_with("498.7,32 498.7,32 509.3,50 512.0,50 525.3,72 528.0,72")

@@ -7,6 +7,7 @@ p { margin: 0; font-size: 13px; line-height: 1.35; color: var(--muted-foreground
 
 .proposal {
   display: grid;
+  justify-content: stretch;
   gap: 1px;
   padding: 7px 10px;
   font-size: 13px;

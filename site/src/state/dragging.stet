@@ -1,0 +1,47 @@
+// A train that's being dragged along the diagram.
+import ../rules/entry { Cell }
+import ../rules/plan { Plan }
+import ../rules/trip { Trip }
+import ./preview
+import ./timetable
+import ./typing
+
+// A press has to move this many pixels before it counts as a drag.
+const slack = 4.0
+
+data Grip { number: Size, start_x: F64, revision: Int, minutes: Int? = none }
+
+var grip: Grip? = none
+
+// If the plan changes during a drag, as it does at Undo, the drag has no more effect.
+live moved: Plan? = if @grip is some(held)
+    and held.revision == timetable.revision
+    and held.minutes is some(minutes) {
+  timetable.today.plan.changing(held.number, it => it.shifted(minutes))
+} else {
+  none
+}
+
+pub fn grab(trip: Trip, x: F64) {
+  typing.leave()
+  typing.visit(Cell { column: :train(trip.number), station: trip.first().station })
+  @grip = Grip { number: trip.number, start_x: x, revision: timetable.revision }
+}
+
+pub fn move_to(x: F64, pixels_per_minute: F64) {
+  held = @grip else return
+  if held.minutes is none and (x - held.start_x).abs() < slack { return }
+  minutes = ((x - held.start_x) / pixels_per_minute).round().to_int() else return
+  @grip = Grip { ..held, minutes }
+  preview.offer(@moved)
+}
+
+pub fn release() {
+  if copy @moved is some(next) { timetable.commit(next) }
+  cancel()
+}
+
+pub fn cancel() {
+  @grip = none
+  preview.withdraw()
+}

@@ -1,0 +1,17 @@
+// These two follow app.css.
+const sidebar_appears_at = 1000
+const sidebar_with_gaps = 356
+
+var window_width = Window.size().0
+
+task follow_window {
+  loop {
+    await Window.wait_for(["resize"])
+    @window_width = Window.size().0
+  }
+}
+
+live room = @window_width - if @window_width >= sidebar_appears_at { sidebar_with_gaps } else { 0 }
+
+// On a small screen the pictures are drawn narrower, since shrinking would make their text tiny.
+pub live picture_width = F64(@room.clamp(400, 1080))
