@@ -9,6 +9,7 @@ import ./views/grid { Grid }
 import ./views/impact_bar { ImpactBar }
 import ./views/masthead { Masthead }
 import ./views/problems { Problems }
+import ./views/valley { Valley }
 
 type Shortcut = undo | redo | cancel
 
@@ -30,7 +31,7 @@ view Page() {
   >
     <Masthead/>
     <main>
-      <div class="work"><Grid/><Diagram/></div>
+      <div class="work"><Valley/><Grid/><Diagram/></div>
       <aside><Problems/><Connections/></aside>
     </main>
     <ImpactBar/>

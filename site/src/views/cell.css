@@ -13,7 +13,7 @@ input {
   display: block;
   width: 0;
   min-width: 100%;
-  height: 28px;
+  height: 26px;
   min-height: 0;
   padding: 0 8px 0 0;
   font: inherit;

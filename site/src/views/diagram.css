@@ -10,6 +10,7 @@ polyline, .turn { fill: none; stroke-linejoin: round; stroke-linecap: round }
 .passing .level { stroke: var(--rail); stroke-dasharray: none }
 .passing .axis { font-weight: 700; fill: var(--foreground) }
 
+.now { stroke: var(--good); opacity: 0.5 }
 .overlap { fill: var(--bad); fill-opacity: 0.35; stroke: var(--bad); stroke-opacity: 0.22; stroke-width: 12; stroke-linejoin: round }
 .turn { stroke: var(--car); opacity: 0.55 }
 .target { fill: var(--good) }

@@ -7,6 +7,7 @@ import ../rules/line { Line }
 import ../rules/trip { Trip }
 import ../rules/words
 import ../state/dragging
+import ../state/playback
 import ../state/preview
 import ../state/screen
 import ../state/timetable
@@ -55,6 +56,7 @@ view Drawing(chart: Chart, day: Day) {
       height={chart.height()}
       viewBox="{left} 0 {chart.span()} {chart.height()}"
     >
+      <Now chart={chart}/>
       <Conflicts chart={chart} day={day}/>
       for duty in day.duties key duty.car { <Links chart={chart} duty={duty}/> }
       for outcome in day.outcomes { <Target chart={chart} outcome={outcome}/> }
@@ -84,6 +86,12 @@ view Axes(chart: Chart, line: Line) {
       <text class="axis" x={left - 8.0} y={y + 4.0} text-anchor="end">{station.name}</text>
     </g>
   }
+}
+
+view Now(chart: Chart) {
+  x = chart.x(playback.minute)
+
+  <line class="now" x1={x} x2={x} y1="17" y2={chart.height()}/>
 }
 
 view Conflicts(chart: Chart, day: Day) {
