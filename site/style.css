@@ -48,3 +48,5 @@ html, body { background: var(--desk) }
 /* The impact bar lies along the bottom of the window. */
 html { scroll-padding-bottom: 80px }
 .toasts { --toasts-inset: auto 1rem 4rem auto }
+
+.pairs { display: grid; grid-template-columns: repeat(2, minmax(0, 1fr)); gap: 12px }

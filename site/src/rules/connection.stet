@@ -78,7 +78,7 @@ pub fn Connection.judge(self, planned: [Trip], running: [Trip]) -> Verdict {
   :missed(nearest)
 }
 
-pub data Outcome { key id: Int, connection: Connection, verdict: Verdict }
+pub data Outcome { key id: Size, connection: Connection, verdict: Verdict }
 
 pub fn Outcome.is_kept(self) -> Bool { @verdict is :kept(_) }
 

@@ -53,3 +53,15 @@ pub fn Plan.with_new_service(self, service: Service) -> Plan {
 pub fn Plan.changing(self, number: Size, change: fn(Service) -> Service?) -> Plan? {
   @with_service(number, try change(try @services.get(number)))
 }
+
+pub fn Plan.with_connection(self, id: Size, journey: Connection) -> Plan {
+  var connections = @connections
+  connections[id] = journey
+  Plan { ..self, connections }
+}
+
+pub fn Plan.without_connection(self, id: Size) -> Plan {
+  Plan { ..self, connections: @connections.filter((other, _) => other != id) }
+}
+
+pub fn Plan.free_connection_id(self) -> Size { (@connections.keys().max() else 0) + 1 }

@@ -1,7 +1,7 @@
 // The names and sentences that the page uses.
 import ./clock { show }
 import ./conflict { Conflict }
-import ./connection { Connection, Outcome, Ride }
+import ./connection { Connection, Kind, Outcome, Ride }
 import ./day { Day }
 import ./duty
 import ./entry { Column }
@@ -105,4 +105,18 @@ pub fn call_detail(day: Day, trip: Trip, station: Size) -> Text {
   if station == trip.last().station { return "Reaches {name} {show(here.arrival)}" }
   passing = day.passed_at(trip, station).map(other => ", passes {train(other.number)}") else ""
   "{name} {show(here.arrival)} to {show(here.time)}{passing}"
+}
+
+pub table kind(journey: Kind) -> Str {
+  :to_mainline   => "Catch a mainline train"
+  :from_mainline => "Come off a mainline train"
+  :to_school     => "Get to school"
+  :from_school   => "Go home from school"
+}
+
+pub table time_label(journey: Kind) -> Str {
+  :to_mainline   => "It leaves at"
+  :from_mainline => "It arrives at"
+  :to_school     => "School starts at"
+  :from_school   => "School ends at"
 }

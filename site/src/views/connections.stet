@@ -3,8 +3,11 @@ import ../rules/clock
 import ../rules/connection { Outcome }
 import ../rules/words
 import ../state/preview
+import ../state/timetable
+import ./connection_dialog { ConnectionDialog }
 
 pub view Connections() {
+  var editing: Size? = none
   live outcomes = preview.shown.outcomes
   live kept = @outcomes.count(outcome => outcome.is_kept())
 
@@ -18,15 +21,36 @@ pub view Connections() {
       >
         "{@kept} of {@outcomes.size} kept"
       </span>
+      <button
+        class="ghost icon small add"
+        aria-label="Add a connection"
+        data-tip="Add a connection"
+        on.click={@editing = timetable.today.plan.free_connection_id()}
+      >
+        <Icon name={icons.plus}/>
+      </button>
     </header>
+    if @outcomes.is_empty() {
+      <p>"Add the mainline trains and school bells that people depend on."</p>
+    }
     <ul>
-      for outcome in @outcomes { <li><ConnectionRow outcome={outcome}/></li> }
+      for outcome in @outcomes {
+        <li><ConnectionRow outcome={outcome} on.click={@editing = outcome.id}/></li>
+      }
     </ul>
   </section>
+  if @editing is some(id) {
+    <ConnectionDialog
+      key={timetable.revision}
+      plan={timetable.today.plan}
+      id={id}
+      on.close={@editing = none}
+    />
+  }
 }
 
-view ConnectionRow(outcome: Outcome) {
-  <div class="connection" class.missed={not outcome.is_kept()}>
+view ConnectionRow(outcome: Outcome, ...button) {
+  <button class="plain connection" class.missed={not outcome.is_kept()} ...>
     <Icon
       name={
         if outcome.connection.kind.is_school { icons.graduation_cap } else { icons.train_front }
@@ -42,5 +66,5 @@ view ConnectionRow(outcome: Outcome) {
         if outcome.is_kept() { "Kept" } else { "Missed" }
       </span>
     </span>
-  </div>
+  </button>
 }

@@ -1,0 +1,33 @@
+import test_tabs { css, open_tab }
+
+with test_tabs
+
+test "a connection is judged as it's entered, and can't be saved half done" {
+  tab = open_tab("/")
+  tab.click("Add a connection")
+  tab.type("Name", "Club night")
+  tab.type("People need to", "Go home from school")
+  expect tab.is_disabled("Save")
+  tab.type("School ends at", "1830")
+  tab.type("From", "Minase")
+  expect tab.is_disabled("Save")
+  tab.type("From", "Sakurazaka")
+  expect tab.is_visible("Kept: 114D leaves 18:40, 7 min to spare")
+  tab.click("Save")
+  expect tab.is_visible("11 of 11 kept") and tab.is_visible("18:30 Club night")
+}
+
+test "a connection can be changed, left alone or removed" {
+  tab = open_tab("/")
+  tab.click(css(".connection b", text: "8:09"))
+  tab.type("Minutes to walk", "10")
+  tab.click("Cancel")
+  expect tab.is_visible("10 of 10 kept")
+  tab.click(css(".connection b", text: "8:09"))
+  tab.type("It leaves at", "802")
+  tab.press("enter")
+  expect tab.texts(css(".missed small")) == ["104D arrives 8:00, 1 min too late"]
+  tab.click(css(".missed"))
+  tab.click("Remove")
+  expect tab.is_visible("9 of 9 kept")
+}
