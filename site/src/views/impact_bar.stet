@@ -20,10 +20,10 @@ pub view ImpactBar() {
       <span>{refusal.message}</span>
     } else if preview.is_trying {
       <strong>"Preview"</strong>
-      <Effects impact={Impact(timetable.today, preview.shown)} is_done={false}/>
+      <Effects before={timetable.today} after={preview.shown} is_done={false}/>
     } else if timetable.latest is some(latest) {
       <strong>{step_label(latest.step)}</strong>
-      <Effects impact={Impact(Day(latest.before), timetable.today)} is_done={true}/>
+      <Effects before={Day(latest.before)} after={timetable.today} is_done={true}/>
     } else {
       <strong>"Try it"</strong>
       <span>"Type a time such as 705 in any cell. What that would lose shows here."</span>
@@ -31,8 +31,8 @@ pub view ImpactBar() {
   </div>
 }
 
-view Effects(impact: Impact, is_done: Bool) {
-  line = timetable.today.plan.line
+pub view Effects(before: Day, after: Day, is_done: Bool) {
+  impact = Impact(before, after)
   (lose, restore, solve) = if is_done {
     ("Lost", "Restored", "Solved")
   } else {
@@ -53,7 +53,7 @@ view Effects(impact: Impact, is_done: Bool) {
   }
   if impact.raised.first() is some(first) {
     <span class="chip raised">
-      {words.problem_title(line, first)}
+      {words.problem_title(after.plan.line, first)}
       if impact.raised.size > 1 { ", and {impact.raised.size - 1} more" }
     </span>
   }

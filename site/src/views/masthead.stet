@@ -1,7 +1,10 @@
 import icons { Icon }
 import ../state/timetable
+import ./line_dialog { LineDialog }
 
 pub view Masthead() {
+  var is_editing_line = false
+
   <header class="masthead dark">
     <h1>{timetable.today.plan.line.name}</h1>
     <p class="wide-only">"One track, two cars"</p>
@@ -24,6 +27,14 @@ pub view Masthead() {
       >
         <Icon name={icons.redo_2}/>
       </button>
+      <button class="ghost" on.click={@is_editing_line = true}>
+        <Icon name={icons.train_track}/>"Stations"
+      </button>
     </div>
   </header>
+
+  // The form starts again if another tab changes the plan, since its rows would be out of date.
+  if @is_editing_line {
+    <LineDialog key={timetable.revision} day={timetable.today} on.close={@is_editing_line = false}/>
+  }
 }

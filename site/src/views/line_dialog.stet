@@ -1,0 +1,142 @@
+import icons { Icon }
+import extra/data_table
+import widgets/dialog
+import ../rules/day { Day }
+import ../rules/line_form { LineForm, Row }
+import ../rules/plan { Plan }
+import ../state/timetable
+import ./impact_bar { Effects }
+
+pub view LineDialog(day: Day, on.close) {
+  var draft = LineForm(day.plan)
+  live edited = @draft.applied_to(day.plan)
+
+  fn save() {
+    timetable.commit(@edited else return)
+    on.close()
+  }
+
+  <dialog.AlertDialog class="line-dialog" aria-label="Edit the line" on.close={on.close()}>
+    <form on.submit={save()}>
+      <h2>"Edit the line"</h2>
+      <div class="settings">
+        <label>"Name" <input value={edit @draft.name}/></label>
+        <label>
+          "Minutes to turn round" <input inputmode="numeric" value={edit @draft.turnaround}/>
+        </label>
+        <HomeSelect label="Car A overnight" rows={@draft.rows} home={edit @draft.home_a}/>
+        <HomeSelect label="Car B overnight" rows={@draft.rows} home={edit @draft.home_b}/>
+      </div>
+      <Stations plan={day.plan} draft={edit @draft}/>
+      <small class="muted">
+        "Run is the minutes from the station above. A station can't be removed while a typed time, a train's end, a connection or a car depends on it."
+      </small>
+      <div class="effects" role="status">
+        if @edited is some(next) {
+          <Effects before={day} after={Day(next)} is_done={false}/>
+        } else {
+          <span class="danger">
+            "Give everything a name. Runs take 1 to 240 minutes, and the others 0 to 240."
+          </span>
+        }
+      </div>
+      <footer>
+        <button type="button" on.click={on.close()}>"Cancel"</button>
+        <button class="primary" disabled={@edited is none}>"Save"</button>
+      </footer>
+    </form>
+  </dialog.AlertDialog>
+}
+
+view HomeSelect(label: Str, rows: [Row], edit home: Size) {
+  <label>
+    {label}
+    <select value={edit @home}>
+      for row in rows { <option value={row.id}>{row.name}</option> }
+    </select>
+  </label>
+}
+
+view Stations(plan: Plan, edit draft: LineForm) {
+  live columns = [
+    data_table.column("name", "Station", sortable: false),
+    data_table.column("run", "Run", sortable: false),
+    data_table.column("stop", "Stop", sortable: false),
+    data_table.column("can_pass", "Passing", sortable: false),
+    data_table.actions_column("Add or remove", width: 84),
+  ]
+  live table = data_table.table(@draft.rows, row => "{row.id}", @columns, is_paged: false)
+
+  <data_table.Table
+    class="stations"
+    table={@table}
+    label="Stations"
+    cards={false}
+    style.max-height="52vh"
+  >
+    view cell(row, field) {
+      position = @draft.position_of(row.id) else return
+      if field == "actions" {
+        <RowButtons
+          position={position}
+          can_remove={@draft.can_remove(plan, row.id)}
+          draft={edit @draft}
+        />
+      } else {
+        <StationField position={position} field={field} row={edit @draft.rows[position]}/>
+      }
+    }
+  </data_table.Table>
+}
+
+view StationField(position: Size, field: Str, edit row: Row) {
+  station = "station {position + 1}"
+
+  match field {
+    "name" => <input
+      aria-label="Name of {station}"
+      autofocus={@row.name.is_empty()}
+      value={edit @row.name}
+    />
+    "run" if position > 0 => <input
+      class="minutes"
+      aria-label="Run to {station}"
+      inputmode="numeric"
+      value={edit @row.run}
+    />
+    "stop" => <input
+      class="minutes"
+      aria-label="Stop at {station}"
+      inputmode="numeric"
+      value={edit @row.stop}
+    />
+    "can_pass" => <input
+      type="checkbox"
+      aria-label="Passing at {station}"
+      checked={edit @row.can_pass}
+    />
+    else => {}
+  }
+}
+
+view RowButtons(position: Size, can_remove: Bool, edit draft: LineForm) {
+  <button
+    type="button"
+    class="ghost icon small"
+    aria-label="Add after station {position + 1}"
+    data-tip="Add a station below"
+    on.click={@draft.add_after(position)}
+  >
+    <Icon name={icons.plus}/>
+  </button>
+  <button
+    type="button"
+    class="ghost icon small"
+    aria-label="Remove station {position + 1}"
+    data-tip="Remove"
+    disabled={not can_remove}
+    on.click={@draft.remove(position)}
+  >
+    <Icon name={icons.trash}/>
+  </button>
+}
