@@ -50,3 +50,11 @@ html { scroll-padding-bottom: 80px }
 .toasts { --toasts-inset: auto 1rem 4rem auto }
 
 .pairs { display: grid; grid-template-columns: repeat(2, minmax(0, 1fr)); gap: 12px }
+
+@page { size: landscape; margin: 8mm }
+
+@media print {
+  html, body { background: none }
+  .panel { break-inside: avoid; print-color-adjust: exact }
+  .valley, .impact, .buttons, .train-bar, .segmented, .proposal, .add, .now { display: none !important }
+}

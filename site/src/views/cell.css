@@ -51,3 +51,8 @@ input:focus { outline: 2px solid var(--primary-text); outline-offset: -2px }
   td { min-width: 64px; font-size: 16px }
   input { height: 36px }
 }
+
+@media print {
+  td { min-width: 30px; font-size: 10px }
+  input { height: 22px; padding-right: 3px }
+}

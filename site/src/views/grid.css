@@ -54,3 +54,7 @@ tfoot th, tfoot td { border-top: 1px solid var(--rule) }
 .clash, .fast { padding: 1px 5px; border-radius: 3px }
 .clash { color: var(--bad); background: var(--bad-wash) }
 .fast { color: var(--paper); background: var(--bad) }
+
+@media print {
+  .train, .train strong, .train small, .next, .next small { font-size: 9px; white-space: normal }
+}

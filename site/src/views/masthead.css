@@ -11,3 +11,7 @@
 .masthead h1 { margin: 0; font-size: 23px }
 .masthead p { margin: 0; color: #bcd2c4 }
 .buttons { display: flex; gap: 2px; margin-left: auto }
+
+@media print {
+  .masthead, .masthead p { color: black; background: none }
+}

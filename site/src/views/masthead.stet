@@ -1,5 +1,6 @@
 import icons { Icon }
 import ../state/timetable
+import ./file_menu { FileMenu }
 import ./line_dialog { LineDialog }
 
 pub view Masthead() {
@@ -30,6 +31,7 @@ pub view Masthead() {
       <button class="ghost" on.click={@is_editing_line = true}>
         <Icon name={icons.train_track}/>"Stations"
       </button>
+      <FileMenu/>
     </div>
   </header>
 

@@ -1,0 +1,48 @@
+import test_tabs { BrowserTab, css, open_tab }
+import ../helpers { enter }
+
+with test_tabs
+
+fn choose(tab: BrowserTab, item: Str) {
+  tab.click("File")
+  tab.click(item)
+}
+
+fn open_text(tab: BrowserTab, text: Str) {
+  tab.add_file("plan.json", "application/json", text.bytes)
+  tab.type(css("#plan-file"), "plan.json")
+}
+
+test "a saved file brings the timetable back" {
+  tab = open_tab("/")
+  enter(tab, "103D at Sakurazaka", "749")
+  choose(tab, "Save as a file")
+  choose(tab, "Restore the sample")
+  expect tab.value("103D at Sakurazaka") == "7:42"
+  open_text(tab, tab.downloads()[0].text())
+  expect tab.value("103D at Sakurazaka") == "7:49"
+}
+
+test "a damaged file is refused" {
+  good = json.encode(sample.plan())
+  tab = open_tab("/")
+  open_text(
+    tab,
+    each("", "[]", good.replace(`"to":8`, `"to":9`), good.replace(`"from":8`, `"from":7`)),
+  )
+  expect tab.is_visible("That isn't a timetable that this page can read.")
+    and tab.is_disabled("Undo")
+}
+
+test "a timetable can be begun from nothing" {
+  tab = open_tab("/")
+  choose(tab, "Clear trains and connections")
+  expect tab.count(css("th.train strong")) == 0 and tab.is_visible("0 of 0 kept")
+  enter(tab, "New down train at Minase", "600")
+  expect tab.is_visible("It ends the day at Okukiri, but starts the next at Minase.")
+  tab.click(css(".proposal strong", text: "Add a trip from Okukiri to Minase at 6:52"))
+  expect tab.is_visible("All clear")
+  choose(tab, "Copy for a spreadsheet")
+  copied = tab.copied() else ""
+  expect copied.lines()[..3] == ["Train\t101D\t102D", "Car\tA\tA", "Minase\t6:00\t7:40"]
+}
