@@ -31,7 +31,16 @@ view Page() {
   >
     <Masthead/>
     <main>
-      <div class="work"><Valley/><Grid/><Diagram/></div>
+      <div class="work">
+        if timetable.is_unreadable {
+          <p class="alert warning" role="alert">
+            "Your saved timetable couldn't be read, so this is the sample."
+          </p>
+        }
+        <Valley/>
+        <Grid/>
+        <Diagram/>
+      </div>
       <aside><Problems/><Connections/></aside>
     </main>
     <ImpactBar/>

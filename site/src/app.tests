@@ -21,3 +21,10 @@ test "random use never makes the page panic" {
   set_time_limit(120s)
   open_tab("/").run_random_steps(150)
 }
+
+test "the page says so if it can't read what was saved" {
+  tab = open_tab("/")
+  tab.store(:local, "plan", "damaged")
+  tab.reload()
+  expect tab.is_visible("Your saved timetable couldn't be read, so this is the sample.")
+}

@@ -15,6 +15,7 @@ pub var revision = 0
 pub var latest: Latest? = none
 
 pub live today = Day(@saved.value)
+pub live is_unreadable = @saved.is_unreadable
 pub live can_undo = @history.can_undo()
 pub live can_redo = @history.can_redo()
 

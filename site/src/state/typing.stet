@@ -5,11 +5,18 @@ import ../rules/entry { Cell, Column, Refusal }
 import ../rules/plan { Plan }
 import ./timetable
 
-pub data Draft { cell: Cell, text: Text }
+pub data Draft { cell: Cell, text: Text, revision: Int }
 pub type Reading = idle | accepted(Plan) | refused(Refusal)
 
 var last_visited: Cell? = none
-pub var draft: Draft? = none
+var last_typed: Draft? = none
+
+// A draft lapses if another tab changes the plan, since its cell may have moved or gone.
+pub live draft: Draft? = if @last_typed?.revision == timetable.revision {
+  @last_typed
+} else {
+  none
+}
 
 // The columns follow the saved plan, so they don't change places during a preview.
 pub live columns: List<Column> = timetable.today.trips.map(trip => Column.train(trip.number))
@@ -46,9 +53,11 @@ pub fn go_to(cell: Cell) {
   Window.focus(id_of(cell))
 }
 
-pub fn write(cell: Cell, text: Str) { @draft = Draft { cell, text } }
+pub fn write(cell: Cell, text: Str) {
+  @last_typed = Draft { cell, text, revision: timetable.revision }
+}
 
-pub fn cancel() { @draft = none }
+pub fn cancel() { @last_typed = none }
 
 // Saves the draft. If it's refused, it stays to be corrected, and this returns false.
 fn keep() -> Bool {

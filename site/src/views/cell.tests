@@ -1,5 +1,8 @@
+import json
 import test_tabs { css, open_tab }
 import ../helpers { column, enter }
+import ../rules/fixtures { short_line }
+import ../rules/plan { Plan }
 
 with test_tabs
 
@@ -86,4 +89,13 @@ test "Undo can't erase what another tab did" {
   enter(other, "105D at Minase", "921")
   expect one.value("105D at Minase") == "9:21" and column(other, "103D") == with_wait
   expect one.is_disabled("Undo")
+}
+
+test "typing is dropped if another tab takes its station away" {
+  tab = open_tab("/")
+  tab.type("New up train at Okukiri", "2200")
+  shorter = Plan { line: short_line, home_a: 0, home_b: 0, services: Map(), connections: Map() }
+  tab.store(:local, "plan", json.encode(shorter))
+  enter(tab, "New down train at Aki", "600")
+  expect tab.texts(css("th.train strong")) == ["101D"]
 }

@@ -29,6 +29,7 @@ pub view FileMenu() {
   <input
     type="file"
     id="plan-file"
+    aria-label="File to open"
     accept=".json"
     hidden
     key={@files_opened}

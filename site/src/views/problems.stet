@@ -36,7 +36,10 @@ view ProblemCard(problem: Problem) {
       <Icon name={icons.triangle_alert}/>{words.problem_title(timetable.today.plan.line, problem)}
     </h3>
     <p>{words.problem_detail(timetable.today.plan, problem)}</p>
-    for i, proposal in @proposals key i { <ProposalButton proposal={proposal}/> }
+    // With this key, a button that's half pressed can't turn into a different proposal.
+    for proposal in @proposals key words.remedy(timetable.today.plan.line, proposal.remedy) {
+      <ProposalButton proposal={proposal}/>
+    }
     if @proposals.is_empty() { <p>"There's no quick fix for this one."</p> }
   </article>
 }

@@ -64,3 +64,19 @@ test "a trip has no car until its car has arrived and turned round" {
   tab.hover(css("h1"))
   expect tab.count(css(".no-car")) == 0
 }
+
+test "a double click takes one proposal, and not the next that slides under it" {
+  tab = open_tab("/")
+  enter(tab, "105D at Minase", "925")
+  tab.double_click(proposed(hold_103))
+  expect tab.texts(css(".problem h3")) == ["105D and 106D conflict"]
+}
+
+test "a click doesn't take a different proposal that the typing before it has put in its place" {
+  tab = open_tab("/")
+  tab.type("101D at Minase", "558")
+  tab.point_at(proposed(hold_103), 20.0, 8.0)
+  tab.pointer_down()
+  tab.pointer_up()
+  expect tab.texts(css(".problem h3")) == ["102D and 101D conflict", "104D and 103D conflict"]
+}

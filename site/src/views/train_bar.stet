@@ -29,8 +29,8 @@ view Actions(plan: Plan, trip: Trip, station: Size) {
   number = trip.number
 
   <div class="actions" role="group" aria-label="Change {words.train(number)}">
-    <Action next={plan.changing(number, it => it.shifted(-1))} label="−1 min"/>
-    <Action next={plan.changing(number, it => it.shifted(1))} label="+1 min"/>
+    <Action next={plan.changing(number, it => it.shifted(-1))} label="−1 min" repeats/>
+    <Action next={plan.changing(number, it => it.shifted(1))} label="+1 min" repeats/>
     <Action
       next={plan.changing(number, it => Service { ..it, car: it.car.other() })}
       label="Use Car {trip.car.other().letter}"
@@ -45,6 +45,6 @@ view Actions(plan: Plan, trip: Trip, station: Size) {
   </div>
 }
 
-view Action(next: Plan?, label: Str) {
-  <EditButton class="small" next={next}>{label}</EditButton>
+view Action(next: Plan?, label: Str, repeats: Bool = false) {
+  <EditButton class="small" next={next} repeats={repeats}>{label}</EditButton>
 }
