@@ -3,6 +3,7 @@ import ./conflict { Conflict }
 import ./connection { Outcome }
 import ./day { Day }
 import ./duty { Stranded }
+import ./entry { Cell }
 import ./service { Car }
 import ./trip { Call, Trip }
 
@@ -43,12 +44,25 @@ fn too_fast_in(trip: Trip) -> List<Problem> {
   trip.calls.filter(call => call.is_too_fast()).map(call => Problem.too_fast(trip.number, call))
 }
 
-fn Problem.time(self) -> Int {
+pub fn Problem.time(self) -> Int {
   match self {
     :conflict(found) => found.from()
     :too_fast(_, call) => call.time
     :no_car(left) => left.trip.first().time
     :away(_, _) => duty.tomorrow
+  }
+}
+
+// Returns the cell to look at, if the problem is about a train.
+pub fn Problem.cell(self) -> Cell? {
+  match self {
+    :conflict(found) => {
+      :train(number) = found.first.holder else return none
+      Cell { column: :train(number), station: found.section() }
+    }
+    :too_fast(number, call) => Cell { column: :train(number), station: call.station }
+    :no_car(left) => Cell { column: :train(left.trip.number), station: left.trip.first().station }
+    :away(_, _) => none
   }
 }
 

@@ -1,5 +1,8 @@
 .problems { max-height: 460px; overflow-y: auto }
 .problem, .all-clear { display: grid; gap: 6px; padding: 10px 14px 12px; border-top: 1px solid var(--rule) }
+.problem { position: relative }
+.problem h3 { padding-right: 40px }
+.show { position: absolute; top: 10px; right: 14px; font-size: 12px }
 
 h3 { display: flex; align-items: center; gap: 6px; margin: 0; font: 700 14px var(--font-sans); color: var(--bad) }
 .all-clear h3 { color: var(--good) }

@@ -1,9 +1,12 @@
 // This lists the saved plan's problems, so it holds still while a proposal is previewed.
 import icons { Icon }
+import ../rules/entry { Cell }
 import ../rules/problem { Problem, problems_of }
 import ../rules/proposal { Proposal, proposals_for }
 import ../rules/words
+import ../state/playback
 import ../state/timetable
+import ../state/typing
 import ./edit_button { EditButton }
 
 pub view Problems() {
@@ -35,6 +38,9 @@ view ProblemCard(problem: Problem) {
     <h3>
       <Icon name={icons.triangle_alert}/>{words.problem_title(timetable.today.plan.line, problem)}
     </h3>
+    if problem.cell() is some(cell) {
+      <button class="link show" on.click={show(cell, problem.time())}>"Show"</button>
+    }
     <p>{words.problem_detail(timetable.today.plan, problem)}</p>
     // With this key, a button that's half pressed can't turn into a different proposal.
     for proposal in @proposals key words.remedy(timetable.today.plan.line, proposal.remedy) {
@@ -44,6 +50,11 @@ view ProblemCard(problem: Problem) {
   </article>
 }
 
+fn show(cell: Cell, time: Int) {
+  typing.go_to(cell)
+  playback.set(time)
+}
+
 view ProposalButton(proposal: Proposal) {
   live line = timetable.today.plan.line
 
@@ -51,6 +62,9 @@ view ProposalButton(proposal: Proposal) {
     <strong>{words.remedy(@line, proposal.remedy)}</strong>
     if proposal.impact.lost.is_empty() { <small class="good">"Loses no connections"</small> }
     for lost in proposal.impact.lost { <small>"Loses: {lost.connection.name}"</small> }
+    for gained in proposal.impact.gained {
+      <small class="good">"Restores: {gained.connection.name}"</small>
+    }
     for i, raised in proposal.impact.raised key i {
       <small>"Then {words.problem_title(@line, raised)}"</small>
     }

@@ -1,4 +1,4 @@
-import test_tabs { css, open_tab }
+import test_tabs { css, open_tab, role }
 import ../helpers { enter }
 
 with test_tabs
@@ -79,4 +79,13 @@ test "a click doesn't take a different proposal that the typing before it has pu
   tab.pointer_down()
   tab.pointer_up()
   expect tab.texts(css(".problem h3")) == ["102D and 101D conflict", "104D and 103D conflict"]
+}
+
+test "Show goes to a problem's cell and its moment, and a proposal says what it restores" {
+  tab = open_tab("/")
+  enter(tab, "115D at Minase", "2034")
+  tab.click("Show")
+  expect tab.is_focused("104D at Sakurazaka") and tab.texts(role(:timer)) == ["7:42"]
+  enter(tab, "115D at Takimi", "2110")
+  expect tab.is_visible("Restores: Last train from the city")
 }
