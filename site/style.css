@@ -12,7 +12,7 @@
   --shade: light-dark(#f3f1e6, #29302c);
   --rule: light-dark(#ddd8c8, #3a423d);
   --rail: light-dark(#77806f, #93a095);
-  --forest: light-dark(#173f33, #12291f);
+  --forest: #12291f;
   --car-a: light-dark(#1c62b3, #7db4f5);
   --car-b: light-dark(#986000, #f0b94a);
   --bad: light-dark(#c2261d, #ff8f85);

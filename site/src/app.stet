@@ -23,6 +23,7 @@ view Page() {
   var listener = shortcuts.Listener()
 
   <div
+    class="page"
     on.keydown={match @listener.press(event, commands) else return {
       :undo => timetable.step_back()
       :redo => timetable.step_forward()

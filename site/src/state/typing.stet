@@ -1,6 +1,5 @@
 // The grid's current cell, and what's being typed in it.
 import extra/data_table/cells
-import widgets/toasts
 import ../rules/entry { Cell, Column, Refusal }
 import ../rules/plan { Plan }
 import ./timetable
@@ -8,6 +7,9 @@ import ./timetable
 pub data Draft { cell: Cell, text: Text, revision: Int }
 pub type Reading = idle | accepted(Plan) | refused(Refusal)
 
+data Rejection { refusal: Refusal, revision: Int }
+
+var last_rejection: Rejection? = none
 var last_visited: Cell? = none
 var last_typed: Draft? = none
 
@@ -26,6 +28,13 @@ pub live cursor: Cell? = if @last_visited is some(cell) and is_in_grid(cell) { c
 pub live train: Size? = if @cursor?.column is some(:train(number)) { number } else { none }
 
 pub live reading: Reading = if @draft is some(draft) { read_draft(draft) } else { :idle }
+
+// This is why the latest entry wasn't saved, until something else is typed or changed.
+pub live rejected: Refusal? = if @last_rejection is some(it) and it.revision == timetable.revision {
+  it.refusal
+} else {
+  none
+}
 
 fn is_in_grid(cell: Cell) -> Bool {
   @columns.has(cell.column) and cell.station <= timetable.today.plan.line.last()
@@ -54,6 +63,7 @@ pub fn go_to(cell: Cell) {
 }
 
 pub fn write(cell: Cell, text: Str) {
+  @last_rejection = none
   @last_typed = Draft { cell, text, revision: timetable.revision }
 }
 
@@ -64,7 +74,7 @@ fn keep() -> Bool {
   match copy @reading {
     :idle => {}
     :refused(refusal) => {
-      toasts.show("Nothing was changed. {refusal.message}")
+      @last_rejection = Rejection { refusal, revision: timetable.revision }
       return false
     }
     :accepted(next) => {

@@ -29,6 +29,7 @@ input {
 
 input:hover { background: color-mix(in srgb, currentColor 8%, transparent) }
 input:focus { outline: 2px solid var(--primary-text); outline-offset: -2px }
+input[aria-invalid=true] { outline-color: var(--bad) }
 
 .typed { font-weight: 700; color: var(--foreground) }
 .moved { color: var(--foreground); background: var(--trial-wash) }

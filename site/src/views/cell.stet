@@ -42,6 +42,7 @@ pub view TimeCell(cell: Cell, station_name: Str, is_tab_stop: Bool) {
     <input
       id={typing.id_of(cell)}
       aria-label="{words.column(cell.column)} at {station_name}"
+      aria-invalid={@draft is not none and typing.rejected is not none}
       inputmode="numeric"
       autocomplete="off"
       placeholder="··"

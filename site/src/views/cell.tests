@@ -1,6 +1,6 @@
 import json
 import test_tabs { css, open_tab }
-import ../helpers { column, enter }
+import ../helpers { column, enter, impact }
 import ../rules/fixtures { short_line }
 import ../rules/plan { Plan }
 
@@ -42,7 +42,7 @@ test "times fill in while one is being typed, and Escape takes it back" {
 test "a mistyped time waits to be corrected, and is dropped on leaving" {
   tab = open_tab("/")
   enter(tab, "103D at Sakurazaka", "7:9")
-  expect tab.is_visible("Nothing was changed. Type a time such as 7:05 or 705.")
+  expect impact(tab) == ["Not changed", "Type a time such as 7:05 or 705."]
   expect tab.is_focused("103D at Sakurazaka") and tab.value("103D at Sakurazaka") == "7:9"
   tab.click("105D at Minase")
   expect column(tab, "103D") == at_first and tab.is_disabled("Undo")

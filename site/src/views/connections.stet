@@ -11,7 +11,7 @@ pub view Connections() {
   live outcomes = preview.shown.outcomes
   live kept = @outcomes.count(outcome => outcome.is_kept())
 
-  <section class="panel" aria-label="Connections">
+  <section class="panel later" aria-label="Connections">
     <header>
       <h2>"Connections"</h2>
       <span

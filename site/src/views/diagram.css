@@ -28,3 +28,8 @@ polyline, .turn { fill: none; stroke-linejoin: round; stroke-linecap: round }
 .handle:hover { stroke-opacity: 0.15 }
 .meet, .thread text { pointer-events: none }
 .crowded .thread:not(.current) text { display: none }
+
+@media print {
+  .diagram { max-height: 68mm }
+  header p:not(.key) { visibility: hidden }
+}

@@ -17,7 +17,7 @@ import ./chart { Chart, Period, left }
 pub view Diagram() {
   var period = Period.whole
 
-  <section class="panel" aria-label="Diagram">
+  <section class="panel later" aria-label="Diagram">
     <header>
       <h2>"Diagram"</h2>
       <p>"Drag a train to move it. Lines may cross only at a passing station."</p>

@@ -5,10 +5,20 @@ import ../state/timetable
 // Shows its edit on the page while it's pointed at or focused, and makes it when it's pressed.
 // A double click counts as one press, unless the button `repeats`.
 pub view EditButton(next: read Plan?, repeats: Bool = false, children: view(), ...button) {
+  // It waits for the pointer to move. Otherwise Undo would seem to do nothing, whenever it put a
+  // button back under a resting pointer.
+  var has_pointer_moved = false
+
   <button
     disabled={next is none}
-    on.pointerenter={preview.offer(next)}
-    on.pointerleave={preview.withdraw()}
+    on.pointermove={
+      if not @has_pointer_moved { preview.offer(next) }
+      @has_pointer_moved = true
+    }
+    on.pointerleave={
+      preview.withdraw()
+      @has_pointer_moved = false
+    }
     on.focus={preview.offer(next)}
     on.blur={preview.withdraw()}
     on.click={

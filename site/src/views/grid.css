@@ -47,7 +47,7 @@ tbody .passing .station::after { width: 13px; height: 13px; border: 2px solid va
 thead th { border-bottom: 1px solid var(--rule) }
 tfoot th, tfoot td { border-top: 1px solid var(--rule) }
 
-.legend { display: flex; flex-wrap: wrap; gap: 2px 14px; margin: 0 0 0 auto; padding: 0; list-style: none; font-size: 12px; color: var(--muted-foreground) }
+.legend { display: flex; flex-wrap: wrap; gap: 2px min(14px, 2vw); margin: 0 0 0 auto; padding: 0; list-style: none; font-size: 12px; color: var(--muted-foreground) }
 .legend li { margin: 0 }
 .legend b { color: var(--foreground) }
 .pass { color: var(--good) }

@@ -1,6 +1,6 @@
 .impact {
-  position: fixed;
-  inset: auto 0 0;
+  position: sticky;
+  bottom: 0;
   z-index: 5;
   display: flex;
   flex-wrap: wrap;
@@ -9,7 +9,7 @@
   min-height: 44px;
   padding: 6px 26px;
   color: #f6f2e4;
-  background: #12291f;
+  background: var(--forest);
   border-top: 3px solid transparent;
 
   /* If it grew over the button that's being previewed and took the pointer, it would flicker. */
@@ -24,3 +24,8 @@ strong { font-size: 11px; letter-spacing: 0.08em; text-transform: uppercase; col
 .lost { font-weight: 700; color: white; background: #c2261d; border-color: transparent }
 .good { color: var(--good) }
 .raised { color: var(--bad) }
+
+@media (max-width: 600px) {
+  .impact { padding: 4px 12px 6px }
+  .impact, .chip { font-size: 12px }
+}

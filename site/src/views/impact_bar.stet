@@ -15,7 +15,10 @@ table step_label(step: Step) -> Str {
 
 pub view ImpactBar() {
   <div class="impact dark" class.trying={preview.is_trying} role="status">
-    if typing.reading is :refused(refusal) {
+    if typing.rejected is some(refusal) and not preview.is_trying {
+      <strong>"Not changed"</strong>
+      <span class="chip raised">{refusal.message}</span>
+    } else if typing.reading is :refused(refusal) {
       <strong>"Typing"</strong>
       <span>{refusal.message}</span>
     } else if preview.is_trying {
@@ -26,7 +29,7 @@ pub view ImpactBar() {
       <Effects before={Day(latest.before)} after={timetable.today} is_done={true}/>
     } else {
       <strong>"Try it"</strong>
-      <span>"Type a time such as 705 in any cell. What that would lose shows here."</span>
+      <span>"Type 705 in a cell, and see here what that would lose."</span>
     }
   </div>
 }

@@ -1,9 +1,9 @@
-.line-dialog { width: 680px; max-width: calc(100vw - 16px) }
+.line-dialog { width: 460px; max-width: calc(100vw - 12px); padding-inline: min(24px, 3.5vw) }
 form { gap: 12px }
-.settings { display: grid; grid-template-columns: repeat(auto-fit, minmax(140px, 1fr)); align-items: end; gap: 10px }
 .effects { display: flex; flex-wrap: wrap; align-items: center; gap: 4px 8px; min-height: 26px }
 
-.stations :global(td) { height: auto; padding: 2px 6px }
-.stations :global(th) { padding-inline: 6px }
+.stations :global(td) { height: auto; padding: 2px }
+.stations :global(th) { padding-inline: 2px }
 .stations input:not(.minutes, [type=checkbox]) { width: 100%; min-width: 104px }
-.minutes { width: 52px; text-align: right }
+.stations :global(td:nth-child(4)), .stations :global(th:nth-child(4)) { padding-left: 12px }
+.minutes { width: 42px; padding-inline: 6px; text-align: right }

@@ -19,7 +19,7 @@ pub view LineDialog(day: Day, on.close) {
   <dialog.AlertDialog class="line-dialog" aria-label="Edit the line" on.close={on.close()}>
     <form on.submit={save()}>
       <h2>"Edit the line"</h2>
-      <div class="settings">
+      <div class="pairs">
         <label>"Name" <input value={edit @draft.name}/></label>
         <label>
           "Minutes to turn round" <input inputmode="numeric" value={edit @draft.turnaround}/>
@@ -59,11 +59,11 @@ view HomeSelect(label: Str, rows: [Row], edit home: Size) {
 
 view Stations(plan: Plan, edit draft: LineForm) {
   live columns = [
-    data_table.column("name", "Station", sortable: false),
-    data_table.column("run", "Run", sortable: false),
-    data_table.column("stop", "Stop", sortable: false),
-    data_table.column("can_pass", "Passing", sortable: false),
-    data_table.actions_column("Add or remove", width: 84),
+    data_table.column("name", "Station", sortable: false, width: 112),
+    data_table.column("run", "Run", sortable: false, width: 48),
+    data_table.column("stop", "Stop", sortable: false, width: 48),
+    data_table.column("can_pass", "Passing", sortable: false, width: 70),
+    data_table.actions_column("Add or remove", width: 72),
   ]
   live table = data_table.table(@draft.rows, row => "{row.id}", @columns, is_paged: false)
 

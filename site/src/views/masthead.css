@@ -15,3 +15,10 @@
 @media print {
   .masthead, .masthead p { color: black; background: none }
 }
+
+@media (max-width: 600px) {
+  .masthead { gap: 0; padding: 6px 4px 6px 14px }
+  .masthead h1 { font-size: 19px }
+  .buttons { gap: 0 }
+  .buttons > :global(button:not(.icon)) { padding-inline: 6px }
+}

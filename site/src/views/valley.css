@@ -25,8 +25,8 @@
 
 .body { fill: var(--car); stroke: var(--glass); stroke-width: 0.6 }
 .wheels { stroke: #23261f; stroke-width: 4; stroke-linecap: round }
-.windows { stroke: var(--glass); stroke-width: 4.5; stroke-dasharray: 5 1.5 }
-.railcar text { font-size: 11px; font-weight: 700; fill: var(--car); stroke: var(--sky); stroke-width: 3; stroke-linejoin: round; paint-order: stroke }
+.windows { stroke: var(--glass); stroke-width: 4.5 }
+.railcar text { font-size: 9.5px; font-weight: 700; fill: light-dark(white, #17203b) }
 
 @media (max-width: 700px) {
   .valley { grid-template-columns: minmax(0, 1fr) }

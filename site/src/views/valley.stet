@@ -15,9 +15,9 @@ const track_y = 66.0
 const controls_width = 150.0
 
 // A loop leaves the track this far from its station, and is level for the middle part.
-const loop_reach = 36.0
-const loop_ramp = 14.0
-const loop_rise = 11.0
+const loop_reach = 40.0
+const loop_ramp = 16.0
+const loop_rise = 13.0
 
 table daylight(hour: Int) -> Literal {
   7..=16           => "day"
@@ -70,7 +70,7 @@ view Scene(day: Day, width: F64) {
       <path class="near" d="M0 58 Q90 44 180 52 T360 46 T540 42 T720 34 T900 24 V90 H0Z"/>
       <rect class="field" y="62" width="900" height="28"/>
     </svg>
-    <line class="rail" x1="8" x2={width - 8.0} y1={track_y} y2={track_y}/>
+    <line class="rail" x1="0" x2={width} y1={track_y} y2={track_y}/>
     for position, station in line.stations key position {
       <Stop station={station} x={margin + spacing * F64(position)}/>
     }
@@ -92,8 +92,8 @@ view Scene(day: Day, width: F64) {
 view Stop(station: Station, x: F64) {
   <g transform="translate({x} {track_y})" class.halt={not station.can_pass}>
     if station.can_pass {
-      <path class="wall" d="M-11 -12 v-10 h22 v10Z"/>
-      <path class="roof" d="M-15 -21 l6 -7 h18 l6 7Z M-2 -12 v-6 h4 v6Z"/>
+      <path class="wall" d="M-11 -14 v-10 h22 v10Z"/>
+      <path class="roof" d="M-15 -23 l6 -7 h18 l6 7Z M-2 -14 v-6 h4 v6Z"/>
       <path
         class="rail"
         d="M{-loop_reach} 0 l{loop_ramp} {-loop_rise} H{loop_reach - loop_ramp} L{loop_reach} 0"
@@ -116,10 +116,10 @@ view Railcar(line: Line, duty: Duty, spacing: F64) {
     class="railcar car-{duty.car.name}"
     transform="translate({margin + spacing * place.position} {track_y - rise})"
   >
-    <path class="wheels" d="M-14 -2 h6 M8 -2 h6"/>
-    <rect class="body" x="-19" y="-17" width="38" height="14" rx="4"/>
-    <path class="windows" d="M-15.5 -11.5 h31"/>
-    <text y="-21" text-anchor="middle">
+    <path class="wheels" d="M-18 -2 h7 M11 -2 h7"/>
+    <rect class="body" x="-24" y="-16" width="48" height="13" rx="4"/>
+    <path class="windows" d="M-21 -11 h5 M16 -11 h5"/>
+    <text y="-6.2" text-anchor="middle">
       {place.train.map(words.train) else "Car {duty.car.letter}"}
     </text>
   </g>

@@ -8,7 +8,7 @@ test "the slider puts the cars where the timetable has them" {
   tab.type("Time of day", "{clock.at(12, 32)}")
 
   // Kawabata is in the middle of a picture that's 930 wide.
-  expect tab.attribute(css(".railcar.car-a"), "transform") == "translate(465 55)"
+  expect tab.attribute(css(".railcar.car-a"), "transform") == "translate(465 53)"
   expect tab.attribute(css(".railcar.car-b"), "transform") == "translate(465 66)"
   expect tab.texts(css(".railcar text")) == ["108D", "107D"] and tab.count(css(".blocked")) == 0
   tab.type("Time of day", "{clock.at(7, 45)}")
