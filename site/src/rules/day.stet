@@ -31,6 +31,17 @@ pub fn Day.new(plan: Plan) -> Day {
     }
   }
 
+  // The day shows every typed time just as it was typed.
+  claim every trip in result.trips { shows_typed_times(plan, trip) }
+
+  // Each car has a duty, which begins at its home and keeps to the line's turnaround time.
+  claim result.duties.size == Car.all.size
+  claim every i, duty in result.duties {
+    duty.car == Car.all[i]
+      and duty.home == plan.home(duty.car)
+      and duty.turnaround == plan.line.turnaround
+  }
+
   trips = trips_of(plan)
   duties = Car.all.map(car => Duty(car, plan.home(car), plan.line.turnaround, trips))
   stands = duties.flat_map(duty => duty.stands())
@@ -40,6 +51,12 @@ pub fn Day.new(plan: Plan) -> Day {
 
 spec fn Day.has_train(self, seen: Sighting) -> Bool {
   any trip in @trips { is_train_there(@plan.line, trip, seen) }
+}
+
+spec fn shows_typed_times(plan: Plan, trip: Trip) -> Bool {
+  plan.services.get(trip.number) is some(service) and every call in trip.calls {
+    if service.typed.get(call.station) is some(time) { call.is_typed and call.time == time }
+  }
 }
 
 fn trips_of(plan: Plan) -> List<Trip> {

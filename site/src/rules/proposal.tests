@@ -48,3 +48,29 @@ test "wherever two opposing trains meet, one wait lets them pass" {
     }
   }
 }
+
+type Position = Int where 0 <= it <= 8
+type Offset = Int where 0 <= it <= 120
+
+data Drawn { car: Car, from: Position, to: Position, start: Offset, typed: (Position, Offset)? }
+  where from != to
+
+test "on any muddled plan, a wait changes one cell, at a passing station" (
+  trains: [Drawn; 4],
+  home: Position,
+) {
+  var plan = Plan { ..sample.plan(), home_a: home, services: Map() }
+  for train in trains {
+    var service = Service(train.car, train.from, train.to, 420 + train.start)
+    if train.typed is some((station, offset)) { service = service.with_time(station, 420 + offset) }
+    plan = plan.with_new_service(service)
+  }
+
+  day = Day(plan)
+  for proposal in problems_of(day).flat_map(problem => proposals_for(day, problem)) {
+    :wait(number, call, until) = proposal.remedy else continue
+    var expected = copy plan
+    expected.services[number].typed[call.station] = until
+    expect proposal.plan == expected and until > call.time and call.station % 2 == 0
+  }
+}

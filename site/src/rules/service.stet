@@ -18,7 +18,9 @@ pub type Direction = down | up
 
 // `typed` has the scheduler's times by station. Each is a departure, except the one at `to`.
 pub data Service is Json { car: Car, from: Size, to: Size, typed: Map<Size, Minute> }
-  where from != to and typed.has(from)
+  where from != to
+    and typed.has(from)
+    and typed.all((station, _) => min(from, to) <= station <= max(from, to))
 
 pub fn Service.new(car: Car, from: Size, to: Size, start: Minute) -> Service {
   var typed = Map<Size, Minute>()

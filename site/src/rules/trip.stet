@@ -8,8 +8,6 @@ pub data Call { station: Size, arrival: Int, time: Int, earliest: Int, is_typed:
 
 pub fn Call.is_too_fast(self) -> Bool { @time < @earliest }
 
-pub fn Call.extra_minutes(self) -> Int { @time - @earliest }
-
 pub data Trip { number: Size, car: Car, calls: List<Call> } where calls.size >= 2
 
 pub fn Trip.first(self) -> Call { @calls[0] }

@@ -17,7 +17,7 @@ test "times fill in from running times and stops, in both directions" {
 test "a typed wait is carried down the line" {
   trip = down_trip_with(2, 620)
   expect times(trip) == [600, 605, 620, 627, 634]
-  expect trip.calls[2].arrival == 610 and trip.calls[2].extra_minutes() == 8
+  expect trip.calls[2].arrival == 610 and trip.calls[2].earliest == 612
 }
 
 test "a time that's a minute too soon stays, and is marked" {

@@ -28,7 +28,13 @@ test "a damaged file is refused" {
   tab = open_tab("/")
   open_text(
     tab,
-    each("", "[]", good.replace(`"to":8`, `"to":9`), good.replace(`"from":8`, `"from":7`)),
+    each(
+      "",
+      "[]",
+      good.replace("[4,753]", "[40,753]"),
+      good.replace(`"to":8`, `"to":9`),
+      good.replace(`"from":8`, `"from":7`),
+    ),
   )
   expect tab.is_visible("That isn't a timetable that this page can read.")
     and tab.is_disabled("Undo")
