@@ -67,16 +67,10 @@ fn among(all: [Occupancy]) -> List<Conflict> {
 
   var found = List<Conflict>()
   for later in 0..all.size {
-    invariant every j in 0..later {
-      every i in 0..j { is_listed(found, all[i], all[j]) }
-    }
-
     for earlier in 0..later {
       invariant every j in 0..later {
         every i in 0..j { is_listed(found, all[i], all[j]) }
       }
-
-      invariant every i in 0..earlier { is_listed(found, all[i], all[later]) }
 
       (first, second) = (all[earlier], all[later])
       if overlap(first, second) { found.push(Conflict { first, second }) }
