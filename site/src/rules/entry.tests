@@ -28,3 +28,8 @@ test "what can't be entered is refused" {
   expect enter_in(sample.plan(), :blank(:up), 0, "900") fails Refusal.nowhere_to_go
   expect enter_in(sample.plan(), :train(999), 0, "900") fails Refusal.train_is_gone
 }
+
+test "if both cars are there, the one that came first takes the new train" {
+  both_at_minase = sample.plan().without_service(115)
+  expect enter_in(both_at_minase, :blank(:down), 0, "2200").services[115].car == :b
+}

@@ -20,6 +20,10 @@ test "either train can wait, and the wait that loses nothing comes first" {
     == ["Morning express", "Valley pupils to school"]
 }
 
+test "a wait of 14 minutes comes before one of 8 that would miss the express" {
+  expect first_proposals(moved(103, -7))[0].remedy is :wait(103, _, _)
+}
+
 test "a train that leaves before its car is ready can run later" {
   expect first_proposals(moved(104, -30)).any(it => it.remedy == :run_later(104, 3))
 }

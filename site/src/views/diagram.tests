@@ -34,3 +34,11 @@ test "impossible running and trips with no car stand out" {
   expect tab.count(css(".rushed")) == 1 and tab.count(css("#thread-101 .rushed")) == 1
   expect tab.attribute(css(".carless"), "id") == "thread-116"
 }
+
+test "each mainline train and school bell is marked at its own station and time" {
+  tab = open_tab("/")
+  tab.resize(1440, 900)
+  tab.click("Morning")
+  expect tab.count(css(`.target[transform="translate(600 36)"]`)) == 1  // The express, at 8:09.
+  expect tab.count(css(`.target[transform="translate(616 76)"]`)) == 1  // The bell, at 8:15.
+}

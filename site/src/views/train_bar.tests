@@ -68,3 +68,11 @@ test "Delete shows what it would lose first, and can be undone" {
   tab.click("Undo")
   expect tab.value("115D at Minase") == "20:33"
 }
+
+test "a double click nudges twice, but adds only one return trip" {
+  tab = open_tab("/")
+  tab.click("115D at Minase")
+  tab.double_click("+1 min")
+  tab.double_click("Add return")
+  expect tab.value("115D at Minase") == "20:35" and tab.count(css("th.train strong")) == 17
+}

@@ -1,0 +1,7 @@
+import ./sample
+
+test "a trip that its car can't work is listed without one" {
+  rows = rows_of(Day(sample.plan().without_service(101)))
+  expect rows[0][..4] == ["Train", "102D", "104D", "103D"]
+  expect rows[1][..4] == ["Car", "B", "None", "B"]
+}
