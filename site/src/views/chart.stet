@@ -22,7 +22,9 @@ pub data Chart { width: F64, first_hour: Int, last_hour: Int, rows: List<F64> }
 pub fn Chart.new(day: Day, period: Period, width: F64) -> Chart {
   times = day.trips.flat_map(trip => trip.calls.map(call => call.time))
     + day.outcomes.map(outcome => Int(outcome.connection.time))
-  opens = min(6, (times.min() else (6 * 60)) / 60)
+
+  // The half hour before the first train leaves room for its number.
+  opens = min(6, ((times.min() else (6 * 60)) - 30) / 60)
   closes = max(21, (times.max() else 0).ceil_div(60))
   (first_hour, last_hour) = match period {
     :whole => (opens, closes)

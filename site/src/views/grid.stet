@@ -12,6 +12,10 @@ import ../state/typing
 import ./cell { TimeCell }
 import ./train_bar { TrainBar }
 
+// With only a few trains, the columns would otherwise stretch across the page.
+const station_width = 120
+const widest_column = 72
+
 pub view Grid() {
   live tab_stop = typing.cursor else Cell { column: typing.columns[0], station: 0 }
 
@@ -21,7 +25,7 @@ pub view Grid() {
       <Legend/>
     </header>
     <div class="scroller">
-      <table>
+      <table style.max-width="{station_width + widest_column * typing.columns.size}px">
         <thead>
           <tr>
             <th scope="col" class="station">"Station"</th>
