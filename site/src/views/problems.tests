@@ -1,4 +1,4 @@
-import test_tabs { css, open_tab, role }
+import test_tabs { BrowserTab, css, open_tab, role }
 import ../helpers { enter }
 
 with test_tabs
@@ -88,4 +88,66 @@ test "Show goes to a problem's cell and its moment, and a proposal says what it 
   expect tab.is_focused("104D at Sakurazaka") and tab.texts(role(:timer)) == ["7:42"]
   enter(tab, "115D at Takimi", "2110")
   expect tab.is_visible("Restores: Last train from the city")
+}
+
+// Reads the parts of one problem's card that match a selector.
+fn card(tab: BrowserTab, title: Str, parts: Str) -> List<Text> {
+  position = tab.texts(css(".problem h3")).find(title) else panic("{title} isn't listed")
+  tab.texts(css(".problem:nth-child({position + 1}) {parts}"))
+}
+
+test "a train isn't held for its own return trip, but is for the other car" {
+  tab = open_tab("/")
+  enter(tab, "101D at Minase", "705")
+  expect card(tab, "101D and 104D conflict", "p")[0]
+    == "Both are on the single track between Kawabata and Yunotaira from 7:28 to 7:37."
+  expect tab.count(css("td.conflict #cell-101-5, td.conflict #cell-104-5")) == 2
+  expect tab.count(css(`.overlap[y="117"]`)) == 1
+  expect card(tab, "104D has no car", "strong") == ["Run 104D 45 min later"]
+  expect card(tab, "104D and 103D conflict", "strong") == [hold_103, hold_104]
+  expect card(tab, "101D and 104D conflict", "strong") == []
+}
+
+test "neither of one car's trips is held where they overlap at a terminus" {
+  tab = open_tab("/")
+  enter(tab, "109D at Minase", "1440")
+  expect card(tab, "109D and 112D conflict", "p")[0]
+    == "Both are on the single track between Yunotaira and Okukiri from 15:23 to 15:28."
+  expect card(tab, "112D has no car", "strong") == ["Run 112D 9 min later"]
+  expect card(tab, "109D and 112D conflict", "strong") == []
+}
+
+const against_parked = "103D and Car A (parked) conflict"
+
+// Car A stands at Tanoguchi from 6:04 to 7:00, and also has 103D, which leaves Minase at 6:20.
+fn tab_with_parked_car() -> BrowserTab {
+  tab = open_tab("/")
+  tab.click("File")
+  tab.click("Clear trains and connections")
+  enter(tab, "New down train at Minase", "600")
+  tab.click("101D at Tanoguchi")
+  tab.click("End here")
+  enter(tab, "New down train at Minase", "620")
+  enter(tab, "New up train at Tanoguchi", "700")
+  tab
+}
+
+test "a train isn't held for its own parked car" {
+  tab = tab_with_parked_car()
+  expect card(tab, against_parked, "p")[0]
+    == "Both are on the single track between Minase and Sakurazaka from 6:20 to 6:30."
+  expect card(tab, against_parked, "strong") == []
+}
+
+test "a train is held for the other car, if that's parked in its way" {
+  tab = tab_with_parked_car()
+  tab.click("Stations")
+  tab.type("Car B overnight", "Minase")
+  tab.click("Save")
+  tab.click("103D at Minase")
+  tab.click("Use Car B")
+  expect card(tab, against_parked, "p")
+    == ["Both are on the single track between Minase and Sakurazaka from 6:20 to 6:30."]
+  expect card(tab, against_parked, "strong")
+    == ["Hold 103D 40 min at Minase, to 7:00, in place of your 6:20"]
 }
