@@ -19,6 +19,11 @@ pub data Proposal { remedy: Remedy, plan: Plan, impact: Impact }
 
 // The one that does the least harm comes first.
 pub fn proposals_for(day: Day, problem: Problem) -> List<Proposal> {
+  // No car is ever told to wait for itself.
+  claim every proposal in result {
+    waits_only_for_another_car(day.plan, problem, proposal.remedy)
+  }
+
   tried = remedies(day, problem).filter_map(remedy => {
     plan = try remedy.applied_to(day.plan)
     Proposal { remedy, plan, impact: Impact(day, Day(plan)) }
@@ -28,12 +33,27 @@ pub fn proposals_for(day: Day, problem: Problem) -> List<Proposal> {
   working.sorted_by(proposal => proposal.harm())
 }
 
+// A train that's held is in a conflict, and its car isn't in it a second time, parked or on another
+// trip.
+spec fn waits_only_for_another_car(plan: Plan, problem: Problem, remedy: Remedy) -> Bool {
+  :wait(number, _, _) = remedy else return true
+  :conflict(found) = problem else return false
+  found.involves(:train(number))
+    and if plan.services.get(number) is some(ours) {
+      not found.involves(:parked(ours.car)) and every other, theirs in plan.services {
+        if other != number and found.involves(:train(other)) { theirs.car != ours.car }
+      }
+    }
+}
+
 fn Proposal.harm(self) -> (Int, Int, Int) {
   delay = if @remedy is :wait(_, call, until) { until - call.time } else { 0 }
   (@impact.lost.size, @impact.raised.size, delay)
 }
 
 fn remedies(day: Day, problem: Problem) -> List<Remedy> {
+  claim every remedy in result { waits_only_for_another_car(day.plan, problem, remedy) }
+
   ideas: List<Remedy?> = match problem {
     :conflict(found) => [
       wait_for(day, found.first, found.second),

@@ -53,6 +53,15 @@ test "wherever two opposing trains meet, one wait lets them pass" {
   }
 }
 
+test "with any train an hour out, two cars that conflict get two waits, and one car gets none" {
+  day = Day(moved(each(101..=116), each(-60, 60)))
+  for found in day.conflicts {
+    sides = day.trips.filter(trip => found.involves(:train(trip.number)))
+    waits = proposals_for(day, :conflict(found))
+    expect waits.size == if sides[0].car == sides[1].car { 0 } else { 2 }
+  }
+}
+
 type Position = Int where 0 <= it <= 8
 type Offset = Int where 0 <= it <= 120
 
