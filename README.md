@@ -32,9 +32,9 @@ It opens on the imaginary Kirigawa Line, with one conflict to solve.
 The proofs are of the code in site/src/rules, and are about calls that return without a panic.
 
 **Two trains in one single-track section at once are always flagged.** It's proved that any two
-trains that are in one section in the same minute are in the list of problems, and that the search
-for conflicts raises no false alarm. That search is also proved to catch a car that's parked at a
-halt. Giving it the parked cars is only tested.
+trains that are in one section in the same minute are in the list of problems, whichever cars they
+have, and that the search for conflicts raises no false alarm. That search is also proved to catch a
+car that's parked at a halt. Giving it the parked cars is only tested.
 
 **A car can leave only from the station where it last arrived.** It's proved that each trip that a
 car works starts where it spent the night or last arrived, and after it has had time to turn round.
@@ -53,8 +53,10 @@ stations in order and leaves time for the walk, and that the lost ones are exact
 kept before and aren't now. Choosing which trains count, the limit on waiting, and comparing the
 right two timetables are only tested.
 
-**Proposals.** It's proved that a proposed wait is at a passing station. That a proposal solves its
-problem is checked on every call, by trying it. It may cause another problem, and then says so.
+**Proposals.** It's proved that a proposed wait is at a passing station, and that a conflict never
+offers a wait for the train's own car. That waits are offered for the other car is only tested. That
+a proposal solves its problem is checked on every call, by trying it. It may cause another problem,
+and then says so.
 
 All that's drawn is only tested, and so are the keys, dragging, saving, files and Undo.
 
@@ -66,6 +68,9 @@ All that's drawn is only tested, and so are the keys, dragging, saving, files an
 - The day runs from 4:00 to 27:59. A car that doesn't end it where it began is a problem.
 - A train with no car or an impossible time keeps no connections, but is still checked for
   conflicts. A train that only has a conflict does keep them.
+- A car can conflict with itself, on two trips, or on one trip while it's parked at a halt. A trip
+  that's marked "No car" still belongs to the car that it was given. Such a conflict is listed and
+  marked like any other, but no wait is proposed.
 - A connection is also missed if people would wait longer than its limit.
 - A typed time changes only when you ask: by retyping it, moving or shortening its train, or taking
   a proposal that says so.

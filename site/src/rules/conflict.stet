@@ -1,6 +1,8 @@
 import ./duty { Stand }
 import ./line { Line }
 import ./occupancy { Holder, Occupancy, Sighting, is_there }
+import ./plan { Plan }
+import ./service { Car }
 import ./trip { Trip }
 
 // Two different holders are in the same section for at least a minute.
@@ -14,6 +16,12 @@ pub fn Conflict.until(self) -> Int { min(@first.until, @second.until) }
 
 pub fn Conflict.involves(self, holder: Holder) -> Bool {
   @first.holder == holder or @second.holder == holder
+}
+
+// Returns the car that both sides belong to, if they have the same one.
+pub fn Conflict.shared_car(self, plan: Plan) -> Car? {
+  car = @first.holder.car(plan)
+  if car == @second.holder.car(plan) { car } else { none }
 }
 
 pub spec fn Conflict.reports(self, one: Sighting, other: Sighting) -> Bool {

@@ -1,11 +1,21 @@
 // Works out who is in which single-track section, and when.
 import ./duty { Stand }
 import ./line { Line }
+import ./plan { Plan }
 import ./service { Car }
 import ./trip { Call, Trip }
 
 // A car that stands at a halt between trips blocks the line just as a moving train does.
 pub type Holder = train(number: Size) | parked(Car)
+
+// A train has the car that it was given, even if that car can't work it. Returns none if the plan
+// has no such train.
+pub fn Holder.car(self, plan: Plan) -> Car? {
+  match self {
+    :train(number) => plan.services.get(number)?.car
+    :parked(car) => car
+  }
+}
 
 // The section is free again at `until`, so another train may enter it in that very minute.
 pub data Occupancy { holder: Holder, section: Size, from: Int, until: Int }

@@ -55,6 +55,8 @@ fn remedies(day: Day, problem: Problem) -> List<Remedy> {
   claim every remedy in result { waits_only_for_another_car(day.plan, problem, remedy) }
 
   ideas: List<Remedy?> = match problem {
+    // A wait would clear the section, but would leave the car waiting for itself.
+    :conflict(found) if found.shared_car(day.plan) is not none => []
     :conflict(found) => [
       wait_for(day, found.first, found.second),
       wait_for(day, found.second, found.first),
