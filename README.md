@@ -70,7 +70,8 @@ All that's drawn is only tested, and so are the keys, dragging, saving, files an
   conflicts. A train that only has a conflict does keep them.
 - A car can conflict with itself, on two trips, or on one trip while it's parked at a halt. A trip
   that's marked "No car" still belongs to the car that it was given. Such a conflict is listed and
-  marked like any other, but no wait is proposed.
+  marked like any other, but no wait is proposed. Its card names the car, and says that one trip has
+  to be moved or given to the other car.
 - A connection is also missed if people would wait longer than its limit.
 - A typed time changes only when you ask: by retyping it, moving or shortening its train, or taking
   a proposal that says so.

@@ -67,6 +67,15 @@ fn period(found: Conflict) -> Text {
   "from {from} to {until}"
 }
 
+// This is what a problem's card says when there's nothing to propose.
+pub fn no_remedy(plan: Plan, problem: Problem) -> Text {
+  if problem is :conflict(found) and found.shared_car(plan) is some(car) {
+    "Both are Car {car.letter}. One car can't be both, so one trip has to be moved or given to Car {car.other().letter}."
+  } else {
+    "There's no quick fix for this one."
+  }
+}
+
 pub fn remedy(line: Line, idea: Remedy) -> Text {
   match idea {
     :wait(number, call, until) => {

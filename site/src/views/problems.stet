@@ -46,7 +46,7 @@ view ProblemCard(problem: Problem) {
     for proposal in @proposals key words.remedy(timetable.today.plan.line, proposal.remedy) {
       <ProposalButton proposal={proposal}/>
     }
-    if @proposals.is_empty() { <p>"There's no quick fix for this one."</p> }
+    if @proposals.is_empty() { <p>{words.no_remedy(timetable.today.plan, problem)}</p> }
   </article>
 }
 

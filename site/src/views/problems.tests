@@ -96,11 +96,16 @@ fn card(tab: BrowserTab, title: Str, parts: Str) -> List<Text> {
   tab.texts(css(".problem:nth-child({position + 1}) {parts}"))
 }
 
+const both_car_a =
+  "Both are Car A. One car can't be both, so one trip has to be moved or given to Car B."
+
 test "a train isn't held for its own return trip, but is for the other car" {
   tab = open_tab("/")
   enter(tab, "101D at Minase", "705")
-  expect card(tab, "101D and 104D conflict", "p")[0]
-    == "Both are on the single track between Kawabata and Yunotaira from 7:28 to 7:37."
+  expect card(tab, "101D and 104D conflict", "p") == [
+    "Both are on the single track between Kawabata and Yunotaira from 7:28 to 7:37.",
+    both_car_a,
+  ]
   expect tab.count(css("td.conflict #cell-101-5, td.conflict #cell-104-5")) == 2
   expect tab.count(css(`.overlap[y="117"]`)) == 1
   expect card(tab, "104D has no car", "strong") == ["Run 104D 45 min later"]
@@ -111,8 +116,10 @@ test "a train isn't held for its own return trip, but is for the other car" {
 test "neither of one car's trips is held where they overlap at a terminus" {
   tab = open_tab("/")
   enter(tab, "109D at Minase", "1440")
-  expect card(tab, "109D and 112D conflict", "p")[0]
-    == "Both are on the single track between Yunotaira and Okukiri from 15:23 to 15:28."
+  expect card(tab, "109D and 112D conflict", "p") == [
+    "Both are on the single track between Yunotaira and Okukiri from 15:23 to 15:28.",
+    both_car_a,
+  ]
   expect card(tab, "112D has no car", "strong") == ["Run 112D 9 min later"]
   expect card(tab, "109D and 112D conflict", "strong") == []
 }
@@ -134,8 +141,8 @@ fn tab_with_parked_car() -> BrowserTab {
 
 test "a train isn't held for its own parked car" {
   tab = tab_with_parked_car()
-  expect card(tab, against_parked, "p")[0]
-    == "Both are on the single track between Minase and Sakurazaka from 6:20 to 6:30."
+  expect card(tab, against_parked, "p")
+    == ["Both are on the single track between Minase and Sakurazaka from 6:20 to 6:30.", both_car_a]
   expect card(tab, against_parked, "strong") == []
 }
 
@@ -150,4 +157,23 @@ test "a train is held for the other car, if that's parked in its way" {
     == ["Both are on the single track between Minase and Sakurazaka from 6:20 to 6:30."]
   expect card(tab, against_parked, "strong")
     == ["Hold 103D 40 min at Minase, to 7:00, in place of your 6:20"]
+}
+
+test "a card names the car that's on both sides, until one trip is given to the other" {
+  tab = open_tab("/")
+  enter(tab, "107D at Okukiri", "1345")
+  expect card(tab, "107D and 110D conflict", "p")[1..]
+    == ["Both are Car B. One car can't be both, so one trip has to be moved or given to Car A."]
+  tab.click("110D at Okukiri")
+  tab.click("Use Car A")
+  expect card(tab, "107D and 110D conflict", "p").size == 1
+  expect card(tab, "107D and 110D conflict", "strong").size == 2
+}
+
+test "two cars that no wait can part still have no quick fix" {
+  tab = open_tab("/")
+  tab.click("115D at Nakahara")
+  tab.click("End here")
+  expect card(tab, "116D and Car B (parked) conflict", "p")[1..]
+    == ["There's no quick fix for this one."]
 }
