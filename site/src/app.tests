@@ -1,4 +1,5 @@
 import test_tabs { css, open_tab }
+import ./helpers { enter }
 
 with test_tabs
 
@@ -27,4 +28,36 @@ test "the page says so if it can't read what was saved" {
   tab.store(:local, "plan", "damaged")
   tab.reload()
   expect tab.is_visible("Your saved timetable couldn't be read, so this is the sample.")
+}
+
+test "a train that waits until its own return trip arrives isn't shown passing it" {
+  tab = open_tab("/")
+  enter(tab, "101D at Minase", "705")
+  enter(tab, "101D at Kawabata", "737")
+  expect tab.value("101D at Kawabata") == "7:37"
+  tab.click("101D at Kawabata")
+  expect tab.texts(css(".train-bar p")) == ["101D Kawabata 7:27 to 7:37"]
+  expect tab.count(css(".passes #cell-101-4, .passes #cell-104-4")) == 0
+
+  // The sample has seven rings, and 101D no longer passes 102D.
+  expect tab.count(css(".meet")) == 6
+}
+
+test "two trips of one car that leave a loop together aren't shown passing" {
+  tab = open_tab("/")
+  enter(tab, "101D at Minase", "715")
+  expect tab.value("101D at Kawabata") == "7:38" and tab.value("104D at Kawabata") == "7:38"
+  expect tab.texts(css(".problem h3")).has("104D has no car")
+  expect tab.count(css(".passes #cell-101-4, .passes #cell-104-4")) == 0
+  expect tab.count(css(".meet")) == 6
+}
+
+test "the sample's first proposal has the two cars pass at Sakurazaka" {
+  tab = open_tab("/")
+  first = tab.texts(css(".proposal strong"))[0]
+  expect first == "Hold 103D 7 min at Sakurazaka, to 7:49"
+  tab.click(css(".proposal strong", text: first))
+  expect tab.is_visible("All clear")
+  expect tab.count(css(".passes #cell-103-2, .passes #cell-104-2")) == 2
+  expect tab.count(css(".meet")) == 8
 }
