@@ -85,6 +85,9 @@ pub fn Day.with_return_of(self, trip: Trip) -> Plan? {
 
 // Returns the opposing train that this one passes at a station.
 pub fn Day.passed_at(self, trip: Trip, station: Size) -> Trip? {
+  // No car ever passes itself.
+  claim if result is some(other) { @trips.has(other) and other.car != trip.car }
+
   if not @plan.line.stations[station].can_pass { return none }
   ours = try trip.call_at(station)
   @trips.first_where(other => {

@@ -23,6 +23,15 @@ test "a train passes another only where both are at the platform" {
   expect day.passed_at(trip, each(2, 4, 5)) is none
 }
 
+test "a car's own trip at a loop doesn't hide the other car that it passes there" {
+  plan = sample.plan()
+    .with_service(101, Service(:a, 0, 8, at(7, 15)))
+    .with_service(118, Service(:b, 8, 0, at(7, each(11..=13))))
+  day = Day(plan)
+  passed = [101, 104, 118].map(number => day.passed_at(try day.trip(number), 4)?.number)
+  expect passed == [some(118), none, some(101)]
+}
+
 test "deleting a train also loses what its car would have done next" {
   expect names_lost_by(sample.plan().without_service(101))
     == ["Morning express", "Valley pupils to school"]
