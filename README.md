@@ -58,6 +58,9 @@ offers a wait for the train's own car. That waits are offered for the other car 
 a proposal solves its problem is checked on every call, by trying it. It may cause another problem,
 and then says so.
 
+**Passing.** It's proved that the train that another is found to pass has the other car. That every
+real pass is found is only tested.
+
 All that's drawn is only tested, and so are the keys, dragging, saving, files and Undo.
 
 ## Where the brief was silent
@@ -72,6 +75,8 @@ All that's drawn is only tested, and so are the keys, dragging, saving, files an
   that's marked "No car" still belongs to the car that it was given. Such a conflict is listed and
   marked like any other, but no wait is proposed. Its card names the car, and says that one trip has
   to be moved or given to the other car.
+- Two trips of one car are never shown as passing each other. They get no ◆, no ring in the diagram,
+  and no "passes" under the grid.
 - A connection is also missed if people would wait longer than its limit.
 - A typed time changes only when you ask: by retyping it, moving or shortening its train, or taking
   a proposal that says so.

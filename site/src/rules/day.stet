@@ -91,7 +91,8 @@ pub fn Day.passed_at(self, trip: Trip, station: Size) -> Trip? {
   if not @plan.line.stations[station].can_pass { return none }
   ours = try trip.call_at(station)
   @trips.first_where(other => {
-    other.direction() != trip.direction()
+    other.car != trip.car
+      and other.direction() != trip.direction()
       and other.call_at(station) is some(theirs)
       and max(ours.arrival, theirs.arrival) <= min(ours.time, theirs.time)
   })
