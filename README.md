@@ -58,8 +58,8 @@ offers a wait for the train's own car. That waits are offered for the other car 
 a proposal solves its problem is checked on every call, by trying it. It may cause another problem,
 and then says so.
 
-**Passing.** It's proved that the train that another is found to pass has the other car. That every
-real pass is found is only tested.
+**Passing.** It's proved that two trips of one car are never judged to pass each other. Finding the
+passes between different cars is only tested.
 
 All that's drawn is only tested, and so are the keys, dragging, saving, files and Undo.
 
