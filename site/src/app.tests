@@ -18,8 +18,9 @@ test "the page fits a phone" {
   expect not tab.overflows_horizontally(css("html"))
 }
 
+// This takes about 40 s alone, and has taken 96 s in a release, so the limit leaves plenty of room.
 test "random use never makes the page panic" {
-  set_time_limit(120s)
+  set_time_limit(10m)
   open_tab("/").run_random_steps(150)
 }
 
