@@ -1,6 +1,6 @@
 // A service is what the scheduler has typed in one column of the grid.
 import json { Json }
-import ./clock { Minute }
+import ./clock { Minute, day_end, day_start }
 
 pub table Car | letter: Str {
   a           | "A"
@@ -50,6 +50,7 @@ pub fn Service.calls_at(self, station: Size) -> Bool {
 pub fn Service.with_time(self, station: Size, time: Minute) -> Service {
   claim result.calls_at(station) and result.typed.get(station) == time
   claim result.direction() == @direction() and result.car == @car
+  claim [@from, station].has(result.from) and [@to, station].has(result.to)
   claim every other: Size {
     (other == station or result.typed.get(other) == @typed.get(other))
       and if @calls_at(other) { result.calls_at(other) }
@@ -67,7 +68,7 @@ pub fn Service.with_time(self, station: Size, time: Minute) -> Service {
 pub fn Service.without_time(self, station: Size) -> Service? {
   claim (result is none) == (station == @from)
   claim if result is some(cleared) {
-    every other: Size {
+    (cleared.car, cleared.from, cleared.to) == (@car, @from, @to) and every other: Size {
       cleared.typed.get(other) == if other == station { none } else { @typed.get(other) }
     }
   }
@@ -78,8 +79,22 @@ pub fn Service.without_time(self, station: Size) -> Service? {
 
 // Moves every typed time together. Returns none if one would fall outside the railway's day.
 pub fn Service.shifted(self, minutes: Int) -> Service? {
+  claim (result is not none) == every _, time in @typed { day_start <= time + minutes < day_end }
+  claim if result is some(moved) {
+    (moved.car, moved.from, moved.to) == (@car, @from, @to) and every station: Size {
+      moved.typed.has(station) == @typed.has(station)
+        and if @typed.has(station) { moved.typed[station] == @typed[station] + minutes }
+    }
+  }
+
   var typed = @typed
-  for station, time in @typed { typed[station] = try Minute.of(time + minutes) }
+  for station, time in @typed {
+    invariant every other: Size { typed.has(other) == @typed.has(other) }
+    invariant every done, was in @typed { _rest.has(done) or typed[done] == was + minutes }
+
+    typed[station] = try Minute.of(time + minutes)
+  }
+
   Service { ..self, typed }
 }
 
@@ -87,8 +102,30 @@ fn Service.passes_through(self, station: Size) -> Bool {
   min(@from, @to) < station < max(@from, @to)
 }
 
+// Says whether `one` comes before `other` in the direction of travel.
+spec fn Service.reaches_first(self, one: Size, other: Size) -> Bool {
+  if @from < @to { one < other } else { one > other }
+}
+
 // Cuts off the part before a station on the way, which the train then leaves at `time`.
 pub fn Service.starting_at(self, station: Size, time: Int) -> Service? {
+  claim (result is not none)
+    == (@reaches_first(@from, station)
+      and @reaches_first(station, @to)
+      and day_start <= time < day_end)
+  claim if result is some(cut) {
+    (cut.car, cut.from, cut.to) == (@car, station, @to) and cut.start() == time
+  }
+
+  // Every time that was typed further on stays, and no other appears.
+  claim if result is some(cut) {
+    every other: Size {
+      other == station
+        or cut.typed.get(other)
+          == if @reaches_first(station, other) { @typed.get(other) } else { none }
+    }
+  }
+
   if not @passes_through(station) { return none }
   var typed = @typed.filter((other, _) => min(station, @to) <= other <= max(station, @to))
   typed[station] = try Minute.of(time)
@@ -98,6 +135,16 @@ pub fn Service.starting_at(self, station: Size, time: Int) -> Service? {
 // Cuts off the part after a station on the way. A departure that was typed there goes too, or it
 // would be taken for the arrival.
 pub fn Service.ending_at(self, station: Size) -> Service? {
+  claim (result is not none) == (@reaches_first(@from, station) and @reaches_first(station, @to))
+  claim if result is some(cut) { (cut.car, cut.from, cut.to) == (@car, @from, station) }
+
+  // Every time that was typed earlier stays, and no other appears.
+  claim if result is some(cut) {
+    every other: Size {
+      cut.typed.get(other) == if @reaches_first(other, station) { @typed.get(other) } else { none }
+    }
+  }
+
   if not @passes_through(station) { return none }
   typed = @typed.filter(
     (other, _) => other != station and min(@from, station) <= other <= max(@from, station)
