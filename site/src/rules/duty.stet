@@ -1,6 +1,6 @@
 // A duty is one car's day: the trips that it works, each linked to the one before.
 import ./service { Car }
-import ./trip { Trip }
+import ./trip { Trip, are_in_order }
 
 // This is a trip that its car can't work. `station` is where the car is, or is heading, and `ready`
 // is when it could leave there.
@@ -19,6 +19,45 @@ pub type Duty {
     @trips[i].first().station == @trips[i - 1].last().station
       and @trips[i].first().time >= @trips[i - 1].last().arrival + @turnaround
   }
+  // It works its trips in order of departure, and refuses one only if it can't be there in time.
+  claim are_in_order(@trips)
+  claim every left in @stranded { has_to_be_refused(@home, @turnaround, @trips, left) }
+
+// Once the car has worked the trips that leave before this one, it's elsewhere or isn't ready.
+spec fn has_to_be_refused(home: Size, turnaround: Size, worked: [Trip], left: Stranded) -> Bool {
+  start = left.trip.first()
+  (start.station != left.station or start.time < left.ready) and any done in 0..=worked.size {
+    has_its_turn_after(worked, done, left.trip)
+      and says_where_car_is(home, turnaround, worked, done, left)
+  }
+}
+
+spec fn has_its_turn_after(worked: [Trip], done: Int, trip: Trip) -> Bool {
+  every i, other in worked {
+    if i < done { not trip.leaves_before(other) } else { not other.leaves_before(trip) }
+  }
+}
+
+spec fn says_where_car_is(
+  home: Size,
+  turnaround: Size,
+  worked: [Trip],
+  done: Int,
+  left: Stranded,
+) -> Bool {
+  require 0 <= done <= worked.size
+
+  if done == 0 {
+    return left.station == home and left.ready == left.trip.first().time
+  }
+
+  arrived = worked[done - 1].last()
+  left.station == arrived.station and left.ready == arrived.arrival + turnaround
+}
+
+pub spec fn Duty.was_offered(self, trip: Trip) -> Bool {
+  @trips.has(trip) or any left in @stranded { left.trip == trip }
+}
 
 // Offers the car each of its trips in order of departure.
 pub fn Duty.new(car: Car, home: Size, turnaround: Size, trips: [Trip]) -> Duty {
@@ -29,8 +68,23 @@ pub fn Duty.new(car: Car, home: Size, turnaround: Size, trips: [Trip]) -> Duty {
     if trip.car == car { result.works(trip.number) or result.strands(trip.number) }
   }
 
+  // Nor is any altered, made up, or both worked and refused.
+  claim every trip: Trip {
+    result.was_offered(trip) == (trips.has(trip) and trip.car == car)
+  }
+
+  claim result.trips.size + result.stranded.size == trips.count(trip => trip.car == car)
+
   var duty = Duty { car, home, turnaround }
-  for trip in trips.sorted_by(trip => (trip.first().time, trip.number)) {
+  queue = trips.sorted_by(trip => (trip.first().time, trip.number))
+  prove are_in_order(queue)
+  for turn, trip in queue {
+    invariant every other: Trip {
+      duty.was_offered(other) == (queue[..turn].has(other) and other.car == car)
+    }
+
+    invariant duty.trips.size + duty.stranded.size == queue[..turn].count(other => other.car == car)
+
     if trip.car == car { duty.offer(trip) }
   }
 
@@ -38,6 +92,10 @@ pub fn Duty.new(car: Car, home: Size, turnaround: Size, trips: [Trip]) -> Duty {
 }
 
 fn Duty.offer(edit self, trip: Trip) {
+  proved require every other: Trip {
+    if @was_offered(other) { not trip.leaves_before(other) }
+  }
+
   // A trip is only refused if the car really can't be there.
   spec can_work = match (old @trips).last() {
     some(last) => trip.first().station == last.last().station
@@ -47,7 +105,13 @@ fn Duty.offer(edit self, trip: Trip) {
 
   claim @trips.size == (old @trips).size + if can_work { 1 } else { 0 }
   claim @stranded.size == (old @stranded).size + if can_work { 0 } else { 1 }
+  claim every other: Trip {
+    @was_offered(other) == ((old self).was_offered(other) or other == trip)
+  }
 
+  prove every other in @trips { @was_offered(other) }
+  prove every left in @stranded { @was_offered(left.trip) }
+  prove has_its_turn_after(@trips, @trips.size, trip)
   start = trip.first()
   ready = if @trips.last() is some(last) { last.last().arrival + @turnaround } else { start.time }
   if start.station == @ends_at() and start.time >= ready {
@@ -68,6 +132,14 @@ pub fn Duty.strands(self, number: Size) -> Bool {
 }
 
 pub fn Duty.trip_after(self, number: Size) -> Trip? {
+  // An arrival is linked to the very next trip that its car works.
+  claim if not @works(number) { result is none }
+  claim every i, trip in @trips {
+    if trip.number == number and not @trips[..i].any(earlier => earlier.number == number) {
+      result == @trips.get(i + 1)
+    }
+  }
+
   position = try @trips.find_where(trip => trip.number == number)
   @trips.get(position + 1)
 }

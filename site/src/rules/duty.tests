@@ -24,6 +24,12 @@ test "a trip from the wrong station doesn't move the car" {
   expect duty.ends_at() == 1
 }
 
+test "the earlier trip gets the car, even if it has the higher number" {
+  duty = duty_of([outward(), plain_trip(3, :a, 0, 2, 599)])
+  expect duty.trips.map(trip => trip.number) == [3]
+  expect duty.stranded.map(left => (left.trip.number, left.station, left.ready)) == [(1, 2, 612)]
+}
+
 test "of two trips that leave together, the car works only one" {
   duty = duty_of([plain_trip(3, :a, 0, 2, 600), outward()])
   expect duty.works(1) and duty.strands(3)

@@ -14,6 +14,18 @@ pub fn Trip.first(self) -> Call { @calls[0] }
 
 pub fn Trip.last(self) -> Call { @calls[@calls.size - 1] }
 
+// Of two trips that leave together, the one with the lower number counts as the earlier.
+pub spec fn Trip.leaves_before(self, other: Trip) -> Bool {
+  @first().time < other.first().time
+    or (@first().time == other.first().time and @number < other.number)
+}
+
+pub spec fn are_in_order(trips: [Trip]) -> Bool {
+  every j in 0..trips.size {
+    every i in 0..j { not trips[j].leaves_before(trips[i]) }
+  }
+}
+
 pub fn Trip.direction(self) -> Direction {
   if @first().station < @last().station { :down } else { :up }
 }
