@@ -56,7 +56,7 @@ pub fn find(line: Line, trips: [Trip], stands: [Stand]) -> List<Conflict> {
   among(occupancy.of_day(line, trips, stands))
 }
 
-fn overlap(a: Occupancy, b: Occupancy) -> Bool {
+pub fn overlap(a: Occupancy, b: Occupancy) -> Bool {
   a.section == b.section and max(a.from, b.from) < min(a.until, b.until) and a.holder != b.holder
 }
 

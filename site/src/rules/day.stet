@@ -1,12 +1,12 @@
 // A day is a plan worked out in full.
 import ./clock { Minute }
-import ./conflict { Conflict, collide }
+import ./conflict { Conflict, collide, overlap }
 import ./connection { Outcome }
 import ./duty { Duty }
-import ./occupancy { Sighting, is_train_there }
+import ./occupancy { Sighting, is_car_there, is_train_there }
 import ./plan { Plan }
 import ./service { Car, Service }
-import ./trip { Trip, fill_in }
+import ./trip { Trip, are_in_order, fill_in }
 
 // The trips are in order of departure, and the conflicts and outcomes in order of time.
 pub type Day {
@@ -18,16 +18,32 @@ pub type Day {
 }
 
 pub fn Day.new(plan: Plan) -> Day {
+  claim identical(result.plan, plan)
+
   // Every service is checked for conflicts, even one that has no car or an impossible time.
   claim every number, _ in plan.services {
     any trip in result.trips { trip.number == number }
   }
 
+  // There's one trip for each service, and it's just what filling in that service gives.
+  claim result.trips.size == plan.services.size and are_in_order(result.trips)
+  claim every trip in result.trips {
+    plan.services.get(trip.number) is some(service)
+      and trip == fill_in(plan.line, trip.number, service)
+  }
+
+  // Two trains or parked cars in one section at once are always flagged, and nothing else is.
   claim every one: Sighting {
     every other: Sighting {
-      if collide(one, other) and result.has_train(one) and result.has_train(other) {
+      if collide(one, other) and result.has_sighting(one) and result.has_sighting(other) {
         any found in result.conflicts { found.reports(one, other) }
       }
+    }
+  }
+
+  claim every found in result.conflicts {
+    overlap(found.first, found.second) and every seen: Sighting {
+      if found.first.covers(seen) or found.second.covers(seen) { result.has_sighting(seen) }
     }
   }
 
@@ -42,6 +58,17 @@ pub fn Day.new(plan: Plan) -> Day {
       and duty.turnaround == plan.line.turnaround
   }
 
+  // Each trip is in its own car's duty once, as worked or refused, and a duty holds no others.
+  claim every duty in result.duties {
+    every trip: Trip {
+      duty.was_offered(trip) == (result.trips.has(trip) and trip.car == duty.car)
+    }
+  }
+
+  claim every duty in result.duties {
+    duty.trips.size + duty.stranded.size == result.trips.count(trip => trip.car == duty.car)
+  }
+
   trips = trips_of(plan)
   duties = Car.all.map(car => Duty(car, plan.home(car), plan.line.turnaround, trips))
   stands = duties.flat_map(duty => duty.stands())
@@ -49,8 +76,10 @@ pub fn Day.new(plan: Plan) -> Day {
   Day { plan, trips, duties, conflicts, outcomes: outcomes_of(plan, trips, duties) }
 }
 
-spec fn Day.has_train(self, seen: Sighting) -> Bool {
-  any trip in @trips { is_train_there(@plan.line, trip, seen) }
+spec fn Day.has_sighting(self, seen: Sighting) -> Bool {
+  (any trip in @trips { is_train_there(@plan.line, trip, seen) }) or any duty in @duties {
+    any stand in duty.stands() { is_car_there(@plan.line, stand, seen) }
+  }
 }
 
 spec fn shows_typed_times(plan: Plan, trip: Trip) -> Bool {

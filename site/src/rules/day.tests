@@ -16,6 +16,25 @@ test "the sample has one conflict, a car for every trip, and keeps every connect
   expect day.outcomes.count(outcome => outcome.is_kept()) == 10
 }
 
+test "either car blocks the line from a halt, before its first trip and after its last" {
+  car = each(Car.a, Car.b)
+  (home_a, home_b) = if car == :a { (1, 0) } else { (0, 1) }
+  plan = Plan { ..sample.plan(), home_a, home_b, services: Map() }
+    .with_service(101, Service(car.other(), 0, 2, at(6, 0)))
+    .with_service(103, Service(car, 1, 3, at(7, 0)))
+    .with_service(105, Service(car.other(), 2, 4, at(8, 0)))
+  conflicts = Day(plan).conflicts
+  expect conflicts.map(found => (found.section(), found.from(), found.until()))
+    == [(0, at(6, 0), at(6, 10)), (2, at(8, 0), at(8, 11))]
+  expect conflicts.all(found => found.involves(:parked(car)))
+}
+
+test "two cars that are parked at one halt conflict, even with no trains" {
+  day = Day(Plan { ..sample.plan(), home_a: 3, home_b: 3, services: Map() })
+  expect day.conflicts.map(found => (found.section(), found.from(), found.until()))
+    == [(2, duty.last_night, duty.tomorrow)]
+}
+
 test "a train passes another only where both are at the platform" {
   day = Day(sample.plan())
   trip = day.trip(105) else panic("the sample has a 105")

@@ -52,6 +52,12 @@ pub fn fill_in(line: Line, number: Size, service: Service) -> Trip {
   claim result.calls.size == service.leg_count() + 1
   claim every leg, call in result.calls { call.station == service.station_after(leg) }
 
+  // It runs between the service's two ends, and skips no station.
+  claim result.first().station == service.from and result.last().station == service.to
+  claim every leg in 1..result.calls.size {
+    (result.calls[leg].station - result.calls[leg - 1].station).abs() == 1
+  }
+
   // Typed times stay fixed.
   claim every call in result.calls {
     call.is_typed == service.typed.has(call.station)
@@ -70,6 +76,15 @@ pub fn fill_in(line: Line, number: Size, service: Service) -> Trip {
   claim every leg in 1..result.calls.size {
     call = result.calls[leg]
     result.calls[leg - 1].time < call.arrival and (call.arrival <= call.time or call.is_too_fast())
+  }
+
+  // Conflicts and connections go by the arrival, which is one run after the departure before it.
+  // Only a time that's typed at the last station can make it later.
+  claim result.calls[0].arrival == result.calls[0].time and not result.calls[0].is_too_fast()
+  claim every leg in 1..result.calls.size {
+    (left, call) = (result.calls[leg - 1], result.calls[leg])
+    reached = left.time + line.stations[max(left.station, call.station)].run
+    call.arrival == if call.station == service.to { max(reached, call.time) } else { reached }
   }
 
   start = service.start()
