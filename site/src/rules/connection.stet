@@ -2,7 +2,7 @@
 import json { Json }
 import ./clock { Minute }
 import ./line { Minutes, Name }
-import ./trip { Trip }
+import ./trip { Call, Trip }
 
 // Where the time is a deadline, people must arrive by it. Otherwise they set off after it.
 pub table Kind  | is_school: Bool | is_deadline: Bool {
@@ -32,6 +32,33 @@ pub data Ride { number: Size, time: Int, spare: Int }
 
 pub type Verdict = kept(Ride) | cannot_run(Ride) | missed(nearest: Ride) | no_train
 
+// People can board at call `i` of the trip, and get off at call `j`.
+spec fn Connection.can_ride(self, trip: Trip, i: Int, j: Int) -> Bool {
+  0 <= i < j < trip.calls.size and trip.calls[i].station == @from and trip.calls[j].station == @to
+}
+
+// This is how long people wait, apart from the walk.
+spec fn Connection.wait(self, boards: Call, alights: Call) -> Int {
+  match @kind {
+    :to_mainline | :to_school => @time - (alights.arrival + @walk)
+    :from_mainline | :from_school => boards.time - (@time + @walk)
+  }
+}
+
+spec fn Connection.is_on_route_of(self, trip: Trip) -> Bool {
+  any j in 0..trip.calls.size {
+    any i in 0..j { @can_ride(trip, i, j) }
+  }
+}
+
+pub spec fn Connection.is_served_by(self, trip: Trip) -> Bool {
+  any j, alights in trip.calls {
+    any i, boards in trip.calls {
+      @can_ride(trip, i, j) and 0 <= @wait(boards, alights) <= @longest_wait
+    }
+  }
+}
+
 fn Connection.ride_on(self, trip: Trip) -> Ride? {
   // Nobody is promised a train that skips their station, goes the wrong way or leaves no time to
   // walk.
@@ -49,6 +76,21 @@ fn Connection.ride_on(self, trip: Trip) -> Ride? {
       }
     }
   }
+
+  // Nor is a train that goes their way overlooked, and the ride has that train's own times.
+  claim (result is not none) == @is_on_route_of(trip)
+  claim every j, alights in trip.calls {
+    every i, boards in trip.calls {
+      if @can_ride(trip, i, j) {
+        result is some(ride)
+          and ride.number == trip.number
+          and ride.spare == @wait(boards, alights)
+          and ride.time == if @kind.is_deadline { alights.arrival } else { boards.time }
+      }
+    }
+  }
+
+  claim (result is some(ride) and @suits(ride)) == @is_served_by(trip)
 
   boards = try trip.calls.find_where(call => call.station == @from)
   alights = try trip.calls.find_where(call => call.station == @to)
@@ -70,6 +112,18 @@ fn Connection.best_ride(self, trips: [Trip]) -> Ride? {
 pub fn Connection.judge(self, planned: [Trip], running: [Trip]) -> Verdict {
   claim (result is :kept(_))
     == any trip in running { @ride_on(trip) is some(ride) and @suits(ride) }
+
+  // Each verdict is given just when it's true of the trains' own calls.
+  claim (result is :kept(_)) == any trip in running { @is_served_by(trip) }
+  claim if result is not :kept(_) {
+    (result is :cannot_run(_)) == (any trip in planned { @is_served_by(trip) })
+      and (result is :no_train) == every trip in planned { not @is_on_route_of(trip) }
+  }
+
+  // The train that's named is one that keeps it.
+  claim if result is :kept(ride) {
+    any trip in running { @is_served_by(trip) and @ride_on(trip) == ride }
+  }
 
   if @best_ride(running) is some(ride) { return :kept(ride) }
   if @best_ride(planned) is some(ride) { return :cannot_run(ride) }

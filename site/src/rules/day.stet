@@ -1,7 +1,7 @@
 // A day is a plan worked out in full.
 import ./clock { Minute }
 import ./conflict { Conflict, collide, overlap }
-import ./connection { Outcome }
+import ./connection { Connection, Outcome }
 import ./duty { Duty }
 import ./occupancy { Sighting, is_car_there, is_train_there }
 import ./plan { Plan }
@@ -16,6 +16,28 @@ pub type Day {
   pub readonly conflicts: List<Conflict>,
   pub readonly outcomes: List<Outcome>,
 }
+  // Each connection has one outcome, and is kept just when a train that can run serves it.
+  claim @outcomes.size == @plan.connections.size
+  claim every id, _ in @plan.connections {
+    any outcome in @outcomes { outcome.id == id }
+  }
+  claim every outcome in @outcomes {
+    @plan.connections.get(outcome.id) == outcome.connection
+      and outcome.is_kept() == can_travel(outcome.connection, @duties)
+  }
+
+// A train counts if it has its car and no impossible time, whether or not it has a conflict.
+spec fn can_travel(journey: Connection, duties: [Duty]) -> Bool {
+  any duty in duties {
+    any trip in duty.trips {
+      journey.is_served_by(trip) and every call in trip.calls { not call.is_too_fast() }
+    }
+  }
+}
+
+pub spec fn Day.keeps(self, id: Size) -> Bool {
+  @plan.connections.get(id) is some(journey) and can_travel(journey, @duties)
+}
 
 pub fn Day.new(plan: Plan) -> Day {
   claim identical(result.plan, plan)
@@ -27,10 +49,7 @@ pub fn Day.new(plan: Plan) -> Day {
 
   // There's one trip for each service, and it's just what filling in that service gives.
   claim result.trips.size == plan.services.size and are_in_order(result.trips)
-  claim every trip in result.trips {
-    plan.services.get(trip.number) is some(service)
-      and trip == fill_in(plan.line, trip.number, service)
-  }
+  claim every trip in result.trips { is_filled_in(plan, trip) }
 
   // Two trains or parked cars in one section at once are always flagged, and nothing else is.
   claim every one: Sighting {
@@ -82,6 +101,11 @@ spec fn Day.has_sighting(self, seen: Sighting) -> Bool {
   }
 }
 
+spec fn is_filled_in(plan: Plan, trip: Trip) -> Bool {
+  plan.services.get(trip.number) is some(service)
+    and trip == fill_in(plan.line, trip.number, service)
+}
+
 spec fn shows_typed_times(plan: Plan, trip: Trip) -> Bool {
   plan.services.get(trip.number) is some(service) and every call in trip.calls {
     if service.typed.get(call.station) is some(time) { call.is_typed and call.time == time }
@@ -89,12 +113,25 @@ spec fn shows_typed_times(plan: Plan, trip: Trip) -> Bool {
 }
 
 fn trips_of(plan: Plan) -> List<Trip> {
+  claim every trip in result { is_filled_in(plan, trip) and shows_typed_times(plan, trip) }
+
   trips = plan.services.map((number, service) => fill_in(plan.line, number, service))
   trips.sorted_by(trip => (trip.first().time, trip.number))
 }
 
 fn outcomes_of(plan: Plan, trips: [Trip], duties: [Duty]) -> List<Outcome> {
+  claim result.size == plan.connections.size
+  claim every outcome in result { outcome.is_kept() == can_travel(outcome.connection, duties) }
+
   running = duties.flat_map(duty => duty.trips.filter(trip => not trip.is_too_fast()))
+  prove every trip: Trip {
+    running.has(trip) == (not trip.is_too_fast() and any duty in duties { duty.trips.has(trip) })
+  }
+
+  prove every journey: Connection {
+    can_travel(journey, duties) == any trip in running { journey.is_served_by(trip) }
+  }
+
   outcomes = plan.connections.map((id, connection) => {
     Outcome { id, connection, verdict: connection.judge(trips, running) }
   })

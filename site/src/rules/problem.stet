@@ -88,7 +88,25 @@ pub data Impact {
   solved: List<Problem>,
 }
 
+// A connection that has been removed isn't lost.
+spec fn is_lost(id: Size, before: Day, after: Day) -> Bool {
+  before.keeps(id) and after.plan.connections.has(id) and not after.keeps(id)
+}
+
 pub fn Impact.new(before: Day, after: Day) -> Impact {
+  claim every id: Size {
+    (any lost in result.lost { lost.id == id }) == is_lost(id, before, after)
+  }
+
+  claim every lost in result.lost { after.outcomes.has(lost) }
+
+  // What an edit gains is what undoing it would lose.
+  claim every id: Size {
+    (any gained in result.gained { gained.id == id }) == is_lost(id, after, before)
+  }
+
+  claim every gained in result.gained { before.outcomes.has(gained) }
+
   (earlier, later) = (problems_of(before), problems_of(after))
   Impact {
     lost: connection.lost(before.outcomes, after.outcomes),

@@ -8,7 +8,12 @@ pub data Call { station: Size, arrival: Int, time: Int, earliest: Int, is_typed:
 
 pub fn Call.is_too_fast(self) -> Bool { @time < @earliest }
 
-pub data Trip { number: Size, car: Car, calls: List<Call> } where calls.size >= 2
+pub type Trip { pub readonly number: Size, pub readonly car: Car, pub readonly calls: List<Call> }
+  where calls.size >= 2
+  // It calls at no station twice.
+  claim every j in 0..@calls.size {
+    every i in 0..j { @calls[i].station != @calls[j].station }
+  }
 
 pub fn Trip.first(self) -> Call { @calls[0] }
 

@@ -1,0 +1,26 @@
+import ./plan { Plan }
+import ./sample
+
+fn impact_of(plan: Plan) -> Impact { Impact(Day(sample.plan()), Day(plan)) }
+
+fn ids(outcomes: [Outcome]) -> List<Size> { outcomes.map(outcome => outcome.id) }
+
+// 102D reaches Minase at 6:38, which leaves six minutes to spare for connection 1.
+fn with_102_moved(minutes: Int) -> Plan {
+  sample.plan().changing(102, it => it.shifted(minutes)) else panic("that's within the day")
+}
+
+test "a connection is lost by a minute too late, or by a minute too long to wait" {
+  expect impact_of(with_102_moved(each(-14, 6))).lost.is_empty()
+  expect ids(impact_of(with_102_moved(each(-15, 7))).lost) == [1]
+}
+
+test "undoing an edit gains what it lost" {
+  undone = Impact(Day(with_102_moved(7)), Day(sample.plan()))
+  expect ids(undone.gained) == [1] and undone.lost.is_empty()
+}
+
+test "a connection that was already missed, or that's removed, isn't lost" {
+  expect Impact(Day(with_102_moved(7)), Day(with_102_moved(8))).lost.is_empty()
+  expect impact_of(sample.plan().without_connection(1)).lost.is_empty()
+}
