@@ -149,13 +149,39 @@ pub fn Day.with_return_of(self, trip: Trip) -> Plan? {
   @plan.with_new_service(Service(trip.car, trip.last().station, trip.first().station, start))
 }
 
+// Both cars are at one passing station in the same minute, and are going opposite ways.
+spec fn Day.has_pass(self, one: Trip, other: Trip, station: Size) -> Bool {
+  @plan.line.stations.get(station)?.can_pass == true
+    and one.car != other.car
+    and (one.first().station < one.last().station) != (other.first().station < other.last().station)
+    and any minute: Int {
+      is_at_platform(one, station, minute) and is_at_platform(other, station, minute)
+    }
+}
+
+spec fn is_at_platform(trip: Trip, station: Size, minute: Int) -> Bool {
+  trip.call_at(station) is some(call) and call.arrival <= minute <= call.time
+}
+
 // Returns the opposing train that this one passes at a station.
 pub fn Day.passed_at(self, trip: Trip, station: Size) -> Trip? {
   // No car ever passes itself.
   claim if result is some(other) { @trips.has(other) and other.car != trip.car }
 
+  // Every real pass is found, and no other.
+  claim (result is not none) == any other in @trips { @has_pass(trip, other, station) }
+  claim if result is some(other) { @has_pass(trip, other, station) }
+
   if not @plan.line.stations[station].can_pass { return none }
   ours = try trip.call_at(station)
+  prove every other in @trips {
+    if other.call_at(station) is some(theirs) {
+      minute = max(ours.arrival, theirs.arrival)
+      (minute <= min(ours.time, theirs.time))
+        == (is_at_platform(trip, station, minute) and is_at_platform(other, station, minute))
+    }
+  }
+
   @trips.first_where(other => {
     other.car != trip.car
       and other.direction() != trip.direction()

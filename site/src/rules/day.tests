@@ -42,6 +42,17 @@ test "a train passes another only where both are at the platform" {
   expect day.passed_at(trip, each(2, 4, 5)) is none
 }
 
+// 101D is at Kawabata from 6:15 to 6:16, and 102D is there from 25 to 26 minutes after its start.
+fn passes_at_kawabata(start_of_102: Minute) -> List<Size> {
+  day = Day(sample.plan().with_service(102, Service(:b, 8, 0, start_of_102)))
+  day.trips[..2].filter_map(trip => day.passed_at(trip, 4)?.number)
+}
+
+test "two trains pass if one arrives as the other leaves, but not a minute later" {
+  expect passes_at_kawabata(at(5, each(49..=51))) == [101, 102]
+  expect passes_at_kawabata(at(5, each(48, 52))) == []
+}
+
 test "a car's own trip at a loop doesn't hide the other car that it passes there" {
   plan = sample.plan()
     .with_service(101, Service(:a, 0, 8, at(7, 15)))

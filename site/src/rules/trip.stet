@@ -36,6 +36,10 @@ pub fn Trip.direction(self) -> Direction {
 }
 
 pub fn Trip.call_at(self, station: Size) -> Call? {
+  claim every call: Call {
+    (result == call) == (@calls.has(call) and call.station == station)
+  }
+
   @calls.first_where(call => call.station == station)
 }
 
