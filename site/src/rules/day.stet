@@ -16,6 +16,8 @@ pub type Day {
   pub readonly conflicts: List<Conflict>,
   pub readonly outcomes: List<Outcome>,
 }
+  // Each car has a duty.
+  claim @duties.size == Car.all.size and every i, duty in @duties { duty.car == Car.all[i] }
   // Each connection has one outcome, and is kept just when a train that can run serves it.
   claim @outcomes.size == @plan.connections.size
   claim every id, _ in @plan.connections {
@@ -69,8 +71,7 @@ pub fn Day.new(plan: Plan) -> Day {
   // The day shows every typed time just as it was typed.
   claim every trip in result.trips { shows_typed_times(plan, trip) }
 
-  // Each car has a duty, which begins at its home and keeps to the line's turnaround time.
-  claim result.duties.size == Car.all.size
+  // Each car's duty begins at its home and keeps to the line's turnaround time.
   claim every i, duty in result.duties {
     duty.car == Car.all[i]
       and duty.home == plan.home(duty.car)
@@ -141,7 +142,11 @@ fn outcomes_of(plan: Plan, trips: [Trip], duties: [Duty]) -> List<Outcome> {
 
 pub fn Day.trip(self, number: Size) -> Trip? { @trips.first_where(trip => trip.number == number) }
 
-pub fn Day.duty(self, car: Car) -> read Duty { @duties[Int(car)] }
+pub fn Day.duty(self, car: Car) -> read Duty {
+  claim @duties.has(result) and result.car == car
+
+  @duties[Int(car)]
+}
 
 // Returns the plan with a trip that takes this one's car straight back.
 pub fn Day.with_return_of(self, trip: Trip) -> Plan? {
@@ -192,6 +197,22 @@ pub fn Day.passed_at(self, trip: Trip, station: Size) -> Trip? {
 
 // Returns whether a train has a conflict in a section that this station is in, or at an end of.
 pub fn Day.is_in_conflict(self, trip: Trip, station: Size) -> Bool {
+  claim if result {
+    any found in @conflicts { found.involves(:train(trip.number)) }
+  }
+
+  // Wherever a train runs through a section that it has a conflict in, both its times are marked.
+  claim every found in @conflicts {
+    every lower in 0..@plan.line.last() {
+      if found.involves(:train(trip.number))
+          and @plan.line.section_at(lower) == found.section()
+          and lower <= station <= lower + 1
+          and trip.calls.any(call => call.station == station) {
+        result
+      }
+    }
+  }
+
   trip.call_at(station) is not none and @conflicts.any(found => {
     found.involves(:train(trip.number))
       and found.section() <= station <= @plan.line.section_end(found.section())

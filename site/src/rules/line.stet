@@ -36,6 +36,9 @@ pub fn Line.section_at(self, station: Size) -> Size {
 }
 
 pub fn Line.section_end(self, section: Size) -> Size {
+  claim result == @last() or (section < result < @last() and @stations[result].can_pass)
+  claim every between in section + 1..result { not @stations[between].can_pass }
+
   for later in section + 1..@stations.size {
     if @stations[later].can_pass { return later }
   }

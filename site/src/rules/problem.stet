@@ -14,6 +14,23 @@ pub type Problem =
   | no_car(Stranded)
   | away(car: Car, station: Size)
 
+pub spec fn Problem.is_in(self, day: Day) -> Bool {
+  match self {
+    :conflict(found) => day.conflicts.has(found)
+    :too_fast(number, call) => call.is_too_fast()
+      and any trip in day.trips { trip.number == number and trip.calls.has(call) }
+    :no_car(left) => any duty in day.duties { duty.stranded.has(left) }
+    :away(car, station) => any duty in day.duties {
+      duty.car == car and duty.trips.last()?.last().station == station and station != duty.home
+    }
+  }
+}
+
+// The day has this problem, though perhaps at other times.
+pub spec fn Problem.remains_in(self, day: Day) -> Bool {
+  any other: Problem { other.is_in(day) and @is_like(other) }
+}
+
 // Lists the problems in order of time, since an early one is often the cause of later ones.
 pub fn problems_of(day: Day) -> List<Problem> {
   claim every found in day.conflicts { result.has(:conflict(found)) }
@@ -27,18 +44,47 @@ pub fn problems_of(day: Day) -> List<Problem> {
     every left in duty.stranded { result.has(:no_car(left)) }
   }
 
+  // A car that doesn't get home is listed too, and nothing else is.
+  claim every problem: Problem { result.has(problem) == problem.is_in(day) }
+
   conflicts = day.conflicts.map(found => Problem.conflict(found))
   too_fast = day.trips.flat_map(too_fast_in)
 
   no_car = day.duties.flat_map(duty => duty.stranded.map(left => Problem.no_car(left)))
   strays = day.duties.filter(duty => duty.ends_at() != duty.home)
   away = strays.map(duty => Problem.away(duty.car, duty.ends_at()))
+  prove every problem in conflicts { problem.is_in(day) }
+  prove every problem in too_fast { problem.is_in(day) }
+  prove every problem in no_car { problem.is_in(day) }
+  prove every problem in away { problem.is_in(day) }
+  prove every found in day.conflicts { conflicts.has(:conflict(found)) }
+  prove every trip in day.trips {
+    every call in trip.calls {
+      if call.is_too_fast() { too_fast.has(:too_fast(trip.number, call)) }
+    }
+  }
+
+  prove every duty in day.duties {
+    every left in duty.stranded { no_car.has(:no_car(left)) }
+  }
+
+  prove every duty in day.duties {
+    duty.ends_at() == duty.home or away.has(:away(duty.car, duty.ends_at()))
+  }
+
   (conflicts + too_fast + no_car + away).sorted_by(problem => problem.time())
 }
 
 fn too_fast_in(trip: Trip) -> List<Problem> {
   claim every call in trip.calls {
     if call.is_too_fast() { result.has(:too_fast(trip.number, call)) }
+  }
+
+  claim every problem in result {
+    problem is :too_fast(number, call)
+      and number == trip.number
+      and trip.calls.has(call)
+      and call.is_too_fast()
   }
 
   trip.calls.filter(call => call.is_too_fast()).map(call => Problem.too_fast(trip.number, call))
@@ -106,6 +152,15 @@ pub fn Impact.new(before: Day, after: Day) -> Impact {
   }
 
   claim every gained in result.gained { before.outcomes.has(gained) }
+
+  // A problem is solved only once it has gone, and is raised only if it's new.
+  claim every problem: Problem {
+    result.solved.has(problem) == (problem.is_in(before) and not problem.remains_in(after))
+  }
+
+  claim every problem: Problem {
+    result.raised.has(problem) == (problem.is_in(after) and not problem.remains_in(before))
+  }
 
   (earlier, later) = (problems_of(before), problems_of(after))
   Impact {

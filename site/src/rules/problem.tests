@@ -1,3 +1,4 @@
+import ./clock { at }
 import ./plan { Plan }
 import ./sample
 
@@ -23,4 +24,21 @@ test "undoing an edit gains what it lost" {
 test "a connection that was already missed, or that's removed, isn't lost" {
   expect Impact(Day(with_102_moved(7)), Day(with_102_moved(8))).lost.is_empty()
   expect impact_of(sample.plan().without_connection(1)).lost.is_empty()
+}
+
+fn with_103_held(until: Int) -> Plan {
+  sample.plan().with_service(103, sample.plan().services[103].with_time(2, until))
+}
+
+test "a conflict that only gets shorter is neither solved nor raised" {
+  shorter = impact_of(with_103_held(at(7, 48)))
+  expect shorter.solved.is_empty() and shorter.raised.is_empty()
+  expect impact_of(with_103_held(at(7, 49))).solved == problems_of(Day(sample.plan()))
+}
+
+test "the same two trains in another section are another conflict" {
+  impact =
+    impact_of(sample.plan().changing(103, it => it.shifted(15)) else panic("that's within the day"))
+  expect impact.solved is [:conflict(found)] and found.section() == 2
+  expect impact.raised is [:conflict(found)] and found.section() == 0
 }
