@@ -81,8 +81,11 @@ fn wait_for(day: Day, ours: Occupancy, theirs: Occupancy) -> Remedy? {
   }
 
   :train(number) = ours.holder else return none
-  entrance = try (try day.trip(number)).calls.first_where(call => call.time == ours.from)
-  if not day.plan.line.stations[entrance.station].can_pass { return none }
+  line = day.plan.line
+  trip = try day.trip(number)
+  station = if trip.direction() == :down { ours.section } else { line.section_end(ours.section) }
+  entrance = try trip.call_at(station)
+  if entrance.time != ours.from or not line.stations[station].can_pass { return none }
   Remedy.wait(number, entrance, try Minute.of(theirs.until))
 }
 

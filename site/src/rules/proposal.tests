@@ -24,6 +24,19 @@ test "a wait of 14 minutes comes before one of 8 that would miss the express" {
   expect first_proposals(moved(103, -7))[0].remedy is :wait(103, _, _)
 }
 
+test "a train is held at its loop, even if an earlier station was typed with the same time" {
+  (number, earlier, entrance, time) = each(
+    (103, 0, 2, at(7, 42)),
+    (103, 1, 2, at(7, 42)),
+    (104, 5, 4, at(7, 38)),
+    (104, 6, 4, at(7, 38)),
+  )
+  mistyped = sample.plan().services[number].with_time(earlier, time).with_time(entrance, time)
+  day = Day(sample.plan().with_service(number, mistyped))
+  expect proposals_for(day, :conflict(day.conflicts[0]))
+    .any(it => it.remedy is :wait(held, call, _) and held == number and call.station == entrance)
+}
+
 test "a train that leaves before its car is ready can run later" {
   expect first_proposals(moved(104, -30)).any(it => it.remedy == :run_later(104, 3))
 }
