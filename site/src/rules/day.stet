@@ -16,8 +16,10 @@ pub type Day {
   pub readonly conflicts: List<Conflict>,
   pub readonly outcomes: List<Outcome>,
 }
-  // Each car has a duty.
-  claim @duties.size == Car.all.size and every i, duty in @duties { duty.car == Car.all[i] }
+  // The duties are in the order of their cars.
+  claim every i, duty in @duties { Int(duty.car) == i }
+  // The two sides of a conflict are in one section at the same time.
+  claim every found in @conflicts { overlap(found.first, found.second) }
   // Each connection has one outcome, and is kept just when a train that can run serves it.
   claim @outcomes.size == @plan.connections.size
   claim every id, _ in @plan.connections {
@@ -63,7 +65,7 @@ pub fn Day.new(plan: Plan) -> Day {
   }
 
   claim every found in result.conflicts {
-    overlap(found.first, found.second) and every seen: Sighting {
+    every seen: Sighting {
       if found.first.covers(seen) or found.second.covers(seen) { result.has_sighting(seen) }
     }
   }
@@ -71,7 +73,9 @@ pub fn Day.new(plan: Plan) -> Day {
   // The day shows every typed time just as it was typed.
   claim every trip in result.trips { shows_typed_times(plan, trip) }
 
-  // Each car's duty begins at its home and keeps to the line's turnaround time.
+  // Each car has a duty, which begins at its home and keeps to the line's turnaround time.
+  claim result.duties.size == Car.all.size
+  claim result.duties[0].home == plan.home_a and result.duties[1].home == plan.home_b
   claim every i, duty in result.duties {
     duty.car == Car.all[i]
       and duty.home == plan.home(duty.car)
@@ -140,7 +144,12 @@ fn outcomes_of(plan: Plan, trips: [Trip], duties: [Duty]) -> List<Outcome> {
   outcomes.sorted_by(outcome => (outcome.connection.time, outcome.id))
 }
 
-pub fn Day.trip(self, number: Size) -> Trip? { @trips.first_where(trip => trip.number == number) }
+pub fn Day.trip(self, number: Size) -> Trip? {
+  claim (result is not none) == any trip in @trips { trip.number == number }
+  claim if result is some(trip) { @trips.has(trip) and trip.number == number }
+
+  @trips.first_where(trip => trip.number == number)
+}
 
 pub fn Day.duty(self, car: Car) -> read Duty {
   claim @duties.has(result) and result.car == car

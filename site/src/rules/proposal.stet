@@ -24,12 +24,31 @@ pub fn proposals_for(day: Day, problem: Problem) -> List<Proposal> {
     waits_only_for_another_car(day.plan, problem, proposal.remedy)
   }
 
+  // Nor is a train told to wait where it would block the line, or to leave sooner than it does now.
+  claim every proposal in result { waits_safely(day.plan, proposal.remedy) }
+
+  // Where two cars conflict, each train is offered its wait, provided that it ends the conflict.
+  claim every remedy: Remedy {
+    if is_possible_wait(day, problem, remedy) and remedy.solves(day, problem) {
+      any proposal in result { proposal.remedy == remedy }
+    }
+  }
+
+  // Every proposal works, and comes with its own plan and what that would lose.
+  claim every proposal in result {
+    proposal.remedy.solves(day, problem)
+      and identical(proposal.remedy.applied_to(day.plan), some(proposal.plan))
+      and proposal.remedy.day_after(day.plan) is some(after)
+      and proposal.impact == Impact(day, after)
+  }
+
   tried = remedies(day, problem).filter_map(remedy => {
-    plan = try remedy.applied_to(day.plan)
-    Proposal { remedy, plan, impact: Impact(day, Day(plan)) }
+    after = try remedy.day_after(day.plan)
+    Proposal { remedy, plan: after.plan, impact: Impact(day, after) }
   })
 
   working = tried.filter(proposal => proposal.impact.solved.has(problem))
+  prove working.is_empty() or problem.is_in(day)
   working.sorted_by(proposal => proposal.harm())
 }
 
@@ -46,6 +65,37 @@ spec fn waits_only_for_another_car(plan: Plan, problem: Problem, remedy: Remedy)
     }
 }
 
+spec fn waits_safely(plan: Plan, remedy: Remedy) -> Bool {
+  :wait(_, call, until) = remedy else return true
+  plan.line.stations.get(call.station)?.can_pass == true and until > call.time
+}
+
+spec fn Remedy.solves(self, day: Day, problem: Problem) -> Bool {
+  problem.is_in(day) and @day_after(day.plan) is some(after) and not problem.remains_in(after)
+}
+
+spec fn is_possible_wait(day: Day, problem: Problem, remedy: Remedy) -> Bool {
+  problem is :conflict(found)
+    and found.first.holder.car(day.plan) != found.second.holder.car(day.plan)
+    and (remedy.holds(day, found.first, found.second)
+      or remedy.holds(day, found.second, found.first))
+}
+
+// Our train enters the section from a passing station, and this holds it there until theirs is out.
+spec fn Remedy.holds(self, day: Day, ours: Occupancy, theirs: Occupancy) -> Bool {
+  :wait(number, call, until) = self else return false
+  trip = day.trip(number) else return false
+  line = day.plan.line
+  track_ahead = if trip.direction() == :down { call.station } else { call.station - 1 }
+  ours.holder == :train(number)
+    and trip.calls.has(call)
+    and call.time == ours.from
+    and 0 <= track_ahead < line.last()
+    and line.section_at(track_ahead) == ours.section
+    and line.stations[call.station].can_pass
+    and until == theirs.until
+}
+
 fn Proposal.harm(self) -> (Int, Int, Int) {
   delay = if @remedy is :wait(_, call, until) { until - call.time } else { 0 }
   (@impact.lost.size, @impact.raised.size, delay)
@@ -53,6 +103,13 @@ fn Proposal.harm(self) -> (Int, Int, Int) {
 
 fn remedies(day: Day, problem: Problem) -> List<Remedy> {
   claim every remedy in result { waits_only_for_another_car(day.plan, problem, remedy) }
+  claim if problem.is_in(day) {
+    every remedy in result { waits_safely(day.plan, remedy) }
+  }
+
+  claim every remedy: Remedy {
+    if is_possible_wait(day, problem, remedy) { result.has(remedy) }
+  }
 
   ideas: List<Remedy?> = match problem {
     // A wait would clear the section, but would leave the car waiting for itself.
@@ -77,7 +134,13 @@ fn remedies(day: Day, problem: Problem) -> List<Remedy> {
 fn wait_for(day: Day, ours: Occupancy, theirs: Occupancy) -> Remedy? {
   // No train is ever told to wait where it would block the line.
   claim if result is some(:wait(_, call, until)) {
-    day.plan.line.stations[call.station].can_pass and until == theirs.until
+    day.plan.line.stations[call.station].can_pass
+      and call.time == ours.from
+      and until == theirs.until
+  }
+
+  claim every remedy: Remedy {
+    if remedy.holds(day, ours, theirs) { result == remedy }
   }
 
   :train(number) = ours.holder else return none
@@ -106,6 +169,13 @@ fn fetch_car(day: Day, left: Stranded) -> Remedy? {
 fn send_home(day: Day, car: Car, station: Size) -> Remedy? {
   ready = (try day.duty(car).trips.last()).last().arrival + day.plan.line.turnaround
   Remedy.add_trip(Service(car, station, day.plan.home(car), try Minute.of(ready)))
+}
+
+// Claims call this, since the prover can't keep Day's claims for a direct call that may not return.
+fn Remedy.day_after(self, plan: Plan) -> Day? {
+  claim identical(result?.plan, @applied_to(plan))
+
+  Day(try @applied_to(plan))
 }
 
 fn Remedy.applied_to(self, plan: Plan) -> Plan? {
