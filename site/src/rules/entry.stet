@@ -18,6 +18,35 @@ pub table Refusal | message: Str {
 
 // Returns the plan as it would be with this text in the cell. Blank text lets the time fill in.
 pub fn enter(day: Day, cell: Cell, text: Str) -> Plan {
+  // Typing in a train's cell sets or clears that time, and no other.
+  claim if succeeds and cell.column is :train(number) {
+    result.differs_only_in_train(day.plan, number) and every station: Size {
+      result.typed_at(number, station)
+        == if station != cell.station {
+          day.plan.typed_at(number, station)
+        } else if text.is_blank() {
+          none
+        } else {
+          clock.parse(text)
+        }
+    }
+  }
+
+  // A time is accepted however impossible it is, since it's then marked.
+  claim if cell.column is :train(number) and day.plan.services.has(number) {
+    succeeds
+      == if text.is_blank() {
+        cell.station != day.plan.services[number].from
+      } else {
+        clock.parse(text) is not none
+      }
+  }
+
+  // Starting a train changes no other.
+  claim if succeeds and cell.column is :blank(_) {
+    every number, kept in day.plan.services { result.services.get(number) == kept }
+  }
+
   match cell.column {
     :train(number) => {
       service = day.plan.services.get(number) else fail Refusal.train_is_gone

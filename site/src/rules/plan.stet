@@ -3,6 +3,7 @@ import json { Json }
 import ./connection { Connection }
 import ./line { Line }
 import ./service { Car, Direction, Service }
+import ./clock { Minute }
 
 // Services are kept by train number, and a car's home is where it spends the night.
 pub data Plan is Json {
@@ -20,10 +21,32 @@ pub fn Plan.home(self, car: Car) -> Size {
   if car == :a { @home_a } else { @home_b }
 }
 
+pub spec fn Plan.typed_at(self, number: Size, station: Size) -> Minute? {
+  @services.get(number)?.typed.get(station)
+}
+
+pub spec fn Plan.differs_only_in_train(self, before: Plan, number: Size) -> Bool {
+  (@line, @home_a, @home_b) == (before.line, before.home_a, before.home_b)
+    and identical(@connections, before.connections)
+    and every other: Size {
+      other == number or @services.get(other) == before.services.get(other)
+    }
+}
+
+// This is the plan `before` with one more train, and no other change.
+pub spec fn Plan.adds(self, before: Plan, service: Service) -> Bool {
+  any number: Size {
+    not before.services.has(number)
+      and @services.get(number) == service
+      and @differs_only_in_train(before, number)
+  }
+}
+
 pub fn Plan.with_service(self, number: Size, service: Service) -> Plan {
   // Changing one train never touches a time that was typed for another.
   claim result.services.get(number) == service
   claim every other, kept in @services { other == number or result.services.get(other) == kept }
+  claim result.differs_only_in_train(self, number)
 
   var services = @services
   services[number] = service
@@ -31,6 +54,8 @@ pub fn Plan.with_service(self, number: Size, service: Service) -> Plan {
 }
 
 pub fn Plan.without_service(self, number: Size) -> Plan {
+  claim not result.services.has(number) and result.differs_only_in_train(self, number)
+
   Plan { ..self, services: @services.filter((other, _) => other != number) }
 }
 
@@ -45,12 +70,15 @@ pub fn Plan.free_number(self, direction: Direction) -> Size {
 
 pub fn Plan.with_new_service(self, service: Service) -> Plan {
   claim every number, kept in @services { result.services.get(number) == kept }
+  claim result.adds(self, service)
 
   @with_service(@free_number(service.direction()), service)
 }
 
 // Returns none if there's no such train, or if the change can't be made to it.
 pub fn Plan.changing(self, number: Size, change: fn(Service) -> Service?) -> Plan? {
+  claim if result is some(changed) { changed.differs_only_in_train(self, number) }
+
   @with_service(number, try change(try @services.get(number)))
 }
 
