@@ -67,9 +67,37 @@ pub fn LineForm.remove(edit self, position: Size) {
 
 // Returns none while the form is incomplete.
 pub fn LineForm.applied_to(self, plan: Plan) -> Plan? {
+  // Changing the line loses no train, typed time or connection, and moves none to another station.
+  claim if result is some(next) {
+    every number, service in plan.services {
+      next.services.get(number) is some(moved) and @is_same_service(service, moved)
+    }
+  }
+
+  claim if result is some(next) {
+    every id, journey in plan.connections {
+      next.connections.get(id) is some(moved) and @is_same_journey(journey, moved)
+    }
+  }
+
+  claim if result is some(next) {
+    @position_of(@home_a) == next.home_a and @position_of(@home_b) == next.home_b
+  }
+
   var services = Map<Size, Service>(), connections = Map<Size, Connection>()
-  for number, service in plan.services { services[number] = try @relaid(service) }
+  for number, service in plan.services {
+    invariant every done, was in plan.services {
+      _rest.has(done) or (services.get(done) is some(moved) and @is_same_service(was, moved))
+    }
+
+    services[number] = try @relaid(service)
+  }
+
   for id, journey in plan.connections {
+    invariant every done, was in plan.connections {
+      _rest.has(done) or (connections.get(done) is some(moved) and @is_same_journey(was, moved))
+    }
+
     connections[id] = Connection {
       ..journey,
       from: try @position_of(journey.from),
@@ -79,6 +107,21 @@ pub fn LineForm.applied_to(self, plan: Plan) -> Plan? {
 
   (home_a, home_b) = (try @position_of(@home_a), try @position_of(@home_b))
   Plan { line: try @line(), home_a, home_b, services, connections }
+}
+
+spec fn LineForm.is_same_service(self, service: Service, moved: Service) -> Bool {
+  moved.car == service.car
+    and @position_of(service.from) == moved.from
+    and @position_of(service.to) == moved.to
+    and every id, time in service.typed {
+      @position_of(id) is some(now) and moved.typed.get(now) == time
+    }
+}
+
+spec fn LineForm.is_same_journey(self, journey: Connection, moved: Connection) -> Bool {
+  @position_of(journey.from) == moved.from
+    and @position_of(journey.to) == moved.to
+    and moved == Connection { ..journey, from: moved.from, to: moved.to }
 }
 
 pub fn LineForm.position_of(self, id: Size) -> Size? { @rows.find_where(row => row.id == id) }
@@ -101,11 +144,7 @@ fn LineForm.line(self) -> Line? {
 
 fn LineForm.relaid(self, service: Service) -> Service? {
   // Each typed time stays with its station, wherever that is now.
-  claim if result is some(moved) {
-    every id, time in service.typed {
-      @position_of(id) is some(now) and moved.typed.get(now) == time
-    }
-  }
+  claim if result is some(moved) { @is_same_service(service, moved) }
 
   var typed = Map<Size, Minute>()
   for id, time in service.typed { typed[try @position_of(id)] = time }

@@ -13,3 +13,35 @@ test "a line can be cut down to two stations, and no fewer" {
   expect shortest.line.stations.map(station => station.name) == ["Takimi", "Okukiri"]
   expect shortest.home_a == 1 and shortest.line.stations[1].run == 6
 }
+
+type Step = add_after(u8) | remove(u8)
+
+fn typed_by_name(plan: Plan) -> List<(Size, Text, Int)> {
+  var all = List<(Size, Text, Int)>()
+  for number, service in plan.services {
+    for station, time in service.typed { all.push((number, plan.line.name_of(station), time)) }
+  }
+
+  all.sorted()
+}
+
+test "whichever stations come and go, each typed time stays under its name" (steps: [Step; 8]) {
+  plan = sample.plan()
+  var form = LineForm(plan)
+  for i, step in steps {
+    match step {
+      :add_after(choice) => {
+        position = Int(choice) % form.rows.size
+        form.add_after(position)
+        form.rows[position + 1].name = "New {i}"
+      }
+      :remove(choice) => {
+        position = Int(choice) % form.rows.size
+        if form.can_remove(plan, form.rows[position].id) { form.remove(position) }
+      }
+    }
+  }
+
+  next = form.applied_to(plan) else panic("the form is complete")
+  expect typed_by_name(next) == typed_by_name(plan)
+}
