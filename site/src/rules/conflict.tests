@@ -1,4 +1,4 @@
-import ./fixtures { plain_trip, short_line }
+import ./fixtures { Position, place_of, plain_trip, short_line }
 import ./line { Station }
 import ./service { Service }
 import ./trip { fill_in }
@@ -32,18 +32,6 @@ test "a car that stands at a halt blocks its section, but not at a passing stati
   expect against_train_1([], stands: [Stand { ..at_halt, station: 2 }]) == []
 }
 
-// Gives twice the station's position, or an odd number while the train is between two stations.
-fn place_of(trip: Trip, minute: Int) -> Int? {
-  for leg in 1..trip.calls.size {
-    (left, next) = (trip.calls[leg - 1], trip.calls[leg])
-    if left.time <= minute < next.arrival { return left.station + next.station }
-    if next.arrival <= minute < next.time { return 2 * next.station }
-  }
-
-  none
-}
-
-type Position = Int where 0 <= it <= 4
 type Offset = Int where 0 <= it <= 30
 data Drawn { from: Position, to: Position, start: Offset } where from != to
 

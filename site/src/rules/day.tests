@@ -1,4 +1,6 @@
 import ./clock { at }
+import ./fixtures { Muddle, place_of }
+import ./occupancy { Holder }
 import ./sample
 import ./service { Service }
 
@@ -76,4 +78,45 @@ test "a train with an impossible time keeps no connection" {
 test "a new train takes the first free number for its direction" {
   expect sample.plan().free_number(:down) == 117
   expect sample.plan().without_service(106).free_number(:up) == 106
+}
+
+// Follows a car through the day without its Duty, and returns none while it's on a trip.
+fn parked_at(day: Day, car: Car, minute: Int) -> Int? {
+  var station = if car == :a { day.plan.home_a } else { day.plan.home_b }, ready = 0
+  for trip in day.trips {
+    [start, .., end] = trip.calls else panic("a trip has two ends")
+    if trip.car != car or start.station != station or not (ready <= start.time <= minute) {
+      continue
+    }
+
+    if minute < end.arrival { return none }
+    station = end.station
+    ready = end.arrival + day.plan.line.turnaround
+  }
+
+  station
+}
+
+fn places_at(day: Day, minute: Int) -> List<(Holder, Int)> {
+  day.trips.filter_map(trip => (Holder.train(trip.number), try place_of(trip, minute)))
+    + Car.all.filter_map(car => (Holder.parked(car), 2 * try parked_at(day, car, minute)))
+}
+
+// The claims take the meaning of a section from the code. This model knows nothing of sections.
+test "trains and parked cars conflict just when no loop separates them" (muddle: Muddle) {
+  day = Day(muddle.plan())
+  for minute in 599..710 {
+    places = places_at(day, minute)
+    flagged = day.conflicts.filter(found => found.from() <= minute < found.until())
+    for i, (one, here) in places {
+      for (other, there) in places[..i] {
+        has_loop_between = [0, 1, 2, 3, 4].any(station => {
+          muddle.loops[station] and min(here, there) <= 2 * station <= max(here, there)
+        })
+
+        expect flagged.count(found => found.involves(one) and found.involves(other))
+          == if has_loop_between { 0 } else { 1 }
+      }
+    }
+  }
 }

@@ -1,4 +1,5 @@
 import ./line { Line, Station }
+import ./plan { Plan }
 import ./service { Car, Service }
 import ./trip { Trip, fill_in }
 
@@ -19,4 +20,42 @@ pub const short_line = Line {
 
 pub fn plain_trip(number: Size, car: Car, from: Size, to: Size, start: Int) -> Trip {
   fill_in(short_line, number, Service(car, from, to, start))
+}
+
+pub type Position = Int where 0 <= it <= 4
+pub type Offset = Int where 0 <= it <= 40
+
+// `hold` types a time that many minutes after the one that would fill in, so none is impossible.
+pub data Sketch { car: Car, from: Position, to: Position, start: Offset, hold: (Position, Offset)? }
+  where from != to
+
+// This is for generating a crowded day on the short line, with its loops anywhere.
+pub data Muddle { loops: [Bool; 5], home_a: Position, home_b: Position, trains: [Sketch; 4] }
+
+pub fn Muddle.plan(self) -> Plan {
+  stations = List.filled_by(5, i => Station { ..short_line.stations[i], can_pass: @loops[i] })
+  line = Line { ..short_line, stations }
+  var plan = Plan { line, home_a: @home_a, home_b: @home_b, services: Map(), connections: Map() }
+  for train in @trains {
+    var service = Service(train.car, train.from, train.to, 600 + train.start)
+    if train.hold is some((station, minutes))
+        and fill_in(line, 0, service).call_at(station) is some(call) {
+      service = service.with_time(station, call.time + minutes)
+    }
+
+    plan = plan.with_new_service(service)
+  }
+
+  plan
+}
+
+// Gives twice the station's position, or an odd number while the train is between two stations.
+pub fn place_of(trip: Trip, minute: Int) -> Int? {
+  for leg in 1..trip.calls.size {
+    (left, next) = (trip.calls[leg - 1], trip.calls[leg])
+    if left.time <= minute < next.arrival { return left.station + next.station }
+    if next.arrival <= minute < next.time { return 2 * next.station }
+  }
+
+  none
 }

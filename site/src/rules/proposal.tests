@@ -1,4 +1,5 @@
 import ./clock { at }
+import ./fixtures { Muddle }
 import ./problem { problems_of }
 import ./sample
 
@@ -99,4 +100,43 @@ test "on any muddled plan, a wait changes one cell, at a passing station" (
     expected.services[number].typed[call.station] = until
     expect proposal.plan == expected and until > call.time and call.station % 2 == 0
   }
+}
+
+// It's proved that a wait is offered if it works. This is the test that it does work.
+test "a train that enters from a loop can wait for the other car" (muddle: Muddle) {
+  day = Day(muddle.plan())
+  for found in day.conflicts {
+    sides = day.trips.filter(trip => found.involves(:train(trip.number)))
+    if sides.size < 2 or sides[0].car == sides[1].car { continue }
+    offered = proposals_for(day, :conflict(found)).map(proposal => proposal.remedy)
+    for (ours, theirs) in [(found.first, found.second), (found.second, found.first)] {
+      trip = if ours.holder == :train(sides[0].number) { sides[0] } else { sides[1] }
+
+      // A time that's typed at a halt can pin the train in the section.
+      if trip.calls[1..trip.calls.size - 1].any(
+        call => call.is_typed and not muddle.loops[call.station]
+      ) {
+        continue
+      }
+
+      entrance = trip.calls.first_where(call => call.time == ours.from)
+        else panic("it enters as it leaves a station")
+      expect offered.has(:wait(trip.number, entrance, theirs.until))
+        == muddle.loops[entrance.station]
+    }
+  }
+}
+
+test "a train isn't held if a time that's typed at a halt would keep it in the way" {
+  pinned = sample.plan().services[103].with_time(3, at(7, 47))
+  expect first_proposals(sample.plan().with_service(103, pinned)).map(it => it.remedy)
+    is [:wait(104, _, _)]
+}
+
+test "a train can be held until the day's last minute, and no later" {
+  (start, waits) = each((at(27, 49), 2), (at(27, 50), 0))
+  plan = Plan { ..sample.plan(), home_b: 2, services: Map() }
+    .with_service(101, Service(:a, 0, 2, start))
+    .with_service(102, Service(:b, 2, 0, start))
+  expect first_proposals(plan).count(it => it.remedy is :wait(_, _, _)) == waits
 }
