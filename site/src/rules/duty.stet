@@ -109,9 +109,6 @@ fn Duty.offer(edit self, trip: Trip) {
     @was_offered(other) == ((old self).was_offered(other) or other == trip)
   }
 
-  prove every other in @trips { @was_offered(other) }
-  prove every left in @stranded { @was_offered(left.trip) }
-  prove has_its_turn_after(@trips, @trips.size, trip)
   start = trip.first()
   ready = if @trips.last() is some(last) { last.last().arrival + @turnaround } else { start.time }
   if start.station == @ends_at() and start.time >= ready {

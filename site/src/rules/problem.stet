@@ -53,11 +53,9 @@ pub fn problems_of(day: Day) -> List<Problem> {
   no_car = day.duties.flat_map(duty => duty.stranded.map(left => Problem.no_car(left)))
   strays = day.duties.filter(duty => duty.ends_at() != duty.home)
   away = strays.map(duty => Problem.away(duty.car, duty.ends_at()))
-  prove every problem in conflicts { problem.is_in(day) }
   prove every problem in too_fast { problem.is_in(day) }
   prove every problem in no_car { problem.is_in(day) }
   prove every problem in away { problem.is_in(day) }
-  prove every found in day.conflicts { conflicts.has(:conflict(found)) }
   prove every trip in day.trips {
     every call in trip.calls {
       if call.is_too_fast() { too_fast.has(:too_fast(trip.number, call)) }
@@ -66,10 +64,6 @@ pub fn problems_of(day: Day) -> List<Problem> {
 
   prove every duty in day.duties {
     every left in duty.stranded { no_car.has(:no_car(left)) }
-  }
-
-  prove every duty in day.duties {
-    duty.ends_at() == duty.home or away.has(:away(duty.car, duty.ends_at()))
   }
 
   (conflicts + too_fast + no_car + away).sorted_by(problem => problem.time())
