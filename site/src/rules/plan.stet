@@ -83,13 +83,28 @@ pub fn Plan.changing(self, number: Size, change: fn(Service) -> Service?) -> Pla
 }
 
 pub fn Plan.with_connection(self, id: Size, journey: Connection) -> Plan {
+  claim identical(result.services, @services)
+  claim every other: Size {
+    result.connections.get(other)
+      == if other == id { some(journey) } else { @connections.get(other) }
+  }
+
   var connections = @connections
   connections[id] = journey
   Plan { ..self, connections }
 }
 
 pub fn Plan.without_connection(self, id: Size) -> Plan {
+  claim identical(result.services, @services)
+  claim every other: Size {
+    result.connections.get(other) == if other == id { none } else { @connections.get(other) }
+  }
+
   Plan { ..self, connections: @connections.filter((other, _) => other != id) }
 }
 
-pub fn Plan.free_connection_id(self) -> Size { (@connections.keys().max() else 0) + 1 }
+pub fn Plan.free_connection_id(self) -> Size {
+  claim not @connections.has(result)
+
+  (@connections.keys().max() else 0) + 1
+}
