@@ -58,6 +58,16 @@ test "leaving a cell keeps its time, as one step to undo and redo" {
   expect column(tab, "103D") == with_wait
 }
 
+test "the keys undo and redo, from a cell or from a button" {
+  tab = open_tab("/")
+  enter(tab, "103D at Sakurazaka", "749")
+  tab.focus(each("105D at Minase", "Stations"))
+  tab.press("ctrl+z")
+  expect column(tab, "103D") == at_first
+  tab.press("ctrl+shift+z")
+  expect column(tab, "103D") == with_wait
+}
+
 test "the keys move about the grid, and typing replaces a whole time" {
   tab = open_tab("/")
   tab.click("104D at Okukiri")

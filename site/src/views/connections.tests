@@ -34,3 +34,14 @@ test "a missed connection says why" {
     "115D leaves 20:50, a wait of 21 min",
   ]
 }
+
+test "a connection that no train goes near is missed, and says so" {
+  tab = open_tab("/")
+  tab.click("File")
+  tab.click("Clear trains and connections")
+  tab.click("Add a connection")
+  tab.type("Name", "Express")
+  enter(tab, "It leaves at", "809")
+  expect tab.texts(css(".missed small")) == ["No train runs from Okukiri to Minase"]
+  expect tab.is_visible("0 of 1 kept")
+}

@@ -177,3 +177,19 @@ test "two cars that no wait can part still have no quick fix" {
   expect card(tab, "116D and Car B (parked) conflict", "p")[1..]
     == ["There's no quick fix for this one."]
 }
+
+test "two cars that spend the night at halts in one section are listed, with no train to show" {
+  tab = open_tab("/")
+  tab.click("File")
+  tab.click("Clear trains and connections")
+  tab.click("Stations")
+  tab.click("Passing at station 3")
+  tab.type("Car A overnight", "Tanoguchi")
+  tab.type("Car B overnight", "Nakahara")
+  tab.click("Save")
+  expect card(tab, "Car A (parked) and Car B (parked) conflict", "p") == [
+    "Both are on the single track between Minase and Kawabata from last night to tomorrow.",
+    "There's no quick fix for this one.",
+  ]
+  expect not tab.is_visible("Show")
+}
