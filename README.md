@@ -32,36 +32,56 @@ It opens on the imaginary Kirigawa Line, with one conflict to solve.
 The proofs are of the code in site/src/rules, and are about calls that return without a panic.
 
 **Two trains in one single-track section at once are always flagged.** It's proved that any two
-trains that are in one section in the same minute are in the list of problems, whichever cars they
-have, and that the search for conflicts raises no false alarm. That search is also proved to catch a
-car that's parked at a halt. Giving it the parked cars is only tested.
+trains or parked cars that are in one section in the same minute are in the list of problems,
+whichever cars they are, and that there's no false alarm. It's also proved that a train's times in
+that section are judged to be in conflict. That one meeting is listed only once is only tested, and
+so are the times on its card.
 
 **A car can leave only from the station where it last arrived.** It's proved that each trip that a
 car works starts where it spent the night or last arrived, and after it has had time to turn round.
-It's also proved that a trip is refused only if it would break that rule, and that a refused trip
-is listed as a problem. It stays in the grid, marked "No car". That a car is offered its trips in
-order of departure is only tested.
+Every train is either worked or refused by its own car, once. The car works its trips in order of
+departure, each linked to the very next, and refuses one only if the earlier ones leave it elsewhere
+or not yet ready. A refused trip is listed as a problem, and so is a car that doesn't get home. All
+of that is proved. That a refused trip stays in the grid, marked "No car", is only tested.
 
-**Typed times stay fixed, and impossibly fast ones are marked.** It's proved that filling in keeps
-each typed time, that each other time is the one before plus the run and the stop, and that a time
-is marked exactly when it allows less than that. It's also proved that setting or clearing one
-time changes no other typed time. Reading what's typed, moving or shortening a whole train, and
-adding or removing stations are only tested.
+**Typed times stay fixed, and impossibly fast ones are marked.** It's proved, for every train of the
+day, that each typed time is kept, that each other time is the one before plus the run and the stop,
+and that a time is marked and listed exactly when it allows less than that. Of edits, it's proved
+that:
 
-**Connections.** It's proved that one is judged to be kept only by a train that calls at its two
-stations in order and leaves time for the walk, and that the lost ones are exactly those that were
-kept before and aren't now. Choosing which trains count, the limit on waiting, and comparing the
-right two timetables are only tested.
+- Typing or clearing a time changes no other typed time, and an impossible time isn't refused.
+- Moving a train moves all of its typed times equally, and is refused only if one would leave the
+  day.
+- Shortening a train keeps every typed time on the part that's left, apart from at its new end.
+- Editing the line keeps every train and connection, and each typed time stays with its row of the
+  form.
+- Editing a connection changes no train, and no other connection.
 
-**Proposals.** It's proved that a proposed wait is at a passing station, and that a conflict never
-offers a wait for the train's own car. That waits are offered for the other car is only tested. That
-a proposal solves its problem is checked on every call, by trying it. It may cause another problem,
-and then says so.
+Reading text as a time, adding and removing the form's rows, and turning those rows into stations
+are only tested.
 
-**Passing.** It's proved that two trips of one car are never judged to pass each other. Finding the
-passes between different cars is only tested.
+**Connections.** It's proved that one is kept exactly when a train that has its car and no
+impossible time calls at its two stations in order, leaves time for the walk, and keeps nobody
+waiting beyond the limit. Given the timetables before and after an edit, it's proved that the lost
+ones are exactly those that were kept and are now missed, and the restored ones the reverse. Which
+train is named, if several would do or none does, is only tested.
 
-All that's drawn is only tested, and so are the keys, dragging, saving, files and Undo.
+**Proposals.** It's proved that every proposal solves its problem, changes no typed time but those
+that it says, and comes with just what it would lose and the problems that it would cause. A wait is
+proved to be at a passing station, to make the train leave later, and never to be for the train's
+own car. Where two cars conflict, it's proved that a train which enters the section from a passing
+station is offered a wait there until the other is out, if that's within the day and would end the
+conflict. That such a wait does end it, unless a typed time or a parked car is in the way, is only
+tested. So are the order of the proposals, and that the other kinds are offered at all.
+
+**Passing.** It's proved that a train is judged to pass another exactly when both are at a passing
+station in the same minute, with different cars, and going opposite ways.
+
+**Where the proofs stop.** The claims share some small definitions with the code, and those are only
+tested. The main one is when a problem counts as the same one after an edit. All that's drawn is
+only tested, including which edit a button makes and which two timetables the bottom bar compares.
+So are the keys, dragging, saving, files and Undo. That a plan's stations exist, and that its typed
+times are within the day, is checked at run time, and a file that fails the check is refused.
 
 ## Where the brief was silent
 
@@ -77,7 +97,11 @@ All that's drawn is only tested, and so are the keys, dragging, saving, files an
   to be moved or given to the other car.
 - Two trips of one car are never shown as passing each other. They get no ◆, no ring in the diagram,
   and no "passes" under the grid.
-- A connection is also missed if people would wait longer than its limit.
+- Of a car's two trips that leave in the same minute, the one with the lower number is tried first.
+- A train isn't offered a wait if it starts inside the section, if the wait would end after 27:59,
+  or if a time that's typed at a halt would still keep it in the way.
+- A connection is also missed if people would wait longer than its limit. One that you remove isn't
+  counted as lost.
 - A typed time changes only when you ask: by retyping it, moving or shortening its train, or taking
   a proposal that says so.
 - A change from another tab clears Undo, and drops anything that's half entered.
