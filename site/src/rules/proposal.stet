@@ -25,7 +25,7 @@ pub fn proposals_for(day: Day, problem: Problem) -> List<Proposal> {
   }
 
   // Nor is a train told to wait where it would block the line, or to leave sooner than it does now.
-  claim every proposal in result { waits_safely(day.plan, proposal.remedy) }
+  claim every proposal in result { waits_safely(day, proposal.remedy) }
 
   // Where two cars conflict, each train is offered its wait, provided that it ends the conflict.
   claim every remedy: Remedy {
@@ -65,9 +65,11 @@ spec fn waits_only_for_another_car(plan: Plan, problem: Problem, remedy: Remedy)
     }
 }
 
-spec fn waits_safely(plan: Plan, remedy: Remedy) -> Bool {
-  :wait(_, call, until) = remedy else return true
-  plan.line.stations.get(call.station)?.can_pass == true and until > call.time
+spec fn waits_safely(day: Day, remedy: Remedy) -> Bool {
+  :wait(number, call, until) = remedy else return true
+  day.trip(number)?.call_at(call.station) == call
+    and day.plan.line.stations.get(call.station)?.can_pass == true
+    and until > call.time
 }
 
 spec fn Remedy.solves(self, day: Day, problem: Problem) -> Bool {
@@ -104,7 +106,7 @@ fn Proposal.harm(self) -> (Int, Int, Int) {
 fn remedies(day: Day, problem: Problem) -> List<Remedy> {
   claim every remedy in result { waits_only_for_another_car(day.plan, problem, remedy) }
   claim if problem.is_in(day) {
-    every remedy in result { waits_safely(day.plan, remedy) }
+    every remedy in result { waits_safely(day, remedy) }
   }
 
   claim every remedy: Remedy {
