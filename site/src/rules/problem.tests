@@ -1,6 +1,7 @@
 import ./clock { at }
 import ./plan { Plan }
 import ./sample
+import ./service { Service }
 
 fn impact_of(plan: Plan) -> Impact { Impact(Day(sample.plan()), Day(plan)) }
 
@@ -41,4 +42,15 @@ test "the same two trains in another section are another conflict" {
     impact_of(sample.plan().changing(103, it => it.shifted(15)) else panic("that's within the day"))
   expect impact.solved is [:conflict(found)] and found.section() == 2
   expect impact.raised is [:conflict(found)] and found.section() == 0
+}
+
+test "the last train can't meet the next morning's first with nothing flagged" {
+  plan = Plan { ..sample.plan(), home_b: 0, services: Map() }
+    .with_service(101, Service(:a, 0, 8, at(4, 0)))
+    .with_service(102, Service(:a, 8, 0, at(12, 0)))
+    .with_service(103, Service(:b, 0, 8, at(20, 0)))
+
+  // 104D takes 48 minutes, so only the first of these is in before 4:00.
+  (start, count) = each((at(27, 11), 0), (at(27, 12), 1), (at(27, 20), 1), (at(27, 59), 1))
+  expect problems_of(Day(plan.with_service(104, Service(:b, 8, 0, start)))).size == count
 }

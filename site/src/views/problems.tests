@@ -193,3 +193,30 @@ test "two cars that spend the night at halts in one section are listed, with no 
   ]
   expect not tab.is_visible("Show")
 }
+
+// Car A leaves Minase at 4:00 each morning, and takes 48 minutes to come back from Okukiri.
+fn tab_with_last_train_at(start: Str) -> BrowserTab {
+  tab = open_tab("/")
+  tab.click("File")
+  tab.click("Clear trains and connections")
+  enter(tab, "New down train at Minase", "400")
+  enter(tab, "New up train at Okukiri", "2000")
+  tab.click("102D at Okukiri")
+  tab.click("Use Car A")
+  enter(tab, "102D at Okukiri", start)
+  tab
+}
+
+test "a train that's still out when the next day begins is a problem" {
+  tab = tab_with_last_train_at("2750")
+  expect not tab.is_visible("All clear")
+  expect card(tab, "102D runs into the next day", "p")[0]
+    == "It's still out at 28:38, which is 4:38 the next day. The last time that can be checked is 27:59."
+}
+
+test "a car has to be turned round in time for the next morning's first trip" {
+  expect tab_with_last_train_at("2708").is_visible("All clear")
+  tab = tab_with_last_train_at("2709")
+  expect tab.texts(css(".problem h3")) == ["Car A isn't ready for the next day"]
+  expect tab.is_visible("101D leaves Minase at 4:00, but Car A isn't ready until 4:01.")
+}
