@@ -4,6 +4,7 @@
 // 24:15, so that the last train sorts after all the others.
 pub const day_start = 4 * 60
 pub const day_end = 28 * 60
+pub const day_length = 24 * 60
 
 pub type Minute = Int where day_start <= it < day_end, "must be from 4:00 to 27:59"
 
@@ -27,7 +28,7 @@ fn from_parts(hour_text: Str, minute_text: Str) -> Minute? {
   (hour, minute) = (try hour_text.parse_digits(10), try minute_text.parse_digits(10))
   if minute >= 60 { return none }
   time = hour * 60 + minute
-  Minute.of(if time < day_start { time + 24 * 60 } else { time })
+  Minute.of(if time < day_start { time + day_length } else { time })
 }
 
 // A Japanese keyboard often types digits and colons in their full-width forms.

@@ -1,4 +1,5 @@
 // What's wrong with a day, and what an edit would do to it.
+import ./clock { day_end, day_length }
 import ./conflict { Conflict }
 import ./connection { Outcome }
 import ./day { Day }
@@ -46,6 +47,22 @@ pub fn problems_of(day: Day) -> List<Problem> {
 
   // A car that doesn't get home is listed too, and nothing else is.
   claim every problem: Problem { result.has(problem) == problem.is_in(day) }
+
+  // A day that's all clear can be run again tomorrow. No train is left on the line to meet the
+  // morning's, and each car can get from its last trip to its first.
+  claim if result.is_empty() {
+    every trip in day.trips {
+      every call in trip.calls { call.arrival < day_end and call.time < day_end }
+    }
+  }
+
+  claim every duty in day.duties {
+    if result.is_empty() and not duty.trips.is_empty() {
+      (leaves, arrives) = (duty.trips[0].first(), duty.trips[duty.trips.size - 1].last())
+      leaves.station == arrives.station
+        and leaves.time + day_length >= arrives.arrival + duty.turnaround
+    }
+  }
 
   conflicts = day.conflicts.map(found => Problem.conflict(found))
   too_fast = day.trips.flat_map(too_fast_in)
