@@ -44,6 +44,9 @@ departure, each linked to the very next, and refuses one only if the earlier one
 or not yet ready. A refused trip is listed as a problem, and so is a car that doesn't get home. All
 of that is proved. That a refused trip stays in the grid, marked "No car", is only tested.
 
+**Both of those rules hold overnight.** It's proved that if no problem is listed, every train is in
+by 27:59, and each car can get from its last trip to the next morning's first.
+
 **Typed times stay fixed, and impossibly fast ones are marked.** It's proved, for every train of the
 day, that each typed time is kept, that each other time is the one before plus the run and the stop,
 and that a time is marked and listed exactly when it allows less than that. Of edits, it's proved
@@ -88,7 +91,9 @@ times are within the day, is checked at run time, and a file that fails the chec
 - A section runs from one passing station to the next. Trains that follow each other conflict too.
   One may enter in the minute that the other leaves, so there's no margin for signaling.
 - Running times are the same both ways, every train calls everywhere, and a stop can't be cut short.
-- The day runs from 4:00 to 27:59. A car that doesn't end it where it began is a problem.
+- The day runs from 4:00 to 27:59, and is the same every day. A train that's still out after that is
+  a problem, even if it would meet none of the morning's. So is a car that doesn't end the day where
+  it began, or can't turn round in time for its first trip.
 - A train with no car or an impossible time keeps no connections, but is still checked for
   conflicts. A train that only has a conflict does keep them.
 - A car can conflict with itself, on two trips, or on one trip while it's parked at a halt. A trip

@@ -3,16 +3,20 @@ import ./clock { day_end, day_length }
 import ./conflict { Conflict }
 import ./connection { Outcome }
 import ./day { Day }
-import ./duty { Stranded }
+import ./duty { Duty, Stranded }
 import ./entry { Cell }
 import ./service { Car }
 import ./trip { Call, Trip }
 
-// A car that's `away` ends the day somewhere other than where it has to start tomorrow.
+// The last three would spoil tomorrow. An `overrun` is a train that's still out when the day ends.
+// A car that's `not_ready` is home, but too late for its first trip, and one that's `away` isn't
+// home.
 pub type Problem =
   | conflict(Conflict)
   | too_fast(number: Size, call: Call)
   | no_car(Stranded)
+  | overrun(Trip)
+  | not_ready(first: Trip, ready: Int)
   | away(car: Car, station: Size)
 
 pub spec fn Problem.is_in(self, day: Day) -> Bool {
@@ -21,6 +25,13 @@ pub spec fn Problem.is_in(self, day: Day) -> Bool {
     :too_fast(number, call) => call.is_too_fast()
       and any trip in day.trips { trip.number == number and trip.calls.has(call) }
     :no_car(left) => any duty in day.duties { duty.stranded.has(left) }
+    :overrun(trip) => day.trips.has(trip) and trip.latest_time() >= day_end
+    :not_ready(first, ready) => first.first().time < ready and any duty in day.duties {
+      duty.trips.first() == first
+        and duty.trips.last() is some(last)
+        and last.last().station == duty.home
+        and ready + day_length == last.last().arrival + duty.turnaround
+    }
     :away(car, station) => any duty in day.duties {
       duty.car == car and duty.trips.last()?.last().station == station and station != duty.home
     }
@@ -68,6 +79,9 @@ pub fn problems_of(day: Day) -> List<Problem> {
   too_fast = day.trips.flat_map(too_fast_in)
 
   no_car = day.duties.flat_map(duty => duty.stranded.map(left => Problem.no_car(left)))
+  overruns =
+    day.trips.filter(trip => trip.latest_time() >= day_end).map(trip => Problem.overrun(trip))
+  not_ready = day.duties.filter_map(not_ready_in)
   strays = day.duties.filter(duty => duty.ends_at() != duty.home)
   away = strays.map(duty => Problem.away(duty.car, duty.ends_at()))
   prove every problem in too_fast { problem.is_in(day) }
@@ -83,7 +97,41 @@ pub fn problems_of(day: Day) -> List<Problem> {
     every left in duty.stranded { no_car.has(:no_car(left)) }
   }
 
-  (conflicts + too_fast + no_car + away).sorted_by(problem => problem.time())
+  prove every problem: Problem {
+    not_ready.has(problem) == (problem is :not_ready(_, _) and problem.is_in(day))
+  }
+
+  prove every problem: Problem {
+    if problem is :too_fast(_, _) and problem.is_in(day) { too_fast.has(problem) }
+  }
+
+  prove every problem: Problem {
+    if problem is :no_car(_) and problem.is_in(day) { no_car.has(problem) }
+  }
+
+  today = conflicts + too_fast + no_car
+  prove every problem: Problem {
+    today.has(problem)
+      == (problem is :conflict(_) | :too_fast(_, _) | :no_car(_) and problem.is_in(day))
+  }
+
+  overnight = overruns + not_ready + away
+  prove every problem: Problem {
+    overnight.has(problem)
+      == (problem is :overrun(_) | :not_ready(_, _) | :away(_, _) and problem.is_in(day))
+  }
+
+  (today + overnight).sorted_by(problem => problem.time())
+}
+
+fn not_ready_in(duty: Duty) -> Problem? {
+  (first, last) = (try duty.trips.first(), (try duty.trips.last()).last())
+  ready = last.arrival + duty.turnaround - day_length
+  if last.station == duty.home and first.first().time < ready {
+    Problem.not_ready(first, ready)
+  } else {
+    none
+  }
 }
 
 fn too_fast_in(trip: Trip) -> List<Problem> {
@@ -106,6 +154,8 @@ pub fn Problem.time(self) -> Int {
     :conflict(found) => found.from()
     :too_fast(_, call) => call.time
     :no_car(left) => left.trip.first().time
+    :overrun(trip) => trip.latest_time()
+    :not_ready(first, _) => first.first().time
     :away(_, _) => duty.tomorrow
   }
 }
@@ -119,6 +169,10 @@ pub fn Problem.cell(self) -> Cell? {
     }
     :too_fast(number, call) => Cell { column: :train(number), station: call.station }
     :no_car(left) => Cell { column: :train(left.trip.number), station: left.trip.first().station }
+    :overrun(trip) | :not_ready(trip, _) => Cell {
+      column: :train(trip.number),
+      station: trip.first().station,
+    }
     :away(_, _) => none
   }
 }
@@ -134,6 +188,8 @@ pub fn Problem.is_like(self, other: Problem) -> Bool {
       and theirs == number
       and their_call.station == call.station
     :no_car(left) => other is :no_car(theirs) and theirs.trip.number == left.trip.number
+    :overrun(trip) => other is :overrun(theirs) and theirs.number == trip.number
+    :not_ready(first, _) => other is :not_ready(theirs, _) and theirs.car == first.car
     :away(car, _) => other is :away(theirs, _) and theirs == car
   }
 }

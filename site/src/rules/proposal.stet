@@ -126,6 +126,7 @@ fn remedies(day: Day, problem: Problem) -> List<Remedy> {
       Remedy.use_car(left.trip.number, left.trip.car.other()),
       fetch_car(day, left),
     ]
+    :overrun(_) | :not_ready(_, _) => []
     :away(car, station) => [send_home(day, car, station)]
   }
 

@@ -45,6 +45,14 @@ pub fn Trip.call_at(self, station: Size) -> Call? {
 
 pub fn Trip.is_too_fast(self) -> Bool { @calls.any(call => call.is_too_fast()) }
 
+// After an impossible time, this may be later than the last arrival.
+pub fn Trip.latest_time(self) -> Int {
+  claim every call in @calls { call.arrival <= result and call.time <= result }
+  claim any call in @calls { call.arrival == result or call.time == result }
+
+  @calls.map(call => max(call.arrival, call.time)).max() else panic("a trip has calls")
+}
+
 // The least time between two neighboring cells of a column is the run and then the stop.
 spec fn minutes_needed(line: Line, service: Service, leg: Size) -> Int {
   require 1 <= leg <= service.leg_count()

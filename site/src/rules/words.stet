@@ -1,5 +1,5 @@
 // The names and sentences that the page uses.
-import ./clock { show }
+import ./clock { day_end, day_length, show }
 import ./conflict { Conflict }
 import ./connection { Connection, Kind, Outcome, Ride }
 import ./day { Day }
@@ -34,6 +34,8 @@ pub fn problem_title(line: Line, problem: Problem) -> Text {
     :conflict(found) => "{holder(found.first.holder)} and {holder(found.second.holder)} conflict"
     :too_fast(number, call) => "{train(number)} is too fast to {line.name_of(call.station)}"
     :no_car(left) => "{train(left.trip.number)} has no car"
+    :overrun(trip) => "{train(trip.number)} runs into the next day"
+    :not_ready(first, _) => "Car {first.car.letter} isn't ready for the next day"
     :away(car, _) => "Car {car.letter} doesn't get home"
   }
 }
@@ -55,6 +57,14 @@ pub fn problem_detail(plan: Plan, problem: Problem) -> Text {
       } else {
         "{leaves}, but {car} can only leave from {line.name_of(left.station)}."
       }
+    }
+    :overrun(trip) => {
+      (tonight, morning) = (show(trip.latest_time()), show(trip.latest_time() - day_length))
+      "It's still out at {tonight}, which is {morning} the next day. The last time that can be checked is {show(day_end - 1)}."
+    }
+    :not_ready(first, ready) => {
+      leaves = "leaves {line.name_of(first.first().station)} at {show(first.first().time)}"
+      "{train(first.number)} {leaves}, but Car {first.car.letter} isn't ready until {show(ready)}."
     }
     :away(car, station) => "It ends the day at {line.name_of(station)}, but starts the next at {line.name_of(plan.home(car))}."
   }
