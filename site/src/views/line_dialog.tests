@@ -1,5 +1,5 @@
 import test_tabs { BrowserTab, css, open_tab }
-import ../helpers { column }
+import ../helpers { column, impact }
 
 with test_tabs
 
@@ -54,4 +54,20 @@ test "a form that's canceled, or saved untouched, changes nothing" {
   tab.click("Stations")
   tab.click("Save")
   expect tab.is_disabled("Undo")
+}
+
+test "a conflict isn't solved just because its stations have new positions" {
+  tab = tab_editing_line()
+  tab.click("Remove station 2")
+  expect tab.texts(css("dialog .effects > *")) == ["Would lose no connections"]
+  tab.click("Save")
+  expect tab.texts(css(".problem h3")) == ["104D and 103D conflict"]
+  expect impact(tab) == ["Last edit", "Lost no connections"]
+}
+
+test "closing a loop doesn't solve the conflict beside it" {
+  tab = tab_editing_line()
+  tab.click("Passing at station 3")
+  expect tab.texts(css("dialog .effects > *"))
+    == ["Would lose no connections", "112D and 111D conflict"]
 }
