@@ -229,6 +229,19 @@ pub fn Impact.new(before: Day, after: Day) -> Impact {
     result.raised.has(problem) == (problem.is_in(after) and not problem.remains_in(before))
   }
 
+  // Two trains aren't said to be parted while they still conflict in the same place. If stations
+  // have come or gone, any section may be that place.
+  claim every found in before.conflicts {
+    every still in after.conflicts {
+      if still.involves(found.first.holder)
+          and still.involves(found.second.holder)
+          and (still.section() == found.section()
+            or before.plan.line.last() != after.plan.line.last()) {
+        not result.solved.has(:conflict(found))
+      }
+    }
+  }
+
   (earlier, later) = (problems_of(before), problems_of(after))
   Impact {
     lost: connection.lost(before.outcomes, after.outcomes),

@@ -1,7 +1,10 @@
 import ./clock { at }
+import ./fixtures { Muddle, Position }
+import ./line_form { LineForm }
 import ./plan { Plan }
 import ./sample
 import ./service { Service }
+import ./words
 
 fn impact_of(plan: Plan) -> Impact { Impact(Day(sample.plan()), Day(plan)) }
 
@@ -53,4 +56,34 @@ test "the last train can't meet the next morning's first with nothing flagged" {
   // 104D takes 48 minutes, so only the first of these is in before 4:00.
   (start, count) = each((at(27, 11), 0), (at(27, 12), 1), (at(27, 20), 1), (at(27, 59), 1))
   expect problems_of(Day(plan.with_service(104, Service(:b, 8, 0, start)))).size == count
+}
+
+type LineEdit = add_after | remove | switch_loop
+
+fn titles(day: Day, problems: [Problem]) -> List<Text> {
+  problems.map(problem => words.problem_title(day.plan.line, problem))
+}
+
+// A title names trains and stations, so it doesn't depend on their positions.
+test "a change of stations solves only what leaves the list, and raises only what joins it" (
+  muddle: Muddle,
+  change: LineEdit,
+  position: Position,
+) {
+  before = Day(muddle.plan())
+  var form = LineForm(before.plan)
+  match change {
+    :add_after => {
+      form.add_after(position)
+      form.rows[position + 1].name = "Shinden"
+    }
+    :remove => if form.can_remove(before.plan, position) { form.remove(position) }
+    :switch_loop => form.rows[position].can_pass = not form.rows[position].can_pass
+  }
+
+  after = Day(form.applied_to(before.plan) else panic("the form is complete"))
+  impact = Impact(before, after)
+  (earlier, later) = (titles(before, problems_of(before)), titles(after, problems_of(after)))
+  expect titles(before, impact.solved).all(title => not later.has(title))
+  expect titles(after, impact.raised).all(title => not earlier.has(title))
 }
