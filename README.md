@@ -107,6 +107,8 @@ times are within the day, is checked at run time, and a file that fails the chec
   or if a time that's typed at a halt would still keep it in the way.
 - A connection is also missed if people would wait longer than its limit. One that you remove isn't
   counted as lost.
+- A problem is still the same one after an edit if the same trains have it in the same place. If the
+  edit adds, removes or renames a station, or opens or closes a loop, the same trains are enough.
 - A typed time changes only when you ask: by retyping it, moving or shortening its train, or taking
   a proposal that says so.
 - A change from another tab clears Undo, and drops anything that's half entered.

@@ -20,6 +20,11 @@ pub fn Line.last(self) -> Size { @stations.size - 1 }
 
 pub fn Line.name_of(self, station: Size) -> Text { @stations[station].name }
 
+// If this is false, a station's or a section's position may mean another place on the other line.
+pub fn Line.has_layout_of(self, other: Line) -> Bool {
+  @stations.map(it => (it.name, it.can_pass)) == other.stations.map(it => (it.name, it.can_pass))
+}
+
 // A single-track section runs from one passing station to the next, and is known by the station at
 // its junction end. This returns the section that holds the track just beyond a station. If trains
 // can't pass at that station, the section holds its platform too.

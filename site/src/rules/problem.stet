@@ -38,9 +38,11 @@ pub spec fn Problem.is_in(self, day: Day) -> Bool {
   }
 }
 
-// The day has this problem, though perhaps at other times.
-pub spec fn Problem.remains_in(self, day: Day) -> Bool {
-  any other: Problem { other.is_in(day) and @is_like(other) }
+// This problem, which is from the day `first_seen`, is in `day` too, though perhaps at other times.
+pub spec fn Problem.remains_in(self, day: Day, first_seen: Day) -> Bool {
+  any other: Problem {
+    other.is_in(day) and @is_like(other, day.plan.line.has_layout_of(first_seen.plan.line))
+  }
 }
 
 // Lists the problems in order of time, since an early one is often the cause of later ones.
@@ -177,16 +179,17 @@ pub fn Problem.cell(self) -> Cell? {
   }
 }
 
-// A problem is still the same one if only its times have changed.
-pub fn Problem.is_like(self, other: Problem) -> Bool {
+// A problem is still the same one if only its times have changed. Places can't be compared between
+// two layouts, so there it's enough that the same trains have it.
+pub fn Problem.is_like(self, other: Problem, is_same_layout: Bool) -> Bool {
   match self {
     :conflict(found) => other is :conflict(theirs)
-      and theirs.section() == found.section()
+      and (theirs.section() == found.section() or not is_same_layout)
       and theirs.involves(found.first.holder)
       and theirs.involves(found.second.holder)
     :too_fast(number, call) => other is :too_fast(theirs, their_call)
       and theirs == number
-      and their_call.station == call.station
+      and (their_call.station == call.station or not is_same_layout)
     :no_car(left) => other is :no_car(theirs) and theirs.trip.number == left.trip.number
     :overrun(trip) => other is :overrun(theirs) and theirs.number == trip.number
     :not_ready(first, _) => other is :not_ready(theirs, _) and theirs.car == first.car
@@ -222,11 +225,11 @@ pub fn Impact.new(before: Day, after: Day) -> Impact {
 
   // A problem is solved only once it has gone, and is raised only if it's new.
   claim every problem: Problem {
-    result.solved.has(problem) == (problem.is_in(before) and not problem.remains_in(after))
+    result.solved.has(problem) == (problem.is_in(before) and not problem.remains_in(after, before))
   }
 
   claim every problem: Problem {
-    result.raised.has(problem) == (problem.is_in(after) and not problem.remains_in(before))
+    result.raised.has(problem) == (problem.is_in(after) and not problem.remains_in(before, after))
   }
 
   // Two trains aren't said to be parted while they still conflict in the same place. If stations
@@ -243,10 +246,15 @@ pub fn Impact.new(before: Day, after: Day) -> Impact {
   }
 
   (earlier, later) = (problems_of(before), problems_of(after))
+  is_same_layout = after.plan.line.has_layout_of(before.plan.line)
   Impact {
     lost: connection.lost(before.outcomes, after.outcomes),
     gained: connection.lost(after.outcomes, before.outcomes),
-    raised: later.filter(problem => not earlier.any(other => problem.is_like(other))),
-    solved: earlier.filter(problem => not later.any(other => problem.is_like(other))),
+    raised: later.filter(
+      problem => not earlier.any(other => problem.is_like(other, is_same_layout))
+    ),
+    solved: earlier.filter(
+      problem => not later.any(other => problem.is_like(other, is_same_layout))
+    ),
   }
 }

@@ -73,7 +73,7 @@ spec fn waits_safely(day: Day, remedy: Remedy) -> Bool {
 }
 
 spec fn Remedy.solves(self, day: Day, problem: Problem) -> Bool {
-  problem.is_in(day) and @day_after(day.plan) is some(after) and not problem.remains_in(after)
+  problem.is_in(day) and @day_after(day.plan) is some(after) and not problem.remains_in(after, day)
 }
 
 spec fn is_possible_wait(day: Day, problem: Problem, remedy: Remedy) -> Bool {
