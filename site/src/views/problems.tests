@@ -220,3 +220,12 @@ test "a car has to be turned round in time for the next morning's first trip" {
   expect tab.texts(css(".problem h3")) == ["Car A isn't ready for the next day"]
   expect tab.is_visible("101D leaves Minase at 4:00, but Car A isn't ready until 4:01.")
 }
+
+test "a train isn't held to a time before it could get there" {
+  tab = open_tab("/")
+  enter(tab, "103D at Sakurazaka", "742")
+  enter(tab, "103D at Minase", "745")
+  expect tab.is_visible("You typed 7:42, but the earliest it can manage is 7:56.")
+  expect card(tab, "104D and 103D conflict", "strong")[0]
+    == "Hold 103D 14 min at Sakurazaka, to 7:56, in place of your 7:42"
+}
