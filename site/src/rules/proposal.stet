@@ -24,7 +24,8 @@ pub fn proposals_for(day: Day, problem: Problem) -> List<Proposal> {
     waits_only_for_another_car(day.plan, problem, proposal.remedy)
   }
 
-  // Nor is a train told to wait where it would block the line, or to leave sooner than it does now.
+  // Nor is a train told to wait where it would block the line, or to leave sooner than it does now
+  // or than it can.
   claim every proposal in result { waits_safely(day, proposal.remedy) }
 
   // Where two cars conflict, each train is offered its wait, provided that it ends the conflict.
@@ -70,6 +71,7 @@ spec fn waits_safely(day: Day, remedy: Remedy) -> Bool {
   day.trip(number)?.call_at(call.station) == call
     and day.plan.line.stations.get(call.station)?.can_pass == true
     and until > call.time
+    and until >= call.earliest
 }
 
 spec fn Remedy.solves(self, day: Day, problem: Problem) -> Bool {

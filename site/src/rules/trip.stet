@@ -87,6 +87,7 @@ pub fn fill_in(line: Line, number: Size, service: Service) -> Trip {
     allowed = call.time - result.calls[leg - 1].time
     (call.is_typed or allowed == minutes_needed(line, service, leg))
       and call.is_too_fast() == (allowed < minutes_needed(line, service, leg))
+      and call.earliest == result.calls[leg - 1].time + minutes_needed(line, service, leg)
   }
 
   // No train arrives before it has left, and none leaves before it has arrived without a mark.
