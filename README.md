@@ -71,7 +71,7 @@ train is named, if several would do or none does, is only tested.
 
 **Proposals.** It's proved that every proposal solves its problem, changes no typed time but those
 that it says, and comes with just what it would lose and the problems that it would cause. A wait is
-proved to be at a passing station, to make the train leave later, and never to be for the train's
+proved to be at a passing station, to make the train leave later and no sooner than it can, and never to be for the train's
 own car. Where two cars conflict, it's proved that a train which enters the section from a passing
 station is offered a wait there until the other is out, if that's within the day and would end the
 conflict. That such a wait does end it, unless a typed time or a parked car is in the way, is only

@@ -97,7 +97,7 @@ spec fn Remedy.holds(self, day: Day, ours: Occupancy, theirs: Occupancy) -> Bool
     and 0 <= track_ahead < line.last()
     and line.section_at(track_ahead) == ours.section
     and line.stations[call.station].can_pass
-    and until == theirs.until
+    and until == max(theirs.until, call.earliest)
 }
 
 fn Proposal.harm(self) -> (Int, Int, Int) {
@@ -141,7 +141,7 @@ fn wait_for(day: Day, ours: Occupancy, theirs: Occupancy) -> Remedy? {
   claim if result is some(:wait(_, call, until)) {
     day.plan.line.stations[call.station].can_pass
       and call.time == ours.from
-      and until == theirs.until
+      and until == max(theirs.until, call.earliest)
   }
 
   claim every remedy: Remedy {
@@ -154,7 +154,9 @@ fn wait_for(day: Day, ours: Occupancy, theirs: Occupancy) -> Remedy? {
   station = if trip.direction() == :down { ours.section } else { line.section_end(ours.section) }
   entrance = try trip.call_at(station)
   if entrance.time != ours.from or not line.stations[station].can_pass { return none }
-  Remedy.wait(number, entrance, try Minute.of(theirs.until))
+
+  // If its time there is impossibly early, the other may be out before this one could leave.
+  Remedy.wait(number, entrance, try Minute.of(max(theirs.until, entrance.earliest)))
 }
 
 fn wait_for_car(left: Stranded) -> Remedy? {
