@@ -229,3 +229,11 @@ test "a train isn't held to a time before it could get there" {
   expect card(tab, "104D and 103D conflict", "strong")[0]
     == "Hold 103D 14 min at Sakurazaka, to 7:56, in place of your 7:42"
 }
+
+test "one meeting has one card, even if a time at a halt goes backward" {
+  tab = open_tab("/")
+  enter(tab, "103D at Nakahara", "741")
+  expect tab.texts(css(".problem h3")) == ["104D and 103D conflict", "103D is too fast to Nakahara"]
+  expect card(tab, "104D and 103D conflict", "p")[0]
+    == "Both are on the single track between Sakurazaka and Kawabata from 7:41 to 7:47."
+}
