@@ -1,5 +1,5 @@
 import ./clock { at }
-import ./fixtures { Muddle, place_of }
+import ./fixtures { Muddle, Offset, Position, place_of }
 import ./occupancy { Holder }
 import ./sample
 import ./service { Service }
@@ -117,6 +117,25 @@ test "trains and parked cars conflict just when no loop separates them" (muddle:
         expect flagged.count(found => found.involves(one) and found.involves(other))
           == if has_loop_between { 0 } else { 1 }
       }
+    }
+  }
+}
+
+test "no meeting is listed twice, whatever times are typed" (
+  muddle: Muddle,
+  mistyped: [(Position, Offset); 4],
+) {
+  var plan = muddle.plan()
+  for i, number in plan.services.keys() {
+    (station, offset) = mistyped[i]
+    plan = plan.with_service(number, plan.services[number].with_time(station, 600 + offset))
+  }
+
+  conflicts = Day(plan).conflicts
+  for i, one in conflicts {
+    for other in conflicts[..i] {
+      is_same_pair = other.involves(one.first.holder) and other.involves(one.second.holder)
+      if is_same_pair and other.section() == one.section() { expect other.until() < one.from() }
     }
   }
 }
