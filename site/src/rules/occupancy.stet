@@ -68,13 +68,22 @@ pub fn of_day(line: Line, trips: [Trip], stands: [Stand]) -> List<Occupancy> {
     is_covered(result, seen) == is_there(line, trips, stands, seen)
   }
 
-  trips.flat_map(trip => of_trip(line, trip)) + stands.filter_map(stand => of_stand(line, stand))
+  trips.flat_map(trip => of_trip(line, trip)) + of_stands(line, stands)
 }
 
-fn of_stand(line: Line, stand: Stand) -> Occupancy? {
-  if line.stations[stand.station].can_pass { return none }
-  section = line.section_at(stand.station)
-  Occupancy { holder: :parked(stand.car), section, from: stand.from, until: stand.until }
+fn of_stands(line: Line, stands: [Stand]) -> List<Occupancy> {
+  claim every seen: Sighting {
+    is_covered(result, seen) == any stand in stands { is_car_there(line, stand, seen) }
+  }
+
+  var all = List<Occupancy>()
+  for stand in stands {
+    if line.stations[stand.station].can_pass { continue }
+    section = line.section_at(stand.station)
+    add(edit all, Occupancy { holder: :parked(stand.car), section, from: stand.from, until: stand.until })
+  }
+
+  all
 }
 
 fn of_trip(line: Line, trip: Trip) -> List<Occupancy> {
@@ -95,19 +104,27 @@ fn of_trip(line: Line, trip: Trip) -> List<Occupancy> {
   all
 }
 
-// Joins the pieces of one run through a section, so that a meeting there is reported just once.
+// Joins the pieces of one stay in a section, so that a meeting there is reported just once. After an
+// impossible time they come out of order, so a piece may join any that came before it.
 fn add(edit all: List<Occupancy>, piece: Occupancy) {
   claim every seen: Sighting {
     is_covered(all, seen) == (is_covered(old all, seen) or piece.covers(seen))
   }
 
-  if all.last() is some(last) and last.runs_into(piece) {
-    all[all.size - 1].until = max(last.until, piece.until)
-  } else {
-    all.push(piece)
+  var joined = piece
+  while all.find_where(held => held.touches(joined)) is some(position) {
+    invariant every seen: Sighting {
+      (is_covered(all, seen) or joined.covers(seen)) == (is_covered(old all, seen) or piece.covers(seen))
+    }
+
+    held = all.remove(position)
+    joined.from = min(joined.from, held.from)
+    joined.until = max(joined.until, held.until)
   }
+
+  all.push(joined)
 }
 
-fn Occupancy.runs_into(self, piece: Occupancy) -> Bool {
-  @holder == piece.holder and @section == piece.section and @from <= piece.from <= @until
+fn Occupancy.touches(self, other: Occupancy) -> Bool {
+  @holder == other.holder and @section == other.section and max(@from, other.from) <= min(@until, other.until)
 }

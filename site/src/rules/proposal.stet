@@ -93,7 +93,7 @@ spec fn Remedy.holds(self, day: Day, ours: Occupancy, theirs: Occupancy) -> Bool
   track_ahead = if trip.direction() == :down { call.station } else { call.station - 1 }
   ours.holder == :train(number)
     and trip.calls.has(call)
-    and call.time == ours.from
+    and call.time < theirs.until
     and 0 <= track_ahead < line.last()
     and line.section_at(track_ahead) == ours.section
     and line.stations[call.station].can_pass
@@ -140,7 +140,7 @@ fn wait_for(day: Day, ours: Occupancy, theirs: Occupancy) -> Remedy? {
   // No train is ever told to wait where it would block the line.
   claim if result is some(:wait(_, call, until)) {
     day.plan.line.stations[call.station].can_pass
-      and call.time == ours.from
+      and call.time < theirs.until
       and until == max(theirs.until, call.earliest)
   }
 
@@ -153,7 +153,7 @@ fn wait_for(day: Day, ours: Occupancy, theirs: Occupancy) -> Remedy? {
   trip = try day.trip(number)
   station = if trip.direction() == :down { ours.section } else { line.section_end(ours.section) }
   entrance = try trip.call_at(station)
-  if entrance.time != ours.from or not line.stations[station].can_pass { return none }
+  if entrance.time >= theirs.until or not line.stations[station].can_pass { return none }
 
   // If its time there is impossibly early, the other may be out before this one could leave.
   Remedy.wait(number, entrance, try Minute.of(max(theirs.until, entrance.earliest)))
