@@ -237,3 +237,11 @@ test "one meeting has one card, even if a time at a halt goes backward" {
   expect card(tab, "104D and 103D conflict", "p")[0]
     == "Both are on the single track between Sakurazaka and Kawabata from 7:41 to 7:47."
 }
+
+test "Show goes to one of the train's own times, if it ends inside the section" {
+  tab = open_tab("/")
+  tab.click("104D at Nakahara")
+  tab.click("End here")
+  tab.click(css(".problem:nth-child(1) .show"))
+  expect tab.texts(css(".train-bar p")) == ["104D Reaches Nakahara 7:44"]
+}
