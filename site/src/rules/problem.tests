@@ -87,3 +87,16 @@ test "a change of stations solves only what leaves the list, and raises only wha
   expect titles(before, impact.solved).all(title => not later.has(title))
   expect titles(after, impact.raised).all(title => not earlier.has(title))
 }
+
+test "a problem's cell is one of its train's times, and a conflict's is a marked one" (
+  muddle: Muddle,
+) {
+  day = Day(muddle.plan())
+  for problem in problems_of(day) {
+    cell = problem.cell() else continue
+    :train(number) = cell.column else panic("a new train has no problems")
+    trip = day.trip(number) else panic("a problem's train is in the day")
+    expect trip.call_at(cell.station) is not none
+    if problem is :conflict(_) { expect day.is_in_conflict(trip, cell.station) }
+  }
+}
