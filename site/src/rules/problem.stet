@@ -5,6 +5,7 @@ import ./connection { Outcome }
 import ./day { Day }
 import ./duty { Duty, Stranded }
 import ./entry { Cell }
+import ./plan { Plan }
 import ./service { Car }
 import ./trip { Call, Trip }
 
@@ -163,11 +164,12 @@ pub fn Problem.time(self) -> Int {
 }
 
 // Returns the cell to look at, if the problem is about a train.
-pub fn Problem.cell(self) -> Cell? {
+pub fn Problem.cell(self, plan: Plan) -> Cell? {
   match self {
     :conflict(found) => {
       :train(number) = found.first.holder else return none
-      Cell { column: :train(number), station: found.section() }
+      service = try plan.services.get(number)
+      Cell { column: :train(number), station: max(found.section(), min(service.from, service.to)) }
     }
     :too_fast(number, call) => Cell { column: :train(number), station: call.station }
     :no_car(left) => Cell { column: :train(left.trip.number), station: left.trip.first().station }

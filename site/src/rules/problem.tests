@@ -93,7 +93,7 @@ test "a problem's cell is one of its train's times, and a conflict's is a marked
 ) {
   day = Day(muddle.plan())
   for problem in problems_of(day) {
-    cell = problem.cell() else continue
+    cell = problem.cell(day.plan) else continue
     :train(number) = cell.column else panic("a new train has no problems")
     trip = day.trip(number) else panic("a problem's train is in the day")
     expect trip.call_at(cell.station) is not none
