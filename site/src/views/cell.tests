@@ -109,3 +109,10 @@ test "typing is dropped if another tab takes its station away" {
   enter(tab, "New down train at Aki", "600")
   expect tab.texts(css("th.train strong")) == ["101D"]
 }
+
+test "the keys still work after a time in a blank column is rubbed out" {
+  tab = open_tab("/")
+  tab.click("New down train at Minase")
+  for key in ["7", "backspace", "down", "down"] { tab.press(key) }
+  expect tab.is_focused("New down train at Sakurazaka") and tab.is_disabled("Undo")
+}
