@@ -116,3 +116,12 @@ test "the keys still work after a time in a blank column is rubbed out" {
   for key in ["7", "backspace", "down", "down"] { tab.press(key) }
   expect tab.is_focused("New down train at Sakurazaka") and tab.is_disabled("Undo")
 }
+
+test "whatever was typed in any kind of column, the cursor stays with the focus" {
+  tab = open_tab("/")
+  tab.click("{each("103D", "New down train", "New up train")} at Kawabata")
+  tab.press("7")
+  tab.type(css("td input:focus"), each("", "soon", "2200"))
+  tab.press(each("enter", "up", "escape"))
+  expect tab.attribute(css("td input:focus"), "tabindex") == "0"
+}
