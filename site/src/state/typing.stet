@@ -80,7 +80,8 @@ fn keep() -> Bool {
     :accepted(next) => {
       // The cursor follows a new train to its place among the others.
       if @cursor is some(cell) and cell.column is :blank(direction) {
-        visit(Cell { ..cell, column: :train(timetable.today.plan.free_number(direction)) })
+        number = timetable.today.plan.free_number(direction)
+        if next.services.has(number) { visit(Cell { ..cell, column: :train(number) }) }
       }
 
       cancel()
