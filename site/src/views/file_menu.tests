@@ -52,3 +52,13 @@ test "a timetable can be begun from nothing" {
   copied = tab.copied() else ""
   expect copied.lines()[..3] == ["Train\t101D\t102D", "Car\tA\tA", "Minase\t6:00\t7:40"]
 }
+
+test "a connection can be added to a file that has the highest id there is" {
+  express = sample.plan().connections[2]
+  tab = open_tab("/")
+  open_text(tab, json.encode(sample.plan().with_connection(1 << 56, express)))
+  tab.click("Add a connection")
+  tab.type("Name", "Slow train")
+  enter(tab, "It leaves at", "812")
+  expect tab.is_visible("12 of 12 kept")
+}
