@@ -2,7 +2,7 @@ import ./clock { at }
 import ./fixtures { Muddle, Offset, Position, place_of }
 import ./occupancy { Holder }
 import ./sample
-import ./service { Service }
+import ./service { Direction, Service }
 
 fn names_lost_by(plan: Plan) -> List<Text> {
   lost = connection.lost(Day(sample.plan()).outcomes, Day(plan).outcomes)
@@ -138,4 +138,14 @@ test "no meeting is listed twice, whatever times are typed" (
       if is_same_pair and other.section() == one.section() { expect other.until() < one.from() }
     }
   }
+}
+
+test "there's a free id and a free number, whichever are taken" (taken: [Size; 4]) {
+  var plan = sample.plan()
+  for id in taken {
+    plan = plan.with_connection(id, plan.connections[1]).with_service(id, plan.services[101])
+  }
+
+  expect not plan.connections.has(plan.free_connection_id())
+  expect not plan.services.has(plan.free_number(each(Direction.down, Direction.up)))
 }
