@@ -106,5 +106,7 @@ pub fn Plan.without_connection(self, id: Size) -> Plan {
 pub fn Plan.free_connection_id(self) -> Size {
   claim not @connections.has(result)
 
-  (@connections.keys().max() else 0) + 1
+  var id: Size = 1
+  while @connections.has(id) { id += 1 }
+  id
 }
