@@ -1,4 +1,5 @@
 import test_tabs { css, open_tab }
+import ../helpers { enter }
 
 with test_tabs
 
@@ -30,4 +31,16 @@ test "a connection can be changed, left alone or removed" {
   tab.click(css(".missed"))
   tab.click("Remove")
   expect tab.is_visible("9 of 9 kept")
+}
+
+test "two tabs can each add a connection at once" {
+  (one, other) = (open_tab("/"), open_tab("/"))
+  one.click("Add a connection")
+  one.type("Name", "Club night")
+  other.click("Add a connection")
+  other.type("Name", "Market day")
+  enter(other, "It leaves at", "1040")
+  expect one.value("Name") == "Club night"
+  enter(one, "It leaves at", "1900")
+  expect other.is_visible("10:40 Market day") and other.is_visible("19:00 Club night")
 }

@@ -1,5 +1,5 @@
 import test_tabs { BrowserTab, css, open_tab }
-import ../helpers { column, impact }
+import ../helpers { column, enter, impact }
 
 with test_tabs
 
@@ -70,4 +70,13 @@ test "closing a loop doesn't solve the conflict beside it" {
   tab.click("Passing at station 3")
   expect tab.texts(css("dialog .effects > *"))
     == ["Would lose no connections", "112D and 111D conflict"]
+}
+
+test "a half-edited line outlasts a time that's typed in another tab" {
+  tab = tab_editing_line()
+  tab.type("Name of station 2", "Shinden")
+  enter(open_tab("/"), "105D at Tanoguchi", "926")
+  expect tab.value("Name of station 2") == "Shinden"
+  tab.click("Save")
+  expect tab.value("105D at Shinden") == "9:26"
 }
