@@ -62,3 +62,33 @@ test "the sample's first proposal has the two cars pass at Sakurazaka" {
   expect tab.count(css(".passes #cell-103-2, .passes #cell-104-2")) == 2
   expect tab.count(css(".meet")) == 8
 }
+
+// Each of these opens a form that has a Name field.
+fn any_form() -> Text {
+  each("Stations", "Add a connection", css(".connection b", text: "8:09"))
+}
+
+test "every form outlasts another tab's changes to other things" {
+  (tab, other) = (open_tab("/"), open_tab("/"))
+  tab.click(any_form())
+  tab.type("Name", "Half done")
+  enter(other, "105D at Minase", "921")
+  other.click("Delete")
+  other.click(each("Add a connection", css(".connection b", text: "9:11")))
+  other.type("Name", "Market day")
+  other.type("People need to", "Get to school")
+  enter(other, "School starts at", "1040")
+  other.click("Undo")
+  expect tab.value("Name") == "Half done"
+}
+
+test "every form starts again if another tab moves its stations" {
+  (tab, other) = (open_tab("/"), open_tab("/"))
+  tab.click(any_form())
+  at_first = tab.value("Name")
+  tab.type("Name", "Half done")
+  other.click("Stations")
+  other.click("Remove station 2")
+  other.click("Save")
+  expect tab.value("Name") == at_first
+}
