@@ -111,7 +111,8 @@ times are within the day, is checked at run time, and a file that fails the chec
   edit adds, removes or renames a station, or opens or closes a loop, the same trains are enough.
 - A typed time changes only when you ask: by retyping it, moving or shortening its train, or taking
   a proposal that says so.
-- A change from another tab clears Undo, and drops anything that's half entered.
+- A change from another tab clears Undo. It restarts an open form only if it changes the stations,
+  or what that form is editing.
 
 ## Stet's parts
 

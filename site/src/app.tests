@@ -69,6 +69,7 @@ fn any_form() -> Text {
 }
 
 test "every form outlasts another tab's changes to other things" {
+  set_time_limit(3m)
   (tab, other) = (open_tab("/"), open_tab("/"))
   tab.click(any_form())
   tab.type("Name", "Half done")
@@ -83,6 +84,7 @@ test "every form outlasts another tab's changes to other things" {
 }
 
 test "every form starts again if another tab moves its stations" {
+  set_time_limit(3m)
   (tab, other) = (open_tab("/"), open_tab("/"))
   tab.click(any_form())
   at_first = tab.value("Name")

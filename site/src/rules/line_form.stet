@@ -65,7 +65,9 @@ pub fn LineForm.remove(edit self, position: Size) {
   }
 }
 
-// Returns none while the form is incomplete.
+pub fn LineForm.is_complete(self) -> Bool { @line() is not none }
+
+// Returns none while the form is incomplete, or if the plan needs a station that it has removed.
 pub fn LineForm.applied_to(self, plan: Plan) -> Plan? {
   // Changing the line loses no train, typed time or connection, and moves none to another station.
   claim if result is some(next) {

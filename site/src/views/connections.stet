@@ -7,6 +7,7 @@ import ../state/timetable
 import ./connection_dialog { ConnectionDialog }
 
 pub view Connections() {
+  var is_adding = false
   var editing: Size? = none
   live outcomes = preview.shown.outcomes
   live kept = @outcomes.count(outcome => outcome.is_kept())
@@ -25,7 +26,7 @@ pub view Connections() {
         class="ghost icon small add"
         aria-label="Add a connection"
         data-tip="Add a connection"
-        on.click={@editing = timetable.today.plan.free_connection_id()}
+        on.click={@is_adding = true}
       >
         <Icon name={icons.plus}/>
       </button>
@@ -39,12 +40,19 @@ pub view Connections() {
       }
     </ul>
   </section>
-  if @editing is some(id) {
+
+  // The form starts again if another tab changes what it was filled in from.
+  if @is_adding or @editing is not none {
+    plan = timetable.today.plan
+    id = @editing else plan.free_connection_id()
     <ConnectionDialog
-      key={timetable.revision}
-      plan={timetable.today.plan}
+      key={(plan.line.stations.map(station => station.name), plan.connections.get(id))}
+      plan={plan}
       id={id}
-      on.close={@editing = none}
+      on.close={
+        @is_adding = false
+        @editing = none
+      }
     />
   }
 }

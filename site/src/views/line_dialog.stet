@@ -34,6 +34,8 @@ pub view LineDialog(day: Day, on.close) {
       <div class="effects" role="status">
         if @edited is some(next) {
           <Effects before={day} after={Day(next)} is_done={false}/>
+        } else if @draft.is_complete() {
+          <span class="danger">"Another tab now uses a station that you removed."</span>
         } else {
           <span class="danger">
             "Give everything a name. Runs take 1 to 240 minutes, and the others 0 to 240."

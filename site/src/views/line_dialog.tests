@@ -80,3 +80,11 @@ test "a half-edited line outlasts a time that's typed in another tab" {
   tab.click("Save")
   expect tab.value("105D at Shinden") == "9:26"
 }
+
+test "a station can't be removed once another tab has typed a time there" {
+  tab = tab_editing_line()
+  tab.click("Remove station 2")
+  enter(open_tab("/"), "105D at Tanoguchi", "926")
+  expect tab.is_visible("Another tab now uses a station that you removed.")
+    and tab.is_disabled("Save")
+}

@@ -1,4 +1,5 @@
 import icons { Icon }
+import ../rules/line_form { LineForm }
 import ../state/timetable
 import ./file_menu { FileMenu }
 import ./line_dialog { LineDialog }
@@ -35,8 +36,8 @@ pub view Masthead() {
     </div>
   </header>
 
-  // The form starts again if another tab changes the plan, since its rows would be out of date.
+  // The form starts again if another tab changes what it was filled in from.
   if @is_editing_line {
-    <LineDialog key={timetable.revision} day={timetable.today} on.close={@is_editing_line = false}/>
+    <LineDialog key={LineForm(timetable.today.plan)} day={timetable.today} on.close={@is_editing_line = false}/>
   }
 }
