@@ -1,0 +1,22 @@
+import json
+import test_tabs { BrowserTab, css, open_tab }
+import ../helpers { enter }
+
+with test_tabs
+
+// Another tab moves 105D to 9:21 while this one is frozen, so this one isn't told.
+fn miss_a_change(tab: BrowserTab) {
+  theirs = sample.plan().changing(105, it => it.shifted(1)) else panic("that's within the day")
+  tab.store(:local, "plan", json.encode(theirs), is_heard: false)
+}
+
+test "a tab that missed another's change doesn't save over it" {
+  tab = open_tab("/")
+  miss_a_change(tab)
+  enter(tab, "103D at Sakurazaka", "749")
+  expect tab.value("105D at Minase") == "9:21"
+  expect tab.is_visible("Another tab had changed the timetable, so that wasn't done. Try it again.")
+  enter(tab, "103D at Sakurazaka", "749")
+  tab.reload()
+  expect tab.value("105D at Minase") == "9:21" and tab.value("103D at Sakurazaka") == "7:49"
+}
