@@ -20,3 +20,21 @@ test "a tab that missed another's change doesn't save over it" {
   tab.reload()
   expect tab.value("105D at Minase") == "9:21" and tab.value("103D at Sakurazaka") == "7:49"
 }
+
+test "no way of saving erases a change that the tab missed" {
+  set_time_limit(3m)
+  tab = open_tab("/")
+  tab.click("107D at Minase")
+  for button in ["+1 min", "+1 min", "Undo"] { tab.click(button) }
+  miss_a_change(tab)
+  theirs = tab.stored(:local, "plan")
+  buttons: List<Text> = each(
+    ["Undo"],
+    ["Redo"],
+    ["Delete"],
+    ["File", "Clear trains and connections"],
+    [css(".connection b", text: "8:09"), "Remove"],
+  )
+  for button in buttons { tab.click(button) }
+  expect tab.stored(:local, "plan") == theirs and tab.is_disabled("Undo")
+}
