@@ -112,7 +112,8 @@ times are within the day, is checked at run time, and a file that fails the chec
 - A typed time changes only when you ask: by retyping it, moving or shortening its train, or taking
   a proposal that says so.
 - A change from another tab clears Undo. It restarts an open form only if it changes the stations,
-  or what that form is editing.
+  or what that form is editing. A tab that missed such a change refuses its next edit, says so, and
+  catches up.
 
 ## Stet's parts
 

@@ -1,6 +1,7 @@
 // The saved plan, and its history.
 import storage
 import extra/undo
+import widgets/toasts
 import ../rules/day { Day }
 import ../rules/plan { Plan }
 import ../rules/sample
@@ -19,8 +20,9 @@ pub live is_unreadable = @saved.is_unreadable
 pub live can_undo = @history.can_undo()
 pub live can_redo = @history.can_redo()
 
-pub fn commit(next: Plan) {
-  if next == @saved.value { return }
+// Returns false, and says so on the page, if another tab had changed the plan first.
+pub fn commit(next: Plan) -> ignorable Bool {
+  if next == @saved.value { return true }
   @history.record(@saved.value)
   save(:change, next)
 }
@@ -35,10 +37,27 @@ pub fn step_forward() {
   if @history.redo(edit later) { save(:redo, later) }
 }
 
-fn save(step: Step, next: Plan) {
-  @latest = Latest { step, before: @saved.value }
-  @saved.set(next)
+// A tab that was frozen may not have heard of another's save, so this checks what it's replacing.
+fn save(step: Step, next: Plan) -> ignorable Bool {
+  before = copy @saved.value
+  is_saved = @saved.change(stored => {
+    if stored != before { return false }
+    stored = copy next
+    true
+  })
+
+  if not is_saved {
+    forget_history()
+    toasts.show(
+      "Another tab had changed the timetable, so that wasn't done. Try it again.",
+      kind: :error,
+    )
+    return false
+  }
+
+  @latest = Latest { step, before }
   @revision += 1
+  true
 }
 
 // Once another tab has changed the plan, Undo here would erase its work.

@@ -38,3 +38,26 @@ test "no way of saving erases a change that the tab missed" {
   for button in buttons { tab.click(button) }
   expect tab.stored(:local, "plan") == theirs and tab.is_disabled("Undo")
 }
+
+test "edits add up while storage is full, and are saved once there's room" {
+  tab = open_tab("/")
+  enter(tab, "105D at Minase", "921")
+  tab.set_storage_full(true)
+  enter(tab, "103D at Sakurazaka", "748")
+  enter(tab, "107D at Minase", "1206")
+  tab.set_storage_full(false)
+  enter(tab, "109D at Minase", "1344")
+  tab.reload()
+  expect ["105D at Minase", "103D at Sakurazaka", "107D at Minase", "109D at Minase"].map(
+    cell => tab.value(cell)
+  ) == ["9:21", "7:48", "12:06", "13:44"]
+}
+
+test "a plan that can't be read is set aside at the first edit" {
+  tab = open_tab("/")
+  tab.store(:local, "plan", "damaged")
+  tab.reload()
+  enter(tab, "105D at Minase", "921")
+  tab.reload()
+  expect tab.value("105D at Minase") == "9:21" and tab.stored(:local, "plan.unread") == "damaged"
+}

@@ -34,8 +34,7 @@ pub view ConnectionDialog(plan: Plan, id: Size, on.close) {
   }
 
   fn finish(next: Plan) {
-    timetable.commit(next)
-    on.close()
+    if timetable.commit(next) { on.close() }
   }
 
   live outcome = edited().map(next => Day(next))?.outcomes.first_where(it => it.id == id)

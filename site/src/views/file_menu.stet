@@ -39,8 +39,7 @@ pub view FileMenu() {
 
 fn replace_plan(next: Plan, news: Str) {
   if next == timetable.today.plan { return toasts.show("That's what is already here.") }
-  timetable.commit(next)
-  toasts.show("{news} Undo returns to what you had.")
+  if timetable.commit(next) { toasts.show("{news} Undo returns to what you had.") }
 }
 
 fn clear() {

@@ -12,8 +12,7 @@ pub view LineDialog(day: Day, on.close) {
   live edited = @draft.applied_to(day.plan)
 
   fn save() {
-    timetable.commit(@edited else return)
-    on.close()
+    if timetable.commit(@edited else return) { on.close() }
   }
 
   <dialog.AlertDialog class="line-dialog" aria-label="Edit the line" on.close={on.close()}>
