@@ -125,3 +125,10 @@ test "whatever was typed in any kind of column, the cursor stays with the focus"
   tab.press(each("enter", "up", "escape"))
   expect tab.attribute(css("td input:focus"), "tabindex") == "0"
 }
+
+test "a reload asks first while a time is being typed" {
+  tab = open_tab("/")
+  tab.type("103D at Sakurazaka", "749")
+  tab.reload()
+  expect tab.browser_messages() == ["Leave site?"]
+}

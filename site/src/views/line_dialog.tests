@@ -88,3 +88,11 @@ test "a station can't be removed once another tab has typed a time there" {
   expect tab.is_visible("Another tab now uses a station that you removed.")
     and tab.is_disabled("Save")
 }
+
+test "Escape doesn't throw away a half-edited line" {
+  tab = tab_editing_line()
+  tab.type("Name of station 2", "Shinden")
+  tab.press("escape")
+  tab.click("Keep editing")
+  expect tab.value("Name of station 2") == "Shinden"
+}
