@@ -94,3 +94,42 @@ test "every form starts again if another tab moves its stations" {
   other.click("Save")
   expect tab.value("Name") == at_first
 }
+
+test "Escape closes every form, but asks first if it has been changed" {
+  set_time_limit(3m)
+  (tab, form) = (open_tab("/"), any_form())
+  tab.click(form)
+  tab.press("escape")
+  expect tab.count(css("dialog[open]")) == 0
+  tab.click(form)
+  tab.type("Name", "Half done")
+  tab.press("escape")
+  tab.press("escape")
+  expect tab.value("Name") == "Half done"
+  tab.press("escape")
+  tab.click("Discard")
+  expect tab.count(css("dialog[open]")) == 0 and tab.is_disabled("Undo")
+}
+
+test "a reload asks first just while a form has been changed" {
+  set_time_limit(3m)
+  (tab, form) = (open_tab("/"), any_form())
+  tab.click(form)
+  tab.reload()
+  expect tab.browser_messages() == []
+  tab.click(form)
+  tab.type("Name", "Half done")
+  tab.reload()
+  expect tab.browser_messages() == ["Leave site?"]
+}
+
+test "a reload asks first just while an edit couldn't be saved" {
+  tab = open_tab("/")
+  enter(tab, "103D at Sakurazaka", "748")
+  tab.reload()
+  expect tab.browser_messages() == []
+  tab.set_storage_full(true)
+  enter(tab, "103D at Sakurazaka", "749")
+  tab.reload()
+  expect tab.browser_messages() == ["Leave site?"]
+}
