@@ -111,6 +111,8 @@ times are within the day, is checked at run time, and a file that fails the chec
   edit adds, removes or renames a station, or opens or closes a loop, the same trains are enough.
 - A typed time changes only when you ask: by retyping it, moving or shortening its train, or taking
   a proposal that says so.
+- Escape asks before it drops a form that you've changed. Leaving the page asks too, and also while
+  a time is being typed or an edit couldn't be saved.
 - A change from another tab clears Undo. It restarts an open form only if it changes the stations,
   or what that form is editing. A tab that missed such a change refuses its next edit, says so, and
   catches up.

@@ -1,8 +1,11 @@
+import router
+import widgets/dialog
 import widgets/shortcuts
 import widgets/toasts
 import widgets/tooltips
 import ./state/dragging
 import ./state/timetable
+import ./state/typing
 import ./views/connections { Connections }
 import ./views/diagram { Diagram }
 import ./views/grid { Grid }
@@ -18,6 +21,12 @@ const commands = [
   shortcuts.Command { id: Shortcut.redo, label: "Redo", keys: "mod+shift+z" },
   shortcuts.Command { id: Shortcut.cancel, label: "Cancel a drag", keys: "escape" },
 ]
+
+task guard_unsaved_work {
+  run while typing.draft is not none or timetable.is_unsaved
+
+  await router.ask_before_leaving("Leave without saving?")
+}
 
 view Page() {
   var listener = shortcuts.Listener()
@@ -45,6 +54,7 @@ view Page() {
       <aside><Problems/><Connections/></aside>
     </main>
     <ImpactBar/>
+    <dialog.ConfirmDialog/>
     <toasts.ToastList/>
     <tooltips.Tooltips/>
   </div>

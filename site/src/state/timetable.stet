@@ -17,6 +17,7 @@ pub var latest: Latest? = none
 
 pub live today = Day(@saved.value)
 pub live is_unreadable = @saved.is_unreadable
+pub live is_unsaved = @saved.has_failed
 pub live can_undo = @history.can_undo()
 pub live can_redo = @history.can_redo()
 

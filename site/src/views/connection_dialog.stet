@@ -1,4 +1,3 @@
-import widgets/dialog
 import ../rules/clock
 import ../rules/connection { Connection, Kind }
 import ../rules/day { Day }
@@ -6,6 +5,7 @@ import ../rules/line { Line, Minutes, Name }
 import ../rules/plan { Plan }
 import ../rules/words
 import ../state/timetable
+import ./form_dialog { FormDialog }
 
 // Edits the connection that has this id, or adds one if there's none.
 pub view ConnectionDialog(plan: Plan, id: Size, on.close) {
@@ -19,6 +19,9 @@ pub view ConnectionDialog(plan: Plan, id: Size, on.close) {
   var time = @saved.map(it => clock.show(it.time)) else ""
   var walk: Minutes? = @saved?.walk else 3
   var longest_wait: Minutes? = @saved?.longest_wait else 20
+
+  live fields = (@name, @kind, @from, @to, @time, @walk, @longest_wait)
+  var fields_at_first = @fields
 
   fn edited() -> Plan? {
     if @from == @to { return none }
@@ -39,7 +42,7 @@ pub view ConnectionDialog(plan: Plan, id: Size, on.close) {
 
   live outcome = edited().map(next => Day(next))?.outcomes.first_where(it => it.id == id)
 
-  <dialog.AlertDialog aria-label={@title} on.close={on.close()}>
+  <FormDialog aria-label={@title} is_changed={@fields != @fields_at_first} on.close={on.close()}>
     <form on.submit={finish(edited() else return)}>
       <h2>{@title}</h2>
       <label>"Name" <input value={edit @name}/></label>
@@ -77,7 +80,7 @@ pub view ConnectionDialog(plan: Plan, id: Size, on.close) {
         <button class="primary" disabled={@outcome is none}>"Save"</button>
       </footer>
     </form>
-  </dialog.AlertDialog>
+  </FormDialog>
 }
 
 view StationSelect(label: Str, line: Line, edit station: Size) {

@@ -1,10 +1,10 @@
 import icons { Icon }
 import extra/data_table
-import widgets/dialog
 import ../rules/day { Day }
 import ../rules/line_form { LineForm, Row }
 import ../rules/plan { Plan }
 import ../state/timetable
+import ./form_dialog { FormDialog }
 import ./impact_bar { Effects }
 
 pub view LineDialog(day: Day, on.close) {
@@ -15,7 +15,12 @@ pub view LineDialog(day: Day, on.close) {
     if timetable.commit(@edited else return) { on.close() }
   }
 
-  <dialog.AlertDialog class="line-dialog" aria-label="Edit the line" on.close={on.close()}>
+  <FormDialog
+    class="line-dialog"
+    aria-label="Edit the line"
+    is_changed={@draft != LineForm(day.plan)}
+    on.close={on.close()}
+  >
     <form on.submit={save()}>
       <h2>"Edit the line"</h2>
       <div class="pairs">
@@ -46,7 +51,7 @@ pub view LineDialog(day: Day, on.close) {
         <button class="primary" disabled={@edited is none}>"Save"</button>
       </footer>
     </form>
-  </dialog.AlertDialog>
+  </FormDialog>
 }
 
 view HomeSelect(label: Str, rows: [Row], edit home: Size) {
