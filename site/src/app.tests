@@ -1,5 +1,9 @@
-import test_tabs { css, open_tab }
+import json
+import test_tabs { BrowserTab, css, open_blank_tab, open_tab }
 import ./helpers { enter }
+import ./rules/plan { Plan }
+import ./rules/sample
+import ./rules/service { Service }
 
 with test_tabs
 
@@ -132,4 +136,26 @@ test "a reload asks first just while an edit couldn't be saved" {
   enter(tab, "103D at Sakurazaka", "749")
   tab.reload()
   expect tab.browser_messages() == ["Leave site?"]
+}
+
+// The window is as wide as a sheet of A4 on its side, less the margins.
+fn tab_printing(trains: Size) -> BrowserTab {
+  var plan = Plan { ..sample.plan(), services: Map() }
+  for i in 0..trains {
+    plan = plan.with_new_service(Service(:a, 0, 8, 300 + 20 * i))
+  }
+
+  tab = open_blank_tab()
+  tab.store(:local, "plan", json.encode(plan))
+  tab.visit("/")
+  tab.resize(1062, 730)
+  tab.set_printing(true)
+  tab
+}
+
+test "a busy day's print has every train and every problem" {
+  tab = tab_printing(32)
+  expect not tab.overflows_horizontally(css(".scroller"))
+  last = tab.bounding_box(css(".problem:last-child"))
+  expect last.overlaps(tab.bounding_box(css(".problems")))
 }
