@@ -159,3 +159,14 @@ test "a busy day's print has every train and every problem" {
   last = tab.bounding_box(css(".problem:last-child"))
   expect last.overlaps(tab.bounding_box(css(".problems")))
 }
+
+test "nothing that's printed is cut off, however many trains there are" {
+  tab = tab_printing(each(1, 16, 29, 60))
+  expect not tab.overflows_horizontally(css("html, .panel, .scroller, th, td, td input"))
+  for name in ["Timetable", "Diagram", "Problems", "Connections"] {
+    panel = tab.bounding_box(css(`[aria-label="` + name + `"]`))
+    parts =
+      tab.bounding_boxes(css(`[aria-label="` + name + `"] :is(td, svg.diagram, .problem, li)`))
+    expect parts.all(part => part.overlaps(panel))
+  }
+}
