@@ -141,6 +141,7 @@ test "a reload asks first just while an edit couldn't be saved" {
 // The window is as wide as a sheet of A4 on its side, less the margins.
 fn tab_printing(trains: Size) -> BrowserTab {
   var plan = Plan { ..sample.plan(), services: Map() }
+  plan.line.stations[1].name = "Tanoguchikoukoumae Onsen"
   for i in 0..trains {
     plan = plan.with_new_service(Service(:a, 0, 8, 300 + 20 * i))
   }

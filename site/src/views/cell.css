@@ -54,6 +54,7 @@ input[aria-invalid=true] { outline-color: var(--bad) }
 }
 
 @media print {
-  td { min-width: 30px; font-size: 10px }
-  input { height: 22px; padding-right: 3px }
+  td { min-width: 0; font-size: var(--print-size) }
+  input { height: 22px; padding-right: 0.3em }
+  .passes::before { top: 2px; width: 4px; height: 4px }
 }

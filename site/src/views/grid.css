@@ -55,6 +55,11 @@ tfoot th, tfoot td { border-top: 1px solid var(--rule) }
 .clash { color: var(--bad); background: var(--bad-wash) }
 .fast { color: var(--paper); background: var(--bad) }
 
+/* Paper can't scroll, so the text shrinks until every column fits. */
 @media print {
-  .train, .train strong, .train small, .next, .next small { font-size: 9px; white-space: normal }
+  .scroller { container-type: inline-size }
+  table { --print-size: min(10px, (100cqw - 130px) / var(--columns) / 3.6); table-layout: fixed }
+  .train, .train strong, .train small, .next, .next small { font-size: calc(0.9 * var(--print-size)); white-space: normal }
+  .train small { flex-wrap: wrap }
+  .station { white-space: normal; overflow-wrap: anywhere }
 }

@@ -25,7 +25,7 @@ pub view Grid() {
       <Legend/>
     </header>
     <div class="scroller">
-      <table style.max-width="{station_width + widest_column * typing.columns.size}px">
+      <table style.max-width="{station_width + widest_column * typing.columns.size}px" style.--columns={typing.columns.size}>
         <thead>
           <tr>
             <th scope="col" class="station">"Station"</th>

@@ -25,3 +25,7 @@ p { margin: 0; font-size: 13px; line-height: 1.35; color: var(--muted-foreground
 .proposal:hover, .proposal:focus-visible { background: var(--trial-wash); border-color: var(--rail) }
 small { font-size: 12px; color: var(--bad) }
 small.good { color: var(--good) }
+
+@media print {
+  .problems { max-height: none }
+}
