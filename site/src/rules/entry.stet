@@ -42,6 +42,22 @@ pub fn enter(day: Day, cell: Cell, text: Str) -> Plan {
       }
   }
 
+  // Typing never gives a train to the other car, or turns it round.
+  claim if succeeds and cell.column is :train(number) {
+    result.services.get(number)?.car == day.plan.services.get(number)?.car
+      and result.services.get(number)?.direction() == day.plan.services.get(number)?.direction()
+  }
+
+  // A time in a blank column starts one train, from that station at that time.
+  claim if succeeds and cell.column is :blank(direction) and not text.is_blank() {
+    any service: Service {
+      result.adds(day.plan, service)
+        and service.from == cell.station
+        and service.direction() == direction
+        and clock.parse(text) == service.start()
+    }
+  }
+
   // Starting a train changes no other.
   claim if succeeds and cell.column is :blank(_) {
     every number, kept in day.plan.services { result.services.get(number) == kept }
