@@ -80,7 +80,12 @@ fn of_stands(line: Line, stands: [Stand]) -> List<Occupancy> {
   for stand in stands {
     if line.stations[stand.station].can_pass { continue }
     section = line.section_at(stand.station)
-    add(edit all, Occupancy { holder: :parked(stand.car), section, from: stand.from, until: stand.until })
+    add(edit all, Occupancy {
+      holder: :parked(stand.car),
+      section,
+      from: stand.from,
+      until: stand.until,
+    })
   }
 
   all
@@ -104,8 +109,8 @@ fn of_trip(line: Line, trip: Trip) -> List<Occupancy> {
   all
 }
 
-// Joins the pieces of one stay in a section, so that a meeting there is reported just once. After an
-// impossible time they come out of order, so a piece may join any that came before it.
+// Joins the pieces of one stay in a section, so that a meeting there is reported just once. After
+// an impossible time they come out of order, so a piece may join any that came before it.
 fn add(edit all: List<Occupancy>, piece: Occupancy) {
   claim every seen: Sighting {
     is_covered(all, seen) == (is_covered(old all, seen) or piece.covers(seen))
@@ -114,7 +119,8 @@ fn add(edit all: List<Occupancy>, piece: Occupancy) {
   var joined = piece
   while all.find_where(held => held.touches(joined)) is some(position) {
     invariant every seen: Sighting {
-      (is_covered(all, seen) or joined.covers(seen)) == (is_covered(old all, seen) or piece.covers(seen))
+      (is_covered(all, seen) or joined.covers(seen))
+        == (is_covered(old all, seen) or piece.covers(seen))
     }
 
     held = all.remove(position)
@@ -126,5 +132,7 @@ fn add(edit all: List<Occupancy>, piece: Occupancy) {
 }
 
 fn Occupancy.touches(self, other: Occupancy) -> Bool {
-  @holder == other.holder and @section == other.section and max(@from, other.from) <= min(@until, other.until)
+  @holder == other.holder
+    and @section == other.section
+    and max(@from, other.from) <= min(@until, other.until)
 }

@@ -12,12 +12,13 @@ pub view FormDialog(is_changed: Bool, on.close, children: view(), ...dialog) {
   action escape() {
     skip if running
 
-    if not is_changed or await dialog.confirm(
-      "Discard your changes?",
-      accept: "Discard",
-      decline: "Keep editing",
-      is_destructive: true,
-    ) {
+    if not is_changed
+        or await dialog.confirm(
+          "Discard your changes?",
+          accept: "Discard",
+          decline: "Keep editing",
+          is_destructive: true,
+        ) {
       await on.close()
     }
   }

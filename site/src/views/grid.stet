@@ -25,7 +25,10 @@ pub view Grid() {
       <Legend/>
     </header>
     <div class="scroller">
-      <table style.max-width="{station_width + widest_column * typing.columns.size}px" style.--columns={typing.columns.size}>
+      <table
+        style.max-width="{station_width + widest_column * typing.columns.size}px"
+        style.--columns={typing.columns.size}
+      >
         <thead>
           <tr>
             <th scope="col" class="station">"Station"</th>

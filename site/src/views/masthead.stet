@@ -38,6 +38,10 @@ pub view Masthead() {
 
   // The form starts again if another tab changes what it was filled in from.
   if @is_editing_line {
-    <LineDialog key={LineForm(timetable.today.plan)} day={timetable.today} on.close={@is_editing_line = false}/>
+    <LineDialog
+      key={LineForm(timetable.today.plan)}
+      day={timetable.today}
+      on.close={@is_editing_line = false}
+    />
   }
 }
