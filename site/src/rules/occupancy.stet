@@ -118,6 +118,7 @@ fn add(edit all: List<Occupancy>, piece: Occupancy) {
 
   var joined = piece
   while all.find_where(held => held.touches(joined)) is some(position) {
+    // Whatever is taken out of the list is now part of `joined`.
     invariant every seen: Sighting {
       (is_covered(all, seen) or joined.covers(seen))
         == (is_covered(old all, seen) or piece.covers(seen))

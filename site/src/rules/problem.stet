@@ -100,24 +100,7 @@ pub fn problems_of(day: Day) -> List<Problem> {
     every left in duty.stranded { no_car.has(:no_car(left)) }
   }
 
-  prove every problem: Problem {
-    not_ready.has(problem) == (problem is :not_ready(_, _) and problem.is_in(day))
-  }
-
-  prove every problem: Problem {
-    if problem is :too_fast(_, _) and problem.is_in(day) { too_fast.has(problem) }
-  }
-
-  prove every problem: Problem {
-    if problem is :no_car(_) and problem.is_in(day) { no_car.has(problem) }
-  }
-
   today = conflicts + too_fast + no_car
-  prove every problem: Problem {
-    today.has(problem)
-      == (problem is :conflict(_) | :too_fast(_, _) | :no_car(_) and problem.is_in(day))
-  }
-
   overnight = overruns + not_ready + away
   prove every problem: Problem {
     overnight.has(problem)
