@@ -1,5 +1,5 @@
 import test_tabs { BrowserTab, css, open_tab }
-import ../helpers { enter }
+import ../helpers { enter, impact }
 
 with test_tabs
 
@@ -61,4 +61,16 @@ test "a connection can be added to a file that has the highest id there is" {
   tab.type("Name", "Slow train")
   enter(tab, "It leaves at", "812")
   expect tab.is_visible("12 of 12 kept")
+}
+
+test "another timetable's connection isn't taken for the one that has its id" {
+  tab = open_tab("/")
+  choose(tab, "Clear trains and connections")
+  tab.click("Add a connection")
+  tab.type("Name", "Express")
+  enter(tab, "It leaves at", "809")
+  choose(tab, "Restore the sample")
+  expect impact(tab) == ["Last edit", "Lost no connections", "104D and 103D conflict"]
+  tab.click("Undo")
+  expect impact(tab) == ["Undone", "Lost no connections", "Solved 1 problem"]
 }
