@@ -208,6 +208,15 @@ pub fn Impact.new(before: Day, after: Day) -> Impact {
 
   claim every gained in result.gained { before.outcomes.has(gained) }
 
+  // What's named as lost really was kept before, and what's named as restored really is kept now.
+  claim every lost in result.lost {
+    any was in before.outcomes { was.is_kept() and was.connection.name == lost.connection.name }
+  }
+
+  claim every gained in result.gained {
+    any now in after.outcomes { now.is_kept() and now.connection.name == gained.connection.name }
+  }
+
   // A problem is solved only once it has gone, and is raised only if it's new.
   claim every problem: Problem {
     result.solved.has(problem) == (problem.is_in(before) and not problem.remains_in(after, before))
