@@ -106,7 +106,7 @@ times are within the day, is checked at run time, and a file that fails the chec
 - A train isn't offered a wait if it starts inside the section, if the wait would end after 27:59,
   or if a time that's typed at a halt would still keep it in the way.
 - A connection is also missed if people would wait longer than its limit. One that you remove isn't
-  counted as lost.
+  counted as lost, and one that you rename counts as a new one.
 - A problem is still the same one after an edit if the same trains have it in the same place. If the
   edit adds, removes or renames a station, or opens or closes a loop, the same trains are enough.
 - A typed time changes only when you ask: by retyping it, moving or shortening its train, or taking

@@ -136,14 +136,21 @@ pub data Outcome { key id: Size, connection: Connection, verdict: Verdict }
 
 pub fn Outcome.is_kept(self) -> Bool { @verdict is :kept(_) }
 
+// Every timetable numbers its connections from 1, so an id alone may be another file's.
+fn Outcome.is_for_same(self, other: Outcome) -> Bool {
+  @id == other.id and @connection.name == other.connection.name
+}
+
 // To find what a change gains, swap the arguments.
 pub fn lost(before: [Outcome], after: [Outcome]) -> List<Outcome> {
   claim every now: Outcome {
     result.has(now)
       == (after.has(now)
         and not now.is_kept()
-        and any was in before { was.id == now.id and was.is_kept() })
+        and any was in before { was.is_for_same(now) and was.is_kept() })
   }
 
-  after.filter(now => not now.is_kept() and before.any(was => was.id == now.id and was.is_kept()))
+  after.filter(
+    now => not now.is_kept() and before.any(was => was.is_for_same(now) and was.is_kept())
+  )
 }

@@ -189,9 +189,11 @@ pub data Impact {
   solved: List<Problem>,
 }
 
-// A connection that has been removed isn't lost.
+// A connection that has been removed isn't lost, and nor is another that has taken its id.
 spec fn is_lost(id: Size, before: Day, after: Day) -> Bool {
-  before.keeps(id) and after.plan.connections.has(id) and not after.keeps(id)
+  before.keeps(id)
+    and after.plan.connections.get(id)?.name == before.plan.connections.get(id)?.name
+    and not after.keeps(id)
 }
 
 pub fn Impact.new(before: Day, after: Day) -> Impact {
@@ -210,11 +212,15 @@ pub fn Impact.new(before: Day, after: Day) -> Impact {
 
   // What's named as lost really was kept before, and what's named as restored really is kept now.
   claim every lost in result.lost {
-    any was in before.outcomes { was.is_kept() and was.connection.name == lost.connection.name }
+    any was in before.outcomes {
+      was.is_kept() and was.connection.name == lost.connection.name
+    }
   }
 
   claim every gained in result.gained {
-    any now in after.outcomes { now.is_kept() and now.connection.name == gained.connection.name }
+    any now in after.outcomes {
+      now.is_kept() and now.connection.name == gained.connection.name
+    }
   }
 
   // A problem is solved only once it has gone, and is raised only if it's new.
