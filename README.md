@@ -12,6 +12,26 @@ experimental, and it has been tried only in Chromium.
     stet prove          # proves the claims
     stet release        # writes the site to site/dist
 
+## Questions for the owner
+
+The brief doesn't settle these. Each says what the page does now, and then the alternative.
+
+1. **Should a conflict cost a train its connections?** It doesn't, so the sample shows 10 of 10 kept
+   while two of its trains meet head on. They could be shown as at risk.
+2. **Should an impossible time cost the car its next trip?** The time is marked, but the car is
+   taken to arrive as it's typed. Fix 101D at 6:16 at Kawabata and start it at 6:40, and 104D keeps
+   its car and its connections. Cars and conflicts could go by the earliest possible times instead.
+3. **Should a wait move a time that's typed at a halt?** With 7:47 typed for 103D at Nakahara, the
+   only wait on offer is 104D's, which loses two connections. 103D's could offer to move both times.
+4. **Is a margin needed between trains?** One may enter a section in the minute that another leaves.
+5. **Should Clear, Open and Restore the sample ask first?** They don't, and Undo ends at a reload or
+   another tab's edit. Nor are the connections that they remove reported as lost.
+6. **Is it enough to keep the timetable in the browser's ordinary storage?** A killed browser can
+   lose the last minute of edits, and a saved plan that can't be read is set aside with no way to
+   download it. Safer storage would mean moving what's already saved.
+7. **What should extending a train do to its typed arrival?** It stays, and becomes the departure
+   there, which may then be marked as too fast. It could move on by the length of the stop.
+
 ## Using it
 
 It opens on the imaginary Kirigawa Line, with one conflict to solve.
@@ -44,8 +64,9 @@ departure, each linked to the very next, and refuses one only if the earlier one
 or not yet ready. A refused trip is listed as a problem, and so is a car that doesn't get home. All
 of that is proved. That a refused trip stays in the grid, marked "No car", is only tested.
 
-**Both of those rules hold overnight.** It's proved that if no problem is listed, every train is in
-by 27:59, and each car can get from its last trip to the next morning's first.
+**Overnight.** It's proved that if no problem is listed, every train is in by 27:59, and each car
+can get from its last trip to the next morning's first. A train that's out any later is listed, but
+isn't compared with the morning's trains.
 
 **Typed times stay fixed, and impossibly fast ones are marked.** It's proved, for every train of the
 day, that each typed time is kept, that each other time is the one before plus the run and the stop,
@@ -53,6 +74,7 @@ and that a time is marked and listed exactly when it allows less than that. Of e
 that:
 
 - Typing or clearing a time changes no other typed time, and an impossible time isn't refused.
+- A time in a New column, if it's accepted, adds one train from that station at that time.
 - Moving a train moves all of its typed times equally, and is refused only if one would leave the
   day.
 - Shortening a train keeps every typed time on the part that's left, apart from at its new end.
@@ -61,7 +83,7 @@ that:
 - Editing a connection changes no train, and no other connection.
 
 Reading text as a time, adding and removing the form's rows, and turning those rows into stations
-are only tested.
+are only tested. So is that the line's form is accepted when it's complete, and adds no typed time.
 
 **Connections.** It's proved that one is kept exactly when a train that has its car and no
 impossible time calls at its two stations in order, leaves time for the walk, and keeps nobody
@@ -71,20 +93,22 @@ train is named, if several would do or none does, is only tested.
 
 **Proposals.** It's proved that every proposal solves its problem, changes no typed time but those
 that it says, and comes with just what it would lose and the problems that it would cause. A wait is
-proved to be at a passing station, to make the train leave later and no sooner than it can, and never to be for the train's
-own car. Where two cars conflict, it's proved that a train which enters the section from a passing
-station is offered a wait there until the other is out, if that's within the day and would end the
-conflict. That such a wait does end it, unless a typed time or a parked car is in the way, is only
-tested. So are the order of the proposals, and that the other kinds are offered at all.
+proved to be at a passing station, to make the train leave later and no sooner than it can, and
+never to be for the train's own car. Where two cars conflict, it's proved that a train which enters
+the section from a passing station is offered a wait there until the other is out and it can leave,
+if that's within the day and would end the conflict. That such a wait does end it, unless a typed
+time or a parked car is in the way, is only tested. So are the order of the proposals, and that the
+other kinds are offered at all.
 
 **Passing.** It's proved that a train is judged to pass another exactly when both are at a passing
 station in the same minute, with different cars, and going opposite ways.
 
 **Where the proofs stop.** The claims share some small definitions with the code, and those are only
-tested. The main one is when a problem counts as the same one after an edit. All that's drawn is
-only tested, including which edit a button makes and which two timetables the bottom bar compares.
-So are the keys, dragging, saving, files and Undo. That a plan's stations exist, and that its typed
-times are within the day, is checked at run time, and a file that fails the check is refused.
+tested. The main one is when a problem counts as the same one after an edit, though it's proved that
+two trains which still conflict in one section aren't said to be parted. All that's drawn is only
+tested, including which edit a button makes and which two timetables the bottom bar compares. So are
+the keys, dragging, saving, files, printing and Undo. That a plan's stations exist, and that its
+typed times are within the day, is checked at run time, and a file that fails the check is refused.
 
 ## Where the brief was silent
 
