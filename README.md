@@ -12,26 +12,6 @@ experimental, and it has been tried only in Chromium.
     stet prove          # proves the claims
     stet release        # writes the site to site/dist
 
-## Questions for the owner
-
-The brief doesn't settle these. Each says what the page does now, and then the alternative.
-
-1. **Should a conflict cost a train its connections?** It doesn't, so the sample shows 10 of 10 kept
-   while two of its trains meet head on. They could be shown as at risk.
-2. **Should an impossible time cost the car its next trip?** The time is marked, but the car is
-   taken to arrive as it's typed. Fix 101D at 6:16 at Kawabata and start it at 6:40, and 104D keeps
-   its car and its connections. Cars and conflicts could go by the earliest possible times instead.
-3. **Should a wait move a time that's typed at a halt?** With 7:47 typed for 103D at Nakahara, the
-   only wait on offer is 104D's, which loses two connections. 103D's could offer to move both times.
-4. **Is a margin needed between trains?** One may enter a section in the minute that another leaves.
-5. **Should Clear, Open and Restore the sample ask first?** They don't, and Undo ends at a reload or
-   another tab's edit. Nor are the connections that they remove reported as lost.
-6. **Is it enough to keep the timetable in the browser's ordinary storage?** A killed browser can
-   lose the last minute of edits, and a saved plan that can't be read is set aside with no way to
-   download it. Safer storage would mean moving what's already saved.
-7. **What should extending a train do to its typed arrival?** It stays, and becomes the departure
-   there, which may then be marked as too fast. It could move on by the length of the stop.
-
 ## Using it
 
 It opens on the imaginary Kirigawa Line, with one conflict to solve.
@@ -110,10 +90,10 @@ tested, including which edit a button makes and which two timetables the bottom 
 the keys, dragging, saving, files, printing and Undo. That a plan's stations exist, and that its
 typed times are within the day, is checked at run time, and a file that fails the check is refused.
 
-## Where the brief was silent
+## Other rules and limits
 
 - A section runs from one passing station to the next. Trains that follow each other conflict too.
-  One may enter in the minute that the other leaves, so there's no margin for signaling.
+  One may enter in the minute that the other leaves, so there's no margin between trains.
 - Running times are the same both ways, every train calls everywhere, and a stop can't be cut short.
 - The day runs from 4:00 to 27:59, and is the same every day. A train that's still out after that is
   a problem, even if it would meet none of the morning's. So is a car that doesn't end the day where
@@ -123,23 +103,26 @@ typed times are within the day, is checked at run time, and a file that fails th
 - A car can conflict with itself, on two trips, or on one trip while it's parked at a halt. A trip
   that's marked "No car" still belongs to the car that it was given. Such a conflict is listed and
   marked like any other, but no wait is proposed. Its card names the car, and says that one trip has
-  to be moved or given to the other car.
+  to be moved or given to the other car. A wait that you type yourself may still solve it.
 - Two trips of one car are never shown as passing each other. They get no ◆, no ring in the diagram,
-  and no "passes" under the grid.
+  and no "passes" under the grid. A "No car" trip may be shown passing the other car.
 - Of a car's two trips that leave in the same minute, the one with the lower number is tried first.
 - A train isn't offered a wait if it starts inside the section, if the wait would end after 27:59,
-  or if a time that's typed at a halt would still keep it in the way.
-- A connection is also missed if people would wait longer than its limit. One that you remove isn't
-  counted as lost, and one that you rename counts as a new one.
+  or if a time that's typed at a halt would still keep it in the way. No wait moves such a time.
+- A connection is also missed if people would wait longer than its limit. One that's removed, by
+  itself or with the whole timetable, isn't reported as lost. One that you rename counts as new.
 - A problem is still the same one after an edit if the same trains have it in the same place. If the
   edit adds, removes or renames a station, or opens or closes a loop, the same trains are enough.
 - A typed time changes only when you ask: by retyping it, moving or shortening its train, or taking
   a proposal that says so.
+- Extending a train keeps its typed arrival, as the departure there, which may then be too fast.
+- The timetable is kept in the browser's ordinary storage. A killed browser can lose the last minute
+  of edits, and a saved plan that can't be read is set aside with no way to download it.
 - Escape asks before it drops a form that you've changed. Leaving the page asks too, and also while
   a time is being typed or an edit couldn't be saved.
-- A change from another tab clears Undo. It restarts an open form only if it changes the stations,
-  or what that form is editing. A tab that missed such a change refuses its next edit, says so, and
-  catches up.
+- Undo ends at a reload, or at a change from another tab. Such a change restarts an open form only
+  if it changes the stations, or what that form is editing. A tab that missed one refuses its next
+  edit, says so, and catches up.
 
 ## Stet's parts
 
