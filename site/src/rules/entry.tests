@@ -33,3 +33,13 @@ test "if both cars are there, the one that came first takes the new train" {
   both_at_minase = sample.plan().without_service(115)
   expect enter_in(both_at_minase, :blank(:down), 0, "2200").services[115].car == :b
 }
+
+// Car A reaches Minase at 21:18. Car B is shown there at 20:22, but can't be until 21:48.
+test "a new train goes to the car that really came first" {
+  late = Service(:b, 8, 0, at(21, 0)).with_time(4, at(20, 0))
+  plan = sample.plan().without_service(115).with_service(114, late)
+  expect enter_in(plan, :blank(:down), 0, each("2130", "2200")).services[115].car == :a
+
+  // Before Car A is in, the train's card can say when Car B will be ready.
+  expect enter_in(plan, :blank(:down), 0, "2100").services[115].car == :b
+}
