@@ -1,5 +1,5 @@
 // A day is a plan worked out in full.
-import ./clock { Minute }
+import ./clock { Minute, day_end }
 import ./conflict { Conflict, collide, overlap }
 import ./connection { Connection, Outcome }
 import ./duty { Duty }
@@ -159,6 +159,21 @@ pub fn Day.duty(self, car: Car) -> read Duty {
 
 // Returns the plan with a trip that takes this one's car straight back.
 pub fn Day.with_return_of(self, trip: Trip) -> Plan? {
+  // It leaves in the first minute that the car could, and is refused only if that's out of the day.
+  claim every start: Minute {
+    if trip.can_arrive_by(start - @plan.line.turnaround)
+        and not trip.can_arrive_by(start - @plan.line.turnaround - 1) {
+      result is some(plan) and any back: Service {
+        plan.adds(@plan, back)
+          and (back.car, back.from, back.to)
+            == (trip.car, trip.last().station, trip.first().station)
+          and back.start() == start
+      }
+    }
+  }
+
+  claim if result is not none { trip.can_arrive_by(day_end - 1 - @plan.line.turnaround) }
+
   start = try Minute.of(trip.last().arrival + @plan.line.turnaround)
   @plan.with_new_service(Service(trip.car, trip.last().station, trip.first().station, start))
 }

@@ -1,6 +1,9 @@
-import ./clock { at }
-import ./fixtures { Muddle, Offset, Position, place_of }
+import ./clock { at, day_length, day_start }
+import ./duty { Stranded }
+import ./fixtures { Muddle, Offset, Position, drive, place_of, short_line }
 import ./occupancy { Holder }
+import ./problem { problems_of }
+import ./proposal { proposals_for }
 import ./sample
 import ./service { Direction, Service }
 
@@ -91,7 +94,7 @@ fn parked_at(day: Day, car: Car, minute: Int) -> Int? {
 
     if minute < end.arrival { return none }
     station = end.station
-    ready = end.arrival + day.plan.line.turnaround
+    ready = drive(day.plan.line, trip) + day.plan.line.turnaround
   }
 
   station
@@ -148,4 +151,56 @@ test "there's a free id and a free number, whichever are taken" (taken: [Size; 4
 
   expect not plan.connections.has(plan.free_connection_id())
   expect not plan.services.has(plan.free_number(each(Direction.down, Direction.up)))
+}
+
+// One car shuttles from end to end, and each trip has two more times typed near its first.
+data Shuttle { gap: Offset, typed: [(Position, Offset); 2] }
+
+fn day_of(shuttles: [Shuttle], last_start: Minute) -> Day {
+  var plan = Plan { line: short_line, home_a: 0, home_b: 4, services: Map(), connections: Map() }
+  var start = day_start
+  for i, shuttle in shuttles {
+    start = if i == shuttles.size - 1 { last_start } else { start + 20 + shuttle.gap }
+    var service = if i % 2 == 0 { Service(:a, 0, 4, start) } else { Service(:a, 4, 0, start) }
+    for (station, offset) in shuttle.typed {
+      time = Minute.of(start + offset - 20) else continue
+      service = service.with_time(station, time)
+    }
+
+    plan = plan.with_new_service(service)
+  }
+
+  Day(plan)
+}
+
+test "whatever is typed, a car is ready just when it has been driven in and turned round" (
+  shuttles: [Shuttle; 4],
+) {
+  day = day_of(shuttles, each(at(12, 0), at(27, 59)))
+  (line, duty) = (day.plan.line, day.duty(:a))
+  var station = 0, ready = 0
+  for trip in day.trips {
+    turned = drive(line, trip) + line.turnaround
+    back = day.with_return_of(trip)?.services.values().last()
+    expect back?.start() == Minute.of(turned)
+
+    can_work = trip.first().station == station and trip.first().time >= ready
+    expect duty.works(trip.number) == can_work
+    if can_work {
+      (station, ready) = (trip.last().station, turned)
+    } else if ready > 0 {
+      expect duty.stranded.has(Stranded { trip, station, ready })
+    }
+  }
+
+  problems = problems_of(day)
+  first = duty.trips.first() else return
+  if station == 0 {
+    late = problems.filter_map(it => if it is :not_ready(_, until) { until } else { none })
+    expect late == [ready - day_length].filter(until => until > first.first().time)
+  } else {
+    for proposal in proposals_for(day, :away(:a, station)) {
+      expect proposal.remedy is :add_trip(home) and home.start() == ready
+    }
+  }
 }

@@ -19,6 +19,10 @@ pub type Duty {
     @trips[i].first().station == @trips[i - 1].last().station
       and @trips[i].first().time >= @trips[i - 1].last().arrival + @turnaround
   }
+  // No impossible time gets it to its next trip any sooner.
+  claim every i in 1..@trips.size {
+    @trips[i - 1].can_arrive_by(@trips[i].first().time - @turnaround)
+  }
   // It works its trips in order of departure, and refuses one only if it can't be there in time.
   claim are_in_order(@trips)
   claim every left in @stranded { has_to_be_refused(@home, @turnaround, @trips, left) }

@@ -59,3 +59,16 @@ pub fn place_of(trip: Trip, minute: Int) -> Int? {
 
   none
 }
+
+// Drives a train down the line, keeping each time that's shown if it can, and returns when it's in.
+pub fn drive(line: Line, trip: Trip) -> Int {
+  var now = trip.first().time, here = trip.first().station
+  for call in trip.calls[1..] {
+    now += line.stations[max(here, call.station)].run
+    here = call.station
+    if here != trip.last().station { now += line.stations[here].stop }
+    if now < call.time { now = call.time }
+  }
+
+  now
+}

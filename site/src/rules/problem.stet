@@ -78,6 +78,16 @@ pub fn problems_of(day: Day) -> List<Problem> {
     }
   }
 
+  // Whatever else is listed, a car that's home too late for the morning's first trip is too.
+  claim every duty in day.duties {
+    if duty.trips.first() is some(first)
+        and duty.trips.last() is some(last)
+        and last.last().station == duty.home
+        and not last.can_arrive_by(first.first().time + day_length - duty.turnaround) {
+      any problem in result { problem is :not_ready(trip, _) and trip == first }
+    }
+  }
+
   conflicts = day.conflicts.map(found => Problem.conflict(found))
   too_fast = day.trips.flat_map(too_fast_in)
 

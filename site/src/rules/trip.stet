@@ -53,6 +53,20 @@ pub fn Trip.latest_time(self) -> Int {
   @calls.map(call => max(call.arrival, call.time)).max() else panic("a trip has calls")
 }
 
+// Adds up the runs and stops from the first call to this one.
+spec fn Trip.minutes_to(self, leg: Int) -> Int {
+  require 0 <= leg < @calls.size
+
+  if leg == 0 { 0 } else { @minutes_to(leg - 1) + @calls[leg].earliest - @calls[leg - 1].time }
+}
+
+// A train leaves no station before the time shown, and then needs every run and stop that's left.
+pub spec fn Trip.can_arrive_by(self, time: Int) -> Bool {
+  every leg, call in @calls {
+    call.time + @minutes_to(@calls.size - 1) - @minutes_to(leg) <= time
+  }
+}
+
 // The least time between two neighboring cells of a column is the run and then the stop.
 spec fn minutes_needed(line: Line, service: Service, leg: Size) -> Int {
   require 1 <= leg <= service.leg_count()
