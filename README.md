@@ -38,15 +38,24 @@ that section are judged to be in conflict. That one meeting is listed only once 
 so are the times on its card.
 
 **A car can leave only from the station where it last arrived.** It's proved that each trip that a
-car works starts where it spent the night or last arrived, and after it has had time to turn round.
-Every train is either worked or refused by its own car, once. The car works its trips in order of
-departure, each linked to the very next, and refuses one only if the earlier ones leave it elsewhere
-or not yet ready. A refused trip is listed as a problem, and so is a car that doesn't get home. All
-of that is proved. That a refused trip stays in the grid, marked "No car", is only tested.
+car works starts where it spent the night or last arrived, and not before it's ready. Every train is
+either worked or refused by its own car, once. The car works its trips in order of departure, each
+linked to the very next, and refuses one only if the earlier ones leave it elsewhere or not yet
+ready. A refused trip is listed as a problem, and so is a car that doesn't get home. All of that is
+proved. That a refused trip stays in the grid, marked "No car", is only tested.
+
+**A car never works a trip before it could really have arrived and turned round.** At each station
+its train keeps the time shown if it can, and is otherwise as early as its runs and stops allow. The
+grid, its marks, the diagram, the moving cars, conflicts and running into the next day all go by the
+times shown. It's proved that the real arrival is the first minute that leaves every run and stop
+after each time shown, and that it's the arrival shown if no time is impossible. It's proved that a
+car's next trip, the time that a refused one has to wait for, and Add return all go by it. The times
+of the proposals that run a train later or add a trip are only tested.
 
 **Overnight.** It's proved that if no problem is listed, every train is in by 27:59, and each car
-can get from its last trip to the next morning's first. A train that's out any later is listed, but
-isn't compared with the morning's trains.
+can get from its last trip to the next morning's first. It's also proved that a car which can't
+really be home and turned round in time for that is listed. That first trip keeps its car and its
+connections. A train that's shown out after 27:59 is listed, but isn't compared with the morning's.
 
 **Typed times stay fixed, and impossibly fast ones are marked.** It's proved, for every train of the
 day, that each typed time is kept, that each other time is the one before plus the run and the stop,
@@ -106,6 +115,8 @@ typed times are within the day, is checked at run time, and a file that fails th
   to be moved or given to the other car. A wait that you type yourself may still solve it.
 - Two trips of one car are never shown as passing each other. They get no ◆, no ring in the diagram,
   and no "passes" under the grid. A "No car" trip may be shown passing the other car.
+- A new train goes to a car that's shown standing at its station, and of two, to the one that could
+  really be there first. If neither is there, it goes to Car A.
 - Of a car's two trips that leave in the same minute, the one with the lower number is tried first.
 - A train isn't offered a wait if it starts inside the section, if the wait would end after 27:59,
   or if a time that's typed at a halt would still keep it in the way. No wait moves such a time.

@@ -27,7 +27,7 @@ test "a train can't follow another into a section" {
 }
 
 test "a car that stands at a halt blocks its section, but not at a passing station" {
-  at_halt = Stand { car: :b, station: 3, from: 0, until: 620 }
+  at_halt = Stand { car: :b, station: 3, from: 0, really_from: 0, until: 620 }
   expect against_train_1([], stands: [at_halt]) == [(2, 612, 620)]
   expect against_train_1([], stands: [Stand { ..at_halt, station: 2 }]) == []
 }

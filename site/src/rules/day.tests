@@ -176,7 +176,7 @@ fn day_of(shuttles: [Shuttle], last_start: Minute) -> Day {
 test "whatever is typed, a car is ready just when it has been driven in and turned round" (
   shuttles: [Shuttle; 4],
 ) {
-  day = day_of(shuttles, each(at(12, 0), at(27, 59)))
+  day = day_of(shuttles[..each(3, 4)], each(at(12, 0), at(27, 59)))
   (line, duty) = (day.plan.line, day.duty(:a))
   var station = 0, ready = 0
   for trip in day.trips {

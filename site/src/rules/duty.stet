@@ -17,7 +17,7 @@ pub type Duty {
   claim if not @trips.is_empty() { @trips[0].first().station == @home }
   claim every i in 1..@trips.size {
     @trips[i].first().station == @trips[i - 1].last().station
-      and @trips[i].first().time >= @trips[i - 1].last().arrival + @turnaround
+      and @trips[i].first().time >= @trips[i - 1].real_arrival() + @turnaround
   }
   // No impossible time gets it to its next trip any sooner.
   claim every i in 1..@trips.size {
@@ -55,8 +55,8 @@ spec fn says_where_car_is(
     return left.station == home and left.ready == left.trip.first().time
   }
 
-  arrived = worked[done - 1].last()
-  left.station == arrived.station and left.ready == arrived.arrival + turnaround
+  before = worked[done - 1]
+  left.station == before.last().station and left.ready == before.real_arrival() + turnaround
 }
 
 pub spec fn Duty.was_offered(self, trip: Trip) -> Bool {
@@ -103,7 +103,7 @@ fn Duty.offer(edit self, trip: Trip) {
   // A trip is only refused if the car really can't be there.
   spec can_work = match (old @trips).last() {
     some(last) => trip.first().station == last.last().station
-      and trip.first().time - last.last().arrival >= (old @turnaround)
+      and trip.first().time - last.real_arrival() >= (old @turnaround)
     none => trip.first().station == (old @home)
   }
 
@@ -114,7 +114,7 @@ fn Duty.offer(edit self, trip: Trip) {
   }
 
   start = trip.first()
-  ready = if @trips.last() is some(last) { last.last().arrival + @turnaround } else { start.time }
+  ready = if @trips.last() is some(last) { last.real_arrival() + @turnaround } else { start.time }
   if start.station == @ends_at() and start.time >= ready {
     @trips.push(trip)
   } else {
@@ -149,8 +149,9 @@ pub fn Duty.trip_after(self, number: Size) -> Trip? {
 pub const last_night = 0
 pub const tomorrow = 1_000_000
 
-// A stand is the time that a car spends at a station between trips, or overnight.
-pub data Stand { car: Car, station: Size, from: Int, until: Int }
+// A stand is the time that a car spends at a station between trips, or overnight. Conflicts go
+// by the times shown, as `from` does. After an impossible time, `really_from` may be later.
+pub data Stand { car: Car, station: Size, from: Int, really_from: Int, until: Int }
 
 pub fn Duty.stands(self) -> List<Stand> {
   claim result.size == @trips.size + 1 and every stand in result { stand.car == @car }
@@ -160,12 +161,14 @@ pub fn Duty.stands(self) -> List<Stand> {
     result[i].until == trip.first().time
       and result[i + 1].station == trip.last().station
       and result[i + 1].from == trip.last().arrival
+      and result[i + 1].really_from == trip.real_arrival()
   }
 
   List.filled_by(@trips.size + 1, i => Stand {
     car: @car,
     station: if i == 0 { @home } else { @trips[i - 1].last().station },
     from: if i == 0 { last_night } else { @trips[i - 1].last().arrival },
+    really_from: if i == 0 { last_night } else { @trips[i - 1].real_arrival() },
     until: if i == @trips.size { tomorrow } else { @trips[i].first().time },
   })
 }

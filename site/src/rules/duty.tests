@@ -36,5 +36,6 @@ test "of two trips that leave together, the car works only one" {
 }
 
 test "a car with no trips stands at home all day" {
-  expect duty_of([]).stands() == [Stand { car: :a, station: 0, from: last_night, until: tomorrow }]
+  expect duty_of([]).stands()
+    == [Stand { car: :a, station: 0, from: last_night, really_from: last_night, until: tomorrow }]
 }

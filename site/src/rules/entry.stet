@@ -90,9 +90,10 @@ fn retyped(service: Service, station: Size, text: Str) -> Service {
   service.with_time(station, read_time(text))
 }
 
-// A new train goes to the car that has been standing at its station the longest.
+// A new train goes to a car that's shown standing at its station, and of two, to the one that could
+// really be there first.
 fn best_car(day: Day, station: Size, start: Minute) -> Car {
   stands = day.duties.flat_map(duty => duty.stands())
   waiting = stands.filter(stand => stand.station == station and stand.from <= start < stand.until)
-  waiting.min_by(stand => stand.from)?.car else :a
+  waiting.min_by(stand => stand.really_from)?.car else :a
 }

@@ -31,7 +31,7 @@ pub spec fn Problem.is_in(self, day: Day) -> Bool {
       duty.trips.first() == first
         and duty.trips.last() is some(last)
         and last.last().station == duty.home
-        and ready + day_length == last.last().arrival + duty.turnaround
+        and ready + day_length == last.real_arrival() + duty.turnaround
     }
     :away(car, station) => any duty in day.duties {
       duty.car == car and duty.trips.last()?.last().station == station and station != duty.home
@@ -72,19 +72,18 @@ pub fn problems_of(day: Day) -> List<Problem> {
 
   claim every duty in day.duties {
     if result.is_empty() and not duty.trips.is_empty() {
-      (leaves, arrives) = (duty.trips[0].first(), duty.trips[duty.trips.size - 1].last())
-      leaves.station == arrives.station
-        and leaves.time + day_length >= arrives.arrival + duty.turnaround
+      (leaves, last) = (duty.trips[0].first(), duty.trips[duty.trips.size - 1])
+      leaves.station == last.last().station
+        and leaves.time + day_length >= last.real_arrival() + duty.turnaround
     }
   }
 
   // Whatever else is listed, a car that's home too late for the morning's first trip is too.
   claim every duty in day.duties {
-    if duty.trips.first() is some(first)
-        and duty.trips.last() is some(last)
-        and last.last().station == duty.home
-        and not last.can_arrive_by(first.first().time + day_length - duty.turnaround) {
-      any problem in result { problem is :not_ready(trip, _) and trip == first }
+    if is_home_too_late(duty) {
+      any problem in result {
+        problem is :not_ready(first, _) and duty.trips.first() == first
+      }
     }
   }
 
@@ -120,10 +119,19 @@ pub fn problems_of(day: Day) -> List<Problem> {
   (today + overnight).sorted_by(problem => problem.time())
 }
 
+spec fn is_home_too_late(duty: Duty) -> Bool {
+  duty.trips.first() is some(first)
+    and duty.trips.last() is some(last)
+    and last.last().station == duty.home
+    and not last.can_arrive_by(first.first().time + day_length - duty.turnaround)
+}
+
 fn not_ready_in(duty: Duty) -> Problem? {
-  (first, last) = (try duty.trips.first(), (try duty.trips.last()).last())
-  ready = last.arrival + duty.turnaround - day_length
-  if last.station == duty.home and first.first().time < ready {
+  claim (result is not none) == is_home_too_late(duty)
+
+  (first, last) = (try duty.trips.first(), try duty.trips.last())
+  ready = last.real_arrival() + duty.turnaround - day_length
+  if last.last().station == duty.home and first.first().time < ready {
     Problem.not_ready(first, ready)
   } else {
     none

@@ -169,12 +169,12 @@ fn fetch_car(day: Day, left: Stranded) -> Remedy? {
   needed = left.trip.first()
   if needed.station == left.station { return none }
   service = Service(left.trip.car, left.station, needed.station, try Minute.of(needed.time))
-  ready = fill_in(day.plan.line, 0, service).last().arrival + day.plan.line.turnaround
+  ready = fill_in(day.plan.line, 0, service).real_arrival() + day.plan.line.turnaround
   Remedy.add_trip(try service.shifted(needed.time - ready))
 }
 
 fn send_home(day: Day, car: Car, station: Size) -> Remedy? {
-  ready = (try day.duty(car).trips.last()).last().arrival + day.plan.line.turnaround
+  ready = (try day.duty(car).trips.last()).real_arrival() + day.plan.line.turnaround
   Remedy.add_trip(Service(car, station, day.plan.home(car), try Minute.of(ready)))
 }
 

@@ -14,6 +14,8 @@ pub type Trip { pub readonly number: Size, pub readonly car: Car, pub readonly c
   claim every j in 0..@calls.size {
     every i in 0..j { @calls[i].station != @calls[j].station }
   }
+  // It's shown to arrive at its last time, unless that's too soon after the one before.
+  claim @last().arrival == max(@last().time, @last().earliest)
 
 pub fn Trip.first(self) -> Call { @calls[0] }
 
@@ -57,7 +59,11 @@ pub fn Trip.latest_time(self) -> Int {
 spec fn Trip.minutes_to(self, leg: Int) -> Int {
   require 0 <= leg < @calls.size
 
-  if leg == 0 { 0 } else { @minutes_to(leg - 1) + @calls[leg].earliest - @calls[leg - 1].time }
+  if leg == 0 {
+    0
+  } else {
+    @minutes_to(leg - 1) + @calls[leg].earliest - @calls[leg - 1].time
+  }
 }
 
 // A train leaves no station before the time shown, and then needs every run and stop that's left.
@@ -65,6 +71,32 @@ pub spec fn Trip.can_arrive_by(self, time: Int) -> Bool {
   every leg, call in @calls {
     call.time + @minutes_to(@calls.size - 1) - @minutes_to(leg) <= time
   }
+}
+
+// When the train could really be in. At each station it keeps the time shown if it can, and is
+// otherwise as early as its runs and stops allow. A car's readiness goes by this.
+pub fn Trip.real_arrival(self) -> Int {
+  claim every time: Int { @can_arrive_by(time) == (result <= time) }
+  claim result >= @last().arrival
+  claim if not @is_too_fast() { result == @last().arrival }
+
+  var reached = @first().time
+  for leg in 1..@calls.size {
+    invariant every done in 0..leg {
+      @calls[done].time + @minutes_to(leg - 1) - @minutes_to(done) <= reached
+    }
+
+    invariant any done in 0..leg {
+      @calls[done].time + @minutes_to(leg - 1) - @minutes_to(done) == reached
+    }
+
+    invariant if not @is_too_fast() { reached == @calls[leg - 1].time }
+
+    needed = @calls[leg].earliest - @calls[leg - 1].time
+    reached = max(@calls[leg].time, reached + needed)
+  }
+
+  reached
 }
 
 // The least time between two neighboring cells of a column is the run and then the stop.

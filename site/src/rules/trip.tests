@@ -31,3 +31,11 @@ test "a typed arrival can slow a train, but can't hurry it" {
   expect down_trip_with(4, 630).last().arrival == 630
   expect down_trip_with(4, 620).last().arrival == 626
 }
+
+test "a train really arrives as much later as it was too fast, less any wait that absorbs that" {
+  hurried = Service(:a, 0, 4, 600).with_time(1, 601)
+  expect fill_in(short_line, 1, hurried).real_arrival() == 626
+  (time, arrival) = each((608, 626), (612, 626), (613, 627))
+  expect fill_in(short_line, 1, hurried.with_time(2, time)).real_arrival() == arrival
+  expect fill_in(short_line, 1, hurried.with_time(4, 630)).real_arrival() == 630
+}
