@@ -74,3 +74,49 @@ test "another timetable's connection isn't taken for the one that has its id" {
   tab.click("Undo")
   expect impact(tab) == ["Undone", "Lost no connections", "Solved 1 problem"]
 }
+
+fn question(tab: BrowserTab) -> List<Text> { tab.texts(css("dialog[open] :is(h2, p)")) }
+
+fn edited_tab() -> BrowserTab {
+  tab = open_tab("/")
+  enter(tab, "101D at Minase", "555")
+  tab
+}
+
+test "Clear asks first, and only a yes removes anything" {
+  tab = edited_tab()
+  choose(tab, "Clear trains and connections")
+  expect question(tab)
+    == ["Clear the timetable?", "This removes your 16 trains and 10 connections."]
+  tab.click("Cancel")
+  tab.reload()
+  expect tab.value("101D at Minase") == "5:55"
+  choose(tab, "Clear trains and connections")
+  tab.click("Clear")
+  expect tab.count(css("th.train strong")) == 0 and tab.is_visible("0 of 0 kept")
+  tab.click("Undo")
+  expect tab.value("101D at Minase") == "5:55" and tab.count(css("th.train strong")) == 16
+  expect tab.is_visible("10 of 10 kept")
+}
+
+test "Restore the sample asks first" {
+  tab = edited_tab()
+  choose(tab, "Restore the sample")
+  expect question(tab)
+    == ["Restore the sample?", "This replaces your 16 trains and 10 connections."]
+  tab.click("Restore")
+  expect tab.value("101D at Minase") == "5:53"
+}
+
+test "Open asks about what's here, and the same file can be chosen again after Cancel" {
+  tab = edited_tab()
+  smaller = json.encode(sample.plan().without_service(116).without_connection(1))
+  for answer in ["Cancel", "Open"] {
+    open_text(tab, smaller)
+    expect question(tab)
+      == ["Open Kirigawa Line?", "This replaces your 16 trains and 10 connections."]
+    tab.click(answer)
+  }
+
+  expect tab.value("101D at Minase") == "5:53" and tab.is_visible("9 of 9 kept")
+}
