@@ -8,11 +8,17 @@ import ./state/timetable
 import ./state/typing
 import ./views/connections { Connections }
 import ./views/diagram { Diagram }
+import ./views/file_menu
 import ./views/grid { Grid }
 import ./views/impact_bar { ImpactBar }
 import ./views/masthead { Masthead }
 import ./views/problems { Problems }
 import ./views/valley { Valley }
+
+// Clear, Open and Restore the sample replace no timetable without a yes, unless it's the sample.
+claim before file_menu.replace_plan(_, _) {
+  dialog.confirm returned true or timetable.is_sample returned true
+}
 
 type Shortcut = undo | redo | cancel
 

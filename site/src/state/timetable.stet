@@ -21,6 +21,9 @@ pub live is_unsaved = @saved.has_failed
 pub live can_undo = @history.can_undo()
 pub live can_redo = @history.can_redo()
 
+// This is a function, and not a live value, so that a claim can ask what it returned.
+pub fn is_sample() -> Bool { @saved.value == sample.plan() }
+
 // Returns false, and says so on the page, if another tab had changed the plan first.
 pub fn commit(next: Plan) -> ignorable Bool {
   if next == @saved.value { return true }

@@ -12,6 +12,9 @@ import ../state/timetable
 var files_opened = 0
 
 pub view FileMenu() {
+  // The claim in app.stet says when replace_plan may be called, and nothing here gets around it.
+  claim never uses timetable.save except [replace_plan]
+
   <menus.Menu class="ghost">
     view label() { <Icon name={icons.folder}/>"File" }
     <menus.MenuItem on.click={Window.click_match("#plan-file", 0)}>"Open a file…"</menus.MenuItem>

@@ -1,5 +1,6 @@
-import test_tabs { BrowserTab, css, open_tab }
+import test_tabs { BrowserTab, css, open_blank_tab, open_tab }
 import ../helpers { enter, impact }
+import ../rules/line { Line }
 
 with test_tabs
 
@@ -119,4 +120,73 @@ test "Open asks about what's here, and the same file can be chosen again after C
   }
 
   expect tab.value("101D at Minase") == "5:53" and tab.is_visible("9 of 9 kept")
+}
+
+// Each of these differs from the sample in just one way.
+fn any_work() -> Plan {
+  plan = sample.plan()
+  each(
+    plan.with_service(101, plan.services[101].with_time(2, 364)),
+    plan.without_connection(1),
+    Plan { ..plan, home_a: 2 },
+    Plan { ..plan, line: Line { ..plan.line, turnaround: 5 } },
+  )
+}
+
+fn tab_with(plan: Plan) -> BrowserTab {
+  tab = open_blank_tab()
+  tab.store(:local, "plan", json.encode(plan))
+  tab.visit("/")
+  tab
+}
+
+fn saved_in(tab: BrowserTab) -> Plan? { json.try_decode<Plan>(try tab.stored(:local, "plan")) }
+
+// Begins each way of replacing the timetable in turn, and returns the button that says yes.
+fn begin_any_replacement(tab: BrowserTab) -> Text {
+  yes = each("Clear", "Restore", "Open")
+  match yes {
+    "Clear" => choose(tab, "Clear trains and connections")
+    "Restore" => choose(tab, "Restore the sample")
+    else => open_text(tab, json.encode(sample.plan().without_service(116)))
+  }
+
+  yes
+}
+
+test "no kind of work is replaced without a yes, and Undo brings it back after one" {
+  set_time_limit(3m)
+  work = any_work()
+  tab = tab_with(work)
+  yes = begin_any_replacement(tab)
+  expect saved_in(tab) == work
+  tab.click(yes)
+  expect saved_in(tab) != work
+  tab.click("Undo")
+  expect saved_in(tab) == work
+}
+
+test "Cancel or Escape changes nothing, not even what Undo and Redo would do" {
+  set_time_limit(3m)
+  tab = edited_tab()
+  enter(tab, "101D at Minase", "556")
+  tab.click("Undo")
+  work = saved_in(tab)
+  _ = begin_any_replacement(tab)
+  tab.press("ctrl+z")
+  if each(true, false) { tab.click("Cancel") } else { tab.press("escape") }
+  expect saved_in(tab) == work and question(tab) == []
+  tab.click("Redo")
+  expect tab.value("101D at Minase") == "5:56"
+}
+
+test "a yes doesn't replace what another tab has saved since the question was asked" {
+  set_time_limit(3m)
+  tab = edited_tab()
+  yes = begin_any_replacement(tab)
+  theirs = sample.plan().without_connection(1)
+  tab.store(:local, "plan", json.encode(theirs), is_heard: each(true, false))
+  tab.click(yes)
+  expect saved_in(tab) == theirs and tab.is_visible("9 of 9 kept")
+  expect tab.is_visible("Another tab had changed the timetable, so that wasn't done. Try it again.")
 }
