@@ -92,6 +92,12 @@ other kinds are offered at all.
 **Passing.** It's proved that a train is judged to pass another exactly when both are at a passing
 station in the same minute, with different cars, and going opposite ways.
 
+**Clear, Open and Restore the sample never replace your work without a yes.** It's proved that the
+File menu changes the timetable only after a yes, or after finding that it's exactly the sample.
+That rests on Stet's experimental model of a page. Finding that it's the sample is only tested. So
+are the question's words, that a yes does replace it, and that a yes doesn't cover what another tab
+has saved since.
+
 **Where the proofs stop.** The claims share some small definitions with the code, and those are only
 tested. The main one is when a problem counts as the same one after an edit, though it's proved that
 two trains which still conflict in one section aren't said to be parted. All that's drawn is only
@@ -129,6 +135,11 @@ typed times are within the day, is checked at run time, and a file that fails th
 - Extending a train keeps its typed arrival, as the departure there, which may then be too fast.
 - The timetable is kept in the browser's ordinary storage. A killed browser can lose the last minute
   of edits, and a saved plan that can't be read is set aside with no way to download it.
+- Clear, Open and Restore the sample ask first. The question counts all of your trains and
+  connections, even those that the new timetable has too, and says if the stations would change.
+  Cancel or Escape changes nothing, and a yes can be undone. There's no question if the timetable is
+  exactly the sample, if nothing would change, or if the file is refused. If another tab changes the
+  timetable while you're being asked, a yes is refused, and the page says so.
 - Escape asks before it drops a form that you've changed. Leaving the page asks too, and also while
   a time is being typed or an edit couldn't be saved.
 - Undo ends at a reload, or at a change from another tab. Such a change restarts an open form only

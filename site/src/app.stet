@@ -22,7 +22,8 @@ claim before file_menu.replace_plan(_, _) {
 
 type Shortcut = undo | redo | cancel
 
-const commands = [
+// As a const, this would stop the claim above from being proved.
+live commands = [
   shortcuts.Command { id: Shortcut.undo, label: "Undo", keys: "mod+z" },
   shortcuts.Command { id: Shortcut.redo, label: "Redo", keys: "mod+shift+z" },
   shortcuts.Command { id: Shortcut.cancel, label: "Cancel a drag", keys: "escape" },
@@ -39,7 +40,7 @@ view Page() {
 
   <div
     class="page"
-    on.keydown={match @listener.press(event, commands) else return {
+    on.keydown={match @listener.press(event, @commands) else return {
       :undo => timetable.step_back()
       :redo => timetable.step_forward()
       :cancel => dragging.cancel()

@@ -126,6 +126,24 @@ pub fn call_detail(day: Day, trip: Trip, station: Size) -> Text {
   "{name} {show(here.arrival)} to {show(here.time)}{passing}"
 }
 
+// Says what's given up if `next` takes the place of the whole plan.
+pub fn replacement(plan: Plan, next: Plan) -> Text {
+  verb = if next.services.is_empty() and next.connections.is_empty() {
+    "removes"
+  } else {
+    "replaces"
+  }
+
+  trains = plan.services.size.with_noun("train", "trains")
+  connections = plan.connections.size.with_noun("connection", "connections")
+  counts = "This {verb} your {trains} and {connections}."
+  if (next.line, next.home_a, next.home_b) == (plan.line, plan.home_a, plan.home_b) {
+    return counts
+  }
+
+  "{counts} It also replaces what's under Stations."
+}
+
 pub table kind(journey: Kind) -> Str {
   :to_mainline   => "Catch a mainline train"
   :from_mainline => "Come off a mainline train"

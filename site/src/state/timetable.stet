@@ -52,16 +52,20 @@ fn save(step: Step, next: Plan) -> ignorable Bool {
 
   if not is_saved {
     forget_history()
-    toasts.show(
-      "Another tab had changed the timetable, so that wasn't done. Try it again.",
-      kind: :error,
-    )
+    say_edit_is_refused()
     return false
   }
 
   @latest = Latest { step, before }
   @revision += 1
   true
+}
+
+pub fn say_edit_is_refused() {
+  toasts.show(
+    "Another tab had changed the timetable, so that wasn't done. Try it again.",
+    kind: :error,
+  )
 }
 
 // Once another tab has changed the plan, Undo here would erase its work.

@@ -32,7 +32,7 @@ test "no way of saving erases a change that the tab missed" {
     ["Undo"],
     ["Redo"],
     ["Delete"],
-    ["File", "Clear trains and connections"],
+    ["File", "Clear trains and connections", "Clear"],
     [css(".connection b", text: "8:09"), "Remove"],
   )
   for button in buttons { tab.click(button) }

@@ -2,11 +2,13 @@ import browser
 import icons { Icon }
 import json
 import extra/data_table/clipboard_text
+import widgets/dialog
 import widgets/menus
 import widgets/toasts
 import ../rules/plan { Plan }
 import ../rules/sample
 import ../rules/sheet
+import ../rules/words
 import ../state/timetable
 
 var files_opened = 0
@@ -23,9 +25,7 @@ pub view FileMenu() {
     <menus.MenuItem on.click={Window.print()}>"Print"</menus.MenuItem>
     <hr/>
     <menus.MenuItem on.click={clear()}>"Clear trains and connections"</menus.MenuItem>
-    <menus.MenuItem on.click={replace_plan(sample.plan(), "The sample is back.")}>
-      "Restore the sample"
-    </menus.MenuItem>
+    <menus.MenuItem on.click={restore()}>"Restore the sample"</menus.MenuItem>
   </menus.Menu>
 
   // A new key replaces the field, so that the same file can be chosen again.
@@ -40,13 +40,35 @@ pub view FileMenu() {
   />
 }
 
+fn ask_to_replace(next: Plan, question: Str, yes: Str, news: Str) {
+  current = copy timetable.today.plan
+  if next == current { return toasts.show("That's what is already here.") }
+  detail = words.replacement(current, next)
+  if not timetable.is_sample()
+      and not await dialog.confirm(question, detail: detail, accept: yes, is_destructive: true) {
+    return
+  }
+
+  // The yes was for the timetable that was here when the question was asked.
+  if timetable.today.plan != current { return timetable.say_edit_is_refused() }
+  replace_plan(next, news)
+}
+
 fn replace_plan(next: Plan, news: Str) {
-  if next == timetable.today.plan { return toasts.show("That's what is already here.") }
   if timetable.commit(next) { toasts.show("{news} Undo returns to what you had.") }
 }
 
-fn clear() {
-  replace_plan(Plan { ..timetable.today.plan, services: Map(), connections: Map() }, "Cleared.")
+action clear() {
+  skip if running
+
+  empty = Plan { ..timetable.today.plan, services: Map(), connections: Map() }
+  await ask_to_replace(empty, "Clear the timetable?", "Clear", "Cleared.")
+}
+
+action restore() {
+  skip if running
+
+  await ask_to_replace(sample.plan(), "Restore the sample?", "Restore", "The sample is back.")
 }
 
 fn download() {
@@ -58,11 +80,15 @@ action open(file: File) {
   queue if running
 
   text = (await Files.read_text(file)) else ""
-  @files_opened += 1
-  match json.try_decode<Plan>(text) {
-    some(opened) => replace_plan(opened, "Opened {opened.line.name}.")
-    none => toasts.show("That isn't a timetable that this page can read.", kind: :error)
+  if json.try_decode<Plan>(text) is some(opened) {
+    name = opened.line.name
+    await ask_to_replace(opened, "Open {name}?", "Open", "Opened {name}.")
+  } else {
+    toasts.show("That isn't a timetable that this page can read.", kind: :error)
   }
+
+  // This waits for the answer, since a question is withdrawn if the field that led to it goes.
+  @files_opened += 1
 }
 
 action copy_sheet() {

@@ -19,6 +19,7 @@ test "a saved file brings the timetable back" {
   enter(tab, "103D at Sakurazaka", "749")
   choose(tab, "Save as a file")
   choose(tab, "Restore the sample")
+  tab.click("Restore")
   expect tab.value("103D at Sakurazaka") == "7:42"
   open_text(tab, tab.downloads()[0].text())
   expect tab.value("103D at Sakurazaka") == "7:49"
@@ -71,6 +72,7 @@ test "another timetable's connection isn't taken for the one that has its id" {
   tab.type("Name", "Express")
   enter(tab, "It leaves at", "809")
   choose(tab, "Restore the sample")
+  tab.click("Restore")
   expect impact(tab) == ["Last edit", "Lost no connections", "104D and 103D conflict"]
   tab.click("Undo")
   expect impact(tab) == ["Undone", "Lost no connections", "Solved 1 problem"]
@@ -189,4 +191,42 @@ test "a yes doesn't replace what another tab has saved since the question was as
   tab.click(yes)
   expect saved_in(tab) == theirs and tab.is_visible("9 of 9 kept")
   expect tab.is_visible("Another tab had changed the timetable, so that wasn't done. Try it again.")
+}
+
+test "nothing is asked if the timetable is exactly the sample, even after edits" {
+  tab = edited_tab()
+  enter(tab, "101D at Minase", "553")
+  if each(true, false) {
+    choose(tab, "Clear trains and connections")
+  } else {
+    open_text(tab, json.encode(Plan { ..sample.plan(), services: Map() }))
+  }
+
+  expect question(tab) == [] and tab.count(css("th.train strong")) == 0
+}
+
+test "nothing is asked if nothing would change" {
+  empty = Plan { ..sample.plan(), services: Map(), connections: Map() }
+  command = each("Clear trains and connections", "Restore the sample", "Open")
+  tab = tab_with(if command == "Restore the sample" { sample.plan() } else { empty })
+  if command == "Open" { open_text(tab, json.encode(empty)) } else { choose(tab, command) }
+  expect question(tab) == [] and tab.is_visible("That's what is already here.")
+  expect tab.is_disabled("Undo")
+}
+
+test "a file that isn't a timetable is refused with no question" {
+  tab = edited_tab()
+  open_text(tab, "[]")
+  expect question(tab) == [] and tab.is_visible("That isn't a timetable that this page can read.")
+  expect tab.value("101D at Minase") == "5:55"
+}
+
+test "the question says so if the stations would be replaced too" {
+  var plan = Plan { ..sample.plan(), connections: Map() }
+  plan.services.retain((number, _) => number == 101)
+  if each(true, false) { plan.line.stations[1].run = 9 } else { plan.home_b = 0 }
+  tab = tab_with(plan)
+  choose(tab, "Restore the sample")
+  expect question(tab)[1]
+    == "This replaces your 1 train and 0 connections. It also replaces what's under Stations."
 }

@@ -196,7 +196,7 @@ test "two cars that spend the night at halts in one section are listed, with no 
 
 // Car A leaves Minase at 4:00 each morning, and takes 48 minutes to come back from Okukiri.
 fn tab_with_last_train_at(start: Str) -> BrowserTab {
-  tab = open_tab("/")
+  tab = open_tab("/", browser: start)
   tab.click("File")
   tab.click("Clear trains and connections")
   enter(tab, "New down train at Minase", "400")
