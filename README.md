@@ -99,11 +99,13 @@ are the question's words, that a yes does replace it, and that a yes doesn't cov
 has saved since.
 
 **Where the proofs stop.** The claims share some small definitions with the code, and those are only
-tested. The main one is when a problem counts as the same one after an edit, though it's proved that
-two trains which still conflict in one section aren't said to be parted. All that's drawn is only
-tested, including which edit a button makes and which two timetables the bottom bar compares. So are
-the keys, dragging, saving, files, printing and Undo. That a plan's stations exist, and that its
-typed times are within the day, is checked at run time, and a file that fails the check is refused.
+tested. The main one is when a problem counts as the same one after an edit. But it's proved that
+two trains which still conflict in one section aren't said to be parted. It's also proved that, if
+the stations are unchanged, putting one problem right counts as solving it, even if another of its
+kind remains. All that's drawn is only tested, including which edit a button makes and which two
+timetables the bottom bar compares. So are the keys, dragging, saving, files, printing and Undo.
+That a plan's stations exist, and that its typed times are within the day, is checked at run time,
+and a file that fails the check is refused.
 
 ## Other rules and limits
 

@@ -214,6 +214,29 @@ spec fn is_lost(id: Size, before: Day, after: Day) -> Bool {
     and not after.keeps(id)
 }
 
+// Looks at just the train, time or car that the problem is about, and not at any list of problems.
+spec fn Problem.is_put_right_in(self, day: Day) -> Bool {
+  match self {
+    :conflict(found) => not any still in day.conflicts {
+      still.section() == found.section()
+        and still.involves(found.first.holder)
+        and still.involves(found.second.holder)
+    }
+    :too_fast(number, call) => not any trip in day.trips {
+      trip.number == number
+        and any now in trip.calls { now.station == call.station and now.is_too_fast() }
+    }
+    :no_car(left) => not any duty in day.duties { duty.strands(left.trip.number) }
+    :overrun(late) => not any trip in day.trips {
+      trip.number == late.number and trip.latest_time() >= day_end
+    }
+    :not_ready(first, _) => not any duty in day.duties {
+      duty.trips.first()?.car == first.car and is_home_too_late(duty)
+    }
+    :away(car, _) => not any duty in day.duties { duty.car == car and duty.ends_at() != duty.home }
+  }
+}
+
 pub fn Impact.new(before: Day, after: Day) -> Impact {
   claim every id: Size {
     (any lost in result.lost { lost.id == id }) == is_lost(id, before, after)
@@ -260,6 +283,15 @@ pub fn Impact.new(before: Day, after: Day) -> Impact {
             or before.plan.line.last() != after.plan.line.last()) {
         not result.solved.has(:conflict(found))
       }
+    }
+  }
+
+  // Putting one problem right counts as solving it, even if another of its kind remains.
+  claim every problem: Problem {
+    if problem.is_in(before)
+        and problem.is_put_right_in(after)
+        and after.plan.line.has_layout_of(before.plan.line) {
+      result.solved.has(problem)
     }
   }
 

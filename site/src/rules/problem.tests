@@ -1,4 +1,4 @@
-import ./clock { at }
+import ./clock { Minute, at }
 import ./fixtures { Muddle, Position }
 import ./line_form { LineForm }
 import ./plan { Plan }
@@ -99,4 +99,50 @@ test "a problem's cell is one of its train's times, and a conflict's is a marked
     expect trip.call_at(cell.station) is not none
     if problem is :conflict(_) { expect day.is_in_conflict(trip, cell.station) }
   }
+}
+
+// Checks that the edit solves just this problem, and that undoing it raises just the same.
+fn expect_solves_only(before: Plan, after: Plan, title: Str) {
+  (was, now) = (Day(before), Day(after))
+  expect titles(was, Impact(was, now).solved) == [title]
+  expect titles(was, Impact(now, was).raised) == [title]
+}
+
+test "one impossible time is solved while the same train has another" {
+  one = sample.plan().services[101].with_time(4, at(6, 5))
+  expect_solves_only(
+    sample.plan().with_service(101, one.with_time(2, at(6, 0))),
+    sample.plan().with_service(101, one),
+    "101D is too fast to Sakurazaka",
+  )
+}
+
+// Each car shuttles in its own section from 4:00, and takes 10 or 12 minutes to come back.
+fn with_last_trips_at(start_a: Minute, start_b: Minute) -> Plan {
+  Plan { ..sample.plan(), services: Map() }
+    .with_service(101, Service(:a, 0, 2, at(4, 0)))
+    .with_service(102, Service(:b, 8, 6, at(4, 0)))
+    .with_service(103, Service(:b, 6, 8, start_b))
+    .with_service(104, Service(:a, 2, 0, start_a))
+}
+
+test "one train is brought back into the day while another still overruns" {
+  expect_solves_only(
+    with_last_trips_at(at(27, 50), at(27, 50)),
+    with_last_trips_at(at(27, 49), at(27, 50)),
+    "104D runs into the next day",
+  )
+}
+
+test "one car is made ready for the morning while the other still isn't" {
+  expect_solves_only(
+    with_last_trips_at(at(27, 47), at(27, 47)),
+    with_last_trips_at(at(27, 46), at(27, 47)),
+    "Car A isn't ready for the next day",
+  )
+}
+
+test "one car gets home while the other is still away" {
+  one_away = sample.plan().without_service(115)
+  expect_solves_only(one_away.without_service(116), one_away, "Car A doesn't get home")
 }

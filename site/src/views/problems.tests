@@ -328,3 +328,24 @@ test "an impossible time doesn't get a car ready for the morning" {
     == ["Car A isn't ready for the next day", "102D is too fast to Kawabata"]
   expect tab.is_visible("101D leaves Minase at 4:00, but Car A isn't ready until 4:22.")
 }
+
+test "each of a train's impossible times has its own proposal" {
+  tab = open_tab("/")
+  enter(tab, "101D at Sakurazaka", "600")
+  enter(tab, "101D at Kawabata", "605")
+  expect card(tab, "101D is too fast to Sakurazaka", "strong") == ["Let 101D fill in as 6:04"]
+  expect card(tab, "101D is too fast to Kawabata", "strong") == ["Let 101D fill in as 6:12"]
+}
+
+test "each car that's away is offered its own trip home" {
+  tab = open_tab("/")
+  for cell in ["115D at Minase", "116D at Okukiri"] {
+    tab.click(cell)
+    tab.click("Delete")
+  }
+
+  expect card(tab, "Car A doesn't get home", "strong")
+    == ["Add a trip from Okukiri to Minase at 18:57"]
+  expect card(tab, "Car B doesn't get home", "strong")
+    == ["Add a trip from Minase to Okukiri at 18:54"]
+}
