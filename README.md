@@ -86,8 +86,9 @@ proved to be at a passing station, to make the train leave later and no sooner t
 never to be for the train's own car. Where two cars conflict, it's proved that a train which enters
 the section from a passing station is offered a wait there until the other is out and it can leave,
 if that's within the day and would end the conflict. That such a wait does end it, unless a typed
-time or a parked car is in the way, is only tested. So are the order of the proposals, and that the
-other kinds are offered at all.
+time or a parked car is in the way, is only tested. It's proved that a trip with no car is offered
+the other car whenever that would solve it. The order of the proposals is only tested, and so is
+that the other kinds are offered at all.
 
 **Passing.** It's proved that a train is judged to pass another exactly when both are at a passing
 station in the same minute, with different cars, and going opposite ways.

@@ -35,6 +35,13 @@ pub fn proposals_for(day: Day, problem: Problem) -> List<Proposal> {
     }
   }
 
+  // A trip with no car is offered the other car whenever that would solve it.
+  claim every remedy: Remedy {
+    if is_other_car(problem, remedy) and remedy.solves(day, problem) {
+      any proposal in result { proposal.remedy == remedy }
+    }
+  }
+
   // Every proposal works, and comes with its own plan and what that would lose.
   claim every proposal in result {
     proposal.remedy.solves(day, problem)
@@ -43,13 +50,20 @@ pub fn proposals_for(day: Day, problem: Problem) -> List<Proposal> {
       and proposal.impact == Impact(day, after)
   }
 
-  tried = remedies(day, problem).filter_map(remedy => {
+  ideas = remedies(day, problem)
+  tried = ideas.filter_map(remedy => {
     after = try remedy.day_after(day.plan)
     Proposal { remedy, plan: after.plan, impact: Impact(day, after) }
   })
 
   working = tried.filter(proposal => proposal.impact.solved.has(problem))
   prove working.is_empty() or problem.is_in(day)
+  prove every remedy in ideas {
+    if remedy.solves(day, problem) {
+      any proposal in working { proposal.remedy == remedy }
+    }
+  }
+
   working.sorted_by(proposal => proposal.harm())
 }
 
@@ -85,6 +99,13 @@ spec fn is_possible_wait(day: Day, problem: Problem, remedy: Remedy) -> Bool {
       or remedy.holds(day, found.second, found.first))
 }
 
+spec fn is_other_car(problem: Problem, remedy: Remedy) -> Bool {
+  problem is :no_car(left)
+    and remedy is :use_car(number, car)
+    and number == left.trip.number
+    and car != left.trip.car
+}
+
 // Our train enters the section from a passing station, and this holds it there until theirs is out.
 spec fn Remedy.holds(self, day: Day, ours: Occupancy, theirs: Occupancy) -> Bool {
   :wait(number, call, until) = self else return false
@@ -112,7 +133,9 @@ fn remedies(day: Day, problem: Problem) -> List<Remedy> {
   }
 
   claim every remedy: Remedy {
-    if is_possible_wait(day, problem, remedy) { result.has(remedy) }
+    if is_possible_wait(day, problem, remedy) or is_other_car(problem, remedy) {
+      result.has(remedy)
+    }
   }
 
   ideas: List<Remedy?> = match problem {

@@ -349,3 +349,12 @@ test "each car that's away is offered its own trip home" {
   expect card(tab, "Car B doesn't get home", "strong")
     == ["Add a trip from Minase to Okukiri at 18:54"]
 }
+
+test "a trip whose car is there but isn't ready is offered the other car" {
+  tab = open_tab("/")
+  enter(tab, "115D at Minase", "2120")
+  tab.click("Use Car A")
+  expect card(tab, "115D has no car", "p")
+    == ["It leaves Minase at 21:20, but Car A isn't ready until 21:22."]
+  expect card(tab, "115D has no car", "strong") == ["Give 115D to Car B", "Run 115D 2 min later"]
+}
