@@ -29,7 +29,8 @@ It opens on the imaginary Kirigawa Line, with one conflict to solve.
 
 ## The rules, and what's proved
 
-The proofs are of the code in site/src/rules, and are about calls that return without a panic.
+The proofs are of the code in site/src/rules, apart from one about the File menu, and are about
+calls that return without a panic.
 
 **Two trains in one single-track section at once are always flagged.** It's proved that any two
 trains or parked cars that are in one section in the same minute are in the list of problems,
@@ -47,10 +48,11 @@ proved. That a refused trip stays in the grid, marked "No car", is only tested.
 **A car never works a trip before it could really have arrived and turned round.** At each station
 its train keeps the time shown if it can, and is otherwise as early as its runs and stops allow. The
 grid, its marks, the diagram, the moving cars, conflicts and running into the next day all go by the
-times shown. It's proved that the real arrival is the first minute that leaves every run and stop
-after each time shown, and that it's the arrival shown if no time is impossible. It's proved that a
-car's next trip, the time that a refused one has to wait for, and Add return all go by it. The times
-of the proposals that run a train later or add a trip are only tested.
+times shown. It's proved that this real arrival leaves time for every run and stop after each time
+shown, is no later than that needs, and is the arrival shown if no time is impossible. It's proved
+that a car's next trip, the time that a refused one has to wait for, and Add return all go by it.
+The times of the proposals that run a train later or add a trip are only tested, and so is which car
+a new train gets.
 
 **Overnight.** It's proved that if no problem is listed, every train is in by 27:59, and each car
 can get from its last trip to the next morning's first. It's also proved that a car which can't
@@ -82,13 +84,13 @@ train is named, if several would do or none does, is only tested.
 
 **Proposals.** It's proved that every proposal solves its problem, changes no typed time but those
 that it says, and comes with just what it would lose and the problems that it would cause. A wait is
-proved to be at a passing station, to make the train leave later and no sooner than it can, and
-never to be for the train's own car. Where two cars conflict, it's proved that a train which enters
-the section from a passing station is offered a wait there until the other is out and it can leave,
-if that's within the day and would end the conflict. That such a wait does end it, unless a typed
-time or a parked car is in the way, is only tested. It's proved that a trip with no car is offered
-the other car whenever that would solve it. The order of the proposals is only tested, and so is
-that the other kinds are offered at all.
+proved to be at a passing station, to make the train leave later and no sooner than the time shown
+before allows, and never to be for the train's own car. Where two cars conflict, it's proved that a
+train which enters the section from a passing station is offered a wait there until the other is out
+and it can leave, if that's within the day and would end the conflict. That such a wait does end it,
+unless a typed time or a parked car is in the way, is only tested. It's proved that a trip with no
+car is offered the other car whenever that would solve it. The order of the proposals is only
+tested, and so is that the other kinds are offered at all.
 
 **Passing.** It's proved that a train is judged to pass another exactly when both are at a passing
 station in the same minute, with different cars, and going opposite ways.
