@@ -27,6 +27,32 @@ It opens on the imaginary Kirigawa Line, with one conflict to solve.
 - **Make it your line** under Stations, and click a connection to change it. File saves, opens,
   prints and clears.
 
+## School days and holidays
+
+There are two kinds of day, School days and Holidays, with no calendar. Every train and connection
+is for Every day, School days only or Holidays only, and one that isn't for every day is labeled.
+
+- A train has the same number, car and typed times on all its days. "Split by day" makes an
+  every-day train School days only, and adds a copy for Holidays only, with the next free number.
+- A train from a New column is for every day, and gets its car by the day shown. A new connection
+  starts as Every day. A return has its train's days.
+- The switch above the grid picks the day that's drawn, printed and copied, and counts each day's
+  missed connections. Switching isn't an edit, and the page opens on School days.
+- Each day is worked out from its own trains, with the same stations and homes. An every-day
+  connection is judged on each day.
+- Either kind of day may follow either, so after each day's last trip a car has to be ready for the
+  earlier of its two first trips. If it isn't, the problem belongs to the day that ends late.
+- Problems lists both days. A problem with the same title and description on both has one card. Any
+  other card names its day, and its Show switches to that day.
+- A proposal solves its problem on every day of its card, and a trip that it adds is for just those
+  days. If it changes an every-day train, it changes it on both.
+- The bar and the proposals report on both days, and give each connection or problem once. They name
+  the day for a one-day problem, and for an every-day connection that's affected on just one. Taking
+  a day away from a connection, or giving it one, isn't a loss.
+- Days are saved, and survive an edit of the stations. A timetable that was saved before there were
+  days opens with everything as Every day. Clear, Open and Restore cover both days, and count each
+  train and connection once.
+
 ## The rules, and what's proved
 
 The proofs are of the code in site/src/rules, apart from one about the File menu, and are about
@@ -115,9 +141,8 @@ and a file that fails the check is refused.
 - A section runs from one passing station to the next. Trains that follow each other conflict too.
   One may enter in the minute that the other leaves, so there's no margin between trains.
 - Running times are the same both ways, every train calls everywhere, and a stop can't be cut short.
-- The day runs from 4:00 to 27:59, and is the same every day. A train that's still out after that is
-  a problem, even if it would meet none of the morning's. So is a car that doesn't end the day where
-  it began, or can't turn round in time for its first trip.
+- A day runs from 4:00 to 27:59. A train that's still out after that is a problem, even if it would
+  meet none of the morning's. So is a car that doesn't end the day where it began.
 - A train with no car or an impossible time keeps no connections, but is still checked for
   conflicts. A train that only has a conflict does keep them.
 - A car can conflict with itself, on two trips, or on one trip while it's parked at a halt. A trip
