@@ -18,6 +18,7 @@
   --bad: light-dark(#c2261d, #ff8f85);
   --bad-wash: light-dark(#fde5e0, #4a2522);
   --good: light-dark(#1b7343, #72d39c);
+  --days: light-dark(#6b3fa0, #c9a8f5);
   --trial-wash: light-dark(#fdf3c8, #453f1e);
 }
 
@@ -26,6 +27,9 @@ html, body { background: var(--desk) }
 /* Whatever belongs to a car is drawn in its color. */
 .car-a { --car: var(--car-a) }
 .car-b { --car: var(--car-b) }
+
+/* This labels whatever isn't for every day. */
+.days { font-size: 11px; font-weight: 700; color: var(--days) }
 
 .panel {
   min-width: 0;

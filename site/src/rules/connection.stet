@@ -1,6 +1,7 @@
 // The journeys that people depend on, and whether a timetable keeps them.
 import json { Json }
 import ./clock { Minute }
+import ./days { Days }
 import ./line { Minutes, Name }
 import ./trip { Call, Trip }
 
@@ -24,6 +25,7 @@ pub data Connection is Json {
   time: Minute,
   walk: Minutes,
   longest_wait: Minutes,
+  days: Days = :every_day,
 } where from != to
 
 // This is a train that goes the right way. `time` is its arrival for a deadline, and otherwise its

@@ -42,16 +42,18 @@ pub fn enter(day: Day, cell: Cell, text: Str) -> Plan {
       }
   }
 
-  // Typing never gives a train to the other car, or turns it round.
+  // Typing never gives a train to the other car, changes its days, or turns it round.
   claim if succeeds and cell.column is :train(number) {
     result.services.get(number)?.car == day.plan.services.get(number)?.car
+      and result.services.get(number)?.days == day.plan.services.get(number)?.days
       and result.services.get(number)?.direction() == day.plan.services.get(number)?.direction()
   }
 
-  // A time in a blank column starts one train, from that station at that time.
+  // A time in a blank column starts one train for every day, from that station at that time.
   claim if succeeds and cell.column is :blank(direction) and not text.is_blank() {
     any service: Service {
       result.adds(day.plan, service)
+        and service.days == :every_day
         and service.from == cell.station
         and service.direction() == direction
         and clock.parse(text) == service.start()

@@ -18,6 +18,9 @@ pub const short_line = Line {
   ],
 }
 
+// The page saved this before there were days. Only its line breaks have been added.
+pub const old_sample: Str = embed "sample_before_days.json"
+
 pub fn plain_trip(number: Size, car: Car, from: Size, to: Size, start: Int) -> Trip {
   fill_in(short_line, number, Service(car, from, to, start))
 }

@@ -113,6 +113,7 @@ pub fn LineForm.applied_to(self, plan: Plan) -> Plan? {
 
 spec fn LineForm.is_same_service(self, service: Service, moved: Service) -> Bool {
   moved.car == service.car
+    and moved.days == service.days
     and @position_of(service.from) == moved.from
     and @position_of(service.to) == moved.to
     and every id, time in service.typed {
@@ -151,7 +152,7 @@ fn LineForm.relaid(self, service: Service) -> Service? {
   var typed = Map<Size, Minute>()
   for id, time in service.typed { typed[try @position_of(id)] = time }
   Service {
-    car: service.car,
+    ..service,
     from: try @position_of(service.from),
     to: try @position_of(service.to),
     typed,

@@ -45,3 +45,12 @@ test "whichever stations come and go, each typed time stays under its name" (ste
   next = form.applied_to(plan) else panic("the form is complete")
   expect typed_by_name(next) == typed_by_name(plan)
 }
+
+test "trains and connections keep their days when the stations are edited" {
+  plan = sample.plan().with_new_service(Service(:a, 0, 8, 1400, days: :holidays_only))
+  var form = LineForm(plan)
+  form.remove(1)
+  next = form.applied_to(plan) else panic("the form is complete")
+  expect next.services[117].days == :holidays_only and next.services[101].days == :every_day
+  expect next.connections[3].days == :school_only and next.connections[2].days == :every_day
+}

@@ -78,7 +78,7 @@ fn mainline(name: Str, kind: Kind, from: Size, to: Size, time: Minute) -> Connec
 }
 
 fn school(name: Str, kind: Kind, from: Size, to: Size, time: Minute) -> Connection {
-  Connection { name, kind, from, to, time, walk: 12, longest_wait: 30 }
+  Connection { name, kind, from, to, time, walk: 12, longest_wait: 30, days: :school_only }
 }
 
 fn numbered_from<T: Copy>(first: Size, items: [T]) -> Map<Size, T> {

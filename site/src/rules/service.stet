@@ -1,6 +1,7 @@
 // A service is what the scheduler has typed in one column of the grid.
 import json { Json }
 import ./clock { Minute, day_end, day_start }
+import ./days { Days }
 
 pub table Car | letter: Str {
   a           | "A"
@@ -17,15 +18,27 @@ pub fn Car.other(self) -> Car {
 pub type Direction = down | up
 
 // `typed` has the scheduler's times by station. Each is a departure, except the one at `to`.
-pub data Service is Json { car: Car, from: Size, to: Size, typed: Map<Size, Minute> }
+pub data Service is Json {
+  car: Car,
+  from: Size,
+  to: Size,
+  typed: Map<Size, Minute>,
+  days: Days = :every_day,
+}
   where from != to
     and typed.has(from)
     and typed.all((station, _) => min(from, to) <= station <= max(from, to))
 
-pub fn Service.new(car: Car, from: Size, to: Size, start: Minute) -> Service {
+pub fn Service.new(
+  car: Car,
+  from: Size,
+  to: Size,
+  start: Minute,
+  days: Days = :every_day,
+) -> Service {
   var typed = Map<Size, Minute>()
   typed[from] = start
-  Service { car, from, to, typed }
+  Service { car, from, to, typed, days }
 }
 
 pub fn Service.direction(self) -> Direction {
@@ -49,7 +62,7 @@ pub fn Service.calls_at(self, station: Size) -> Bool {
 // A time that's typed beyond either end of the service extends it to that station.
 pub fn Service.with_time(self, station: Size, time: Minute) -> Service {
   claim result.calls_at(station) and result.typed.get(station) == time
-  claim result.direction() == @direction() and result.car == @car
+  claim result.direction() == @direction() and result.car == @car and result.days == @days
   claim [@from, station].has(result.from) and [@to, station].has(result.to)
   claim every other: Size {
     (other == station or result.typed.get(other) == @typed.get(other))
@@ -68,9 +81,10 @@ pub fn Service.with_time(self, station: Size, time: Minute) -> Service {
 pub fn Service.without_time(self, station: Size) -> Service? {
   claim (result is none) == (station == @from)
   claim if result is some(cleared) {
-    (cleared.car, cleared.from, cleared.to) == (@car, @from, @to) and every other: Size {
-      cleared.typed.get(other) == if other == station { none } else { @typed.get(other) }
-    }
+    (cleared.car, cleared.days, cleared.from, cleared.to) == (@car, @days, @from, @to)
+      and every other: Size {
+        cleared.typed.get(other) == if other == station { none } else { @typed.get(other) }
+      }
   }
 
   if station == @from { return none }
@@ -81,10 +95,11 @@ pub fn Service.without_time(self, station: Size) -> Service? {
 pub fn Service.shifted(self, minutes: Int) -> Service? {
   claim (result is not none) == every _, time in @typed { day_start <= time + minutes < day_end }
   claim if result is some(moved) {
-    (moved.car, moved.from, moved.to) == (@car, @from, @to) and every station: Size {
-      moved.typed.has(station) == @typed.has(station)
-        and if @typed.has(station) { moved.typed[station] == @typed[station] + minutes }
-    }
+    (moved.car, moved.days, moved.from, moved.to) == (@car, @days, @from, @to)
+      and every station: Size {
+        moved.typed.has(station) == @typed.has(station)
+          and if @typed.has(station) { moved.typed[station] == @typed[station] + minutes }
+      }
   }
 
   var typed = @typed
@@ -114,7 +129,7 @@ pub fn Service.starting_at(self, station: Size, time: Int) -> Service? {
       and @reaches_first(station, @to)
       and day_start <= time < day_end)
   claim if result is some(cut) {
-    (cut.car, cut.from, cut.to) == (@car, station, @to) and cut.start() == time
+    (cut.car, cut.days, cut.from, cut.to) == (@car, @days, station, @to) and cut.start() == time
   }
 
   // Every time that was typed further on stays, and no other appears.
@@ -136,7 +151,9 @@ pub fn Service.starting_at(self, station: Size, time: Int) -> Service? {
 // would be taken for the arrival.
 pub fn Service.ending_at(self, station: Size) -> Service? {
   claim (result is not none) == (@reaches_first(@from, station) and @reaches_first(station, @to))
-  claim if result is some(cut) { (cut.car, cut.from, cut.to) == (@car, @from, station) }
+  claim if result is some(cut) {
+    (cut.car, cut.days, cut.from, cut.to) == (@car, @days, @from, station)
+  }
 
   // Every time that was typed earlier stays, and no other appears.
   claim if result is some(cut) {

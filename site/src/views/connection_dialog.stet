@@ -1,6 +1,7 @@
 import ../rules/clock
 import ../rules/connection { Connection, Kind }
 import ../rules/day { Day }
+import ../rules/days { Days }
 import ../rules/line { Line, Minutes, Name }
 import ../rules/plan { Plan }
 import ../rules/words
@@ -19,8 +20,9 @@ pub view ConnectionDialog(plan: Plan, id: Size, on.close) {
   var time = @saved.map(it => clock.show(it.time)) else ""
   var walk: Minutes? = @saved?.walk else 3
   var longest_wait: Minutes? = @saved?.longest_wait else 20
+  var days = @saved?.days else Days.every_day
 
-  live fields = (@name, @kind, @from, @to, @time, @walk, @longest_wait)
+  live fields = (@name, @kind, @from, @to, @time, @walk, @longest_wait, @days)
   var fields_at_first = @fields
 
   fn edited() -> Plan? {
@@ -33,6 +35,7 @@ pub view ConnectionDialog(plan: Plan, id: Size, on.close) {
       time: try clock.parse(@time),
       walk: try @walk,
       longest_wait: try @longest_wait,
+      days: @days,
     })
   }
 
@@ -45,8 +48,14 @@ pub view ConnectionDialog(plan: Plan, id: Size, on.close) {
   <FormDialog aria-label={@title} is_changed={@fields != @fields_at_first} on.close={on.close()}>
     <form on.submit={finish(edited() else return)}>
       <h2>{@title}</h2>
-      <label>"Name" <input value={edit @name}/></label>
       <div class="pairs">
+        <label>"Name" <input value={edit @name}/></label>
+        <label>
+          "Days"
+          <select value={edit @days}>
+            for choice in Days.all { <option value={choice.name}>{choice.label}</option> }
+          </select>
+        </label>
         <label>
           "People need to"
           <select value={edit @kind}>

@@ -44,3 +44,25 @@ test "two tabs can each add a connection at once" {
   enter(one, "It leaves at", "1900")
   expect other.is_visible("10:40 Market day") and other.is_visible("19:00 Club night")
 }
+
+test "a connection starts as Every day, and is labeled if it's given other days" {
+  tab = open_tab("/")
+  expect tab.texts(css(".connection .days")) == List.filled(4, "School days only")
+  tab.click("Add a connection")
+  expect tab.value("Days") == "every_day"
+  tab.type("Name", "Club night")
+  tab.type("Days", "School days only")
+  enter(tab, "It leaves at", "1900")
+  tab.reload()
+  expect tab.count(css(".connection .days")) == 5
+  tab.click(css(".connection b", text: "19:00"))
+  expect tab.value("Days") == "school_only"
+}
+
+test "Escape asks first if only a connection's days were changed" {
+  tab = open_tab("/")
+  tab.click(css(".connection b", text: "8:09"))
+  tab.type("Days", "Holidays only")
+  tab.press("escape")
+  expect tab.is_visible("Keep editing")
+}

@@ -66,6 +66,9 @@ view ConnectionRow(outcome: Outcome, ...button) {
     />
     <span class="what">
       <span><b>{clock.show(outcome.connection.time)}</b>" {outcome.connection.name}"</span>
+      if outcome.connection.days != :every_day {
+        <span class="days">{outcome.connection.days.label}</span>
+      }
       <small>{words.verdict(preview.shown.plan.line, outcome)}</small>
     </span>
     <span class="mark">
