@@ -55,6 +55,10 @@ html { scroll-padding-bottom: 80px }
 
 .pairs { display: grid; grid-template-columns: repeat(2, minmax(0, 1fr)); gap: 12px }
 
+@media screen {
+  .print-only { display: none }
+}
+
 @page { size: landscape; margin: 8mm }
 
 @media print {

@@ -1,4 +1,7 @@
-import test_tabs { BrowserTab, css }
+import json
+import test_tabs { BrowserTab, css, open_blank_tab }
+import ./rules/days { DayKind }
+import ./rules/plan { Plan }
 
 const stations = [
   "Minase", "Tanoguchi", "Sakurazaka", "Nakahara", "Kawabata", "Sugisawa", "Yunotaira", "Takimi",
@@ -16,3 +19,30 @@ pub fn enter(tab: BrowserTab, cell: Str, text: Str) {
 }
 
 pub fn impact(tab: BrowserTab) -> List<Text> { tab.texts(css(".impact > *")) }
+
+pub fn tab_with(plan: Plan) -> BrowserTab {
+  tab = open_blank_tab()
+  tab.store(:local, "plan", json.encode(plan))
+  tab.visit("/")
+  tab
+}
+
+pub fn choose(tab: BrowserTab, item: Str) {
+  tab.click("File")
+  tab.click(item)
+}
+
+pub fn trains(tab: BrowserTab) -> List<Text> { tab.texts(css("th.train strong")) }
+
+// Reads what's under a train's column, which is the car's next trip or "No car".
+pub fn link(tab: BrowserTab, train: Str) -> Text {
+  position = trains(tab).find(train) else panic("{train} isn't in the grid")
+  tab.texts(css("td.next"))[position]
+}
+
+// A day's button has its count of missed connections in its label.
+pub fn show_day(tab: BrowserTab, kind: DayKind) { tab.click(css("#show-{kind.name}")) }
+
+pub fn day_shown(tab: BrowserTab) -> List<Text> {
+  tab.texts(css(".day-switch [aria-pressed=true]"))
+}

@@ -1,16 +1,19 @@
-// A day is a plan worked out in full.
+// A day is a plan worked out in full, for one kind of day.
 import ./clock { Minute, day_end }
 import ./conflict { Conflict, collide, overlap }
 import ./connection { Connection, Outcome }
+import ./days { DayKind }
 import ./duty { Duty }
 import ./occupancy { Sighting, is_car_there, is_train_there }
 import ./plan { Plan }
 import ./service { Car, Service }
 import ./trip { Trip, are_in_order, fill_in }
 
-// The trips are in order of departure, and the conflicts and outcomes in order of time.
+// The plan is the whole of it, so that an edit keeps the other day's trains. The rest is just this
+// day's. The trips are in order of departure, and the conflicts and outcomes in order of time.
 pub type Day {
   pub readonly plan: Plan,
+  pub readonly kind: DayKind,
   pub readonly trips: List<Trip>,
   pub readonly duties: List<Duty>,
   pub readonly conflicts: List<Conflict>,
@@ -20,13 +23,17 @@ pub type Day {
   claim every i, duty in @duties { Int(duty.car) == i }
   // The two sides of a conflict are in one section at the same time.
   claim every found in @conflicts { overlap(found.first, found.second) }
-  // Each connection has one outcome, and is kept just when a train that can run serves it.
-  claim @outcomes.size == @plan.connections.size
-  claim every id, _ in @plan.connections {
-    any outcome in @outcomes { outcome.id == id }
+  // Each of the day's connections has one outcome, and is kept just when a train that can run
+  // serves it.
+  claim @outcomes.size == @plan.connections.count((_, journey) => journey.days.has(@kind))
+  claim every id, journey in @plan.connections {
+    if journey.days.has(@kind) {
+      any outcome in @outcomes { outcome.id == id }
+    }
   }
   claim every outcome in @outcomes {
     @plan.connections.get(outcome.id) == outcome.connection
+      and outcome.connection.days.has(@kind)
       and outcome.is_kept() == can_travel(outcome.connection, @duties)
   }
 
@@ -40,20 +47,32 @@ spec fn can_travel(journey: Connection, duties: [Duty]) -> Bool {
 }
 
 pub spec fn Day.keeps(self, id: Size) -> Bool {
-  @plan.connections.get(id) is some(journey) and can_travel(journey, @duties)
+  @plan.connections.get(id) is some(journey)
+    and journey.days.has(@kind)
+    and can_travel(journey, @duties)
 }
 
-pub fn Day.new(plan: Plan) -> Day {
-  claim identical(result.plan, plan)
+// A connection that isn't for this day is neither kept nor missed.
+pub spec fn Day.misses(self, id: Size) -> Bool {
+  @plan.connections.get(id) is some(journey)
+    and journey.days.has(@kind)
+    and not can_travel(journey, @duties)
+}
 
-  // Every service is checked for conflicts, even one that has no car or an impossible time.
-  claim every number, _ in plan.services {
-    any trip in result.trips { trip.number == number }
+pub fn Day.new(plan: Plan, kind: DayKind) -> Day {
+  claim identical(result.plan, plan) and result.kind == kind
+
+  // Each of the day's services is checked for conflicts, even with no car or an impossible time.
+  claim every number, service in plan.services {
+    if service.days.has(kind) {
+      any trip in result.trips { trip.number == number }
+    }
   }
 
-  // There's one trip for each service, and it's just what filling in that service gives.
-  claim result.trips.size == plan.services.size and are_in_order(result.trips)
-  claim every trip in result.trips { is_filled_in(plan, trip) }
+  // There's one trip for each of those and no other, and it's just what filling it in gives.
+  claim result.trips.size == plan.services.count((_, service) => service.days.has(kind))
+  claim are_in_order(result.trips)
+  claim every trip in result.trips { is_filled_in(plan, kind, trip) }
 
   // Two trains or parked cars in one section at once are always flagged, and nothing else is.
   claim every one: Sighting {
@@ -93,11 +112,11 @@ pub fn Day.new(plan: Plan) -> Day {
     duty.trips.size + duty.stranded.size == result.trips.count(trip => trip.car == duty.car)
   }
 
-  trips = trips_of(plan)
+  trips = trips_of(plan, kind)
   duties = Car.all.map(car => Duty(car, plan.home(car), plan.line.turnaround, trips))
   stands = duties.flat_map(duty => duty.stands())
   conflicts = conflict.find(plan.line, trips, stands).sorted_by(found => found.from())
-  Day { plan, trips, duties, conflicts, outcomes: outcomes_of(plan, trips, duties) }
+  Day { plan, kind, trips, duties, conflicts, outcomes: outcomes_of(plan, kind, trips, duties) }
 }
 
 spec fn Day.has_sighting(self, seen: Sighting) -> Bool {
@@ -106,8 +125,9 @@ spec fn Day.has_sighting(self, seen: Sighting) -> Bool {
   }
 }
 
-spec fn is_filled_in(plan: Plan, trip: Trip) -> Bool {
+spec fn is_filled_in(plan: Plan, kind: DayKind, trip: Trip) -> Bool {
   plan.services.get(trip.number) is some(service)
+    and service.days.has(kind)
     and trip == fill_in(plan.line, trip.number, service)
 }
 
@@ -117,15 +137,18 @@ spec fn shows_typed_times(plan: Plan, trip: Trip) -> Bool {
   }
 }
 
-fn trips_of(plan: Plan) -> List<Trip> {
-  claim every trip in result { is_filled_in(plan, trip) and shows_typed_times(plan, trip) }
+fn trips_of(plan: Plan, kind: DayKind) -> List<Trip> {
+  claim every trip in result {
+    is_filled_in(plan, kind, trip) and shows_typed_times(plan, trip)
+  }
 
-  trips = plan.services.map((number, service) => fill_in(plan.line, number, service))
+  services = plan.services.filter((_, service) => service.days.has(kind))
+  trips = services.map((number, service) => fill_in(plan.line, number, service))
   trips.sorted_by(trip => (trip.first().time, trip.number))
 }
 
-fn outcomes_of(plan: Plan, trips: [Trip], duties: [Duty]) -> List<Outcome> {
-  claim result.size == plan.connections.size
+fn outcomes_of(plan: Plan, kind: DayKind, trips: [Trip], duties: [Duty]) -> List<Outcome> {
+  claim result.size == plan.connections.count((_, journey) => journey.days.has(kind))
   claim every outcome in result { outcome.is_kept() == can_travel(outcome.connection, duties) }
 
   running = duties.flat_map(duty => duty.trips.filter(trip => not trip.is_too_fast()))
@@ -137,12 +160,15 @@ fn outcomes_of(plan: Plan, trips: [Trip], duties: [Duty]) -> List<Outcome> {
     can_travel(journey, duties) == any trip in running { journey.is_served_by(trip) }
   }
 
-  outcomes = plan.connections.map((id, connection) => {
+  journeys = plan.connections.filter((_, journey) => journey.days.has(kind))
+  outcomes = journeys.map((id, connection) => {
     Outcome { id, connection, verdict: connection.judge(trips, running) }
   })
 
   outcomes.sorted_by(outcome => (outcome.connection.time, outcome.id))
 }
+
+pub fn Day.missed_count(self) -> Size { @outcomes.count(outcome => not outcome.is_kept()) }
 
 pub fn Day.trip(self, number: Size) -> Trip? {
   claim (result is not none) == any trip in @trips { trip.number == number }

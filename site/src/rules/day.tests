@@ -8,12 +8,12 @@ import ./sample
 import ./service { Direction, Service }
 
 fn names_lost_by(plan: Plan) -> List<Text> {
-  lost = connection.lost(Day(sample.plan()).outcomes, Day(plan).outcomes)
+  lost = connection.lost(Day(sample.plan(), :school).outcomes, Day(plan, :school).outcomes)
   lost.map(outcome => outcome.connection.name)
 }
 
 test "the sample has one conflict, a car for every trip, and keeps every connection" {
-  day = Day(sample.plan())
+  day = Day(sample.plan(), :school)
   expect day.conflicts.map(found => (found.section(), found.from(), found.until()))
     == [(2, at(7, 42), at(7, 49))]
   expect day.duty(:a).trips.map(trip => trip.number) == [101, 104, 105, 108, 109, 112, 113, 116]
@@ -28,20 +28,20 @@ test "either car blocks the line from a halt, before its first trip and after it
     .with_service(101, Service(car.other(), 0, 2, at(6, 0)))
     .with_service(103, Service(car, 1, 3, at(7, 0)))
     .with_service(105, Service(car.other(), 2, 4, at(8, 0)))
-  conflicts = Day(plan).conflicts
+  conflicts = Day(plan, :school).conflicts
   expect conflicts.map(found => (found.section(), found.from(), found.until()))
     == [(0, at(6, 0), at(6, 10)), (2, at(8, 0), at(8, 11))]
   expect conflicts.all(found => found.involves(:parked(car)))
 }
 
 test "two cars that are parked at one halt conflict, even with no trains" {
-  day = Day(Plan { ..sample.plan(), home_a: 3, home_b: 3, services: Map() })
+  day = Day(Plan { ..sample.plan(), home_a: 3, home_b: 3, services: Map() }, :school)
   expect day.conflicts.map(found => (found.section(), found.from(), found.until()))
     == [(2, duty.last_night, duty.tomorrow)]
 }
 
 test "a train passes another only where both are at the platform" {
-  day = Day(sample.plan())
+  day = Day(sample.plan(), :school)
   trip = day.trip(105) else panic("the sample has a 105")
   expect day.passed_at(trip, 6)?.number == 106
   expect day.passed_at(trip, each(2, 4, 5)) is none
@@ -49,7 +49,7 @@ test "a train passes another only where both are at the platform" {
 
 // 101D is at Kawabata from 6:15 to 6:16, and 102D is there from 25 to 26 minutes after its start.
 fn passes_at_kawabata(start_of_102: Minute) -> List<Size> {
-  day = Day(sample.plan().with_service(102, Service(:b, 8, 0, start_of_102)))
+  day = Day(sample.plan().with_service(102, Service(:b, 8, 0, start_of_102)), :school)
   day.trips[..2].filter_map(trip => day.passed_at(trip, 4)?.number)
 }
 
@@ -62,7 +62,7 @@ test "a car's own trip at a loop doesn't hide the other car that it passes there
   plan = sample.plan()
     .with_service(101, Service(:a, 0, 8, at(7, 15)))
     .with_service(118, Service(:b, 8, 0, at(7, each(11..=13))))
-  day = Day(plan)
+  day = Day(plan, :school)
   passed = [101, 104, 118].map(number => day.passed_at(try day.trip(number), 4)?.number)
   expect passed == [some(118), none, some(101)]
 }
@@ -107,7 +107,7 @@ fn places_at(day: Day, minute: Int) -> List<(Holder, Int)> {
 
 // The claims take the meaning of a section from the code. This model knows nothing of sections.
 test "trains and parked cars conflict just when no loop separates them" (muddle: Muddle) {
-  day = Day(muddle.plan())
+  day = Day(muddle.plan(), :school)
   for minute in 599..710 {
     places = places_at(day, minute)
     flagged = day.conflicts.filter(found => found.from() <= minute < found.until())
@@ -134,7 +134,7 @@ test "no meeting is listed twice, whatever times are typed" (
     plan = plan.with_service(number, plan.services[number].with_time(station, 600 + offset))
   }
 
-  conflicts = Day(plan).conflicts
+  conflicts = Day(plan, :school).conflicts
   for i, one in conflicts {
     for other in conflicts[..i] {
       is_same_pair = other.involves(one.first.holder) and other.involves(one.second.holder)
@@ -170,7 +170,7 @@ fn day_of(shuttles: [Shuttle], last_start: Minute) -> Day {
     plan = plan.with_new_service(service)
   }
 
-  Day(plan)
+  Day(plan, :school)
 }
 
 test "whatever is typed, a car is ready just when it has been driven in and turned round" (

@@ -2,7 +2,7 @@ import ./clock { at }
 import ./sample
 
 fn enter_in(plan: Plan, column: Column, station: Size, text: Str) -> Plan {
-  enter(Day(plan), Cell { column, station }, text)
+  enter(Day(plan, :school), Cell { column, station }, text)
 }
 
 test "clearing a typed time puts the plan back as it was" {

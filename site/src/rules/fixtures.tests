@@ -1,5 +1,7 @@
+import ./days { Days }
 import ./line { Line, Station }
 import ./plan { Plan }
+import ./sample
 import ./service { Car, Service }
 import ./trip { Trip, fill_in }
 
@@ -20,6 +22,12 @@ pub const short_line = Line {
 
 // The page saved this before there were days. Only its line breaks have been added.
 pub const old_sample: Str = embed "sample_before_days.json"
+
+pub fn sample_with(numbers: [Size], days: Days) -> Plan {
+  var plan = sample.plan()
+  for number in numbers { plan.services[number].days = days }
+  plan
+}
 
 pub fn plain_trip(number: Size, car: Car, from: Size, to: Size, start: Int) -> Trip {
   fill_in(short_line, number, Service(car, from, to, start))

@@ -207,11 +207,12 @@ pub data Impact {
   solved: List<Problem>,
 }
 
-// A connection that has been removed isn't lost, and nor is another that has taken its id.
+// A connection isn't lost if it has been removed or is no longer for this day, and nor is another
+// that has taken its id.
 spec fn is_lost(id: Size, before: Day, after: Day) -> Bool {
   before.keeps(id)
     and after.plan.connections.get(id)?.name == before.plan.connections.get(id)?.name
-    and not after.keeps(id)
+    and after.misses(id)
 }
 
 // Looks at just the train, time or car that the problem is about, and not at any list of problems.

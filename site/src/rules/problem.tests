@@ -6,7 +6,7 @@ import ./sample
 import ./service { Service }
 import ./words
 
-fn impact_of(plan: Plan) -> Impact { Impact(Day(sample.plan()), Day(plan)) }
+fn impact_of(plan: Plan) -> Impact { Impact(Day(sample.plan(), :school), Day(plan, :school)) }
 
 fn ids(outcomes: [Outcome]) -> List<Size> { outcomes.map(outcome => outcome.id) }
 
@@ -21,12 +21,12 @@ test "a connection is lost by a minute too late, or by a minute too long to wait
 }
 
 test "undoing an edit gains what it lost" {
-  undone = Impact(Day(with_102_moved(7)), Day(sample.plan()))
+  undone = Impact(Day(with_102_moved(7), :school), Day(sample.plan(), :school))
   expect ids(undone.gained) == [1] and undone.lost.is_empty()
 }
 
 test "a connection that was already missed, or that's removed, isn't lost" {
-  expect Impact(Day(with_102_moved(7)), Day(with_102_moved(8))).lost.is_empty()
+  expect Impact(Day(with_102_moved(7), :school), Day(with_102_moved(8), :school)).lost.is_empty()
   expect impact_of(sample.plan().without_connection(1)).lost.is_empty()
 }
 
@@ -37,7 +37,7 @@ fn with_103_held(until: Int) -> Plan {
 test "a conflict that only gets shorter is neither solved nor raised" {
   shorter = impact_of(with_103_held(at(7, 48)))
   expect shorter.solved.is_empty() and shorter.raised.is_empty()
-  expect impact_of(with_103_held(at(7, 49))).solved == problems_of(Day(sample.plan()))
+  expect impact_of(with_103_held(at(7, 49))).solved == problems_of(Day(sample.plan(), :school))
 }
 
 test "the same two trains in another section are another conflict" {
@@ -55,7 +55,7 @@ test "the last train can't meet the next morning's first with nothing flagged" {
 
   // 104D takes 48 minutes, so only the first of these is in before 4:00.
   (start, count) = each((at(27, 11), 0), (at(27, 12), 1), (at(27, 20), 1), (at(27, 59), 1))
-  expect problems_of(Day(plan.with_service(104, Service(:b, 8, 0, start)))).size == count
+  expect problems_of(Day(plan.with_service(104, Service(:b, 8, 0, start)), :school)).size == count
 }
 
 type LineEdit = add_after | remove | switch_loop
@@ -70,7 +70,7 @@ test "a change of stations solves only what leaves the list, and raises only wha
   change: LineEdit,
   position: Position,
 ) {
-  before = Day(muddle.plan())
+  before = Day(muddle.plan(), :school)
   var form = LineForm(before.plan)
   match change {
     :add_after => {
@@ -81,7 +81,7 @@ test "a change of stations solves only what leaves the list, and raises only wha
     :switch_loop => form.rows[position].can_pass = not form.rows[position].can_pass
   }
 
-  after = Day(form.applied_to(before.plan) else panic("the form is complete"))
+  after = Day(form.applied_to(before.plan) else panic("the form is complete"), :school)
   impact = Impact(before, after)
   (earlier, later) = (titles(before, problems_of(before)), titles(after, problems_of(after)))
   expect titles(before, impact.solved).all(title => not later.has(title))
@@ -91,7 +91,7 @@ test "a change of stations solves only what leaves the list, and raises only wha
 test "a problem's cell is one of its train's times, and a conflict's is a marked one" (
   muddle: Muddle,
 ) {
-  day = Day(muddle.plan())
+  day = Day(muddle.plan(), :school)
   for problem in problems_of(day) {
     cell = problem.cell(day.plan) else continue
     :train(number) = cell.column else panic("a new train has no problems")
@@ -103,7 +103,7 @@ test "a problem's cell is one of its train's times, and a conflict's is a marked
 
 // Checks that the edit solves just this problem, and that undoing it raises just the same.
 fn expect_solves_only(before: Plan, after: Plan, title: Str) {
-  (was, now) = (Day(before), Day(after))
+  (was, now) = (Day(before, :school), Day(after, :school))
   expect titles(was, Impact(was, now).solved) == [title]
   expect titles(was, Impact(now, was).raised) == [title]
 }

@@ -46,13 +46,13 @@ pub fn proposals_for(day: Day, problem: Problem) -> List<Proposal> {
   claim every proposal in result {
     proposal.remedy.solves(day, problem)
       and identical(proposal.remedy.applied_to(day.plan), some(proposal.plan))
-      and proposal.remedy.day_after(day.plan) is some(after)
+      and proposal.remedy.day_after(day) is some(after)
       and proposal.impact == Impact(day, after)
   }
 
   ideas = remedies(day, problem)
   tried = ideas.filter_map(remedy => {
-    after = try remedy.day_after(day.plan)
+    after = try remedy.day_after(day)
     Proposal { remedy, plan: after.plan, impact: Impact(day, after) }
   })
 
@@ -89,7 +89,7 @@ spec fn waits_safely(day: Day, remedy: Remedy) -> Bool {
 }
 
 spec fn Remedy.solves(self, day: Day, problem: Problem) -> Bool {
-  problem.is_in(day) and @day_after(day.plan) is some(after) and not problem.remains_in(after, day)
+  problem.is_in(day) and @day_after(day) is some(after) and not problem.remains_in(after, day)
 }
 
 spec fn is_possible_wait(day: Day, problem: Problem, remedy: Remedy) -> Bool {
@@ -202,10 +202,10 @@ fn send_home(day: Day, car: Car, station: Size) -> Remedy? {
 }
 
 // Claims call this, since the prover can't keep Day's claims for a direct call that may not return.
-fn Remedy.day_after(self, plan: Plan) -> Day? {
-  claim identical(result?.plan, @applied_to(plan))
+fn Remedy.day_after(self, day: Day) -> Day? {
+  claim identical(result?.plan, @applied_to(day.plan))
 
-  Day(try @applied_to(plan))
+  Day(try @applied_to(day.plan), day.kind)
 }
 
 fn Remedy.applied_to(self, plan: Plan) -> Plan? {

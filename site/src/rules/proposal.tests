@@ -4,7 +4,7 @@ import ./problem { problems_of }
 import ./sample
 
 fn first_proposals(plan: Plan) -> List<Proposal> {
-  day = Day(plan)
+  day = Day(plan, :school)
   proposals_for(day, problems_of(day)[0])
 }
 
@@ -15,7 +15,7 @@ fn moved(number: Size, minutes: Int) -> Plan {
 test "either train can wait, and the wait that loses nothing comes first" {
   [best, worse] = first_proposals(sample.plan()) else panic("there should be two")
   expect best.remedy is :wait(103, call, until) and call.station == 2 and until == at(7, 49)
-  expect best.impact.lost.is_empty() and problems_of(Day(best.plan)).is_empty()
+  expect best.impact.lost.is_empty() and problems_of(Day(best.plan, :school)).is_empty()
   expect worse.remedy is :wait(104, call, until) and call.station == 4 and until == at(7, 53)
   expect worse.impact.lost.map(lost => lost.connection.name)
     == ["Morning express", "Valley pupils to school"]
@@ -33,7 +33,7 @@ test "a train is held at its loop, even if an earlier station was typed with the
     (104, 6, 4, at(7, 38)),
   )
   mistyped = sample.plan().services[number].with_time(earlier, time).with_time(entrance, time)
-  day = Day(sample.plan().with_service(number, mistyped))
+  day = Day(sample.plan().with_service(number, mistyped), :school)
   expect proposals_for(day, :conflict(day.conflicts[0]))
     .any(it => it.remedy is :wait(held, call, _) and held == number and call.station == entrance)
 }
@@ -48,27 +48,27 @@ test "a car that's at the wrong end is fetched just in time" {
 }
 
 test "a car that ends the day away is sent home" {
-  day = Day(sample.plan().without_service(116))
+  day = Day(sample.plan().without_service(116), :school)
   expect problems_of(day).last() == Problem.away(:a, 8)
   expect proposals_for(day, :away(:a, 8)).map(it => it.remedy)
     == [:add_trip(Service(:a, 8, 0, at(18, 57)))]
 }
 
 test "wherever two opposing trains meet, one wait lets them pass" {
-  day = Day(moved(109, each(0..=90) - 48))
+  day = Day(moved(109, each(0..=90) - 48), :school)
   for found in day.conflicts {
     if not found.involves(:train(109)) { continue }
     waits = proposals_for(day, :conflict(found))
     expect waits.size == 2
     for wait in waits {
-      expect not Day(wait.plan).conflicts
+      expect not Day(wait.plan, :school).conflicts
         .any(it => it.involves(:train(109)) and it.involves(:train(110)))
     }
   }
 }
 
 test "with any train an hour out, two cars that conflict get two waits, and one car gets none" {
-  day = Day(moved(each(101..=116), each(-60, 60)))
+  day = Day(moved(each(101..=116), each(-60, 60)), :school)
   for found in day.conflicts {
     sides = day.trips.filter(trip => found.involves(:train(trip.number)))
     waits = proposals_for(day, :conflict(found))
@@ -93,7 +93,7 @@ test "on any muddled plan, a wait changes one cell, at a passing station" (
     plan = plan.with_new_service(service)
   }
 
-  day = Day(plan)
+  day = Day(plan, :school)
   for proposal in problems_of(day).flat_map(problem => proposals_for(day, problem)) {
     :wait(number, call, until) = proposal.remedy else continue
     var expected = copy plan
@@ -104,7 +104,7 @@ test "on any muddled plan, a wait changes one cell, at a passing station" (
 
 // It's proved that a wait is offered if it works. This is the test that it does work.
 test "a train that enters from a loop can wait for the other car" (muddle: Muddle) {
-  day = Day(muddle.plan())
+  day = Day(muddle.plan(), :school)
   for found in day.conflicts {
     sides = day.trips.filter(trip => found.involves(:train(trip.number)))
     if sides.size < 2 or sides[0].car == sides[1].car { continue }

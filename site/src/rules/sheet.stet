@@ -1,4 +1,4 @@
-// The timetable as plain rows, for a spreadsheet.
+// One day's timetable as plain rows, for a spreadsheet.
 import ./clock
 import ./day { Day }
 import ./trip { Trip }
@@ -6,6 +6,7 @@ import ./words
 
 pub fn rows_of(day: Day) -> List<List<Text>> {
   var rows: List<List<Text>> = [
+    [day.kind.label],
     row(day, "Train", trip => words.train(trip.number)),
     row(day, "Car", trip => car_of(day, trip)),
   ]

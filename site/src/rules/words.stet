@@ -3,6 +3,7 @@ import ./clock { day_end, day_length, show }
 import ./conflict { Conflict }
 import ./connection { Connection, Kind, Outcome, Ride }
 import ./day { Day }
+import ./days { DayKind }
 import ./duty
 import ./entry { Column }
 import ./line { Line }
@@ -21,6 +22,9 @@ pub fn column(heading: Column) -> Text {
     :blank(direction) => "New {direction.name} train"
   }
 }
+
+// This follows whatever is true of just one day, and is empty if there's no day to name.
+pub fn on_day(day: DayKind?) -> Text { day.map(it => " on {it.label}") else "" }
 
 fn holder(who: Holder) -> Text {
   match who {

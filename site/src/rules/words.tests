@@ -15,7 +15,7 @@ test "a day with any typed times is read back as saved, and its cards can be wor
   }
 
   expect json.try_decode<Plan>(json.encode(plan)) == plan
-  day = Day(plan)
+  day = Day(plan, :school)
   for problem in problems_of(day) {
     ideas = proposals_for(day, problem).map(proposal => remedy(plan.line, proposal.remedy))
     card = ideas + [problem_title(plan.line, problem), problem_detail(plan, problem)]

@@ -1,5 +1,5 @@
 // An edit that's being tried, which the page shows before it's saved.
-import ../rules/day { Day }
+import ../rules/both_days { BothDays }
 import ../rules/entry { Column }
 import ../rules/plan { Plan }
 import ../rules/trip { Trip }
@@ -18,7 +18,8 @@ live trial: Plan? = match typing.reading {
 }
 
 pub live is_trying = @trial is not none
-pub live shown = if @trial is some(next) { Day(next) } else { timetable.today }
+pub live both = if @trial is some(next) { BothDays(next) } else { timetable.both }
+pub live shown = @both.on(timetable.day_shown)
 
 pub fn offer(next: Plan?) {
   @offered = next.map(plan => Offer { plan, revision: timetable.revision })

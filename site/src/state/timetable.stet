@@ -1,8 +1,9 @@
-// The saved plan, and its history.
+// The saved plan, its history, and which of its days is shown.
 import storage
 import extra/undo
 import widgets/toasts
-import ../rules/day { Day }
+import ../rules/both_days { BothDays }
+import ../rules/days { DayKind }
 import ../rules/plan { Plan }
 import ../rules/sample
 
@@ -14,8 +15,10 @@ live saved = storage.slot("plan", sample.plan(), on.outside_change: forget_histo
 var history = undo.History<Plan>.new()
 pub var revision = 0
 pub var latest: Latest? = none
+pub var day_shown = DayKind.school
 
-pub live today = Day(@saved.value)
+pub live both = BothDays(@saved.value)
+pub live today = @both.on(@day_shown)
 pub live is_unreadable = @saved.is_unreadable
 pub live is_unsaved = @saved.has_failed
 pub live can_undo = @history.can_undo()
@@ -23,6 +26,8 @@ pub live can_redo = @history.can_redo()
 
 // This is a function, and not a live value, so that a claim can ask what it returned.
 pub fn is_sample() -> Bool { @saved.value == sample.plan() }
+
+pub fn show_day(kind: DayKind) { @day_shown = kind }
 
 // Returns false, and says so on the page, if another tab had changed the plan first.
 pub fn commit(next: Plan) -> ignorable Bool {

@@ -1,5 +1,6 @@
 // The grid's current cell, and what's being typed in it.
 import extra/data_table/cells
+import ../rules/days { DayKind }
 import ../rules/entry { Cell, Column, Refusal }
 import ../rules/plan { Plan }
 import ./timetable
@@ -94,6 +95,12 @@ fn keep() -> Bool {
 
 pub fn leave() {
   if not keep() { cancel() }
+}
+
+// A draft is kept first, since it was typed for the day that's being left.
+pub fn switch_to(kind: DayKind) {
+  leave()
+  timetable.show_day(kind)
 }
 
 pub fn move(step: cells.Move) {

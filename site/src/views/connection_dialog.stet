@@ -1,7 +1,7 @@
 import ../rules/clock
-import ../rules/connection { Connection, Kind }
-import ../rules/day { Day }
-import ../rules/days { Days }
+import ../rules/connection { Connection, Kind, Outcome }
+import ../rules/both_days { BothDays }
+import ../rules/days { DayKind, Days }
 import ../rules/line { Line, Minutes, Name }
 import ../rules/plan { Plan }
 import ../rules/words
@@ -43,7 +43,7 @@ pub view ConnectionDialog(plan: Plan, id: Size, on.close) {
     if timetable.commit(next) { on.close() }
   }
 
-  live outcome = edited().map(next => Day(next))?.outcomes.first_where(it => it.id == id)
+  live judged = edited().map(next => BothDays(next))
 
   <FormDialog aria-label={@title} is_changed={@fields != @fields_at_first} on.close={on.close()}>
     <form on.submit={finish(edited() else return)}>
@@ -70,10 +70,8 @@ pub view ConnectionDialog(plan: Plan, id: Size, on.close) {
         <label>"Minutes to walk" <input inputmode="numeric" value={edit @walk}/></label>
         <label>"Longest wait" <input inputmode="numeric" value={edit @longest_wait}/></label>
       </div>
-      if @outcome is some(outcome) {
-        <p class="alert" class.success={outcome.is_kept()} class.danger={not outcome.is_kept()}>
-          "{if outcome.is_kept() { "Kept" } else { "Missed" }}: {words.verdict(plan.line, outcome)}"
-        </p>
+      if @judged is some(both) {
+        <Verdicts both={both} id={id}/>
       } else {
         <p class="alert">
           "It needs a name, a time such as 8:15, two different stations, and minutes from 0 to 240."
@@ -86,10 +84,32 @@ pub view ConnectionDialog(plan: Plan, id: Size, on.close) {
           </button>
         }
         <button type="button" on.click={on.close()}>"Cancel"</button>
-        <button class="primary" disabled={@outcome is none}>"Save"</button>
+        <button class="primary" disabled={@judged is none}>"Save"</button>
       </footer>
     </form>
   </FormDialog>
+}
+
+// An every-day connection has a line for each day, if they differ.
+view Verdicts(both: BothDays, id: Size) {
+  line = both.plan().line
+  school = both.school.outcomes.first_where(it => it.id == id)
+  holidays = both.holidays.outcomes.first_where(it => it.id == id)
+
+  if (school, holidays) is (some(one), some(other)) and one != other {
+    <Verdict line={line} outcome={one} day={DayKind.school}/>
+    <Verdict line={line} outcome={other} day={DayKind.holidays}/>
+  } else if (school else holidays) is some(outcome) {
+    <Verdict line={line} outcome={outcome} day={none}/>
+  }
+}
+
+view Verdict(line: Line, outcome: Outcome, day: DayKind?) {
+  answer = if outcome.is_kept() { "Kept" } else { "Missed" }
+
+  <p class="alert" class.success={outcome.is_kept()} class.danger={not outcome.is_kept()}>
+    "{answer}{words.on_day(day)}: {words.verdict(line, outcome)}"
+  </p>
 }
 
 view StationSelect(label: Str, line: Line, edit station: Size) {

@@ -1,5 +1,6 @@
 import test_tabs { css, open_tab }
-import ../helpers { enter }
+import ../helpers { enter, tab_with }
+import ../rules/fixtures { sample_with }
 
 with test_tabs
 
@@ -65,4 +66,17 @@ test "Escape asks first if only a connection's days were changed" {
   tab.type("Days", "Holidays only")
   tab.press("escape")
   expect tab.is_visible("Keep editing")
+}
+
+test "the form judges a connection on each of its days, whichever is shown" {
+  tab = tab_with(sample_with([113], :school_only))
+  tab.click(css(".connection b", text: "17:57"))
+  expect tab.texts(css("dialog .alert")) == [
+    "Kept on School days: 113D leaves 18:05, 5 min to spare",
+    "Missed on Holidays: 111D leaves 15:50, 130 min too soon",
+  ]
+  tab.type("Days", "Holidays only")
+  expect tab.texts(css("dialog .alert")) == ["Missed: 111D leaves 15:50, 130 min too soon"]
+  tab.click("Save")
+  expect tab.is_visible("9 of 9 kept")
 }

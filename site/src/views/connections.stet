@@ -14,7 +14,7 @@ pub view Connections() {
 
   <section class="panel later" aria-label="Connections">
     <header>
-      <h2>"Connections"</h2>
+      <h2>"Connections"<span class="print-only">" for {timetable.day_shown.label}"</span></h2>
       <span
         class="badge"
         class.success={@kept == @outcomes.size}

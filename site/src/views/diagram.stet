@@ -19,7 +19,7 @@ pub view Diagram() {
 
   <section class="panel later" aria-label="Diagram">
     <header>
-      <h2>"Diagram"</h2>
+      <h2>"Diagram"<span class="print-only">" for {timetable.day_shown.label}"</span></h2>
       <p>"Drag a train to move it. Lines may cross only at a passing station."</p>
       <p class="key"><b>"■"</b>" mainline train"<b>"▲"</b>" school bell"</p>
       <div class="segmented" role="group" aria-label="Hours to show">

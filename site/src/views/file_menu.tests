@@ -1,13 +1,8 @@
-import test_tabs { BrowserTab, css, open_blank_tab, open_tab }
-import ../helpers { enter, impact }
+import test_tabs { BrowserTab, css, open_tab }
+import ../helpers { choose, enter, impact, tab_with }
 import ../rules/line { Line }
 
 with test_tabs
-
-fn choose(tab: BrowserTab, item: Str) {
-  tab.click("File")
-  tab.click(item)
-}
 
 fn open_text(tab: BrowserTab, text: Str) {
   tab.add_file("plan.json", "application/json", text.bytes)
@@ -52,7 +47,8 @@ test "a timetable can be begun from nothing" {
   expect tab.is_visible("All clear")
   choose(tab, "Copy for a spreadsheet")
   copied = tab.copied() else ""
-  expect copied.lines()[..3] == ["Train\t101D\t102D", "Car\tA\tA", "Minase\t6:00\t7:40"]
+  expect copied.lines()[..4]
+    == ["School days", "Train\t101D\t102D", "Car\tA\tA", "Minase\t6:00\t7:40"]
 }
 
 test "a connection can be added to a file that has the highest id there is" {
@@ -133,13 +129,6 @@ fn any_work() -> Plan {
     Plan { ..plan, home_a: 2 },
     Plan { ..plan, line: Line { ..plan.line, turnaround: 5 } },
   )
-}
-
-fn tab_with(plan: Plan) -> BrowserTab {
-  tab = open_blank_tab()
-  tab.store(:local, "plan", json.encode(plan))
-  tab.visit("/")
-  tab
 }
 
 fn saved_in(tab: BrowserTab) -> Plan? { json.try_decode<Plan>(try tab.stored(:local, "plan")) }

@@ -10,6 +10,7 @@ import ../state/preview
 import ../state/timetable
 import ../state/typing
 import ./cell { TimeCell }
+import ./day_switch { DaySwitch }
 import ./train_bar { TrainBar }
 
 // With only a few trains, the columns would otherwise stretch across the page.
@@ -21,7 +22,8 @@ pub view Grid() {
 
   <section class="panel" aria-label="Timetable">
     <header>
-      <h2>"Timetable"</h2>
+      <h2>"Timetable"<span class="print-only">" for {timetable.day_shown.label}"</span></h2>
+      <DaySwitch/>
       <Legend/>
     </header>
     <div class="scroller">

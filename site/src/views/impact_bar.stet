@@ -26,7 +26,11 @@ pub view ImpactBar() {
       <Effects before={timetable.today} after={preview.shown} is_done={false}/>
     } else if timetable.latest is some(latest) {
       <strong>{step_label(latest.step)}</strong>
-      <Effects before={Day(latest.before)} after={timetable.today} is_done={true}/>
+      <Effects
+        before={Day(latest.before, timetable.day_shown)}
+        after={timetable.today}
+        is_done={true}
+      />
     } else {
       <strong>"Try it"</strong>
       <span>"Type 705 in a cell, and see here what that would lose."</span>

@@ -37,7 +37,7 @@ pub view LineDialog(day: Day, on.close) {
       </small>
       <div class="effects" role="status">
         if @edited is some(next) {
-          <Effects before={day} after={Day(next)} is_done={false}/>
+          <Effects before={day} after={Day(next, day.kind)} is_done={false}/>
         } else if @draft.is_complete() {
           <span class="danger">"Another tab now uses a station that you removed."</span>
         } else {

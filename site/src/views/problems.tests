@@ -1,5 +1,5 @@
 import test_tabs { BrowserTab, css, open_tab, role }
-import ../helpers { column, enter, impact }
+import ../helpers { column, enter, impact, link }
 
 with test_tabs
 
@@ -244,12 +244,6 @@ test "Show goes to one of the train's own times, if it ends inside the section" 
   tab.click("End here")
   tab.click(css(".problem:nth-child(1) .show"))
   expect tab.texts(css(".train-bar p")) == ["104D Reaches Nakahara 7:44"]
-}
-
-// Reads what's under a train's column, which is the car's next trip or "No car".
-fn link(tab: BrowserTab, train: Str) -> Text {
-  position = tab.texts(css("th.train strong")).find(train) else panic("{train} isn't in the grid")
-  tab.texts(css("td.next"))[position]
 }
 
 fn carless(tab: BrowserTab) -> List<Text> {
