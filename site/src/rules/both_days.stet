@@ -6,6 +6,8 @@ import ./plan { Plan }
 pub type BothDays { pub readonly school: Day, pub readonly holidays: Day }
   claim @school.kind == :school and @holidays.kind == :holidays
   claim identical(@school.plan, @holidays.plan)
+  // The morning that each day looks ahead to is the one that the other really has.
+  claim @school.other_duties == @holidays.duties and @holidays.other_duties == @school.duties
 
 pub fn BothDays.new(plan: Plan) -> BothDays {
   claim identical(result.plan(), plan)

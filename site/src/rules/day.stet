@@ -16,11 +16,14 @@ pub type Day {
   pub readonly kind: DayKind,
   pub readonly trips: List<Trip>,
   pub readonly duties: List<Duty>,
+  // These are the cars' duties on the other kind of day, which tomorrow may be.
+  pub readonly other_duties: List<Duty>,
   pub readonly conflicts: List<Conflict>,
   pub readonly outcomes: List<Outcome>,
 }
   // The duties are in the order of their cars.
   claim every i, duty in @duties { Int(duty.car) == i }
+  claim every i, duty in @other_duties { Int(duty.car) == i }
   // The two sides of a conflict are in one section at the same time.
   claim every found in @conflicts { overlap(found.first, found.second) }
   // Each of the day's connections has one outcome, and is kept just when a train that can run
@@ -112,11 +115,16 @@ pub fn Day.new(plan: Plan, kind: DayKind) -> Day {
     duty.trips.size + duty.stranded.size == result.trips.count(trip => trip.car == duty.car)
   }
 
+  claim result.duties == duties_of(plan, trips_of(plan, kind))
+  claim result.other_duties == duties_of(plan, trips_of(plan, kind.other()))
+
   trips = trips_of(plan, kind)
-  duties = Car.all.map(car => Duty(car, plan.home(car), plan.line.turnaround, trips))
+  duties = duties_of(plan, trips)
+  other_duties = duties_of(plan, trips_of(plan, kind.other()))
   stands = duties.flat_map(duty => duty.stands())
   conflicts = conflict.find(plan.line, trips, stands).sorted_by(found => found.from())
-  Day { plan, kind, trips, duties, conflicts, outcomes: outcomes_of(plan, kind, trips, duties) }
+  outcomes = outcomes_of(plan, kind, trips, duties)
+  Day { plan, kind, trips, duties, other_duties, conflicts, outcomes }
 }
 
 spec fn Day.has_sighting(self, seen: Sighting) -> Bool {
@@ -145,6 +153,10 @@ fn trips_of(plan: Plan, kind: DayKind) -> List<Trip> {
   services = plan.services.filter((_, service) => service.days.has(kind))
   trips = services.map((number, service) => fill_in(plan.line, number, service))
   trips.sorted_by(trip => (trip.first().time, trip.number))
+}
+
+fn duties_of(plan: Plan, trips: [Trip]) -> List<Duty> {
+  Car.all.map(car => Duty(car, plan.home(car), plan.line.turnaround, trips))
 }
 
 fn outcomes_of(plan: Plan, kind: DayKind, trips: [Trip], duties: [Duty]) -> List<Outcome> {
@@ -181,6 +193,24 @@ pub fn Day.duty(self, car: Car) -> read Duty {
   claim @duties.has(result) and result.car == car
 
   @duties[Int(car)]
+}
+
+// This is the first trip that the car works on one kind of day or the other.
+pub spec fn Day.may_begin_with(self, car: Car, trip: Trip) -> Bool {
+  (any duty in @duties { duty.car == car and duty.trips.first() == trip })
+    or any duty in @other_duties { duty.car == car and duty.trips.first() == trip }
+}
+
+// Either kind of day may come next, so this is the earlier of the car's two first trips. A tie goes
+// to the lower number, so that both days name the same train.
+pub fn Day.first_trip_tomorrow(self, car: Car) -> Trip? {
+  claim if result is some(first) { @may_begin_with(car, first) }
+  claim every trip: Trip {
+    if @may_begin_with(car, trip) { result is some(first) and not trip.leaves_before(first) }
+  }
+
+  firsts = [@duties[Int(car)].trips.first(), @other_duties[Int(car)].trips.first()]
+  firsts.filter_map(first => first).min_by(first => (first.first().time, first.number))
 }
 
 // Returns the plan with a trip that takes this one's car straight back.

@@ -5,13 +5,12 @@ import ./connection { Outcome }
 import ./day { Day }
 import ./duty { Duty, Stranded }
 import ./entry { Cell }
-import ./plan { Plan }
 import ./service { Car }
 import ./trip { Call, Trip }
 
 // The last three would spoil tomorrow. An `overrun` is a train that's still out when the day ends.
-// A car that's `not_ready` is home, but too late for its first trip, and one that's `away` isn't
-// home.
+// A car that's `not_ready` is home, but too late for its first trip on one kind of day or both, and
+// one that's `away` isn't home.
 pub type Problem =
   | conflict(Conflict)
   | too_fast(number: Size, call: Call)
@@ -28,7 +27,7 @@ pub spec fn Problem.is_in(self, day: Day) -> Bool {
     :no_car(left) => any duty in day.duties { duty.stranded.has(left) }
     :overrun(trip) => day.trips.has(trip) and trip.latest_time() >= day_end
     :not_ready(first, ready) => first.first().time < ready and any duty in day.duties {
-      duty.trips.first() == first
+      day.first_trip_tomorrow(duty.car) == first
         and duty.trips.last() is some(last)
         and last.last().station == duty.home
         and ready + day_length == last.real_arrival() + duty.turnaround
@@ -78,11 +77,11 @@ pub fn problems_of(day: Day) -> List<Problem> {
     }
   }
 
-  // Whatever else is listed, a car that's home too late for the morning's first trip is too.
+  // Whatever else is listed, a car that's home too late for either kind of morning is too.
   claim every duty in day.duties {
-    if is_home_too_late(duty) {
+    if is_home_too_late(day, duty) {
       any problem in result {
-        problem is :not_ready(first, _) and duty.trips.first() == first
+        problem is :not_ready(first, _) and day.first_trip_tomorrow(duty.car) == first
       }
     }
   }
@@ -93,7 +92,7 @@ pub fn problems_of(day: Day) -> List<Problem> {
   no_car = day.duties.flat_map(duty => duty.stranded.map(left => Problem.no_car(left)))
   overruns =
     day.trips.filter(trip => trip.latest_time() >= day_end).map(trip => Problem.overrun(trip))
-  not_ready = day.duties.filter_map(not_ready_in)
+  not_ready = day.duties.filter_map(duty => not_ready_in(day, duty))
   strays = day.duties.filter(duty => duty.ends_at() != duty.home)
   away = strays.map(duty => Problem.away(duty.car, duty.ends_at()))
   prove every problem in too_fast { problem.is_in(day) }
@@ -119,17 +118,17 @@ pub fn problems_of(day: Day) -> List<Problem> {
   (today + overnight).sorted_by(problem => problem.time())
 }
 
-spec fn is_home_too_late(duty: Duty) -> Bool {
-  duty.trips.first() is some(first)
-    and duty.trips.last() is some(last)
-    and last.last().station == duty.home
-    and not last.can_arrive_by(first.first().time + day_length - duty.turnaround)
+spec fn is_home_too_late(day: Day, duty: Duty) -> Bool {
+  duty.trips.last() is some(last) and last.last().station == duty.home and any first: Trip {
+    day.may_begin_with(duty.car, first)
+      and not last.can_arrive_by(first.first().time + day_length - duty.turnaround)
+  }
 }
 
-fn not_ready_in(duty: Duty) -> Problem? {
-  claim (result is not none) == is_home_too_late(duty)
+fn not_ready_in(day: Day, duty: Duty) -> Problem? {
+  claim (result is not none) == is_home_too_late(day, duty)
 
-  (first, last) = (try duty.trips.first(), try duty.trips.last())
+  (first, last) = (try day.first_trip_tomorrow(duty.car), try duty.trips.last())
   ready = last.real_arrival() + duty.turnaround - day_length
   if last.last().station == duty.home and first.first().time < ready {
     Problem.not_ready(first, ready)
@@ -165,21 +164,25 @@ pub fn Problem.time(self) -> Int {
 }
 
 // Returns the cell to look at, if the problem is about a train.
-pub fn Problem.cell(self, plan: Plan) -> Cell? {
+pub fn Problem.cell(self, day: Day) -> Cell? {
   match self {
     :conflict(found) => {
       :train(number) = found.first.holder else return none
-      service = try plan.services.get(number)
+      service = try day.plan.services.get(number)
       Cell { column: :train(number), station: max(found.section(), min(service.from, service.to)) }
     }
     :too_fast(number, call) => Cell { column: :train(number), station: call.station }
-    :no_car(left) => Cell { column: :train(left.trip.number), station: left.trip.first().station }
-    :overrun(trip) | :not_ready(trip, _) => Cell {
-      column: :train(trip.number),
-      station: trip.first().station,
-    }
+    :no_car(left) => start_of(left.trip)
+    :overrun(trip) => start_of(trip)
+    // If the morning's train isn't in this day's grid, the one that ends late is.
+    :not_ready(first, _) =>
+      start_of(day.trip(first.number) else try day.duty(first.car).trips.last())
     :away(_, _) => none
   }
+}
+
+fn start_of(trip: Trip) -> Cell {
+  Cell { column: :train(trip.number), station: trip.first().station }
 }
 
 // A problem is still the same one if only its times have changed. Places can't be compared between
@@ -232,7 +235,7 @@ spec fn Problem.is_put_right_in(self, day: Day) -> Bool {
       trip.number == late.number and trip.latest_time() >= day_end
     }
     :not_ready(first, _) => not any duty in day.duties {
-      duty.trips.first()?.car == first.car and is_home_too_late(duty)
+      day.first_trip_tomorrow(duty.car)?.car == first.car and is_home_too_late(day, duty)
     }
     :away(car, _) => not any duty in day.duties { duty.car == car and duty.ends_at() != duty.home }
   }

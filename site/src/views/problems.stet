@@ -38,7 +38,7 @@ view ProblemCard(problem: Problem) {
     <h3>
       <Icon name={icons.triangle_alert}/>{words.problem_title(timetable.today.plan.line, problem)}
     </h3>
-    if problem.cell(timetable.today.plan) is some(cell) {
+    if problem.cell(timetable.today) is some(cell) {
       <button class="link show" on.click={show(cell, problem.time())}>"Show"</button>
     }
     <p>{words.problem_detail(timetable.today.plan, problem)}</p>
