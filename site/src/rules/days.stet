@@ -25,3 +25,14 @@ pub fn Days.has(self, kind: DayKind) -> Bool {
     :holidays_only => kind == :holidays
   }
 }
+
+// Returns none for every day.
+pub fn Days.only_day(self) -> DayKind? {
+  claim every kind: DayKind { (result == kind) == (@has(kind) and not @has(kind.other())) }
+
+  match self {
+    :every_day => none
+    :school_only => DayKind.school
+    :holidays_only => DayKind.holidays
+  }
+}

@@ -212,7 +212,7 @@ pub data Impact {
 
 // A connection isn't lost if it has been removed or is no longer for this day, and nor is another
 // that has taken its id.
-spec fn is_lost(id: Size, before: Day, after: Day) -> Bool {
+pub spec fn is_lost(id: Size, before: Day, after: Day) -> Bool {
   before.keeps(id)
     and after.plan.connections.get(id)?.name == before.plan.connections.get(id)?.name
     and after.misses(id)

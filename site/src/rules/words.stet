@@ -1,4 +1,5 @@
 // The names and sentences that the page uses.
+import ./card { Card }
 import ./clock { day_end, day_length, show }
 import ./conflict { Conflict }
 import ./connection { Connection, Kind, Outcome, Ride }
@@ -11,6 +12,7 @@ import ./occupancy { Holder }
 import ./plan { Plan }
 import ./problem { Problem }
 import ./proposal { Remedy }
+import ./report { Affected }
 import ./trip { Trip }
 
 // The D is for diesel railcar, as in any Japanese train number.
@@ -42,6 +44,13 @@ pub fn problem_title(line: Line, problem: Problem) -> Text {
     :not_ready(first, _) => "Car {first.car.letter} isn't ready for the next day"
     :away(car, _) => "Car {car.letter} doesn't get home"
   }
+}
+
+pub fn title_with_day(card: Card) -> Text { "{card.title}{on_day(card.days().only_day())}" }
+
+// This gives "Lost: Midday rapid", or "Lost on Holidays: Midday rapid".
+pub fn effect(verb: Str, affected: Affected) -> Text {
+  "{verb}{on_day(affected.day_to_name())}: {affected.connection.name}"
 }
 
 pub fn problem_detail(plan: Plan, problem: Problem) -> Text {

@@ -1,7 +1,8 @@
 // Says what the edit that's being tried would do, or else what the latest one did.
+import ../rules/both_days { BothDays }
 import ../rules/clock
-import ../rules/day { Day }
-import ../rules/problem { Impact }
+import ../rules/days { Days }
+import ../rules/report { Report }
 import ../rules/words
 import ../state/preview
 import ../state/timetable { Step }
@@ -23,14 +24,10 @@ pub view ImpactBar() {
       <span>{refusal.message}</span>
     } else if preview.is_trying {
       <strong>"Preview"</strong>
-      <Effects before={timetable.today} after={preview.shown} is_done={false}/>
+      <Effects before={timetable.both} after={preview.both} is_done={false}/>
     } else if timetable.latest is some(latest) {
       <strong>{step_label(latest.step)}</strong>
-      <Effects
-        before={Day(latest.before, timetable.day_shown)}
-        after={timetable.today}
-        is_done={true}
-      />
+      <Effects before={BothDays(latest.before)} after={timetable.both} is_done={true}/>
     } else {
       <strong>"Try it"</strong>
       <span>"Type 705 in a cell, and see here what that would lose."</span>
@@ -38,30 +35,32 @@ pub view ImpactBar() {
   </div>
 }
 
-pub view Effects(before: Day, after: Day, is_done: Bool) {
-  impact = Impact(before, after)
+pub view Effects(before: BothDays, after: BothDays, is_done: Bool) {
+  report = Report(before, after)
   (lose, restore, solve) = if is_done {
     ("Lost", "Restored", "Solved")
   } else {
     ("Would lose", "Would restore", "Would solve")
   }
 
-  if impact.lost.is_empty() { <span>"{lose} no connections"</span> }
-  for lost in impact.lost {
-    <span class="chip lost">
-      "{lose}: {lost.connection.name}, {clock.show(lost.connection.time)}"
+  if report.lost.is_empty() { <span>"{lose} no connections"</span> }
+  for lost in report.lost {
+    <span class="chip lost">"{words.effect(lose, lost)}, {clock.show(lost.connection.time)}"</span>
+  }
+  for gained in report.gained {
+    <span class="chip good">{words.effect(restore, gained)}</span>
+  }
+  for days in Days.all {
+    count = report.solved.count(card => card.days() == days)
+    if count == 0 { continue }
+    <span class="chip good">
+      "{solve} {count.with_noun("problem", "problems")}{words.on_day(days.only_day())}"
     </span>
   }
-  for gained in impact.gained {
-    <span class="chip good">"{restore}: {gained.connection.name}"</span>
-  }
-  if not impact.solved.is_empty() {
-    <span class="chip good">"{solve} {impact.solved.size.with_noun("problem", "problems")}"</span>
-  }
-  if impact.raised.first() is some(first) {
+  if report.raised.first() is some(first) {
     <span class="chip raised">
-      {words.problem_title(after.plan.line, first)}
-      if impact.raised.size > 1 { ", and {impact.raised.size - 1} more" }
+      {words.title_with_day(first)}
+      if report.raised.size > 1 { ", and {report.raised.size - 1} more" }
     </span>
   }
 }

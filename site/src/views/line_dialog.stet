@@ -1,15 +1,15 @@
 import icons { Icon }
 import extra/data_table
-import ../rules/day { Day }
+import ../rules/both_days { BothDays }
 import ../rules/line_form { LineForm, Row }
 import ../rules/plan { Plan }
 import ../state/timetable
 import ./form_dialog { FormDialog }
 import ./impact_bar { Effects }
 
-pub view LineDialog(day: Day, on.close) {
-  var draft = LineForm(day.plan)
-  live edited = @draft.applied_to(day.plan)
+pub view LineDialog(both: BothDays, on.close) {
+  var draft = LineForm(both.plan())
+  live edited = @draft.applied_to(both.plan())
 
   fn save() {
     if timetable.commit(@edited else return) { on.close() }
@@ -18,7 +18,7 @@ pub view LineDialog(day: Day, on.close) {
   <FormDialog
     class="line-dialog"
     aria-label="Edit the line"
-    is_changed={@draft != LineForm(day.plan)}
+    is_changed={@draft != LineForm(both.plan())}
     on.close={on.close()}
   >
     <form on.submit={save()}>
@@ -31,13 +31,13 @@ pub view LineDialog(day: Day, on.close) {
         <HomeSelect label="Car A overnight" rows={@draft.rows} home={edit @draft.home_a}/>
         <HomeSelect label="Car B overnight" rows={@draft.rows} home={edit @draft.home_b}/>
       </div>
-      <Stations plan={day.plan} draft={edit @draft}/>
+      <Stations plan={both.plan()} draft={edit @draft}/>
       <small class="muted">
         "Run is the minutes from the station above. A station can't be removed while a typed time, a train's end, a connection or a car depends on it."
       </small>
       <div class="effects" role="status">
         if @edited is some(next) {
-          <Effects before={day} after={Day(next, day.kind)} is_done={false}/>
+          <Effects before={both} after={BothDays(next)} is_done={false}/>
         } else if @draft.is_complete() {
           <span class="danger">"Another tab now uses a station that you removed."</span>
         } else {

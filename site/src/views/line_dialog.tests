@@ -1,5 +1,6 @@
 import test_tabs { BrowserTab, css, open_tab }
-import ../helpers { column, enter, impact }
+import ../helpers { column, enter, impact, tab_with }
+import ../rules/fixtures { sample_with }
 
 with test_tabs
 
@@ -95,4 +96,11 @@ test "Escape doesn't throw away a half-edited line" {
   tab.press("escape")
   tab.click("Keep editing")
   expect tab.value("Name of station 2") == "Shinden"
+}
+
+test "the form shows what would be lost on the day that isn't shown" {
+  tab = tab_with(sample_with([107, 108], :holidays_only))
+  tab.click("Stations")
+  tab.type("Run to station 2", "9")
+  expect tab.texts(css("dialog .lost")) == ["Would lose on Holidays: Midday rapid, 13:02"]
 }

@@ -40,7 +40,7 @@ pub view Masthead() {
   if @is_editing_line {
     <LineDialog
       key={LineForm(timetable.today.plan)}
-      day={timetable.today}
+      both={timetable.both}
       on.close={@is_editing_line = false}
     />
   }
