@@ -46,3 +46,14 @@ pub fn show_day(tab: BrowserTab, kind: DayKind) { tab.click(css("#show-{kind.nam
 pub fn day_shown(tab: BrowserTab) -> List<Text> {
   tab.texts(css(".day-switch [aria-pressed=true]"))
 }
+
+pub fn proposed(text: Str) -> Text { css(".proposal strong", text: text) }
+
+// Reads the parts of one problem's card that match a selector.
+pub fn card(tab: BrowserTab, title: Str, parts: Str) -> List<Text> {
+  position = tab.texts(css(".problem h3")).find(title) else panic("{title} isn't listed")
+  tab.texts(css(".problem:nth-child({position + 1}) {parts}"))
+}
+
+// Reads each card's title, followed by its day if it names one.
+pub fn headings(tab: BrowserTab) -> List<Text> { tab.texts(css(".problem > :is(h3, .days)")) }

@@ -1,7 +1,8 @@
 // A card gives a problem once, whether it's on one kind of day or on both.
+import ./both_days { BothDays }
 import ./days { DayKind, Days }
 import ./plan { Plan }
-import ./problem { Problem }
+import ./problem { Problem, problems_of }
 import ./words
 
 // Two days' problems can read alike and still differ, as in how long a parked car stays, so both
@@ -36,14 +37,43 @@ pub spec fn Card.describes(self, plan: Plan, problem: Problem) -> Bool {
     and @detail == words.problem_detail(plan, problem)
 }
 
+spec fn is_listed(cards: [Card], plan: Plan, kind: DayKind, problem: Problem) -> Bool {
+  any card in cards { card.on(kind) is not none and card.describes(plan, problem) }
+}
+
 // The cards give just these problems for this day, and each in its own words.
 pub spec fn give_just(cards: [Card], plan: Plan, kind: DayKind, problems: [Problem]) -> Bool {
-  (every problem in problems {
-    any card in cards { card.on(kind) is not none and card.describes(plan, problem) }
-  })
-    and every card in cards {
-      if card.on(kind) is some(problem) { problems.has(problem) and card.describes(plan, problem) }
+  (every problem in problems { is_listed(cards, plan, kind, problem) }) and every card in cards {
+    if card.on(kind) is some(problem) { problems.has(problem) and card.describes(plan, problem) }
+  }
+}
+
+pub fn cards_of(both: BothDays) -> List<Card> {
+  // Every problem of either day is listed for that day, and nothing else is.
+  claim every kind: DayKind {
+    every problem: Problem {
+      if problem.is_in(both.on(kind)) { is_listed(result, both.plan(), kind, problem) }
     }
+  }
+
+  claim every kind: DayKind {
+    every card in result {
+      if card.on(kind) is some(problem) {
+        problem.is_in(both.on(kind)) and card.describes(both.plan(), problem)
+      }
+    }
+  }
+
+  // Above all, no conflict on either day goes unlisted.
+  claim every found in both.school.conflicts {
+    is_listed(result, both.plan(), :school, :conflict(found))
+  }
+
+  claim every found in both.holidays.conflicts {
+    is_listed(result, both.plan(), :holidays, :conflict(found))
+  }
+
+  merge(both.plan(), problems_of(both.school), problems_of(both.holidays))
 }
 
 // The cards are in order of time.

@@ -1,9 +1,8 @@
 import ./clock { at, day_length, day_start }
 import ./duty { Stranded }
-import ./fixtures { Muddle, Offset, Position, drive, place_of, short_line }
+import ./fixtures { Muddle, Offset, Position, drive, place_of, proposals_on, short_line }
 import ./occupancy { Holder }
 import ./problem { problems_of }
-import ./proposal { proposals_for }
 import ./sample
 import ./service { Direction, Service }
 
@@ -199,7 +198,7 @@ test "whatever is typed, a car is ready just when it has been driven in and turn
     late = problems.filter_map(it => if it is :not_ready(_, until) { until } else { none })
     expect late == [ready - day_length].filter(until => until > first.first().time)
   } else {
-    for proposal in proposals_for(day, :away(:a, station)) {
+    for proposal in proposals_on(day, :away(:a, station)) {
       expect proposal.remedy is :add_trip(home) and home.start() == ready
     }
   }

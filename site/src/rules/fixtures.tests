@@ -1,6 +1,11 @@
+import ./both_days { BothDays }
+import ./card { cards_of }
+import ./day { Day }
 import ./days { Days }
 import ./line { Line, Station }
 import ./plan { Plan }
+import ./problem { Problem }
+import ./proposal { Proposal, proposals_for }
 import ./sample
 import ./service { Car, Service }
 import ./trip { Trip, fill_in }
@@ -27,6 +32,13 @@ pub fn sample_with(numbers: [Size], days: Days) -> Plan {
   var plan = sample.plan()
   for number in numbers { plan.services[number].days = days }
   plan
+}
+
+// Returns the proposals on the card of one of this day's problems.
+pub fn proposals_on(day: Day, problem: Problem) -> List<Proposal> {
+  both = BothDays(day.plan)
+  card = cards_of(both).first_where(it => it.on(day.kind) == problem) else panic("it has a card")
+  proposals_for(both, card)
 }
 
 pub fn plain_trip(number: Size, car: Car, from: Size, to: Size, start: Int) -> Trip {

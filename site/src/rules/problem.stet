@@ -203,6 +203,14 @@ pub fn Problem.is_like(self, other: Problem, is_same_layout: Bool) -> Bool {
   }
 }
 
+pub fn Problem.is_solved(self, before: Day, after: Day) -> Bool {
+  claim result == (@is_in(before) and not @remains_in(after, before))
+
+  is_same_layout = after.plan.line.has_layout_of(before.plan.line)
+  problems_of(before).has(self)
+    and not problems_of(after).any(other => @is_like(other, is_same_layout))
+}
+
 pub data Impact {
   lost: List<Outcome>,
   gained: List<Outcome>,

@@ -1,10 +1,14 @@
 // Ways out of a problem. Each idea is tried on a copy of the plan, and is only offered if it works.
+import ./both_days { BothDays }
+import ./card { Card }
 import ./clock { Minute }
 import ./day { Day }
+import ./days { DayKind, Days }
 import ./duty { Stranded }
 import ./occupancy { Occupancy }
 import ./plan { Plan }
-import ./problem { Impact, Problem }
+import ./problem { Problem }
+import ./report { Report }
 import ./service { Car, Service }
 import ./trip { Call, fill_in }
 
@@ -15,56 +19,72 @@ pub type Remedy =
   | use_car(number: Size, car: Car)
   | add_trip(Service)
 
-pub data Proposal { remedy: Remedy, plan: Plan, impact: Impact }
+pub data Proposal { remedy: Remedy, plan: Plan, report: Report }
 
 // The one that does the least harm comes first.
-pub fn proposals_for(day: Day, problem: Problem) -> List<Proposal> {
-  // No car is ever told to wait for itself.
+pub fn proposals_for(both: BothDays, card: Card) -> List<Proposal> {
+  // No car is ever told to wait for itself. Nor is a train told to wait where it would block the
+  // line, or to leave sooner than it does now or than it can.
   claim every proposal in result {
-    waits_only_for_another_car(day.plan, problem, proposal.remedy)
+    any kind: DayKind {
+      card.on(kind) is some(problem)
+        and waits_only_for_another_car(both.plan(), problem, proposal.remedy)
+        and waits_safely(both.on(kind), proposal.remedy)
+    }
   }
-
-  // Nor is a train told to wait where it would block the line, or to leave sooner than it does now
-  // or than it can.
-  claim every proposal in result { waits_safely(day, proposal.remedy) }
 
   // Where two cars conflict, each train is offered its wait, provided that it ends the conflict.
-  claim every remedy: Remedy {
-    if is_possible_wait(day, problem, remedy) and remedy.solves(day, problem) {
-      any proposal in result { proposal.remedy == remedy }
-    }
-  }
-
   // A trip with no car is offered the other car whenever that would solve it.
-  claim every remedy: Remedy {
-    if is_other_car(problem, remedy) and remedy.solves(day, problem) {
-      any proposal in result { proposal.remedy == remedy }
+  claim every kind: DayKind {
+    every remedy: Remedy {
+      if card.on(kind) is some(problem)
+          and (is_possible_wait(both.on(kind), problem, remedy) or is_other_car(problem, remedy))
+          and remedy.solves(both, card) {
+        any proposal in result { proposal.remedy == remedy }
+      }
     }
   }
 
-  // Every proposal works, and comes with its own plan and what that would lose.
+  // An extra trip is for just the card's days.
+  claim every proposal in result { adds_only_for(card.days(), proposal.remedy) }
+
+  // Every proposal works, and comes with its own plan and what that would lose on both days.
   claim every proposal in result {
-    proposal.remedy.solves(day, problem)
-      and identical(proposal.remedy.applied_to(day.plan), some(proposal.plan))
-      and proposal.remedy.day_after(day) is some(after)
-      and proposal.impact == Impact(day, after)
+    proposal.remedy.solves(both, card)
+      and identical(proposal.remedy.applied_to(both.plan()), some(proposal.plan))
+      and proposal.remedy.days_after(both.plan()) is some(after)
+      and proposal.report == Report(both, after)
   }
 
-  ideas = remedies(day, problem)
-  tried = ideas.filter_map(remedy => {
-    after = try remedy.day_after(day)
-    Proposal { remedy, plan: after.plan, impact: Impact(day, after) }
-  })
+  // The two days may need different waits, and the longer may do for both.
+  (school, holidays) = (ideas_on(both, card, :school), ideas_on(both, card, :holidays))
+  ideas = school + holidays.filter(idea => not school.has(idea))
+  ideas.filter_map(remedy => remedy.tried(both, card)).sorted_by(proposal => proposal.harm())
+}
 
-  working = tried.filter(proposal => proposal.impact.solved.has(problem))
-  prove working.is_empty() or problem.is_in(day)
-  prove every remedy in ideas {
-    if remedy.solves(day, problem) {
-      any proposal in working { proposal.remedy == remedy }
-    }
+fn ideas_on(both: BothDays, card: Card, kind: DayKind) -> List<Remedy> {
+  problem = card.on(kind) else return []
+  remedies(both.on(kind), problem, card.days())
+}
+
+// Returns none unless it solves the problem on every day of the card.
+fn Remedy.tried(self, both: BothDays, card: Card) -> Proposal? {
+  claim (result is not none) == @solves(both, card)
+
+  after = try @days_after(both.plan())
+  if card.school is some(problem) and not problem.is_solved(both.school, after.school) {
+    return none
   }
 
-  working.sorted_by(proposal => proposal.harm())
+  if card.holidays is some(problem) and not problem.is_solved(both.holidays, after.holidays) {
+    return none
+  }
+
+  Proposal { remedy: self, plan: after.plan(), report: Report(both, after) }
+}
+
+spec fn adds_only_for(days: Days, remedy: Remedy) -> Bool {
+  if remedy is :add_trip(service) { service.days == days }
 }
 
 // A train that's held is in a conflict, and its car isn't in it a second time, parked or on another
@@ -88,8 +108,12 @@ spec fn waits_safely(day: Day, remedy: Remedy) -> Bool {
     and until >= call.earliest
 }
 
-spec fn Remedy.solves(self, day: Day, problem: Problem) -> Bool {
-  problem.is_in(day) and @day_after(day) is some(after) and not problem.remains_in(after, day)
+spec fn Remedy.solves(self, both: BothDays, card: Card) -> Bool {
+  @days_after(both.plan()) is some(after) and every kind: DayKind {
+    if card.on(kind) is some(problem) {
+      problem.is_in(both.on(kind)) and not problem.remains_in(after.on(kind), both.on(kind))
+    }
+  }
 }
 
 spec fn is_possible_wait(day: Day, problem: Problem, remedy: Remedy) -> Bool {
@@ -123,10 +147,12 @@ spec fn Remedy.holds(self, day: Day, ours: Occupancy, theirs: Occupancy) -> Bool
 
 fn Proposal.harm(self) -> (Int, Int, Int) {
   delay = if @remedy is :wait(_, call, until) { until - call.time } else { 0 }
-  (@impact.lost.size, @impact.raised.size, delay)
+  (@report.lost.size, @report.raised.size, delay)
 }
 
-fn remedies(day: Day, problem: Problem) -> List<Remedy> {
+// A trip that's added is for these days.
+fn remedies(day: Day, problem: Problem, days: Days) -> List<Remedy> {
+  claim every remedy in result { adds_only_for(days, remedy) }
   claim every remedy in result { waits_only_for_another_car(day.plan, problem, remedy) }
   claim if problem.is_in(day) {
     every remedy in result { waits_safely(day, remedy) }
@@ -149,10 +175,10 @@ fn remedies(day: Day, problem: Problem) -> List<Remedy> {
     :no_car(left) => [
       wait_for_car(left),
       Remedy.use_car(left.trip.number, left.trip.car.other()),
-      fetch_car(day, left),
+      fetch_car(day, left, days),
     ]
     :overrun(_) | :not_ready(_, _) => []
-    :away(car, station) => [send_home(day, car, station)]
+    :away(car, station) => [send_home(day, car, station, days)]
   }
 
   ideas.filter_map(idea => idea)
@@ -188,24 +214,25 @@ fn wait_for_car(left: Stranded) -> Remedy? {
 }
 
 // Brings the car over just in time for the trip that needs it.
-fn fetch_car(day: Day, left: Stranded) -> Remedy? {
+fn fetch_car(day: Day, left: Stranded, days: Days) -> Remedy? {
   needed = left.trip.first()
   if needed.station == left.station { return none }
-  service = Service(left.trip.car, left.station, needed.station, try Minute.of(needed.time))
+  service =
+    Service(left.trip.car, left.station, needed.station, try Minute.of(needed.time), days: days)
   ready = fill_in(day.plan.line, 0, service).real_arrival() + day.plan.line.turnaround
   Remedy.add_trip(try service.shifted(needed.time - ready))
 }
 
-fn send_home(day: Day, car: Car, station: Size) -> Remedy? {
+fn send_home(day: Day, car: Car, station: Size, days: Days) -> Remedy? {
   ready = (try day.duty(car).trips.last()).real_arrival() + day.plan.line.turnaround
-  Remedy.add_trip(Service(car, station, day.plan.home(car), try Minute.of(ready)))
+  Remedy.add_trip(Service(car, station, day.plan.home(car), try Minute.of(ready), days: days))
 }
 
 // Claims call this, since the prover can't keep Day's claims for a direct call that may not return.
-fn Remedy.day_after(self, day: Day) -> Day? {
-  claim identical(result?.plan, @applied_to(day.plan))
+fn Remedy.days_after(self, plan: Plan) -> BothDays? {
+  claim identical(result?.plan(), @applied_to(plan))
 
-  Day(try @applied_to(day.plan), day.kind)
+  BothDays(try @applied_to(plan))
 }
 
 fn Remedy.applied_to(self, plan: Plan) -> Plan? {

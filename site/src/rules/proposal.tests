@@ -1,11 +1,12 @@
+import ./card { cards_of }
 import ./clock { at }
-import ./fixtures { Muddle }
+import ./fixtures { Muddle, proposals_on, sample_with }
 import ./problem { problems_of }
 import ./sample
 
 fn first_proposals(plan: Plan) -> List<Proposal> {
   day = Day(plan, :school)
-  proposals_for(day, problems_of(day)[0])
+  proposals_on(day, problems_of(day)[0])
 }
 
 fn moved(number: Size, minutes: Int) -> Plan {
@@ -15,9 +16,9 @@ fn moved(number: Size, minutes: Int) -> Plan {
 test "either train can wait, and the wait that loses nothing comes first" {
   [best, worse] = first_proposals(sample.plan()) else panic("there should be two")
   expect best.remedy is :wait(103, call, until) and call.station == 2 and until == at(7, 49)
-  expect best.impact.lost.is_empty() and problems_of(Day(best.plan, :school)).is_empty()
+  expect best.report.lost.is_empty() and problems_of(Day(best.plan, :school)).is_empty()
   expect worse.remedy is :wait(104, call, until) and call.station == 4 and until == at(7, 53)
-  expect worse.impact.lost.map(lost => lost.connection.name)
+  expect worse.report.lost.map(lost => lost.connection.name)
     == ["Morning express", "Valley pupils to school"]
 }
 
@@ -34,7 +35,7 @@ test "a train is held at its loop, even if an earlier station was typed with the
   )
   mistyped = sample.plan().services[number].with_time(earlier, time).with_time(entrance, time)
   day = Day(sample.plan().with_service(number, mistyped), :school)
-  expect proposals_for(day, :conflict(day.conflicts[0]))
+  expect proposals_on(day, :conflict(day.conflicts[0]))
     .any(it => it.remedy is :wait(held, call, _) and held == number and call.station == entrance)
 }
 
@@ -50,7 +51,7 @@ test "a car that's at the wrong end is fetched just in time" {
 test "a car that ends the day away is sent home" {
   day = Day(sample.plan().without_service(116), :school)
   expect problems_of(day).last() == Problem.away(:a, 8)
-  expect proposals_for(day, :away(:a, 8)).map(it => it.remedy)
+  expect proposals_on(day, :away(:a, 8)).map(it => it.remedy)
     == [:add_trip(Service(:a, 8, 0, at(18, 57)))]
 }
 
@@ -58,7 +59,7 @@ test "wherever two opposing trains meet, one wait lets them pass" {
   day = Day(moved(109, each(0..=90) - 48), :school)
   for found in day.conflicts {
     if not found.involves(:train(109)) { continue }
-    waits = proposals_for(day, :conflict(found))
+    waits = proposals_on(day, :conflict(found))
     expect waits.size == 2
     for wait in waits {
       expect not Day(wait.plan, :school).conflicts
@@ -71,7 +72,7 @@ test "with any train an hour out, two cars that conflict get two waits, and one 
   day = Day(moved(each(101..=116), each(-60, 60)), :school)
   for found in day.conflicts {
     sides = day.trips.filter(trip => found.involves(:train(trip.number)))
-    waits = proposals_for(day, :conflict(found))
+    waits = proposals_on(day, :conflict(found))
     expect waits.size == if sides[0].car == sides[1].car { 0 } else { 2 }
   }
 }
@@ -94,7 +95,7 @@ test "on any muddled plan, a wait changes one cell, at a passing station" (
   }
 
   day = Day(plan, :school)
-  for proposal in problems_of(day).flat_map(problem => proposals_for(day, problem)) {
+  for proposal in problems_of(day).flat_map(problem => proposals_on(day, problem)) {
     :wait(number, call, until) = proposal.remedy else continue
     var expected = copy plan
     expected.services[number].typed[call.station] = until
@@ -108,7 +109,7 @@ test "a train that enters from a loop can wait for the other car" (muddle: Muddl
   for found in day.conflicts {
     sides = day.trips.filter(trip => found.involves(:train(trip.number)))
     if sides.size < 2 or sides[0].car == sides[1].car { continue }
-    offered = proposals_for(day, :conflict(found)).map(proposal => proposal.remedy)
+    offered = proposals_on(day, :conflict(found)).map(proposal => proposal.remedy)
     for (ours, theirs) in [(found.first, found.second), (found.second, found.first)] {
       trip = if ours.holder == :train(sides[0].number) { sides[0] } else { sides[1] }
 
@@ -139,4 +140,34 @@ test "a train can be held until the day's last minute, and no later" {
     .with_service(101, Service(:a, 0, 2, start))
     .with_service(102, Service(:b, 2, 0, start))
   expect first_proposals(plan).count(it => it.remedy is :wait(_, _, _)) == waits
+}
+
+fn remedies_on_card(plan: Plan, title: Str, days: Days) -> List<Remedy> {
+  both = BothDays(plan)
+  card = cards_of(both).first_where(it => it.title == title and it.days() == days)
+    else panic("{title} isn't listed for {days.label}")
+  proposals_for(both, card).map(proposal => proposal.remedy)
+}
+
+test "an extra trip is for just the days of its card" {
+  (days, plan) = each(
+    (Days.school_only, sample_with([116], :holidays_only)),
+    (Days.holidays_only, sample_with([116], :school_only)),
+    (Days.every_day, sample.plan().without_service(116)),
+  )
+  expect remedies_on_card(plan, "Car A doesn't get home", days)
+    == [:add_trip(Service(:a, 8, 0, at(18, 57), days: days))]
+}
+
+// Car A stands at Tanoguchi until 7:00 on one kind of day, and until 7:30 on the other.
+test "a card for both days offers only the wait that's long enough for both" {
+  (sooner, later) =
+    each((Days.school_only, Days.holidays_only), (Days.holidays_only, Days.school_only))
+  plan = Plan { ..sample.plan(), home_a: 1, home_b: 0, services: Map() }
+    .with_service(101, Service(:b, 0, 2, at(6, 20)))
+    .with_service(103, Service(:a, 1, 4, at(7, 0), days: sooner))
+    .with_service(105, Service(:a, 1, 4, at(7, 30), days: later))
+  expect remedies_on_card(plan, "101D and Car A (parked) conflict", :every_day)
+      is [:wait(101, _, until)]
+    and until == at(7, 30)
 }

@@ -1,7 +1,6 @@
 import json
-import ./fixtures { Muddle, Position }
+import ./fixtures { Muddle, Position, proposals_on }
 import ./problem { problems_of }
-import ./proposal { proposals_for }
 import ./clock { Minute }
 
 test "a day with any typed times is read back as saved, and its cards can be worded" (
@@ -17,7 +16,7 @@ test "a day with any typed times is read back as saved, and its cards can be wor
   expect json.try_decode<Plan>(json.encode(plan)) == plan
   day = Day(plan, :school)
   for problem in problems_of(day) {
-    ideas = proposals_for(day, problem).map(proposal => remedy(plan.line, proposal.remedy))
+    ideas = proposals_on(day, problem).map(proposal => remedy(plan.line, proposal.remedy))
     card = ideas + [problem_title(plan.line, problem), problem_detail(plan, problem)]
 
     // No time or delay is negative.

@@ -1,7 +1,9 @@
-// This lists the saved plan's problems, so it holds still while a proposal is previewed.
+// This lists the saved plan's problems on both days, so it holds still during a preview or a
+// switch.
 import icons { Icon }
+import ../rules/card { Card, cards_of }
+import ../rules/days { DayKind }
 import ../rules/entry { Cell }
-import ../rules/problem { Problem, problems_of }
 import ../rules/proposal { Proposal, proposals_for }
 import ../rules/words
 import ../state/playback
@@ -10,63 +12,66 @@ import ../state/typing
 import ./edit_button { EditButton }
 
 pub view Problems() {
-  live problems = problems_of(timetable.today)
+  live cards = cards_of(timetable.both)
 
   <section class="panel" aria-label="Problems" tabindex="-1">
     <header>
       <h2>"Problems"</h2>
-      if not @problems.is_empty() {
-        <span class="badge danger">"{@problems.size} to solve"</span>
+      if not @cards.is_empty() {
+        <span class="badge danger">"{@cards.size} to solve"</span>
       }
     </header>
-    if @problems.is_empty() {
+    if @cards.is_empty() {
       <div class="all-clear">
         <h3><Icon name={icons.circle_check}/>"All clear"</h3>
         <p>"No two trains share a section, each has its car, and every time can be kept."</p>
       </div>
     }
     <div class="problems">
-      for i, problem in @problems key i { <ProblemCard problem={problem}/> }
+      for i, card in @cards key i { <ProblemCard card={card}/> }
     </div>
   </section>
 }
 
-view ProblemCard(problem: Problem) {
-  live proposals = proposals_for(timetable.today, problem)
+view ProblemCard(card: Card) {
+  live proposals = proposals_for(timetable.both, card)
+
+  (kind, problem) = card.nearest(timetable.day_shown)
+  cell = problem.cell(timetable.both.on(kind))
+  only_day = card.days().only_day()
 
   <article class="problem">
-    <h3>
-      <Icon name={icons.triangle_alert}/>{words.problem_title(timetable.today.plan.line, problem)}
-    </h3>
-    if problem.cell(timetable.today) is some(cell) {
-      <button class="link show" on.click={show(cell, problem.time())}>"Show"</button>
+    <h3><Icon name={icons.triangle_alert}/>{card.title}</h3>
+    if only_day is some(day) { <span class="days">{day.label}</span> }
+    if cell is not none or only_day is not none {
+      <button class="link show" on.click={show(kind, cell, problem.time())}>"Show"</button>
     }
-    <p>{words.problem_detail(timetable.today.plan, problem)}</p>
+    <p>{card.detail}</p>
     // With this key, a button that's half pressed can't turn into a different proposal.
-    for proposal in @proposals key words.remedy(timetable.today.plan.line, proposal.remedy) {
+    for proposal in @proposals key words.remedy(timetable.both.plan().line, proposal.remedy) {
       <ProposalButton proposal={proposal}/>
     }
-    if @proposals.is_empty() { <p>{words.no_remedy(timetable.today.plan, problem)}</p> }
+    if @proposals.is_empty() { <p>{words.no_remedy(timetable.both.plan(), problem)}</p> }
   </article>
 }
 
-fn show(cell: Cell, time: Int) {
-  typing.go_to(cell)
+// If the problem isn't about a train, there's only its day to show.
+fn show(kind: DayKind, cell: Cell?, time: Int) {
+  typing.switch_to(kind)
+  typing.go_to(cell else return)
   playback.set(time)
 }
 
 view ProposalButton(proposal: Proposal) {
-  live line = timetable.today.plan.line
-
   <EditButton class="plain proposal" next={proposal.plan}>
-    <strong>{words.remedy(@line, proposal.remedy)}</strong>
-    if proposal.impact.lost.is_empty() { <small class="good">"Loses no connections"</small> }
-    for lost in proposal.impact.lost { <small>"Loses: {lost.connection.name}"</small> }
-    for gained in proposal.impact.gained {
-      <small class="good">"Restores: {gained.connection.name}"</small>
+    <strong>{words.remedy(timetable.both.plan().line, proposal.remedy)}</strong>
+    if proposal.report.lost.is_empty() { <small class="good">"Loses no connections"</small> }
+    for lost in proposal.report.lost { <small>{words.effect("Loses", lost)}</small> }
+    for gained in proposal.report.gained {
+      <small class="good">{words.effect("Restores", gained)}</small>
     }
-    for i, raised in proposal.impact.raised key i {
-      <small>"Then {words.problem_title(@line, raised)}"</small>
+    for i, raised in proposal.report.raised key i {
+      <small>"Then {words.title_with_day(raised)}"</small>
     }
   </EditButton>
 }

@@ -1,12 +1,13 @@
 import test_tabs { BrowserTab, css, open_tab, role }
-import ../helpers { column, enter, impact, link }
+import ../helpers {
+  card, column, day_shown, enter, headings, impact, link, proposed, show_day, tab_with,
+}
+import ../rules/fixtures { sample_with }
 
 with test_tabs
 
 const hold_103 = "Hold 103D 7 min at Sakurazaka, to 7:49"
 const hold_104 = "Hold 104D 15 min at Kawabata, to 7:53"
-
-fn proposed(text: Str) -> Text { css(".proposal strong", text: text) }
 
 test "a conflict is described, with a wait for each train and what it would lose" {
   tab = open_tab("/")
@@ -88,12 +89,6 @@ test "Show goes to a problem's cell and its moment, and a proposal says what it 
   expect tab.is_focused("104D at Sakurazaka") and tab.texts(role(:timer)) == ["7:42"]
   enter(tab, "115D at Takimi", "2110")
   expect tab.is_visible("Restores: Last train from the city")
-}
-
-// Reads the parts of one problem's card that match a selector.
-fn card(tab: BrowserTab, title: Str, parts: Str) -> List<Text> {
-  position = tab.texts(css(".problem h3")).find(title) else panic("{title} isn't listed")
-  tab.texts(css(".problem:nth-child({position + 1}) {parts}"))
 }
 
 const both_car_a =
@@ -351,4 +346,33 @@ test "a trip whose car is there but isn't ready is offered the other car" {
   expect card(tab, "115D has no car", "p")
     == ["It leaves Minase at 21:20, but Car A isn't ready until 21:22."]
   expect card(tab, "115D has no car", "strong") == ["Give 115D to Car B", "Run 115D 2 min later"]
+}
+
+test "both days' problems are listed whichever is shown, and Show switches only if it has to" {
+  tab = tab_with(sample_with([111], :school_only))
+  listed: List<Text> = ["104D and 103D conflict", "114D has no car", "Holidays"]
+  expect headings(tab) == listed and tab.is_visible("2 to solve")
+  tab.click(css(".problem:nth-child(2) .show"))
+  expect day_shown(tab) == ["Holidays"] and tab.is_focused("114D at Okukiri")
+  expect headings(tab) == listed
+  tab.click(css(".problem:nth-child(1) .show"))
+  expect day_shown(tab) == ["Holidays"] and tab.is_focused("104D at Sakurazaka")
+}
+
+test "Show reaches a train that wasn't in the grid" {
+  tab = tab_with(sample_with([103], :holidays_only))
+  show_day(tab, :holidays)
+  enter(tab, "103D at Nakahara", "741")
+  show_day(tab, :school)
+  position =
+    tab.texts(css(".problem h3")).find("103D is too fast to Nakahara") else panic("it's listed")
+  tab.click(css(".problem:nth-child({position + 1}) .show"))
+  expect tab.is_focused("103D at Nakahara")
+}
+
+test "a one-day problem that isn't about a train still has a Show, for its day" {
+  tab = tab_with(sample_with([116], :school_only))
+  expect headings(tab)[1..] == ["Car A doesn't get home", "Holidays"]
+  tab.click(css(".problem:nth-child(2) .show"))
+  expect day_shown(tab) == ["Holidays"] and tab.texts(role(:timer)) == ["7:34"]
 }
