@@ -1,6 +1,7 @@
 import json
 import test_tabs { BrowserTab, css, open_blank_tab, open_tab }
 import ./helpers { enter }
+import ./rules/days { Days }
 import ./rules/plan { Plan }
 import ./rules/sample
 import ./rules/service { Service }
@@ -143,7 +144,8 @@ fn tab_printing(trains: Size) -> BrowserTab {
   var plan = Plan { ..sample.plan(), services: Map() }
   plan.line.stations[1].name = "Tanoguchikoukoumae Onsen"
   for i in 0..trains {
-    plan = plan.with_new_service(Service(:a, 0, 8, 300 + 20 * i))
+    days: Days = if i % 3 == 0 { :school_only } else { :every_day }
+    plan = plan.with_new_service(Service(:a, 0, 8, 300 + 20 * i, days: days))
   }
 
   tab = open_blank_tab()

@@ -57,3 +57,14 @@ pub fn card(tab: BrowserTab, title: Str, parts: Str) -> List<Text> {
 
 // Reads each card's title, followed by its day if it names one.
 pub fn headings(tab: BrowserTab) -> List<Text> { tab.texts(css(".problem > :is(h3, .days)")) }
+
+// Presses one of the buttons below the grid, for a train that calls at Minase.
+pub fn change(tab: BrowserTab, train: Str, button: Str) {
+  tab.click("{train} at Minase")
+  tab.click(button)
+}
+
+// Reads the trains in the grid that aren't for every day, each with its label.
+pub fn labeled(tab: BrowserTab) -> List<Text> {
+  tab.texts(css("th.train:has(.days > *) > :is(strong, .days)"))
+}

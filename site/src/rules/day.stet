@@ -213,8 +213,10 @@ pub fn Day.first_trip_tomorrow(self, car: Car) -> Trip? {
   firsts.filter_map(first => first).min_by(first => (first.first().time, first.number))
 }
 
-// Returns the plan with a trip that takes this one's car straight back.
+// Returns the plan with a trip that takes this one's car straight back, on the same days.
 pub fn Day.with_return_of(self, trip: Trip) -> Plan? {
+  require @plan.services.has(trip.number)
+
   // It leaves in the first minute that the car could, and is refused only if that's out of the day.
   claim every start: Minute {
     if trip.can_arrive_by(start - @plan.line.turnaround)
@@ -224,6 +226,7 @@ pub fn Day.with_return_of(self, trip: Trip) -> Plan? {
           and (back.car, back.from, back.to)
             == (trip.car, trip.last().station, trip.first().station)
           and back.start() == start
+          and back.days == @plan.services[trip.number].days
       }
     }
   }
@@ -231,7 +234,10 @@ pub fn Day.with_return_of(self, trip: Trip) -> Plan? {
   claim if result is not none { trip.can_arrive_by(day_end - 1 - @plan.line.turnaround) }
 
   start = try Minute.of(trip.real_arrival() + @plan.line.turnaround)
-  @plan.with_new_service(Service(trip.car, trip.last().station, trip.first().station, start))
+  days = @plan.services[trip.number].days
+  @plan.with_new_service(
+    Service(trip.car, trip.last().station, trip.first().station, start, days: days)
+  )
 }
 
 // Both cars are at one passing station in the same minute, and are going opposite ways.

@@ -1,6 +1,7 @@
 // A plan is all that the scheduler has entered. Everything else on the page is worked out from it.
 import json { Json }
 import ./connection { Connection }
+import ./days { Days }
 import ./line { Line }
 import ./service { Car, Direction, Service }
 import ./clock { Minute }
@@ -80,6 +81,40 @@ pub fn Plan.changing(self, number: Size, change: fn(Service) -> Service?) -> Pla
   claim if result is some(changed) { changed.differs_only_in_train(self, number) }
 
   @with_service(number, try change(try @services.get(number)))
+}
+
+// Returns none if there's no such train.
+pub fn Plan.with_days(self, number: Size, days: Days) -> Plan? {
+  claim (result is not none) == @services.has(number)
+
+  // It changes no typed time, of this train or any other.
+  claim if result is some(next) {
+    next.differs_only_in_train(self, number)
+      and next.services.get(number) == Service { ..@services[number], days }
+  }
+
+  service = try @services.get(number)
+  @with_service(number, Service { ..service, days })
+}
+
+// Leaves an every-day train for school days, and adds a copy for holidays. Returns none for any
+// other train.
+pub fn Plan.with_split(self, number: Size) -> Plan? {
+  claim (result is not none) == (@services.get(number)?.days == Days.every_day)
+  claim if result is some(next) {
+    @with_days(number, :school_only) is some(halved)
+      and next.adds(halved, Service { ..@services[number], days: :holidays_only })
+  }
+
+  // No train's typed times change.
+  claim if result is some(next) {
+    every other, was in @services { next.services.get(other)?.typed == was.typed }
+  }
+
+  service = try @services.get(number)
+  if service.days != :every_day { return none }
+  halved = try @with_days(number, :school_only)
+  halved.with_new_service(Service { ..service, days: :holidays_only })
 }
 
 pub fn Plan.with_connection(self, id: Size, journey: Connection) -> Plan {

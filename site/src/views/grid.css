@@ -41,6 +41,10 @@ tbody .passing .station::after { width: 13px; height: 13px; border: 2px solid va
 .train strong { font-size: 13px }
 .train small { display: flex; align-items: center; justify-content: center; font-size: 11px; color: inherit }
 
+/* This has its line even when it's empty, so that a preview moves no button from under the pointer. */
+.days { display: block; min-height: 1.25em; font-size: 10px }
+.current .days { color: inherit }
+
 .next { height: 38px; font-size: 12px; line-height: 1.2; text-align: center; color: var(--car); border-left: 1px solid var(--rule) }
 .next small { display: block; font-size: 11px; font-weight: 400; color: var(--muted-foreground) }
 .no-car { font-weight: 700; color: var(--bad) }
@@ -61,5 +65,6 @@ tfoot th, tfoot td { border-top: 1px solid var(--rule) }
   table { --print-size: min(10px, (100cqw - 130px) / var(--columns) / 3.6); table-layout: fixed }
   .train, .train strong, .train small, .next, .next small { font-size: calc(0.9 * var(--print-size)); white-space: normal }
   .train small { flex-wrap: wrap }
+  .days { font-size: calc(0.7 * var(--print-size)); overflow-wrap: anywhere }
   .station { white-space: normal; overflow-wrap: anywhere }
 }

@@ -2,6 +2,7 @@
 // opposing trains sit side by side.
 import icons { Icon }
 import ../rules/clock
+import ../rules/days { Days }
 import ../rules/entry { Cell, Column }
 import ../rules/service { Direction }
 import ../rules/trip { Trip }
@@ -88,6 +89,7 @@ view Heading(column: Column) {
   match column {
     :train(number) => {
       trip = preview.shown.trip(number) else timetable.today.trip(number) else return
+      service = preview.shown.plan.services.get(number) else timetable.today.plan.services[number]
       <th
         scope="col"
         class="train car-{trip.car.name}"
@@ -95,12 +97,28 @@ view Heading(column: Column) {
       >
         <strong>{words.train(number)}</strong>
         <small><Arrow direction={trip.direction()}/>"Car {trip.car.letter}"</small>
+        <DaysLabel days={service.days}/>
       </th>
     }
     :blank(direction) => {
       <th scope="col" class="train">"New"<small><Arrow direction={direction}/></small></th>
     }
   }
+}
+
+// A column has room for just one word, so the rest is only read aloud.
+view DaysLabel(days: Days) {
+  <span class="days">
+    match days {
+      :every_day => {}
+      :school_only => {
+        "School" <span class="sr-only">" days only"</span>
+      }
+      :holidays_only => {
+        "Holidays" <span class="sr-only">" only"</span>
+      }
+    }
+  </span>
 }
 
 view NextTrip(trip: Trip) {

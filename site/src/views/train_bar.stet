@@ -1,4 +1,6 @@
 // The things that can be done to the train whose cell has the cursor.
+import ../rules/days { Days }
+import ../rules/entry { Cell }
 import ../rules/plan { Plan }
 import ../rules/service { Service }
 import ../rules/trip { Trip }
@@ -17,6 +19,7 @@ pub view TrainBar() {
         {words.call_detail(timetable.today, trip, cell.station)}
       </p>
       <Actions plan={timetable.today.plan} trip={trip} station={cell.station}/>
+      <DayActions plan={timetable.today.plan} number={number} station={cell.station}/>
     } else {
       <p class="muted">
         "Type over a time to fix it, or clear it to let it fill in. A time in a New column adds a train."
@@ -42,6 +45,33 @@ view Actions(plan: Plan, trip: Trip, station: Size) {
     <Action next={plan.changing(number, it => it.ending_at(station))} label="End here"/>
     <Action next={timetable.today.with_return_of(trip)} label="Add return"/>
     <Action next={plan.without_service(number)} label="Delete"/>
+  </div>
+}
+
+view DayActions(plan: Plan, number: Size, station: Size) {
+  service = plan.services.get(number) else return
+  copy_cell = Cell { column: :train(plan.free_number(service.direction())), station }
+
+  <div class="actions day-actions" role="group" aria-label="Days of {words.train(number)}">
+    <div class="segmented">
+      for days in Days.all {
+        <EditButton
+          class="small"
+          aria-pressed={days == service.days}
+          next={plan.with_days(number, days)}
+        >
+          {days.label}
+        </EditButton>
+      }
+    </div>
+    // On Holidays the copy takes the train's place in the grid, so the cursor goes with it.
+    <EditButton
+      class="small"
+      next={plan.with_split(number)}
+      on.click={if timetable.day_shown == :holidays { typing.visit(copy_cell) }}
+    >
+      "Split by day"
+    </EditButton>
   </div>
 }
 

@@ -1,5 +1,5 @@
 import test_tabs { css, open_tab }
-import ../helpers { column, enter, impact }
+import ../helpers { change, column, enter, impact, labeled, show_day, trains }
 
 with test_tabs
 
@@ -75,4 +75,68 @@ test "a double click nudges twice, but adds only one return trip" {
   tab.double_click("+1 min")
   tab.double_click("Add return")
   expect tab.value("115D at Minase") == "20:35" and tab.count(css("th.train strong")) == 17
+}
+
+test "a train's days are previewed, labeled and undone like any edit" {
+  tab = open_tab("/")
+  at_first = column(tab, "107D")
+  tab.click("107D at Minase")
+  expect tab.texts(css(".train-bar [aria-pressed=true]")) == ["Every day"]
+  tab.hover("School days only")
+  expect impact(tab) == ["Preview", "Would lose no connections", "110D has no car on Holidays"]
+  expect labeled(tab) == ["107D", "School days only"] and tab.is_disabled("Undo")
+  tab.click("School days only")
+  expect tab.texts(css(".train-bar [aria-pressed=true]")) == ["School days only"]
+  expect tab.is_disabled("Split by day") and column(tab, "107D") == at_first
+  tab.click("Holidays only")
+  expect not trains(tab).has("107D")
+  show_day(tab, :holidays)
+  expect labeled(tab) == ["107D", "Holidays only"] and column(tab, "107D") == at_first
+  for _ in 0..2 { tab.click("Undo") }
+  expect labeled(tab) == [] and tab.is_disabled("Undo")
+}
+
+test "a split is previewed, copies every typed time, and is one step to undo" {
+  tab = open_tab("/")
+  at_first = column(tab, "107D")
+  show_day(tab, :holidays)
+  tab.click("107D at Kawabata")
+  tab.hover("Split by day")
+  expect impact(tab) == ["Preview", "Would lose no connections"] and tab.is_disabled("Undo")
+  tab.click("Split by day")
+  expect labeled(tab) == ["117D", "Holidays only"] and column(tab, "117D") == at_first
+  expect tab.texts(css(".train-bar p")) == ["117D Kawabata 12:27 to 12:33, passes 108D"]
+  show_day(tab, :school)
+  expect labeled(tab) == ["107D", "School days only"] and column(tab, "107D") == at_first
+  tab.click("Undo")
+  expect labeled(tab) == [] and tab.is_disabled("Undo")
+}
+
+test "every other button keeps a train's days, and a return is given them" {
+  tab = open_tab("/")
+  change(tab, "115D", "School days only")
+  tab.click("115D at Kawabata")
+  button = each("+1 min", "Use Car A", "Start here", "End here", "Add return")
+  tab.click(button)
+  expect labeled(tab).count(text => text == "School days only")
+    == if button == "Add return" { 2 } else { 1 }
+}
+
+test "a preview of a train's days moves no button" {
+  tab = open_tab("/")
+  tab.resize(each(390, 1440), 1000)
+  tab.click("113D at Minase")
+  at_first = tab.bounding_box("School days only")
+  tab.hover("School days only")
+  expect impact(tab)[0] == "Preview" and tab.bounding_box("School days only") == at_first
+}
+
+test "picking a train doesn't move the diagram, and its buttons fit a phone" {
+  tab = open_tab("/")
+  tab.resize(1440, 1000)
+  at_first = tab.bounding_box(css(".diagram"))
+  tab.click("103D at Minase")
+  expect tab.bounding_box(css(".diagram")) == at_first
+  tab.resize(320, 800)
+  expect not tab.overflows_horizontally(css("html, .train-bar, .day-actions, .day-actions *"))
 }
