@@ -48,14 +48,8 @@ pub view ConnectionDialog(plan: Plan, id: Size, on.close) {
   <FormDialog aria-label={@title} is_changed={@fields != @fields_at_first} on.close={on.close()}>
     <form on.submit={finish(edited() else return)}>
       <h2>{@title}</h2>
+      <label>"Name" <input value={edit @name}/></label>
       <div class="pairs">
-        <label>"Name" <input value={edit @name}/></label>
-        <label>
-          "Days"
-          <select value={edit @days}>
-            for choice in Days.all { <option value={choice.name}>{choice.label}</option> }
-          </select>
-        </label>
         <label>
           "People need to"
           <select value={edit @kind}>
@@ -70,6 +64,12 @@ pub view ConnectionDialog(plan: Plan, id: Size, on.close) {
         <label>"Minutes to walk" <input inputmode="numeric" value={edit @walk}/></label>
         <label>"Longest wait" <input inputmode="numeric" value={edit @longest_wait}/></label>
       </div>
+      <label>
+        "Days"
+        <select value={edit @days}>
+          for choice in Days.all { <option value={choice.name}>{choice.label}</option> }
+        </select>
+      </label>
       if @judged is some(both) {
         <Verdicts both={both} id={id}/>
       } else {
