@@ -32,6 +32,11 @@ pub fn choose(tab: BrowserTab, item: Str) {
   tab.click(item)
 }
 
+pub fn open_text(tab: BrowserTab, text: Str) {
+  tab.add_file("plan.json", "application/json", text.bytes)
+  tab.type(css("#plan-file"), "plan.json")
+}
+
 pub fn trains(tab: BrowserTab) -> List<Text> { tab.texts(css("th.train strong")) }
 
 // Reads what's under a train's column, which is the car's next trip or "No car".

@@ -1,13 +1,8 @@
 import test_tabs { BrowserTab, css, open_tab }
-import ../helpers { choose, enter, impact, tab_with }
+import ../helpers { choose, enter, impact, open_text, tab_with }
 import ../rules/line { Line }
 
 with test_tabs
-
-fn open_text(tab: BrowserTab, text: Str) {
-  tab.add_file("plan.json", "application/json", text.bytes)
-  tab.type(css("#plan-file"), "plan.json")
-}
 
 test "a saved file brings the timetable back" {
   tab = open_tab("/")
