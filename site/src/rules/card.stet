@@ -1,5 +1,7 @@
 // A card gives a problem once, whether it's on one kind of day or on both.
 import ./both_days { BothDays }
+import ./clock { day_length }
+import ./day { Day }
 import ./days { DayKind, Days }
 import ./plan { Plan }
 import ./problem { Problem, problems_of }
@@ -73,7 +75,27 @@ pub fn cards_of(both: BothDays) -> List<Card> {
     is_listed(result, both.plan(), :holidays, :conflict(found))
   }
 
-  merge(both.plan(), problems_of(both.school), problems_of(both.holidays))
+  // If nothing is listed, either kind of day can follow either.
+  claim if result.is_empty() {
+    every tonight: DayKind {
+      every morning: DayKind { can_follow(both.on(tonight), both.on(morning)) }
+    }
+  }
+
+  (school, holidays) = (problems_of(both.school), problems_of(both.holidays))
+  cards = merge(both.plan(), school, holidays)
+  prove if cards.is_empty() { school.is_empty() and holidays.is_empty() }
+  cards
+}
+
+// Each car can get from its last trip on one day to its first on the next.
+spec fn can_follow(day: Day, next: Day) -> Bool {
+  every i, duty in day.duties {
+    if duty.trips.last() is some(last) and next.duties.get(i)?.trips.first() is some(first) {
+      last.last().station == first.first().station
+        and last.can_arrive_by(first.first().time + day_length - duty.turnaround)
+    }
+  }
 }
 
 // The cards are in order of time.

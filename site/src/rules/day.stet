@@ -24,6 +24,7 @@ pub type Day {
   // The duties are in the order of their cars.
   claim every i, duty in @duties { Int(duty.car) == i }
   claim every i, duty in @other_duties { Int(duty.car) == i }
+  claim every duty in @duties { duty.home == @plan.home(duty.car) }
   // The two sides of a conflict are in one section at the same time.
   claim every found in @conflicts { overlap(found.first, found.second) }
   // Each of the day's connections has one outcome, and is kept just when a train that can run
@@ -150,13 +151,22 @@ fn trips_of(plan: Plan, kind: DayKind) -> List<Trip> {
     is_filled_in(plan, kind, trip) and shows_typed_times(plan, trip)
   }
 
+  claim result.size == plan.services.count((_, service) => service.days.has(kind))
+  claim are_in_order(result)
+  claim every number, service in plan.services {
+    if service.days.has(kind) {
+      any trip in result { trip.number == number }
+    }
+  }
+
   services = plan.services.filter((_, service) => service.days.has(kind))
   trips = services.map((number, service) => fill_in(plan.line, number, service))
   trips.sorted_by(trip => (trip.first().time, trip.number))
 }
 
 fn duties_of(plan: Plan, trips: [Trip]) -> List<Duty> {
-  Car.all.map(car => Duty(car, plan.home(car), plan.line.turnaround, trips))
+  turnaround = plan.line.turnaround
+  [Duty(:a, plan.home_a, turnaround, trips), Duty(:b, plan.home_b, turnaround, trips)]
 }
 
 fn outcomes_of(plan: Plan, kind: DayKind, trips: [Trip], duties: [Duty]) -> List<Outcome> {

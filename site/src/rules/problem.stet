@@ -26,16 +26,20 @@ pub spec fn Problem.is_in(self, day: Day) -> Bool {
       and any trip in day.trips { trip.number == number and trip.calls.has(call) }
     :no_car(left) => any duty in day.duties { duty.stranded.has(left) }
     :overrun(trip) => day.trips.has(trip) and trip.latest_time() >= day_end
-    :not_ready(first, ready) => first.first().time < ready and any duty in day.duties {
-      day.first_trip_tomorrow(duty.car) == first
-        and duty.trips.last() is some(last)
-        and last.last().station == duty.home
-        and ready + day_length == last.real_arrival() + duty.turnaround
-    }
+    :not_ready(_, _) => any duty in day.duties { @is_unreadiness_of(day, duty) }
     :away(car, station) => any duty in day.duties {
       duty.car == car and duty.trips.last()?.last().station == station and station != duty.home
     }
   }
+}
+
+spec fn Problem.is_unreadiness_of(self, day: Day, duty: Duty) -> Bool {
+  self is :not_ready(first, ready)
+    and first.first().time < ready
+    and day.first_trip_tomorrow(duty.car) == first
+    and duty.trips.last() is some(last)
+    and last.last().station == duty.home
+    and ready + day_length == last.real_arrival() + duty.turnaround
 }
 
 // This problem, which is from the day `first_seen`, is in `day` too, though perhaps at other times.
@@ -77,11 +81,26 @@ pub fn problems_of(day: Day) -> List<Problem> {
     }
   }
 
+  claim every duty in day.duties {
+    if result.is_empty() {
+      duty.ends_at() == duty.home and not is_home_too_late(day, duty)
+    }
+  }
+
   // Whatever else is listed, a car that's home too late for either kind of morning is too.
   claim every duty in day.duties {
     if is_home_too_late(day, duty) {
       any problem in result {
         problem is :not_ready(first, _) and day.first_trip_tomorrow(duty.car) == first
+      }
+    }
+  }
+
+  // No other car is said not to be ready.
+  claim every problem in result {
+    if problem is :not_ready(first, _) {
+      any duty in day.duties {
+        day.first_trip_tomorrow(duty.car) == first and is_home_too_late(day, duty)
       }
     }
   }
@@ -108,6 +127,10 @@ pub fn problems_of(day: Day) -> List<Problem> {
     every left in duty.stranded { no_car.has(:no_car(left)) }
   }
 
+  prove every problem: Problem {
+    not_ready.has(problem) == any duty in day.duties { problem.is_unreadiness_of(day, duty) }
+  }
+
   today = conflicts + too_fast + no_car
   overnight = overruns + not_ready + away
   prove every problem: Problem {
@@ -127,6 +150,11 @@ spec fn is_home_too_late(day: Day, duty: Duty) -> Bool {
 
 fn not_ready_in(day: Day, duty: Duty) -> Problem? {
   claim (result is not none) == is_home_too_late(day, duty)
+  claim if result is some(problem) {
+    problem is :not_ready(first, _) and day.first_trip_tomorrow(duty.car) == first
+  }
+
+  claim every problem: Problem { (result == problem) == problem.is_unreadiness_of(day, duty) }
 
   (first, last) = (try day.first_trip_tomorrow(duty.car), try duty.trips.last())
   ready = last.real_arrival() + duty.turnaround - day_length
@@ -308,6 +336,12 @@ pub fn Impact.new(before: Day, after: Day) -> Impact {
   }
 
   (earlier, later) = (problems_of(before), problems_of(after))
+  prove every problem in earlier {
+    if problem.is_put_right_in(after) {
+      not any other in later { problem.is_like(other, true) }
+    }
+  }
+
   is_same_layout = after.plan.line.has_layout_of(before.plan.line)
   Impact {
     lost: connection.lost(before.outcomes, after.outcomes),

@@ -37,9 +37,7 @@ pub fn proposals_for(both: BothDays, card: Card) -> List<Proposal> {
   // A trip with no car is offered the other car whenever that would solve it.
   claim every kind: DayKind {
     every remedy: Remedy {
-      if card.on(kind) is some(problem)
-          and (is_possible_wait(both.on(kind), problem, remedy) or is_other_car(problem, remedy))
-          and remedy.solves(both, card) {
+      if is_owed(both, card, kind, remedy) and remedy.solves(both, card) {
         any proposal in result { proposal.remedy == remedy }
       }
     }
@@ -49,20 +47,53 @@ pub fn proposals_for(both: BothDays, card: Card) -> List<Proposal> {
   claim every proposal in result { adds_only_for(card.days(), proposal.remedy) }
 
   // Every proposal works, and comes with its own plan and what that would lose on both days.
-  claim every proposal in result {
-    proposal.remedy.solves(both, card)
-      and identical(proposal.remedy.applied_to(both.plan()), some(proposal.plan))
-      and proposal.remedy.days_after(both.plan()) is some(after)
-      and proposal.report == Report(both, after)
-  }
+  claim every proposal in result { proposal.works(both, card) }
 
   // The two days may need different waits, and the longer may do for both.
   (school, holidays) = (ideas_on(both, card, :school), ideas_on(both, card, :holidays))
   ideas = school + holidays.filter(idea => not school.has(idea))
-  ideas.filter_map(remedy => remedy.tried(both, card)).sorted_by(proposal => proposal.harm())
+  prove every kind: DayKind {
+    every remedy: Remedy {
+      if is_owed(both, card, kind, remedy) { ideas.has(remedy) }
+    }
+  }
+
+  working = those_that_work(both, card, ideas)
+  working.sorted_by(proposal => proposal.harm())
+}
+
+fn those_that_work(both: BothDays, card: Card, ideas: [Remedy]) -> List<Proposal> {
+  claim every proposal in result { ideas.has(proposal.remedy) and proposal.works(both, card) }
+  claim every remedy in ideas {
+    if remedy.solves(both, card) {
+      any proposal in result { proposal.remedy == remedy }
+    }
+  }
+
+  ideas.filter_map(remedy => remedy.tried(both, card))
+}
+
+spec fn Proposal.works(self, both: BothDays, card: Card) -> Bool {
+  opaque
+
+  @remedy.solves(both, card)
+    and identical(@remedy.applied_to(both.plan()), some(@plan))
+    and @remedy.days_after(both.plan()) is some(after)
+    and @report == Report(both, after)
 }
 
 fn ideas_on(both: BothDays, card: Card, kind: DayKind) -> List<Remedy> {
+  claim every remedy in result {
+    card.on(kind) is some(problem)
+      and adds_only_for(card.days(), remedy)
+      and waits_only_for_another_car(both.plan(), problem, remedy)
+      and if problem.is_in(both.on(kind)) { waits_safely(both.on(kind), remedy) }
+  }
+
+  claim every remedy: Remedy {
+    if is_owed(both, card, kind, remedy) { result.has(remedy) }
+  }
+
   problem = card.on(kind) else return []
   remedies(both.on(kind), problem, card.days())
 }
@@ -70,17 +101,32 @@ fn ideas_on(both: BothDays, card: Card, kind: DayKind) -> List<Remedy> {
 // Returns none unless it solves the problem on every day of the card.
 fn Remedy.tried(self, both: BothDays, card: Card) -> Proposal? {
   claim (result is not none) == @solves(both, card)
+  claim if result is some(proposal) {
+    identical(proposal.remedy, self) and proposal.works(both, card)
+  }
 
   after = try @days_after(both.plan())
-  if card.school is some(problem) and not problem.is_solved(both.school, after.school) {
-    return none
-  }
-
-  if card.holidays is some(problem) and not problem.is_solved(both.holidays, after.holidays) {
-    return none
-  }
-
+  if not is_solved(card, both, after) { return none }
   Proposal { remedy: self, plan: after.plan(), report: Report(both, after) }
+}
+
+fn is_solved(card: Card, before: BothDays, after: BothDays) -> Bool {
+  claim result == is_gone(card, before, after)
+
+  if card.school is some(problem) and not problem.is_solved(before.school, after.school) {
+    return false
+  }
+
+  if card.holidays is some(problem) and not problem.is_solved(before.holidays, after.holidays) {
+    return false
+  }
+
+  true
+}
+
+spec fn is_owed(both: BothDays, card: Card, kind: DayKind, remedy: Remedy) -> Bool {
+  card.on(kind) is some(problem)
+    and (is_possible_wait(both.on(kind), problem, remedy) or is_other_car(problem, remedy))
 }
 
 spec fn adds_only_for(days: Days, remedy: Remedy) -> Bool {
@@ -109,10 +155,21 @@ spec fn waits_safely(day: Day, remedy: Remedy) -> Bool {
 }
 
 spec fn Remedy.solves(self, both: BothDays, card: Card) -> Bool {
-  @days_after(both.plan()) is some(after) and every kind: DayKind {
-    if card.on(kind) is some(problem) {
-      problem.is_in(both.on(kind)) and not problem.remains_in(after.on(kind), both.on(kind))
-    }
+  opaque
+
+  @days_after(both.plan()) is some(after) and is_gone(card, both, after)
+}
+
+spec fn is_gone(card: Card, before: BothDays, after: BothDays) -> Bool {
+  opaque
+
+  has_left(card.school, before.school, after.school)
+    and has_left(card.holidays, before.holidays, after.holidays)
+}
+
+spec fn has_left(listed: Problem?, before: Day, after: Day) -> Bool {
+  if listed is some(problem) {
+    problem.is_in(before) and not problem.remains_in(after, before)
   }
 }
 
