@@ -12,6 +12,12 @@ experimental, and it has been tried only in Chromium.
     stet prove          # proves the claims
     stet release        # writes the site to site/dist
 
+## Open question
+
+**Should a print leave out the other day's problems?** A print is of the day shown, but Problems
+always lists both days. For now the print has both, with each one-day card naming its day, so that
+no conflict is left off the paper.
+
 ## Using it
 
 It opens on the imaginary Kirigawa Line, with one conflict to solve.
@@ -22,7 +28,8 @@ It opens on the imaginary Kirigawa Line, with one conflict to solve.
 - **Watch the bottom bar.** While you type, drag a train in the diagram or point at a proposal, it
   names the mainline connections and school journeys that would be lost.
 - **Take a proposal** under Problems, or use the buttons below the grid to nudge, shorten, return,
-  reassign or delete a train. Any edit can be undone.
+  reassign or delete a train, to choose its days, or to split it by day. Any edit can be undone.
+- **Switch between School days and Holidays** above the grid. Both are always checked.
 - **Press play** to watch the two cars run the day.
 - **Make it your line** under Stations, and click a connection to change it. File saves, opens,
   prints and clears.
@@ -59,10 +66,16 @@ The proofs are of the code in site/src/rules, apart from one about the File menu
 calls that return without a panic.
 
 **Two trains in one single-track section at once are always flagged.** It's proved that any two
-trains or parked cars that are in one section in the same minute are in the list of problems,
-whichever cars they are, and that there's no false alarm. It's also proved that a train's times in
-that section are judged to be in conflict. That one meeting is listed only once is only tested, and
-so are the times on its card.
+trains or parked cars that are in one section in the same minute of either day have a card for that
+day, whichever cars they are, and that there's no false alarm. It's also proved that a train's times
+in that section are judged to be in conflict. That one meeting is listed only once is only tested,
+and so are the times on its card.
+
+**Each day has its own trains, and both days' problems are listed.** It's proved that a day has just
+the trains and connections that are for it, so all that follows holds on each day. It's proved that
+every problem of either day has a card for that day, that no card is for a day without its problem,
+and that a card is for one day only if nothing on the other reads the same. That no two cards read
+the same is only tested, and so is that the page lists them all whichever day is shown.
 
 **A car can leave only from the station where it last arrived.** It's proved that each trip that a
 car works starts where it spent the night or last arrived, and not before it's ready. Every train is
@@ -81,9 +94,10 @@ The times of the proposals that run a train later or add a trip are only tested,
 a new train gets.
 
 **Overnight.** It's proved that if no problem is listed, every train is in by 27:59, and each car
-can get from its last trip to the next morning's first. It's also proved that a car which can't
-really be home and turned round in time for that is listed. That first trip keeps its car and its
-connections. A train that's shown out after 27:59 is listed, but isn't compared with the morning's.
+can get from its last trip on either day to its first on either. It's also proved that a car which
+gets home is listed, for the day that ends late, exactly when it can't really be turned round in
+time for one of those mornings. That first trip keeps its car and its connections. A train that's
+shown out after 27:59 is listed, but isn't compared with the morning's.
 
 **Typed times stay fixed, and impossibly fast ones are marked.** It's proved, for every train of the
 day, that each typed time is kept, that each other time is the one before plus the run and the stop,
@@ -91,12 +105,16 @@ and that a time is marked and listed exactly when it allows less than that. Of e
 that:
 
 - Typing or clearing a time changes no other typed time, and an impossible time isn't refused.
-- A time in a New column, if it's accepted, adds one train from that station at that time.
+- A time in a New column, if it's accepted, adds one every-day train from that station at that time.
+- Changing a train's days changes nothing else. Splitting one leaves it for school days, adds a copy
+  for holidays that's otherwise the same, and changes no typed time. Which free number the copy gets
+  is only tested.
+- Typing in, moving or shortening a train keeps its days, and a return has its train's.
 - Moving a train moves all of its typed times equally, and is refused only if one would leave the
   day.
 - Shortening a train keeps every typed time on the part that's left, apart from at its new end.
-- Editing the line keeps every train and connection, and each typed time stays with its row of the
-  form.
+- Editing the line keeps every train and connection with its days, and each typed time stays with
+  its row of the form.
 - Editing a connection changes no train, and no other connection.
 
 Reading text as a time, adding and removing the form's rows, and turning those rows into stations
@@ -105,18 +123,20 @@ are only tested. So is that the line's form is accepted when it's complete, and 
 **Connections.** It's proved that one is kept exactly when a train that has its car and no
 impossible time calls at its two stations in order, leaves time for the walk, and keeps nobody
 waiting beyond the limit. Given the timetables before and after an edit, it's proved that the lost
-ones are exactly those that were kept and are now missed, and the restored ones the reverse. Which
-train is named, if several would do or none does, is only tested.
+ones on each day are exactly those that were kept and are now missed on that day, and the restored
+ones the reverse. That each is given once, and when its day is named, are only tested. So is which
+train is named, if several would do or none does.
 
-**Proposals.** It's proved that every proposal solves its problem, changes no typed time but those
-that it says, and comes with just what it would lose and the problems that it would cause. A wait is
+**Proposals.** It's proved that every proposal solves its problem on every day of its card, changes
+no typed time but those that it says, and comes with just what it would lose and the problems that
+it would cause on both days. A trip that it adds is proved to be for just the card's days. A wait is
 proved to be at a passing station, to make the train leave later and no sooner than the time shown
 before allows, and never to be for the train's own car. Where two cars conflict, it's proved that a
 train which enters the section from a passing station is offered a wait there until the other is out
-and it can leave, if that's within the day and would end the conflict. That such a wait does end it,
-unless a typed time or a parked car is in the way, is only tested. It's proved that a trip with no
-car is offered the other car whenever that would solve it. The order of the proposals is only
-tested, and so is that the other kinds are offered at all.
+and it can leave, if that's within the day and would end the conflict on every day of the card. That
+such a wait does end it, unless a typed time or a parked car is in the way, is only tested. It's
+proved that a trip with no car is offered the other car whenever that would solve it on those days.
+The order of the proposals is only tested, and so is that the other kinds are offered at all.
 
 **Passing.** It's proved that a train is judged to pass another exactly when both are at a passing
 station in the same minute, with different cars, and going opposite ways.
@@ -128,13 +148,14 @@ are the question's words, that a yes does replace it, and that a yes doesn't cov
 has saved since.
 
 **Where the proofs stop.** The claims share some small definitions with the code, and those are only
-tested. The main one is when a problem counts as the same one after an edit. But it's proved that
-two trains which still conflict in one section aren't said to be parted. It's also proved that, if
-the stations are unchanged, putting one problem right counts as solving it, even if another of its
-kind remains. All that's drawn is only tested, including which edit a button makes and which two
-timetables the bottom bar compares. So are the keys, dragging, saving, files, printing and Undo.
-That a plan's stations exist, and that its typed times are within the day, is checked at run time,
-and a file that fails the check is refused.
+tested. The main ones are which days each of the three choices covers, a card's words, and when a
+problem counts as the same one after an edit. But it's proved that two trains which still conflict
+in one section aren't said to be parted. It's also proved that, if the stations are unchanged,
+putting one problem right counts as solving it, even if another of its kind remains. All that's
+drawn is only tested, including which edit a button makes and which two timetables the bottom bar
+compares. So are the keys, dragging, saving, files, printing and Undo. That a plan's stations exist,
+and that its typed times are within the day, is checked at run time, and a file that fails the check
+is refused.
 
 ## Other rules and limits
 
@@ -143,6 +164,16 @@ and a file that fails the check is refused.
 - Running times are the same both ways, every train calls everywhere, and a stop can't be cut short.
 - A day runs from 4:00 to 27:59. A train that's still out after that is a problem, even if it would
   meet none of the morning's. So is a car that doesn't end the day where it began.
+- A car's first trip is the first that it works, and of two at one time, the one with the lower
+  number. If that train isn't on the day that ends late, Show goes to the day's last trip.
+- A one-day card that isn't about a train has a Show too, which only switches the day.
+- The bar names the day on which a problem is caused or solved, even if the other day has it too. It
+  counts solved problems by their days. A split solves a conflict on holidays and causes the copy's.
+- A connection's form has a verdict for each day, if they differ. Giving a connection a day, or
+  taking one away, isn't reported as restoring it either.
+- A train that's taken off the day shown leaves the grid. After a split on Holidays, the cursor
+  goes to the copy. Each tab has its own day shown, and Undo doesn't change it.
+- A copy for a spreadsheet has the day's name in its first row, and doesn't label trains.
 - A train with no car or an impossible time keeps no connections, but is still checked for
   conflicts. A train that only has a conflict does keep them.
 - A car can conflict with itself, on two trips, or on one trip while it's parked at a halt. A trip
@@ -184,13 +215,14 @@ extra/data_table for the stations. It leaves these:
 - **data_table's grid,** for the timetable. That edits a record's fixed fields, and these columns
   are trains that come and go. The timetable does use its rules for moving among cells.
 - **zoomable,** because a drag on the diagram moves a train, and only time should stretch.
-- **tabs,** because the diagram's buttons rescale one picture, and don't switch between panels.
+- **tabs,** because the diagram's buttons rescale one picture, and the day's switch changes parts
+  all over the page. Neither has a panel of its own.
 - **sortable and panes,** because trains are ordered by time and stations by the track, and the
   page scrolls as a whole.
 - **uploads,** because one small file is read at once, with no progress to show.
 
 ## The code
 
-site/src/rules has the rules, with no vars or views. Begin at day.stet, which works out everything
-from a plan. site/src/state has the saved plan and the edit that's being tried, and site/src/views
-draws them.
+site/src/rules has the rules, with no vars or views. Begin at day.stet, which works out one kind of
+day from a plan. card.stet and report.stet put the two days' problems and losses together.
+site/src/state has the saved plan and the edit that's being tried, and site/src/views draws them.
