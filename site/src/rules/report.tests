@@ -12,8 +12,9 @@ fn edited(plan: Plan, edits: [Edit]) -> Plan {
   for step in edits {
     match step {
       :run_on(number, days) => next.services[number].days = days
+      // A move that would leave the day is refused, and changes nothing.
       :move(number, minutes) =>
-        next = next.changing(number, it => it.shifted(minutes)) else panic("that's within the day")
+        next = next.changing(number, it => it.shifted(minutes)) else continue
       :want_on(id, days) => next.connections[id].days = days
     }
   }
