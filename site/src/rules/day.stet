@@ -159,8 +159,11 @@ fn trips_of(plan: Plan, kind: DayKind) -> List<Trip> {
     }
   }
 
-  services = plan.services.filter((_, service) => service.days.has(kind))
-  trips = services.map((number, service) => fill_in(plan.line, number, service))
+  var trips = List<Trip>()
+  for number, service in plan.services {
+    if service.days.has(kind) { trips.push(fill_in(plan.line, number, service)) }
+  }
+
   trips.sorted_by(trip => (trip.first().time, trip.number))
 }
 
