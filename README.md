@@ -14,9 +14,11 @@ experimental, and it has been tried only in Chromium.
 
 ## Open question
 
-**Should a print leave out the other day's problems?** A print is of the day shown, but Problems
-always lists both days. For now the print has both, with each one-day card naming its day, so that
-no conflict is left off the paper.
+**Should "Add the waits" take a wait that replaces a time you typed?** A card may propose one, as in
+"Hold 107D 7 min at Kawabata, to 12:40, in place of your 12:33", and the ticket doesn't rule it out.
+But typed times stay fixed, and a press of the button doesn't say which would go. So for now the
+button passes over such a wait. It holds the other train if that does no harm, and otherwise leaves
+the card for you.
 
 ## Using it
 
@@ -27,6 +29,7 @@ It opens on the imaginary Kirigawa Line, with one conflict to solve.
   beyond a train's end extends it.
 - **Watch the bottom bar.** While you type, drag a train in the diagram or point at a proposal, it
   names the mainline connections and school journeys that would be lost.
+- **Add the waits,** at the top of Problems, to settle all the conflicts that need no decision.
 - **Take a proposal** under Problems, or use the buttons below the grid to nudge, shorten, return,
   reassign or delete a train, to choose its days, or to split it by day. Any edit can be undone.
 - **Switch between School days and Holidays** above the grid. Both are always checked.
@@ -50,7 +53,7 @@ is for Every day, School days only or Holidays only, and one that isn't for ever
 - Either kind of day may follow either, so after each day's last trip a car has to be ready for the
   earlier of its two first trips. If it isn't, the problem belongs to the day that ends late.
 - Problems lists both days. A problem with the same title and description on both has one card. Any
-  other card names its day, and its Show switches to that day.
+  other card names its day, and its Show switches to that day. A print has both days' problems too.
 - A proposal solves its problem on every day of its card, and a trip that it adds is for just those
   days. If it changes an every-day train, it changes it on both.
 - The bar and the proposals report on both days, and give each connection or problem once. They name
@@ -59,6 +62,21 @@ is for Every day, School days only or Holidays only, and one that isn't for ever
 - Days are saved, and survive an edit of the stations. A timetable that was saved before there were
   days opens with everything as Every day. Clear, Open and Restore cover both days, and count each
   train and connection once.
+
+## Add the waits
+
+The button is there whenever a conflict is listed, and is disabled if it would change nothing. It
+isn't printed.
+
+- It never loses a connection or causes a problem, on either day, and never changes a typed time.
+- It goes through both days' conflicts in the order of their cards, and takes the first wait listed
+  that does none of those things. It takes no other kind of proposal.
+- After each wait it starts again from the first card, so a conflict that it had to pass over is
+  settled if a later wait makes that harmless. Any that are left keep their cards and proposals.
+- It may lengthen a wait that it added in the same press. Afterward, its waits are typed times like
+  any other.
+- Pointing at it or focusing it previews the whole result. One press is one edit, and one Undo takes
+  all of it back.
 
 ## The rules, and what's proved
 
