@@ -28,6 +28,10 @@ pub fn Card.days(self) -> Days {
   }
 }
 
+pub fn Card.is_conflict(self) -> Bool {
+  @school is some(:conflict(_)) or @holidays is some(:conflict(_))
+}
+
 // Returns the day and problem to show. That's the preferred day, if the card is for it.
 pub fn Card.nearest(self, preferred: DayKind) -> (DayKind, Problem) {
   kind = @days().only_day() else preferred

@@ -1,5 +1,6 @@
 import ./both_days { BothDays }
 import ./card { cards_of }
+import ./clock { at }
 import ./day { Day }
 import ./days { Days }
 import ./line { Line, Station }
@@ -31,6 +32,19 @@ pub const old_sample: Str = embed "sample_before_days.json"
 pub fn sample_with(numbers: [Size], days: Days) -> Plan {
   var plan = sample.plan()
   for number in numbers { plan.services[number].days = days }
+  plan
+}
+
+// A train leaves each end of the sample's line on every hour from 6:00 to 21:00.
+pub fn hourly() -> Plan {
+  var plan = Plan { ..sample.plan(), services: Map(), connections: Map() }
+  for hour in 6..=21 {
+    car: Car = if hour % 2 == 0 { :a } else { :b }
+    plan = plan
+      .with_new_service(Service(car, 0, 8, at(hour, 0)))
+      .with_new_service(Service(car.other(), 8, 0, at(hour, 0)))
+  }
+
   plan
 }
 
