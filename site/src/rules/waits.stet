@@ -22,8 +22,13 @@ fn next_wait(now: BothDays, entered: Plan) -> Proposal? {
   none
 }
 
+// Says whether `add_all` would change anything, given each card's proposals.
+pub fn has_routine(listed: [List<Proposal>], entered: Plan) -> Bool {
+  listed.any(proposals => proposals.any(it => is_routine(it, entered)))
+}
+
 // This is a wait that does no harm, and replaces none of the times that the scheduler has entered.
-pub fn is_routine(proposal: Proposal, entered: Plan) -> Bool {
+fn is_routine(proposal: Proposal, entered: Plan) -> Bool {
   proposal.remedy is :wait(number, call, _)
     and proposal.report.lost.is_empty()
     and proposal.report.raised.is_empty()

@@ -1,3 +1,4 @@
+.add { margin-left: auto }
 .problems { max-height: 460px; overflow-y: auto }
 .problem, .all-clear { display: grid; gap: 6px; padding: 10px 14px 12px; border-top: 1px solid var(--rule) }
 .problem { position: relative }

@@ -4,15 +4,19 @@ import icons { Icon }
 import ../rules/card { Card, cards_of }
 import ../rules/days { DayKind }
 import ../rules/entry { Cell }
+import ../rules/plan { Plan }
 import ../rules/proposal { Proposal, proposals_for }
+import ../rules/waits
 import ../rules/words
 import ../state/playback
 import ../state/timetable
 import ../state/typing
-import ./edit_button { EditButton }
+import ./edit_button { EditButton, LazyEditButton }
 
 pub view Problems() {
   live cards = cards_of(timetable.both)
+  live proposals = @cards.map(card => proposals_for(timetable.both, card))
+  live can_add_waits = waits.has_routine(@proposals, timetable.both.plan())
 
   <section class="panel" aria-label="Problems" tabindex="-1">
     <header>
@@ -20,6 +24,7 @@ pub view Problems() {
       if not @cards.is_empty() {
         <span class="badge danger">"{@cards.size} to solve"</span>
       }
+      if @cards.any(card => card.is_conflict()) { <AddWaits is_possible={@can_add_waits}/> }
     </header>
     if @cards.is_empty() {
       <div class="all-clear">
@@ -28,14 +33,21 @@ pub view Problems() {
       </div>
     }
     <div class="problems">
-      for i, card in @cards key i { <ProblemCard card={card}/> }
+      for i, card in @cards key i { <ProblemCard card={card} proposals={@proposals[i]}/> }
     </div>
   </section>
 }
 
-view ProblemCard(card: Card) {
-  live proposals = proposals_for(timetable.both, card)
+// The whole result isn't worked out until the button is used, so that it doesn't slow other edits.
+view AddWaits(is_possible: Bool) {
+  live next: Plan? = if is_possible { waits.add_all(timetable.both).plan() } else { none }
 
+  <LazyEditButton class="small add" disabled={not is_possible} next={() => @next}>
+    "Add the waits"
+  </LazyEditButton>
+}
+
+view ProblemCard(card: Card, proposals: [Proposal]) {
   (kind, problem) = card.nearest(timetable.day_shown)
   cell = problem.cell(timetable.both.on(kind))
   only_day = card.days().only_day()
@@ -48,10 +60,10 @@ view ProblemCard(card: Card) {
     }
     <p>{card.detail}</p>
     // With this key, a button that's half pressed can't turn into a different proposal.
-    for proposal in @proposals key words.remedy(timetable.both.plan().line, proposal.remedy) {
+    for proposal in proposals key words.remedy(timetable.both.plan().line, proposal.remedy) {
       <ProposalButton proposal={proposal}/>
     }
-    if @proposals.is_empty() { <p>{words.no_remedy(timetable.both.plan(), problem)}</p> }
+    if proposals.is_empty() { <p>{words.no_remedy(timetable.both.plan(), problem)}</p> }
   </article>
 }
 
