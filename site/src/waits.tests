@@ -1,8 +1,9 @@
 // A scheduler's whole jobs with "Add the waits", each from the sample.
 import test_tabs { BrowserTab, css, open_tab }
 import ./helpers {
-  card, change, choose, column, day_shown, enter, headings, impact, show_day, trains,
+  card, change, choose, column, day_shown, enter, headings, impact, show_day, tab_with, trains,
 }
+import ./rules/fixtures { hourly, sample_with }
 
 with test_tabs
 
@@ -126,4 +127,67 @@ test "one press clears an hourly service" {
     expect tab.value("{down}D at Okukiri") == "{hour}:50"
     expect tab.value("{down + 1}D at Minase") == "{hour}:48"
   }
+}
+
+test "the button is there for a conflict that's only on the other day" {
+  tab = tab_with(sample_with([103], :holidays_only))
+  expect card(tab, the_conflict, ".days") == ["Holidays"]
+  tab.click(button)
+  expect not headings(tab).has(the_conflict)
+  show_day(tab, :holidays)
+  expect tab.value("103D at Sakurazaka") == "7:49"
+}
+
+test "a wait that would replace a typed time is left on its card" {
+  tab = open_tab("/")
+  enter(tab, "103D at Sakurazaka", "743")
+  expect card(tab, the_conflict, ".proposal > *")[..2]
+    == ["Hold 103D 6 min at Sakurazaka, to 7:49, in place of your 7:43", "Loses no connections"]
+  expect tab.is_disabled(button)
+}
+
+test "a press keeps a time that was still being typed, and settles its conflict too" {
+  tab = open_tab("/")
+  tab.hover(button)
+  tab.type("110D at Okukiri", "1345")
+  tab.click(button)
+  expect tab.is_visible("All clear") and tab.value("109D at Kawabata") == "14:10"
+  tab.click("Undo")
+  expect headings(tab).size == 2 and tab.value("110D at Okukiri") == "13:45"
+}
+
+test "a press keeps what another tab has changed since the preview" {
+  (tab, other) = (open_tab("/"), open_tab("/"))
+  tab.hover(button)
+  enter(other, "110D at Okukiri", "1345")
+  tab.click(button)
+  expect other.is_visible("All clear") and other.value("110D at Okukiri") == "13:45"
+}
+
+test "the keys press it and undo it, whether it then goes or is disabled" {
+  tab = open_tab("/")
+  tab.resize(1440, 1000)
+  is_one_left = each(true, false)
+  if is_one_left { enter(tab, "103D at Sakurazaka", "743") }
+  enter(tab, "110D at Okukiri", "1345")
+  tab.focus(button)
+  tab.press("enter")
+  expect tab.value("109D at Kawabata") == "14:10" and tab.is_visible(button) == is_one_left
+  tab.press("ctrl+z")
+  expect tab.value("109D at Kawabata") == "14:06" and impact(tab)[0] == "Undone"
+  tab.hover(button)
+  expect tab.value("109D at Kawabata") == "14:10" and impact(tab)[0] == "Preview"
+}
+
+test "the button fits a phone, holds still for its preview, and isn't printed" {
+  set_time_limit(2m)
+  tab = tab_with(hourly())
+  tab.resize(each(320, 390), 800)
+  expect not tab.overflows_horizontally(css(`html, [aria-label="Problems"] header`))
+  tab.hover(css(".problem:first-child h3"))
+  at_first = tab.bounding_box(button)
+  tab.hover(button)
+  expect impact(tab)[0] == "Preview" and tab.bounding_box(button) == at_first
+  tab.set_printing(true)
+  expect not tab.is_visible(button) and headings(tab).size == 16
 }
