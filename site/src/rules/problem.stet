@@ -254,6 +254,12 @@ pub spec fn is_lost(id: Size, before: Day, after: Day) -> Bool {
     and after.misses(id)
 }
 
+pub spec fn raises_nothing(before: Day, after: Day) -> Bool {
+  every problem: Problem {
+    if problem.is_in(after) { problem.remains_in(before, after) }
+  }
+}
+
 // Looks at just the train, time or car that the problem is about, and not at any list of problems.
 spec fn Problem.is_put_right_in(self, day: Day) -> Bool {
   match self {

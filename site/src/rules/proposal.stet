@@ -73,13 +73,26 @@ fn those_that_work(both: BothDays, card: Card, ideas: [Remedy]) -> List<Proposal
   ideas.filter_map(remedy => remedy.tried(both, card))
 }
 
-spec fn Proposal.works(self, both: BothDays, card: Card) -> Bool {
+pub spec fn Proposal.works(self, both: BothDays, card: Card) -> Bool {
   opaque
 
   @remedy.solves(both, card)
     and identical(@remedy.applied_to(both.plan()), some(@plan))
     and @remedy.days_after(both.plan()) is some(after)
     and @report == Report(both, after)
+    and @report.hides_no_harm(both, after)
+}
+
+// Working out a proposal's plan again gives the days that its report was made from.
+pub proof fn reports_its_plan(proposal: Proposal, both: BothDays, card: Card, after: BothDays) {
+  require proposal.works(both, card), identical(after, BothDays(proposal.plan))
+  claim proposal.report.hides_no_harm(both, after)
+  claim if proposal.remedy is :wait(number, call, until) {
+    both.plan().services.has(number)
+      and retypes(both.plan(), after.plan(), number, call.station, until)
+  }
+
+  unfold proposal.works(both, card)
 }
 
 fn ideas_on(both: BothDays, card: Card, kind: DayKind) -> List<Remedy> {
@@ -318,7 +331,7 @@ spec fn Remedy.does_just_what_it_says(self, before: Plan, after: Plan) -> Bool {
   }
 }
 
-spec fn retypes(before: Plan, after: Plan, number: Size, station: Size, time: Minute?) -> Bool {
+pub spec fn retypes(before: Plan, after: Plan, number: Size, station: Size, time: Minute?) -> Bool {
   after.differs_only_in_train(before, number) and every other: Size {
     after.typed_at(number, other)
       == if other == station { time } else { before.typed_at(number, other) }

@@ -2,8 +2,9 @@
 import ./both_days { BothDays }
 import ./card { Card, give_just }
 import ./connection { Connection, Outcome }
+import ./day { Day }
 import ./days { DayKind, Days }
-import ./problem { Impact, is_lost }
+import ./problem { Impact, is_lost, raises_nothing }
 
 // This connection is lost or restored on these days, which may be fewer than its own.
 pub data Affected { key id: Size, connection: Connection, days: Days }
@@ -24,6 +25,18 @@ pub spec fn names(all: [Affected], id: Size, kind: DayKind) -> Bool {
   any it in all { it.id == id and it.days.has(kind) }
 }
 
+// If it names no loss there's none on either day, and the same goes for new problems.
+pub spec fn Report.hides_no_harm(self, before: BothDays, after: BothDays) -> Bool {
+  @hides_none_on(before.school, after.school) and @hides_none_on(before.holidays, after.holidays)
+}
+
+pub spec fn Report.hides_none_on(self, before: Day, after: Day) -> Bool {
+  opaque
+
+  (not @lost.is_empty() or every id: Size { not is_lost(id, before, after) })
+    and (not @raised.is_empty() or raises_nothing(before, after))
+}
+
 pub fn Report.new(before: BothDays, after: BothDays) -> Report {
   // No edit loses a connection on either day without saying so, and nothing else is called lost.
   claim every kind: DayKind {
@@ -41,14 +54,23 @@ pub fn Report.new(before: BothDays, after: BothDays) -> Report {
       and give_just(result.solved, before.plan(), kind, impact.solved)
   }
 
+  claim result.hides_no_harm(before, after)
+
   (school, holidays) =
     (Impact(before.school, after.school), Impact(before.holidays, after.holidays))
-  Report {
+  prove if school.raised.is_empty() { raises_nothing(before.school, after.school) }
+  prove if holidays.raised.is_empty() { raises_nothing(before.holidays, after.holidays) }
+  report = Report {
     lost: affected(school.lost, holidays.lost),
     gained: affected(school.gained, holidays.gained),
     raised: card.merge(after.plan(), school.raised, holidays.raised),
     solved: card.merge(before.plan(), school.solved, holidays.solved),
   }
+
+  prove if report.raised.is_empty() { school.raised.is_empty() and holidays.raised.is_empty() }
+  prove report.hides_none_on(before.school, after.school)
+  prove report.hides_none_on(before.holidays, after.holidays)
+  report
 }
 
 fn affected(school: [Outcome], holidays: [Outcome]) -> List<Affected> {

@@ -1,25 +1,117 @@
 // Takes all the waits that need no decision, as one edit.
 import ./both_days { BothDays }
 import ./card { Card, cards_of }
+import ./day { Day }
+import ./days { DayKind }
 import ./plan { Plan }
+import ./problem { raises_nothing }
 import ./proposal { Proposal, proposals_for }
 
 pub fn add_all(start: BothDays) -> BothDays {
+  // Whatever was kept is still kept, and whatever is wrong was wrong already, on both days.
+  claim does_no_harm(start.school, result.school) and does_no_harm(start.holidays, result.holidays)
+
+  // No typed time changes, and all that's new is times at passing stations.
+  claim only_adds_waits(start.plan(), result.plan())
+
+  // It doesn't stop while a conflict's card has a wait that it could take.
+  claim not offers_routine(result, start.plan())
+
+  // The days that are judged above are those of the plan that's saved.
+  claim identical(result, start) or identical(result, BothDays(result.plan()))
+
   // This ends, since each wait solves a conflict and causes none.
   var now = copy start
-  while next_wait(now, start.plan()) is some(wait) { now = BothDays(wait.plan) }
-  now
+  loop {
+    invariant does_no_harm(start.school, now.school) and does_no_harm(start.holidays, now.holidays)
+    invariant only_adds_waits(start.plan(), now.plan())
+    invariant identical(now, start) or identical(now, BothDays(now.plan()))
+
+    next = after_next_wait(now, start.plan()) else return now
+    proof harm_adds_up(start.school, now.school, next.school)
+    proof harm_adds_up(start.holidays, now.holidays, next.holidays)
+    now = next
+  }
 }
 
-fn next_wait(now: BothDays, entered: Plan) -> Proposal? {
+spec fn does_no_harm(before: Day, after: Day) -> Bool {
+  opaque
+
+  after.plan.line == before.plan.line
+    and (every id: Size {
+      if before.keeps(id) { after.keeps(id) }
+    })
+    and raises_nothing(before, after)
+}
+
+proof fn harm_adds_up(first: Day, second: Day, third: Day) {
+  require does_no_harm(first, second), does_no_harm(second, third)
+  claim does_no_harm(first, third)
+
+  unfold does_no_harm(first, second)
+  unfold does_no_harm(second, third)
+  unfold does_no_harm(first, third)
+}
+
+spec fn only_adds_waits(before: Plan, after: Plan) -> Bool {
+  (after.line, after.home_a, after.home_b) == (before.line, before.home_a, before.home_b)
+    and identical(after.connections, before.connections)
+    and (every number: Size { after.services.has(number) == before.services.has(number) })
+    and every number: Size {
+      every station: Size {
+        after.typed_at(number, station) == before.typed_at(number, station)
+          or (before.typed_at(number, station) is none
+            and before.line.stations.get(station)?.can_pass == true)
+      }
+    }
+}
+
+spec fn offers_routine(now: BothDays, entered: Plan) -> Bool {
+  any card in cards_of(now) {
+    card.is_conflict() and any it in proposals_for(now, card) { is_routine(it, entered) }
+  }
+}
+
+fn after_next_wait(now: BothDays, entered: Plan) -> BothDays? {
+  claim (result is not none) == offers_routine(now, entered)
+  claim if result is some(next) {
+    does_no_harm(now.school, next.school)
+      and does_no_harm(now.holidays, next.holidays)
+      and identical(next, BothDays(next.plan()))
+      and if only_adds_waits(entered, now.plan()) { only_adds_waits(entered, next.plan()) }
+  }
+
   for card in cards_of(now) {
     if not card.is_conflict() { continue }
-    if proposals_for(now, card).first_where(it => is_routine(it, entered)) is some(wait) {
-      return wait
-    }
+    wait = proposals_for(now, card).first_where(it => is_routine(it, entered)) else continue
+    next = BothDays(wait.plan)
+    proof routine_wait_is_safe(wait, now, card, next, entered)
+    return next
   }
 
   none
+}
+
+proof fn routine_wait_is_safe(
+  wait: Proposal,
+  now: BothDays,
+  card: Card,
+  next: BothDays,
+  entered: Plan,
+) {
+  require wait.works(now, card), is_routine(wait, entered), identical(next, BothDays(wait.plan))
+  require if wait.remedy is :wait(_, call, _) {
+    now.plan().line.stations.get(call.station)?.can_pass == true
+  }
+
+  claim does_no_harm(now.school, next.school) and does_no_harm(now.holidays, next.holidays)
+  claim if only_adds_waits(entered, now.plan()) { only_adds_waits(entered, next.plan()) }
+
+  proposal.reports_its_plan(wait, now, card, next)
+  unfold wait.report.hides_none_on(now.school, next.school)
+  unfold wait.report.hides_none_on(now.holidays, next.holidays)
+  unfold does_no_harm(now.school, next.school)
+  unfold does_no_harm(now.holidays, next.holidays)
 }
 
 // Says whether `add_all` would change anything, given each card's proposals.
@@ -32,5 +124,5 @@ fn is_routine(proposal: Proposal, entered: Plan) -> Bool {
   proposal.remedy is :wait(number, call, _)
     and proposal.report.lost.is_empty()
     and proposal.report.raised.is_empty()
-    and not entered.services[number].typed.has(call.station)
+    and entered.services.get(number)?.typed.get(call.station) is none
 }

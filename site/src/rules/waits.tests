@@ -123,3 +123,10 @@ test "one press does what a scheduler would by hand, and leaves nothing for a se
   expect after == by_hand(plan) and pressed(after) == after
   expect not does_harm(plan, after) and keeps_typed_times(plan, after)
 }
+
+test "the button is disabled just when it would change nothing" (morning: Morning) {
+  plan = morning.plan()
+  both = BothDays(plan)
+  listed = cards_of(both).map(card => proposals_for(both, card))
+  expect has_routine(listed, plan) == (pressed(plan) != plan)
+}
