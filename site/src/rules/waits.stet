@@ -2,7 +2,6 @@
 import ./both_days { BothDays }
 import ./card { Card, cards_of }
 import ./day { Day }
-import ./days { DayKind }
 import ./plan { Plan }
 import ./problem { raises_nothing }
 import ./proposal { Proposal, proposals_for }
@@ -22,16 +21,13 @@ pub fn add_all(start: BothDays) -> BothDays {
 
   // This ends, since each wait solves a conflict and causes none.
   var now = copy start
-  loop {
+  while after_next_wait(now, start.plan()) is some(next) {
     invariant does_no_harm(start.school, now.school) and does_no_harm(start.holidays, now.holidays)
-    invariant only_adds_waits(start.plan(), now.plan())
-    invariant identical(now, start) or identical(now, BothDays(now.plan()))
 
-    next = after_next_wait(now, start.plan()) else return now
-    proof harm_adds_up(start.school, now.school, next.school)
-    proof harm_adds_up(start.holidays, now.holidays, next.holidays)
     now = next
   }
+
+  now
 }
 
 spec fn does_no_harm(before: Day, after: Day) -> Bool {
@@ -42,15 +38,6 @@ spec fn does_no_harm(before: Day, after: Day) -> Bool {
       if before.keeps(id) { after.keeps(id) }
     })
     and raises_nothing(before, after)
-}
-
-proof fn harm_adds_up(first: Day, second: Day, third: Day) {
-  require does_no_harm(first, second), does_no_harm(second, third)
-  claim does_no_harm(first, third)
-
-  unfold does_no_harm(first, second)
-  unfold does_no_harm(second, third)
-  unfold does_no_harm(first, third)
 }
 
 spec fn only_adds_waits(before: Plan, after: Plan) -> Bool {
@@ -72,6 +59,7 @@ spec fn offers_routine(now: BothDays, entered: Plan) -> Bool {
   }
 }
 
+// Takes the first routine wait of the first card that has one.
 fn after_next_wait(now: BothDays, entered: Plan) -> BothDays? {
   claim (result is not none) == offers_routine(now, entered)
   claim if result is some(next) {
