@@ -75,6 +75,7 @@ isn't printed.
   settled if a later wait makes that harmless. Any that are left keep their cards and proposals.
 - It may lengthen a wait that it added in the same press. Afterward, its waits are typed times like
   any other.
+- As in the bar, a wait that only changes the times of a listed problem doesn't cause it.
 - Pointing at it or focusing it previews the whole result. One press is one edit, and one Undo takes
   all of it back.
 
@@ -156,6 +157,14 @@ such a wait does end it, unless a typed time or a parked car is in the way, is o
 proved that a trip with no car is offered the other car whenever that would solve it on those days.
 The order of the proposals is only tested, and so is that the other kinds are offered at all.
 
+**Add the waits never loses a connection or causes a problem, on either day.** It's proved that
+every connection that was kept on a day is still kept on it, and that every problem that's left was
+on that day before, though perhaps at other times. It's proved that no typed time changes, that each
+new one is at a passing station, and that no train is added or removed. It's also proved that it
+doesn't stop while a conflict's card has a wait that it could take. That it takes only the cards'
+waits, and in their order, is only tested, against pressing them one at a time. So is that it comes
+to an end, when the button is shown or disabled, and that one Undo takes all of it back.
+
 **Passing.** It's proved that a train is judged to pass another exactly when both are at a passing
 station in the same minute, with different cars, and going opposite ways.
 
@@ -210,7 +219,7 @@ is refused.
 - A problem is still the same one after an edit if the same trains have it in the same place. If the
   edit adds, removes or renames a station, or opens or closes a loop, the same trains are enough.
 - A typed time changes only when you ask: by retyping it, moving or shortening its train, or taking
-  a proposal that says so.
+  a proposal that says so. Add the waits only types in cells that were filled in.
 - Extending a train keeps its typed arrival, as the departure there, which may then be too fast.
 - The timetable is kept in the browser's ordinary storage. A killed browser can lose the last minute
   of edits, and a saved plan that can't be read is set aside with no way to download it.
@@ -242,5 +251,6 @@ extra/data_table for the stations. It leaves these:
 ## The code
 
 site/src/rules has the rules, with no vars or views. Begin at day.stet, which works out one kind of
-day from a plan. card.stet and report.stet put the two days' problems and losses together.
-site/src/state has the saved plan and the edit that's being tried, and site/src/views draws them.
+day from a plan. card.stet and report.stet put the two days' problems and losses together, and
+waits.stet takes the harmless waits. site/src/state has the saved plan and the edit that's being
+tried, and site/src/views draws them.
