@@ -81,54 +81,61 @@ isn't printed.
 
 ## The rules, and what's proved
 
-The proofs are of the code in site/src/rules, apart from one about the File menu, and are about
-calls that return without a panic.
+The proofs are about how a timetable is worked out, in site/src/rules, and one is about the File
+menu. They cover both kinds of day. "Where the proofs stop", below, gives the gaps that they share.
 
-**Two trains in one single-track section at once are always flagged.** It's proved that any two
-trains or parked cars that are in one section in the same minute of either day have a card for that
-day, whichever cars they are, and that there's no false alarm. It's also proved that a train's times
-in that section are judged to be in conflict. That one meeting is listed only once is only tested,
-and so are the times on its card.
+**Two trains in one single-track section at once are always flagged.**
 
-**Each day has its own trains, and both days' problems are listed.** It's proved that a day has just
-the trains and connections that are for it, so all that follows holds on each day. It's proved that
-every problem of either day has a card for that day, that no card is for a day without its problem,
-and that a card is for one day only if nothing on the other reads the same. That no two cards read
-the same is only tested, and so is that the page lists them all whichever day is shown.
+- Proved: any two trains or parked cars that are in one section in the same minute have a card for
+  that day, whichever cars they are, and there's no false alarm. A train's times in that section
+  count as being in conflict.
+- Only tested: that one meeting is listed only once, and the times on its card.
 
-**A car can leave only from the station where it last arrived.** It's proved that each trip that a
-car works starts where it spent the night or last arrived, and not before it's ready. Every train is
-either worked or refused by its own car, once. The car works its trips in order of departure, each
-linked to the very next, and refuses one only if the earlier ones leave it elsewhere or not yet
-ready. A refused trip is listed as a problem, and so is a car that doesn't get home. All of that is
-proved. That a refused trip stays in the grid, marked "No car", is only tested.
+**Each day has its own trains, and both days' problems are listed.**
 
-**A car never works a trip before it could really have arrived and turned round.** At each station
-its train keeps the time shown if it can, and is otherwise as early as its runs and stops allow. The
-grid, its marks, the diagram, the moving cars, conflicts and running into the next day all go by the
-times shown. It's proved that this real arrival leaves time for every run and stop after each time
-shown, is no later than that needs, and is the arrival shown if no time is impossible. It's proved
-that a car's next trip, the time that a refused one has to wait for, and Add return all go by it.
-The times of the proposals that run a train later or add a trip are only tested, and so is which car
-a new train gets.
+- Proved: a day has just the trains and connections that are for it. Every problem has a card for its
+  day, and no card is for a day without its problem. A card is for one day only if nothing on the
+  other day reads the same.
+- Only tested: that no two cards read the same, and that all are listed whichever day is shown.
 
-**Overnight.** It's proved that if no problem is listed, every train is in by 27:59, and each car
-can get from its last trip on either day to its first on either. It's also proved that a car which
-gets home is listed, for the day that ends late, exactly when it can't really be turned round in
-time for one of those mornings. That first trip keeps its car and its connections. A train that's
-shown out after 27:59 is listed, but isn't compared with the morning's.
+**A car can leave only from the station where it last arrived.**
 
-**Typed times stay fixed, and impossibly fast ones are marked.** It's proved, for every train of the
-day, that each typed time is kept, that each other time is the one before plus the run and the stop,
-and that a time is marked and listed exactly when it allows less than that. Of edits, it's proved
-that:
+- Proved: each trip that a car works starts where it spent the night or last arrived, and not before
+  it's ready. The car takes its trips in order of departure, and each is linked to the very next.
+- Proved: it works every train that it's given, unless earlier trips leave it elsewhere or not yet
+  ready. That train is then listed as having no car. A car that doesn't get home is listed too.
+- Only tested: that a train with no car stays in the grid, marked "No car".
+
+**A car never works a trip before it could really have arrived and turned round.** A train with an
+impossible time may really arrive later than the grid shows. Only the car's readiness goes by that
+real arrival. Conflicts, running into the next day and all that's drawn go by the times shown.
+
+- Proved: the real arrival is the soonest that allows for every run and stop, without leaving any
+  station before the time shown. If no time is impossible, it's the arrival shown.
+- Proved: it decides whether the car can work its next trip, when the car is said to be ready, and
+  when Add return leaves.
+- Only tested: the times of the proposals that run a train later or add a trip, and which car a new
+  train gets.
+
+**If no problem is listed, either kind of day can follow either.**
+
+- Proved: every train is then in by 27:59, and each car can get from its last trip to its first of
+  the next morning.
+- Proved: a car that gets home is listed as not ready exactly when it can't be turned round in time
+  for one of the two mornings. The problem belongs to the day that ends late.
+
+The morning's first trip still keeps its car and its connections. A train that's shown out after
+27:59 is listed, but isn't checked against the morning's trains.
+
+**Typed times stay fixed, and impossibly fast ones are marked.** It's proved that each typed time is
+kept, and that each other time is the one before plus the run and the stop. A time is marked and
+listed exactly when it allows less than that. Of edits, it's proved that:
 
 - Typing or clearing a time changes no other typed time, and an impossible time isn't refused.
 - A time in a New column, if it's accepted, adds one every-day train from that station at that time.
 - Changing a train's days changes nothing else. Splitting one leaves it for school days, adds a copy
-  for holidays that's otherwise the same, and changes no typed time. Which free number the copy gets
-  is only tested.
-- Typing in, moving or shortening a train keeps its days, and a return has its train's.
+  for holidays that's otherwise the same, and changes no typed time.
+- Typing in, moving or shortening a train keeps its days, and a return has its train's days.
 - Moving a train moves all of its typed times equally, and is refused only if one would leave the
   day.
 - Shortening a train keeps every typed time on the part that's left, apart from at its new end.
@@ -136,53 +143,70 @@ that:
   its row of the form.
 - Editing a connection changes no train, and no other connection.
 
-Reading text as a time, adding and removing the form's rows, and turning those rows into stations
-are only tested. So is that the line's form is accepted when it's complete, and adds no typed time.
+Only tested: reading text as a time, and which free number a split's copy gets. So is the rest of the
+line's form: adding and removing rows, turning them into stations, accepting a complete form, and
+adding no typed time.
 
-**Connections.** It's proved that one is kept exactly when a train that has its car and no
-impossible time calls at its two stations in order, leaves time for the walk, and keeps nobody
-waiting beyond the limit. Given the timetables before and after an edit, it's proved that the lost
-ones on each day are exactly those that were kept and are now missed on that day, and the restored
-ones the reverse. That each is given once, and when its day is named, are only tested. So is which
-train is named, if several would do or none does.
+**An edit says which connections it loses.**
 
-**Proposals.** It's proved that every proposal solves its problem on every day of its card, changes
-no typed time but those that it says, and comes with just what it would lose and the problems that
-it would cause on both days. A trip that it adds is proved to be for just the card's days. A wait is
-proved to be at a passing station, to make the train leave later and no sooner than the time shown
-before allows, and never to be for the train's own car. Where two cars conflict, it's proved that a
-train which enters the section from a passing station is offered a wait there until the other is out
-and it can leave, if that's within the day and would end the conflict on every day of the card. That
-such a wait does end it, unless a typed time or a parked car is in the way, is only tested. It's
-proved that a trip with no car is offered the other car whenever that would solve it on those days.
-The order of the proposals is only tested, and so is that the other kinds are offered at all.
+- Proved: a connection is kept exactly when some train calls at its two stations in order, leaves
+  time for the walk, and keeps nobody waiting beyond the limit. That train must have its car and no
+  impossible time.
+- Proved: an edit loses just those that were kept on a day and are now missed on it, and restores
+  just the reverse. A connection that the edit renames or removes is never counted.
+- Only tested: that each is given once, when its day is named, and which train is named if several
+  would do or none does.
 
-**Add the waits never loses a connection or causes a problem, on either day.** It's proved that
-every connection that was kept on a day is still kept on it, and that every problem that's left was
-on that day before, though perhaps at other times. It's proved that no typed time changes, that each
-new one is at a passing station, and that no train is added or removed. It's also proved that it
-doesn't stop while a conflict's card has a wait that it could take. That it takes only the cards'
-waits, and in their order, is only tested, against pressing them one at a time. So is that it comes
-to an end, when the button is shown or disabled, and that one Undo takes all of it back.
+**A proposal solves its problem, and says what it would cost.**
 
-**Passing.** It's proved that a train is judged to pass another exactly when both are at a passing
-station in the same minute, with different cars, and going opposite ways.
+- Proved: it solves the problem on every day of its card, and changes no typed time but those that it
+  says. It comes with just what it would lose and cause on both days. A trip that it adds is for just
+  the card's days.
+- Proved: a wait is at a passing station, and is never for the train's own car. The train leaves
+  later than it did, and late enough for the run and the stop.
+- Proved: where two cars conflict, a train that enters the section from a passing station is offered
+  a wait there until the other is out. That's provided the wait is over by 27:59, and would end the
+  conflict on every day of the card.
+- Only tested: that such a wait does end the conflict, unless a typed time or a parked car is in the
+  way. So is the order of the proposals, and that any but a wait is offered at all, even the other
+  car.
 
-**Clear, Open and Restore the sample never replace your work without a yes.** It's proved that the
-File menu changes the timetable only after a yes, or after finding that it's exactly the sample.
-That rests on Stet's experimental model of a page. Finding that it's the sample is only tested. So
-are the question's words, that a yes does replace it, and that a yes doesn't cover what another tab
-has saved since.
+**Add the waits never loses a connection or causes a problem, on either day.** It may make a listed
+problem worse. It doesn't protect a connection that's already missed, even if that's only because its
+train has no car or an impossible time.
 
-**Where the proofs stop.** The claims share some small definitions with the code, and those are only
-tested. The main ones are which days each of the three choices covers, a card's words, and when a
-problem counts as the same one after an edit. But it's proved that two trains which still conflict
-in one section aren't said to be parted. It's also proved that, if the stations are unchanged,
-putting one problem right counts as solving it, even if another of its kind remains. All that's
-drawn is only tested, including which edit a button makes and which two timetables the bottom bar
-compares. So are the keys, dragging, saving, files, printing and Undo. That a plan's stations exist,
-and that its typed times are within the day, is checked at run time, and a file that fails the check
-is refused.
+- Proved: every connection that was kept on a day is still kept on it. Every problem that's left was
+  on that day before, though perhaps at other times.
+- Proved: no typed time changes, each new one is at a passing station, and no train is added or
+  removed.
+- Only tested: that it adds the waits that it should. It's proved not to stop while a card has a wait
+  that it counts as harmless, but not that it counts every harmless one.
+- Only tested: that it takes only the cards' waits and in their order, that it comes to an end, and
+  when the button is shown or disabled.
+
+**Trains pass only at a passing station.** It's proved that two trains count as passing exactly when
+both are at one in the same minute, with different cars, and going opposite ways.
+
+**Clear, Open and Restore the sample never replace your work without a yes.**
+
+- Proved, on Stet's experimental model of a page: the File menu changes the timetable only after a
+  yes, or after finding that it's exactly the sample.
+- Only tested: finding that it's the sample, the question's words, that a yes does replace it, and
+  that a yes doesn't cover what another tab has saved since.
+
+**Where the proofs stop.**
+
+- What the page draws is only tested. That includes which edit a button makes, and which edit the
+  bottom bar reports on. So are the keys, dragging, saving, files, printing and Undo.
+- The proofs take a few small definitions from the code, and those are only tested. The main ones are
+  which days each of the three choices covers, the words of cards and proposals, and when a problem
+  is still the same one after an edit.
+- Of that last, two things are proved. A conflict isn't called solved while its two trains still
+  conflict in that section. And if the stations are unchanged, putting one problem right counts as
+  solving it, even if another of its kind remains.
+- The proofs don't say that the page never panics or hangs.
+- That a plan's stations exist, and that its typed times are within the day, is checked as the page
+  runs. A file that fails the check is refused.
 
 ## Other rules and limits
 
