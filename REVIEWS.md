@@ -77,3 +77,74 @@ Each of these keeps to README.md, but could hurt.
    the run to Kawabata mistyped as 240, it takes 5.5 s. With 96 trains, from each end every 20
    minutes, it takes 12 s, and every 10 minutes, over 6 minutes. Two cars couldn't work either of
    those, so I haven't counted this as a bug.
+
+## 2027-01-08, of eeba582 (a second look at the same code)
+
+Three more bugs, and each can change the saved timetable without being asked to. Undo takes the
+change back, until a reload. I found no panic. The three bugs above are still open. Each case starts
+from the sample, with School days shown.
+
+### What I tried
+
+I left the rules to the model above, and drove the built page in Chromium. Touch was emulated.
+
+- Ctrl+Z in cells and forms, repeated Escapes, what lies under the bar at nine window sizes, taps and
+  pinches on the diagram, a drag in the middle of typing, and Back after another tab's edit.
+- 3,300 random clicks, drags and entries, in 66 runs. None threw an error, and after each run the
+  grid, the diagram's trains, Problems and Connections were the same once the page was reloaded.
+- Lines of 33 and 60 stations, where no edit took half a second. Prints of a long line, in dark mode
+  and from a phone. High contrast, and playback past 27:59.
+- Copying for a spreadsheet with names like `=1+1`, and files with a byte order mark, Shift JIS, a
+  repeated train number or a huge one.
+
+### Bugs
+
+**1. Ctrl+Z in a form starts typing in an old cell. That hides losses, and can fix a time that nobody
+typed.**
+
+- Input: type 919 in 105D at Minase, and press Enter. Open Stations, press Ctrl+Z, and press Cancel.
+  Point at "Hold 104D 15 min at Kawabata, to 7:53".
+- Right: the bar says that it would lose Morning express and Valley pupils to school, as it does
+  without the Ctrl+Z. Nothing is being typed.
+- Seen: the bar stays on "Preview, Would lose no connections". A click loses both.
+- Input: type 940 in 105D at Sakurazaka, and press Escape. Open Stations, press Ctrl+Z, and press
+  Cancel. Click 105D at Minase and press the down arrow. Then type 922 at Minase.
+- Right: Sakurazaka fills in as 9:33, and no connection is lost. README.md says that Escape drops a
+  time, and SPEC.md that later times fill in.
+- Seen: the arrow saves 9:31 at Sakurazaka as a typed time. The 922 then gives "105D is too fast to
+  Sakurazaka" and "Lost: Hot-spring visitors". A time that you've cleared gets fixed in the same way.
+- One Ctrl+Z too many in a connection's form does it too. So does one in the grid: after the 940 and
+  Escape, type 1000 in 106D at Yunotaira, press Ctrl+Z three times, and click the title. That fixes
+  9:31 in 105D, which isn't the train that you were in.
+
+**2. A tap or click on the bottom bar presses whatever is hidden behind it, even Delete.**
+
+- Input: on a touch screen of 390 by 844, type 610 in 101D at Minase, and press Enter. The bar shows
+  "102D and 101D conflict" in a rounded outline, like a button. Tap the middle of that.
+- Right: the timetable doesn't change. The bar is opaque, and no button for an edit was touched.
+- Seen: 101D becomes Holidays only and leaves the grid, and Morning express and Valley pupils to
+  school are lost. That's saved.
+- Type 720 in 104D at Okukiri instead, and tap "Lost: Morning express": it adds a return train, and
+  105D has no car. With a mouse in a window of 1280 by 600, type the 610 and click the empty bar 875
+  pixels from the left: 101D is deleted.
+
+**3. On a phone, a tap on a train in the diagram can move it by a quarter of an hour.**
+
+- Input: on a touch screen that's 390 pixels wide, tap 105D's line, which is how to see its number
+  there. Let the finger slip 5 pixels to the right, which is about a millimeter.
+- Right: it picks the train and changes no time. The same slip on a button still counts as a tap, and
+  README.md says that a typed time changes only when you ask.
+- Seen: 105D now leaves at 9:40 instead of 9:20, loses Hot-spring visitors and conflicts with 106D.
+  That's saved. A slip of 4 pixels moves it 16 minutes, and one of 3 does nothing.
+
+### For the owner to decide
+
+1. **A copy for a spreadsheet flags no conflict or impossible time.** Type 818 in 103D at Okukiri, and
+   copy. The 8:18 and the conflict with 104D are plain times, and the page only says "Copied." A print
+   has both. Should the copy carry the problems, or warn of them?
+2. **In high contrast, the grid has no marks.** With forced colors, as Windows sets them, conflicts,
+   impossible times and passes look like any other time. Problems and the diagram still show them.
+3. **By touch, the buttons below the grid give no warning.** There's no pointing, so a tap on Delete
+   says what was lost only afterward. A proposal has its losses written on it, and these don't.
+4. **A long line prints a first page with only its name.** I saw it with 33 stations. The grid starts
+   on the second page, and still has to run on to a third.
