@@ -27,6 +27,19 @@ pub fn tab_with(plan: Plan) -> BrowserTab {
   tab
 }
 
+pub fn phone() -> BrowserTab {
+  tab = open_blank_tab()
+  tab.add_touch_screen()
+  tab.resize(390, 844)
+  tab.visit("/")
+  tab
+}
+
+// Scrolls the page until the target's top is this far down the window.
+pub fn scroll_until(tab: BrowserTab, target: Str, top: F64) {
+  tab.scroll_by(css("h1"), 0.0, tab.bounding_box(target).y - top)
+}
+
 pub fn choose(tab: BrowserTab, item: Str) {
   tab.click("File")
   tab.click(item)

@@ -1,5 +1,5 @@
 import test_tabs { BrowserTab, css, open_blank_tab, open_tab }
-import ../helpers { impact }
+import ../helpers { impact, phone, scroll_until }
 
 with test_tabs
 
@@ -57,4 +57,35 @@ test "a finger can drag, and an interrupted touch changes nothing" {
   expect tab.value("105D at Minase") == "8:50"
   tab.cancel_touch()
   expect tab.value("105D at Minase") == "9:20" and tab.is_disabled("Undo")
+}
+
+// Touches a point of a phone's diagram, which is drawn 400 wide, and lets go this many of the
+// screen's pixels to the right. Picking a train may move the diagram, but the finger keeps its
+// level.
+fn touch(tab: BrowserTab, x: F64, y: F64, slip: F64) {
+  before = tab.bounding_box(css(".diagram"))
+  scale = 400.0 / before.width
+  tab.finger_down(css(".diagram"), x, y)
+  moved_by = tab.bounding_box(css(".diagram")).y - before.y
+  tab.finger_move(css(".diagram"), x + slip * scale, y - moved_by * scale)
+  tab.finger_up()
+}
+
+fn phone_at_diagram() -> BrowserTab {
+  tab = phone()
+  scroll_until(tab, css(".diagram"), 560.0)
+  tab
+}
+
+test "a finger that slips a little only picks the train" {
+  tab = phone_at_diagram()
+  touch(tab, 168.5, 50.0, each(5.0, 15.0))
+  expect tab.texts(css(".train-bar p")) == ["105D Leaves Minase 9:20"] and tab.is_disabled("Undo")
+}
+
+// On a phone, a pixel is about four minutes.
+test "a finger that moves 40 pixels drags the train all that way" {
+  tab = phone_at_diagram()
+  touch(tab, 168.5, 50.0, 40.0)
+  expect tab.value("105D at Minase") == "12:00"
 }
