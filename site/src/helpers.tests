@@ -2,6 +2,7 @@ import json
 import test_tabs { BrowserTab, css, open_blank_tab }
 import ./rules/days { DayKind }
 import ./rules/plan { Plan }
+import ./rules/sample
 
 const stations = [
   "Minase", "Tanoguchi", "Sakurazaka", "Nakahara", "Kawabata", "Sugisawa", "Yunotaira", "Takimi",
@@ -25,6 +26,12 @@ pub fn tab_with(plan: Plan) -> BrowserTab {
   tab.store(:local, "plan", json.encode(plan))
   tab.visit("/")
   tab
+}
+
+// Nothing is stored until the first edit.
+pub fn saved_plan(tab: BrowserTab) -> Plan {
+  text = tab.stored(:local, "plan") else return sample.plan()
+  json.try_decode<Plan>(text) else panic("the page saves only what it can read")
 }
 
 pub fn phone() -> BrowserTab {

@@ -1,5 +1,7 @@
 import test_tabs { BrowserTab, css, open_blank_tab, open_tab }
-import ../helpers { impact, phone, scroll_until }
+import ../helpers { impact, phone, saved_plan, scroll_until }
+import ../rules/clock { at }
+import ../rules/sample
 
 with test_tabs
 
@@ -88,4 +90,46 @@ test "a finger that moves 40 pixels drags the train all that way" {
   tab = phone_at_diagram()
   touch(tab, 168.5, 50.0, 40.0)
   expect tab.value("105D at Minase") == "12:00"
+}
+
+// Picking a train brings out its buttons, and keeping a time can add cards. Either may put a
+// different part of the page under the finger.
+test "no touch of under 16 pixels changes a time, wherever it is and whatever was being typed" {
+  set_time_limit(5m)
+  tab = phone()
+  var expected = sample.plan()
+  if each(false, true) {
+    tab.type("101D at Minase", "610")
+    expected.services[101].typed[0] = at(6, 10)
+  }
+
+  scroll_until(tab, css(".diagram"), 560.0)
+  for i, slip in [0.0, 4.0, -4.0, 9.0, -12.0, 15.5, -15.5] {
+    // These are where 105D, 107D and 113D leave Minase and Sakurazaka.
+    (x, y) = [(167.5, 34.0), (215.5, 72.0), (311.5, 34.0)][i % 3]
+    touch(tab, x, y, slip)
+    expect saved_plan(tab) == expected and tab.count(css(".thread.current")) == 1
+  }
+}
+
+test "only the finger that's on a train can drag it" {
+  tab = phone_at_diagram()
+  tab.finger_down(css(".diagram"), 168.5, 50.0)
+  tab.finger_down(css(".diagram"), 380.0, 50.0, finger: 2)
+  tab.finger_move(css(".diagram"), 382.0, 50.0, finger: 2)
+  for finger in each([1, 2], [2, 1]) { tab.finger_up(finger: finger) }
+  expect saved_plan(tab) == sample.plan()
+}
+
+test "a finger drags once it has moved 16 pixels" {
+  tab = phone_at_diagram()
+  touch(tab, 168.5, 50.0, 16.5)
+  expect tab.value("105D at Minase") == "10:26"
+}
+
+test "a mouse drags once it has moved 4 pixels" {
+  tab = tab_holding_105()
+  point_at_minute(tab, 27.0)
+  tab.pointer_up()
+  expect tab.value("105D at Minase") == "9:22"
 }
