@@ -29,6 +29,8 @@ It opens on the imaginary Kirigawa Line, with one conflict to solve.
   beyond a train's end extends it.
 - **Watch the bottom bar.** While you type, drag a train in the diagram or point at a proposal, it
   names the mainline connections and school journeys that would be lost.
+- **Tap or click a train** in the diagram to pick it, or drag it sideways to move it. A finger has to
+  move 16 pixels before it drags, and a mouse 4.
 - **Add the waits,** at the top of Problems, to settle all the conflicts that need no decision.
 - **Take a proposal** under Problems, or use the buttons below the grid to nudge, shorten, return,
   reassign or delete a train, to choose its days, or to split it by day. Any edit can be undone.

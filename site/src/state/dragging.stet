@@ -7,9 +7,10 @@ import ./timetable
 import ./typing
 
 // A press has to move this many pixels before it counts as a drag.
-const slack = 4.0
+const mouse_slack = 4.0
+const finger_slack = 16.0
 
-data Grip { number: Size, start_x: F64, revision: Int, minutes: Int? = none }
+data Grip { number: Size, pointer: Int, start_x: F64, revision: Int, minutes: Int? = none }
 
 var grip: Grip? = none
 
@@ -22,21 +23,30 @@ live moved: Plan? = if @grip is some(held)
   none
 }
 
-pub fn grab(trip: Trip, x: F64) {
+pub fn grab(trip: Trip, event: PointerEvent) {
   typing.leave()
   typing.visit(Cell { column: :train(trip.number), station: trip.first().station })
-  @grip = Grip { number: trip.number, start_x: x, revision: timetable.revision }
+  @grip = Grip {
+    number: trip.number,
+    pointer: event.id,
+    start_x: event.client_x,
+    revision: timetable.revision,
+  }
 }
 
-pub fn move_to(x: F64, pixels_per_minute: F64) {
+pub fn move_to(event: PointerEvent, pixels_per_minute: F64) {
   held = @grip else return
-  if held.minutes is none and (x - held.start_x).abs() < slack { return }
-  minutes = ((x - held.start_x) / pixels_per_minute).round().to_int() else return
+  if event.id != held.pointer { return }
+  distance = event.client_x - held.start_x
+  slack = if event.touch { finger_slack } else { mouse_slack }
+  if held.minutes is none and distance.abs() < slack { return }
+  minutes = (distance / pixels_per_minute).round().to_int() else return
   @grip = Grip { ..held, minutes }
   preview.offer(@moved)
 }
 
-pub fn release() {
+pub fn release(event: PointerEvent) {
+  if @grip?.pointer != event.id { return }
   if copy @moved is some(next) { timetable.commit(next) }
   cancel()
 }

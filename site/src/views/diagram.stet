@@ -1,4 +1,5 @@
 // The train diagram, on which two lines may only cross at a passing station.
+import browser
 import ../rules/clock
 import ../rules/connection { Outcome }
 import ../rules/day { Day }
@@ -41,11 +42,8 @@ view Drawing(chart: Chart, day: Day) {
     viewBox="0 0 {chart.width} {chart.height()}"
     role="img"
     aria-label="Each train's place on the line through the day"
-    on.pointermove={dragging.move_to(
-      event.client_x,
-      chart.per_minute() * event.width / chart.width,
-    )}
-    on.pointerup={dragging.release()}
+    on.pointermove={dragging.move_to(event, chart.per_minute() * event.width / chart.width)}
+    on.pointerup={dragging.release(event)}
     on.pointercancel={dragging.cancel()}
   >
     <Axes chart={chart} line={day.plan.line}/>
@@ -167,12 +165,15 @@ view Thread(chart: Chart, day: Day, trip: Trip) {
         />
       }
     }
-    // With both handlers, this keeps the pointer outside the picture. The moves bubble up.
+    // With both pointer handlers, this keeps the pointer outside the picture. The moves bubble up.
+    // Picking a train can move the page, so a tap's click might land on a button. It's prevented,
+    // which leaves the focus to be taken here.
     <polyline
       class="handle"
       points={chart.points(trip)}
-      on.pointerdown={if event.button == 0 { dragging.grab(trip, event.client_x) }}
+      on.pointerdown={if event.button == 0 { dragging.grab(trip, event) }}
       on.pointermove={}
+      on.touchend.prevent={document.active_element?.as<HTMLElement>()?.blur()}
     />
     <text x={chart.x(start.time) - 2.0} y={label_y} text-anchor="end">
       {words.train(trip.number)}
