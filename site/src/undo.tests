@@ -1,6 +1,7 @@
 // Undo and redo by keys, while there's text that the browser could undo.
 import test_tabs { BrowserTab, css, open_tab }
 import ./helpers { enter, impact, proposed, saved_plan }
+import ./rules/clock { at }
 import ./rules/sample
 
 with test_tabs
@@ -52,4 +53,81 @@ test "too many Ctrl+Zs partway through a time fix no time, there or in another c
   for _ in 0..3 { tab.press("ctrl+z") }
   tab.click(css("h1"))
   expect tab.value("105D at Sakurazaka") == "9:31" and saved_plan(tab) == sample.plan()
+}
+
+type Key = undo | redo | redo_by_y
+type Keys = List<Key> where it.size <= 8
+
+table chord(key: Key) -> Str {
+  :undo      => "ctrl+z"
+  :redo      => "ctrl+shift+z"
+  :redo_by_y => "ctrl+y"
+}
+
+// The browser is left with a kept, a cleared and a dropped time to undo, and another to redo.
+fn tab_with_history() -> BrowserTab {
+  tab = real_tab()
+  enter(tab, "105D at Minase", "919")
+  enter(tab, "107D at Kawabata", "")
+  tab.type("105D at Sakurazaka", "940")
+  tab.press("escape")
+  tab.type("109D at Takimi", "1430")
+  for key in ["ctrl+z", "escape"] { tab.press(key) }
+  tab
+}
+
+// A cell that was being typed in unseen would be saved on the way.
+fn pass_through_old_cells(tab: BrowserTab) {
+  for cell in ["105D at Minase", "107D at Kawabata", "105D at Sakurazaka", "109D at Takimi"] {
+    tab.click(cell)
+  }
+
+  tab.click(css("h1"))
+}
+
+test "in a form, undo and redo touch nothing but its text" (keys: Keys, is_adding: Bool) {
+  set_time_limit(5m)
+  tab = tab_with_history()
+  before = (saved_plan(tab), impact(tab))
+  tab.click(if is_adding { "Add a connection" } else { "Stations" })
+  for key in keys { tab.press(chord(key)) }
+  at_first = tab.value("Name")
+  tab.type("Name", "X")
+  for _ in 0..3 { tab.press("ctrl+z") }
+  expect tab.value("Name") == at_first
+  tab.press("ctrl+shift+z")
+  expect tab.value("Name") == "X"
+  tab.click("Cancel")
+  pass_through_old_cells(tab)
+  expect (saved_plan(tab), impact(tab)) == before
+}
+
+test "partway through a time, undo and redo only take that time back or type it again" (
+  keys: Keys,
+  is_old_cell: Bool,
+) {
+  set_time_limit(5m)
+  tab = tab_with_history()
+  var expected = saved_plan(tab)
+  (cell, number, station) = if is_old_cell {
+    ("105D at Sakurazaka", 105, 2)
+  } else {
+    ("106D at Yunotaira", 106, 6)
+  }
+
+  tab.type(cell, "1000")
+  for key in keys { tab.press(chord(key)) }
+  expect tab.is_focused(cell)
+  pass_through_old_cells(tab)
+  if keys.last() != Key.undo { expected.services[number].typed[station] = at(10, 0) }
+  expect saved_plan(tab) == expected
+}
+
+test "with no time being typed, the browser's own redo types none" {
+  tab = tab_with_history()
+  before = saved_plan(tab)
+  tab.focus(each("109D at Takimi", "101D at Minase", "Stations"))
+  tab.press("ctrl+y")
+  pass_through_old_cells(tab)
+  expect saved_plan(tab) == before
 }

@@ -28,6 +28,9 @@ pub live columns: List<Column> = timetable.today.trips.map(trip => Column.train(
 pub live cursor: Cell? = if @last_visited is some(cell) and is_in_grid(cell) { cell } else { none }
 pub live train: Size? = if @cursor?.column is some(:train(number)) { number } else { none }
 
+// Nothing is ever being typed in a cell that the person isn't in.
+tested claim if @draft is some(draft) { draft.cell == @cursor }
+
 pub live reading: Reading = if @draft is some(draft) { read_draft(draft) } else { :idle }
 
 // This is why the latest entry wasn't saved, until something else is typed or changed.
