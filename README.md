@@ -256,6 +256,9 @@ both are at one in the same minute, with different cars, and going opposite ways
   timetable while you're being asked, a yes is refused, and the page says so.
 - Escape asks before it drops a form that you've changed. Leaving the page asks too, and also while
   a time is being typed or an edit couldn't be saved.
+- In a form, the keys for undo and redo touch only that form's text. Partway through a time, they
+  take back all of that time and type it again, and do no more until you press Escape or move on.
+  The Undo and Redo in the browser's own menu do nothing in the grid.
 - Undo ends at a reload, or at a change from another tab. Such a change restarts an open form only
   if it changes the stations, or what that form is editing. A tab that missed one refuses its next
   edit, says so, and catches up.

@@ -55,13 +55,12 @@ test "too many Ctrl+Zs partway through a time fix no time, there or in another c
   expect tab.value("105D at Sakurazaka") == "9:31" and saved_plan(tab) == sample.plan()
 }
 
-type Key = undo | redo | redo_by_y
-type Keys = List<Key> where it.size <= 8
-
-table chord(key: Key) -> Str {
-  :undo      => "ctrl+z"
-  :redo      => "ctrl+shift+z"
-  :redo_by_y => "ctrl+y"
+// This has every run of three keys, so it goes past both ends of what there is to undo.
+fn every_run_of_keys() -> List<Text> {
+  keys: List<Text> = ["ctrl+y", "ctrl+shift+z", "ctrl+z"]
+  keys.flat_map(
+    first => keys.flat_map(second => keys.flat_map(third => [first, second, third].list()))
+  )
 }
 
 // The browser is left with a kept, a cleared and a dropped time to undo, and another to redo.
@@ -85,12 +84,12 @@ fn pass_through_old_cells(tab: BrowserTab) {
   tab.click(css("h1"))
 }
 
-test "in a form, undo and redo touch nothing but its text" (keys: Keys, is_adding: Bool) {
-  set_time_limit(5m)
+test "in a form, undo and redo touch nothing but its text" {
+  set_time_limit(3m)
   tab = tab_with_history()
   before = (saved_plan(tab), impact(tab))
-  tab.click(if is_adding { "Add a connection" } else { "Stations" })
-  for key in keys { tab.press(chord(key)) }
+  tab.click(each("Stations", "Add a connection"))
+  for key in every_run_of_keys() { tab.press(key) }
   at_first = tab.value("Name")
   tab.type("Name", "X")
   for _ in 0..3 { tab.press("ctrl+z") }
@@ -102,24 +101,25 @@ test "in a form, undo and redo touch nothing but its text" (keys: Keys, is_addin
   expect (saved_plan(tab), impact(tab)) == before
 }
 
-test "partway through a time, undo and redo only take that time back or type it again" (
-  keys: Keys,
-  is_old_cell: Bool,
-) {
-  set_time_limit(5m)
+test "partway through a time, undo and redo only take that time back or type it again" {
+  set_time_limit(3m)
   tab = tab_with_history()
   var expected = saved_plan(tab)
-  (cell, number, station) = if is_old_cell {
-    ("105D at Sakurazaka", 105, 2)
-  } else {
-    ("106D at Yunotaira", 106, 6)
+  (cell, number, station) = each(("105D at Sakurazaka", 105, 2), ("106D at Yunotaira", 106, 6))
+  at_first = tab.value(cell)
+  tab.type(cell, "1000")
+  for key in every_run_of_keys() {
+    tab.press(key)
+    expect tab.is_focused(cell)
+      and tab.value(cell) == if key == "ctrl+z" { at_first } else { "1000" }
   }
 
-  tab.type(cell, "1000")
-  for key in keys { tab.press(chord(key)) }
-  expect tab.is_focused(cell)
+  if each(false, true) {
+    tab.press("ctrl+shift+z")
+    expected.services[number].typed[station] = at(10, 0)
+  }
+
   pass_through_old_cells(tab)
-  if keys.last() != Key.undo { expected.services[number].typed[station] = at(10, 0) }
   expect saved_plan(tab) == expected
 }
 

@@ -5,7 +5,7 @@ import ../rules/entry { Cell, Column, Refusal }
 import ../rules/plan { Plan }
 import ./timetable
 
-pub data Draft { cell: Cell, text: Text, revision: Int }
+pub data Draft { cell: Cell, text: Text, revision: Int, is_undone: Bool = false }
 pub type Reading = idle | accepted(Plan) | refused(Refusal)
 
 data Rejection { refusal: Refusal, revision: Int }
@@ -15,7 +15,8 @@ var last_visited: Cell? = none
 var last_typed: Draft? = none
 
 // A draft lapses if another tab changes the plan, since its cell may have moved or gone.
-pub live draft: Draft? = if @last_typed?.revision == timetable.revision {
+pub live is_partway = @last_typed?.revision == timetable.revision
+pub live draft: Draft? = if @is_partway and @last_typed?.is_undone == false {
   @last_typed
 } else {
   none
@@ -71,12 +72,15 @@ pub fn write(cell: Cell, text: Str) {
   @last_typed = Draft { cell, text, revision: timetable.revision }
 }
 
+// A draft that's undone counts for nothing, but can be redone until its cell is left.
+pub fn set_undone(is_undone: Bool) { @last_typed = @last_typed.map(it => Draft { ..it, is_undone }) }
+
 pub fn cancel() { @last_typed = none }
 
 // Saves the draft. If it's refused, it stays to be corrected, and this returns false.
 fn keep() -> Bool {
   match copy @reading {
-    :idle => {}
+    :idle => cancel()
     :refused(refusal) => {
       @last_rejection = Rejection { refusal, revision: timetable.revision }
       return false

@@ -53,6 +53,7 @@ pub view TimeCell(cell: Cell, station_name: Str, is_tab_stop: Bool) {
         typing.visit(cell)
         select_text(cell)
       }
+      on.beforeinput={refuse_history(event.handle)}
       on.input={typing.write(cell, value)}
       on.keydown={press(event)}
       on.blur={typing.leave()}
@@ -65,6 +66,13 @@ fn select_text(cell: Cell) {
   if field.id == "{typing.id_of(cell)}" { field.select() }
 }
 
+// A browser may have one undo history for all of a page's fields, so its own Undo and Redo could
+// type in this cell from anywhere.
+fn refuse_history(handle: EventHandle) {
+  event = browser.event_of(handle)?.as<InputEvent>() else return
+  if event.input_type.starts_with("history") { event.prevent_default() }
+}
+
 fn press(event: KeyEvent) {
   is_command = event.ctrl or event.meta
   match event.key {
@@ -72,7 +80,9 @@ fn press(event: KeyEvent) {
     "Escape" => typing.cancel()
     "ArrowUp" => typing.move(:up)
     "ArrowDown" => typing.move(:down)
-    // Partway through a time, the other keys edit its text.
+    // Partway through a time, Undo and Redo are for that time, and the other keys edit its text.
+    "z" | "Z" if is_command and typing.is_partway => typing.set_undone(not event.shift)
+    "y" | "Y" if event.ctrl and typing.is_partway => typing.set_undone(false)
     _ if typing.draft is not none => return
     "z" | "Z" if is_command => if event.shift {
       timetable.step_forward()
