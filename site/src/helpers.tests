@@ -47,6 +47,17 @@ pub fn scroll_until(tab: BrowserTab, target: Str, top: F64) {
   tab.scroll_by(css("h1"), 0.0, tab.bounding_box(target).y - top)
 }
 
+// Moves the pointer to this point of the window, whatever is there.
+pub fn point_to(tab: BrowserTab, x: F64, y: F64) {
+  tab.point_at(css(".page"), x, y - tab.bounding_box(css(".page")).y)
+}
+
+// Unlike `hover`, this doesn't scroll, and doesn't mind if the target is covered or disabled.
+pub fn point_toward(tab: BrowserTab, target: Str) {
+  box = tab.bounding_box(target)
+  point_to(tab, box.x + box.width / 2.0, box.y + box.height / 2.0)
+}
+
 pub fn choose(tab: BrowserTab, item: Str) {
   tab.click("File")
   tab.click(item)

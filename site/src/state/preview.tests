@@ -1,6 +1,9 @@
+import json
 import test_tabs { BrowserTab, css, open_tab }
-import ../helpers { impact, proposed, saved_plan }
+import ../helpers { enter, impact, phone, point_toward, proposed, saved_plan }
+import ../rules/both_days { BothDays }
 import ../rules/clock { at }
+import ../rules/report { Report }
 import ../rules/sample
 
 with test_tabs
@@ -56,4 +59,98 @@ test "Add the waits previews the wait that a time being typed will need" {
   expected.services[109].typed[4] = at(14, 10)
   expected.services[110].typed[8] = at(13, 45)
   expect saved_plan(tab) == expected and tab.is_visible("All clear")
+}
+
+// Reads the grid's times, whatever the order of its columns. It leaves out one station, where a
+// cell has what was typed.
+fn times_shown(tab: BrowserTab, but_for: Str) -> List<List<Text>> {
+  rows = tab.screen().lines().filter(line => line.contains("<New up train at "))
+  rows
+    .filter(row => not row.contains(" at {but_for}:"))
+    .map(
+      row => row.split('"')
+        .list()
+        .filter(part => clock.parse(part) is not none)
+        .map(part => "{part}")
+        .sorted()
+    )
+}
+
+fn chips(tab: BrowserTab, selector: Str) -> List<Text> {
+  tab.texts(css(selector)).map(text => "{text.cut_text(": ").1 else text}")
+}
+
+// Presses where the pointer is. Whatever the bar and the grid were showing has to come true.
+fn press_as_previewed(tab: BrowserTab, station: Str) {
+  before = BothDays(saved_plan(tab))
+  (times, connections) = (times_shown(tab, station), tab.texts(css(".connection")))
+  (losses, raised) = (chips(tab, ".impact .lost"), chips(tab, ".impact .raised"))
+  expect times.size == 8 and saved_plan(tab) == before.plan()
+  tab.pointer_down()
+  tab.pointer_up()
+  lost = Report(before, BothDays(saved_plan(tab))).lost
+  expect losses == lost.map(it => "{it.connection.name}, {clock.show(it.connection.time)}")
+  expect times == times_shown(tab, station) and connections == tab.texts(css(".connection"))
+  if saved_plan(tab) != before.plan() {
+    expect (chips(tab, ".impact .lost"), chips(tab, ".impact .raised")) == (losses, raised)
+  }
+}
+
+test "whatever is being typed, every button does just what it previewed" {
+  set_time_limit(10m)
+  (train, station, text) = each(
+    ("103D", "Okukiri", "820"),  // A wait makes this one impossible.
+    ("104D", "Okukiri", "730"),  // This loses connections, and takes both waits away.
+    ("101D", "Minase", "558"),   // This puts a new card above the waits.
+    ("107D", "Kawabata", ""),
+    ("105D", "Kawabata", "9:9"),
+    ("New up train", "Kawabata", "2200"),
+  )
+  tab = open_tab("/")
+  tab.resize(1440, 1000)
+  tab.click("{train} at {station}")
+  buttons = tab.texts(css(".train-bar button, .proposal strong, button.add.small:not(.icon)"))
+  expect buttons.size >= 3
+  for button in buttons {
+    tab.store(:local, "plan", json.encode(sample.plan()))
+    tab.hover(css("h1"))
+    tab.type("{train} at {station}", text)
+    point_toward(tab, css("button, .proposal strong", text: button))
+    if button.starts_with("Hold") {
+      said =
+        chips(tab, ".proposal:hover small:not(.good)").filter(line => not line.starts_with("Then"))
+      expect said == chips(tab, ".impact .lost").map(loss => "{loss.cut_last(',').0}")
+    }
+
+    press_as_previewed(tab, station)
+  }
+}
+
+test "a button that the pointer was resting on is previewed with what's typed afterward" {
+  tab = open_tab("/")
+  tab.resize(1440, 1000)
+  tab.click("103D at Minase")
+  point_toward(tab, each("Delete", "+1 min"))
+  if each(false, true) { tab.press("right") }
+  for key in ["9", "1", "9"] { tab.press(key) }
+  press_as_previewed(tab, "Minase")
+}
+
+test "a disabled button only keeps the time, even if that enables it" {
+  tab = open_tab("/")
+  tab.resize(1440, 1000)
+  enter(tab, "101D at Minase", "400")
+  tab.type("101D at Minase", "410")
+  point_toward(tab, "−1 min")
+  press_as_previewed(tab, "Minase")
+  expect tab.value("101D at Minase") == "4:10"
+}
+
+test "on a touch screen, where nothing is pointed at, every proposal allows for the time" {
+  tab = phone()
+  tab.type("103D at Okukiri", "820")
+  expect tab.texts(css(".proposal"))[0]
+    == "{hold_103} Loses: Town pupils to school Then 103D is too fast to Okukiri"
+  tab.tap(proposed(hold_103))
+  expect tab.value("103D at Sakurazaka") == "7:49" and tab.value("103D at Okukiri") == "8:20"
 }
