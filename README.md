@@ -81,6 +81,20 @@ isn't printed.
 - Pointing at it or focusing it previews the whole result. One press is one edit, and one Undo takes
   all of it back.
 
+## Previews
+
+- Pointing at a button previews what its click will do. While a time is being typed, that's the time
+  and the button's edit together, even if the pointer was there first. The cell keeps what you typed.
+- Pointing saves nothing, so Escape still drops the time, and Enter keeps just the time.
+- The click saves both, and the bar then reports on both. Undo takes back the button's edit, and then
+  the time. Text that isn't a time is dropped.
+- If the time would take the button away, the click only keeps the time. A proposal counts as gone if
+  its words would change. A click on a disabled button only keeps the time too.
+- The proposal that you point at gives the same losses as the bar. The others go by the saved
+  timetable, except on a touch screen, where they all allow for the time.
+- Once a button has been pressed, the bar says what that did, so pressing it again has no preview
+  until you've left it. Undo and Redo have none.
+
 ## The rules, and what's proved
 
 The proofs are about how a timetable is worked out, in site/src/rules, and one is about the File

@@ -1,31 +1,67 @@
 // An edit that's being tried, which the page shows before it's saved.
 import ../rules/both_days { BothDays }
+import ../rules/edits { Edit }
 import ../rules/entry { Column }
 import ../rules/plan { Plan }
 import ../rules/trip { Trip }
 import ./timetable
 import ./typing
 
-// An offer lapses as soon as the plan that it was made from has changed.
-data Offer { plan: Plan, revision: Int }
+// An offer lapses as soon as the plan that it was made for has changed.
+data Offer { change: Edit, revision: Int }
 
 var offered: Offer? = none
 
-live trial: Plan? = match typing.reading {
-  :accepted(next) => next
-  :refused(_) => none
-  :idle => if @offered is some(it) and it.revision == timetable.revision { it.plan } else { none }
+// This is the edit of the button that's under the pointer, even if the pointer is at rest.
+pub var pointed: Edit? = none
+
+// A time that's being typed is previewed anyway, so that has to include whatever a click would add.
+live tried: Edit? = if typing.draft is not none {
+  @pointed
+} else if @offered is some(it) and it.revision == timetable.revision {
+  it.change
+} else {
+  none
 }
 
-pub live is_trying = @trial is not none
-pub live both = if @trial is some(next) { BothDays(next) } else { timetable.both }
+live edited: Plan? = if @tried is some(change) { plan_after(change) } else { none }
+
+// This is slow to work out, so it's kept for the next time that it's wanted.
+live with_waits = Edit.add_waits.applied_to(typing.both, :school)
+
+pub live is_trying = @edited is not none or typing.reading is :accepted(_)
+pub live both = if @edited is some(next) { BothDays(next) } else { typing.both }
 pub live shown = @both.on(timetable.day_shown)
 
-pub fn offer(next: Plan?) {
-  @offered = next.map(plan => Offer { plan, revision: timetable.revision })
+// An edit follows the time that's being typed. Returns none if that time rules it out.
+pub fn plan_after(change: Edit) -> Plan? {
+  if change is :add_waits { return @with_waits }
+  change.applied_to(typing.both, timetable.day_shown)
+}
+
+// Saves just what a preview of the edit shows. A typed time is a step of its own to undo.
+pub fn make(change: Edit) {
+  (before, typed) = (copy timetable.both.plan(), copy typing.both.plan())
+  next = plan_after(change)
+  typing.leave()
+
+  // The time is refused if another tab has got in first, and then so is the edit.
+  if timetable.both.plan() != typed { return }
+  timetable.commit(next else return, since: before)
+}
+
+pub fn offer(change: Edit?) {
+  @offered = change.map(it => Offer { change: it, revision: timetable.revision })
 }
 
 pub fn withdraw() { @offered = none }
+
+pub fn point_at(change: Edit) { @pointed = change }
+
+pub fn point_away() {
+  @pointed = none
+  withdraw()
+}
 
 // A train that would be added is shown in the blank column for its direction.
 pub fn trip_in(column: Column) -> Trip? {

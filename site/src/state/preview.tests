@@ -1,10 +1,11 @@
 import json
 import test_tabs { BrowserTab, css, open_tab }
-import ../helpers { enter, impact, phone, point_toward, proposed, saved_plan }
+import ../helpers { enter, impact, phone, point_toward, proposed, saved_plan, tab_with }
 import ../rules/both_days { BothDays }
 import ../rules/clock { at }
 import ../rules/report { Report }
 import ../rules/sample
+import ../rules/service { Service }
 
 with test_tabs
 
@@ -59,6 +60,28 @@ test "Add the waits previews the wait that a time being typed will need" {
   expected.services[109].typed[4] = at(14, 10)
   expected.services[110].typed[8] = at(13, 45)
   expect saved_plan(tab) == expected and tab.is_visible("All clear")
+}
+
+// The one time solves the conflict, and the other changes how long the wait would be.
+test "if the time would take a proposal away, it says so, and the click only keeps the time" {
+  tab = open_tab("/")
+  (text, time) = each(("738", at(7, 38)), ("732", at(7, 32)))
+  tab.type("103D at Minase", text)
+  alone = impact(tab)
+  tab.hover(proposed(hold_103))
+  expect impact(tab) == alone and tab.is_visible("Only keeps your time, which takes this away")
+  tab.click(proposed(hold_103))
+  expect saved_plan(tab) == sample.plan().with_service(103, Service(:b, 0, 8, time))
+}
+
+test "a proposal that has less to say with the time stays under the pointer" {
+  tab = tab_with(sample.plan().with_connection(11, sample.plan().connections[2]))
+  expect tab.count(css(".proposal:last-child small")) == 3
+  tab.type("103D at Minase", "738")
+  at_first = tab.bounding_box(css(".proposal:last-child"))
+  tab.point_at(css(".proposal:last-child"), 20.0, at_first.height - 3.0)
+  expect tab.count(css(".proposal:hover small")) == 2
+  expect tab.bounding_box(css(".proposal:hover")) == at_first
 }
 
 // Reads the grid's times, whatever the order of its columns. It leaves out one station, where a
@@ -117,8 +140,8 @@ test "whatever is being typed, every button does just what it previewed" {
     tab.type("{train} at {station}", text)
     point_toward(tab, css("button, .proposal strong", text: button))
     if button.starts_with("Hold") {
-      said =
-        chips(tab, ".proposal:hover small:not(.good)").filter(line => not line.starts_with("Then"))
+      said = chips(tab, ".proposal:hover small:not(.good, .muted)")
+        .filter(line => not line.starts_with("Then"))
       expect said == chips(tab, ".impact .lost").map(loss => "{loss.cut_last(',').0}")
     }
 

@@ -15,3 +15,6 @@ live room = @window_width - if @window_width >= sidebar_appears_at { sidebar_wit
 
 // On a small screen the pictures are drawn narrower, since shrinking would make their text tiny.
 pub live picture_width = F64(@room.clamp(400, 1080))
+
+// There's no pointing by touch.
+pub var is_touch = Window.matches_media("(pointer: coarse)")

@@ -29,11 +29,12 @@ pub fn is_sample() -> Bool { @saved.value == sample.plan() }
 
 pub fn show_day(kind: DayKind) { @day_shown = kind }
 
-// Returns false, and says so on the page, if another tab had changed the plan first.
-pub fn commit(next: Plan) -> ignorable Bool {
+// Returns false, and says so on the page, if another tab had changed the plan first. If this is the
+// second part of one press, `since` is the plan before that press, which the bar then goes by.
+pub fn commit(next: Plan, since: Plan? = none) -> ignorable Bool {
   if next == @saved.value { return true }
   @history.record(@saved.value)
-  save(:change, next)
+  save(:change, next, since: since)
 }
 
 pub fn step_back() {
@@ -47,7 +48,7 @@ pub fn step_forward() {
 }
 
 // A tab that was frozen may not have heard of another's save, so this checks what it's replacing.
-fn save(step: Step, next: Plan) -> ignorable Bool {
+fn save(step: Step, next: Plan, since: Plan? = none) -> ignorable Bool {
   before = copy @saved.value
   is_saved = @saved.change(stored => {
     if stored != before { return false }
@@ -61,7 +62,7 @@ fn save(step: Step, next: Plan) -> ignorable Bool {
     return false
   }
 
-  @latest = Latest { step, before }
+  @latest = Latest { step, before: since else before }
   @revision += 1
   true
 }

@@ -61,3 +61,12 @@ test "a plan that can't be read is set aside at the first edit" {
   tab.reload()
   expect tab.value("105D at Minase") == "9:21" and tab.stored(:local, "plan.unread") == "damaged"
 }
+
+test "nor does a button that's pressed while a time is being typed" {
+  tab = open_tab("/")
+  tab.type("103D at Minase", "732")
+  miss_a_change(tab)
+  theirs = tab.stored(:local, "plan")
+  tab.click(each("Delete", "Add the waits"))
+  expect tab.stored(:local, "plan") == theirs and tab.is_disabled("Undo")
+}

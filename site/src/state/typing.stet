@@ -1,5 +1,6 @@
 // The grid's current cell, and what's being typed in it.
 import extra/data_table/cells
+import ../rules/both_days { BothDays }
 import ../rules/days { DayKind }
 import ../rules/entry { Cell, Column, Refusal }
 import ../rules/plan { Plan }
@@ -33,6 +34,9 @@ pub live train: Size? = if @cursor?.column is some(:train(number)) { number } el
 tested claim if @draft is some(draft) { draft.cell == @cursor }
 
 pub live reading: Reading = if @draft is some(draft) { read_draft(draft) } else { :idle }
+
+// This is the timetable as it will be once the cell is left.
+pub live both = if @reading is :accepted(next) { BothDays(next) } else { timetable.both }
 
 // This is why the latest entry wasn't saved, until something else is typed or changed.
 pub live rejected: Refusal? = if @last_rejection is some(it) and it.revision == timetable.revision {

@@ -1,34 +1,66 @@
-import ../rules/plan { Plan }
+import browser
+import ../rules/edits { Edit }
 import ../state/preview
-import ../state/timetable
 
 // Shows its edit on the page while it's pointed at or focused, and makes it when it's pressed.
 // A double click counts as one press, unless the button `repeats`.
-pub view EditButton(next: read Plan?, repeats: Bool = false, children: view(), ...button) {
-  <LazyEditButton disabled={next is none} next={() => next} repeats={repeats} ...>
+pub view EditButton(
+  change: Edit,
+  is_possible: Bool = true,
+  repeats: Bool = false,
+  children: view(),
+  ...button,
+) {
+  // Pressing a disabled button keeps a typed time, which may enable it. With this key it's then
+  // another button, so the press isn't finished.
+  <Button key={is_possible} change={change} is_possible={is_possible} repeats={repeats} ...>
     children()
-  </LazyEditButton>
+  </Button>
 }
 
-// This is for an edit that's slow to work out, and doesn't ask for it until it's wanted.
-pub view LazyEditButton(next: fn() -> Plan?, repeats: Bool = false, children: view(), ...button) {
+view Button(change: Edit, is_possible: Bool, repeats: Bool, children: view(), ...button) {
+  var is_under_pointer = false
+
+  // After a press, the bar goes on saying what that did until the button has been left.
+  var was_pressed = false
+
+  task follow_pointer {
+    run while @is_under_pointer and is_possible
+    restart on change
+
+    preview.point_at(change)
+    on_exit(() => preview.point_away())
+    await until false
+  }
+
+  fn offer() {
+    if is_possible and not @was_pressed { preview.offer(change) }
+  }
+
   // It waits for the pointer to move. Otherwise Undo would seem to do nothing, whenever it put a
   // button back under a resting pointer.
-  var has_pointer_moved = false
-
+  //
+  // It takes the focus only once it's clicked. Any sooner would keep a typed time by itself, and
+  // that could move the button from under the click.
   <button
-    on.pointermove={
-      if not @has_pointer_moved { preview.offer(next()) }
-      @has_pointer_moved = true
+    disabled={not is_possible}
+    on.pointerenter={
+      @is_under_pointer = true
+      @was_pressed = false
     }
-    on.pointerleave={
+    on.pointermove={offer()}
+    on.pointerleave={@is_under_pointer = false}
+    on.focus={offer()}
+    on.blur={
       preview.withdraw()
-      @has_pointer_moved = false
+      @was_pressed = false
     }
-    on.focus={preview.offer(next())}
-    on.blur={preview.withdraw()}
+    on.mousedown.prevent={}
     on.click={
-      if next() is some(plan) and (repeats or event.click_count < 2) { timetable.commit(plan) }
+      @was_pressed = true
+      if repeats or event.click_count < 2 { preview.make(change) }
+      button = browser.event_of(event.handle)?.target?.as<Element>()?.closest("button")
+      button?.focus(focus_visible: event.click_count == 0, prevent_scroll: true)
     }
     ...
   >

@@ -19,7 +19,7 @@ pub view ImpactBar() {
     if typing.rejected is some(refusal) and not preview.is_trying {
       <strong>"Not changed"</strong>
       <span class="chip raised">{refusal.message}</span>
-    } else if typing.reading is :refused(refusal) {
+    } else if typing.reading is :refused(refusal) and not preview.is_trying {
       <strong>"Typing"</strong>
       <span>{refusal.message}</span>
     } else if preview.is_trying {

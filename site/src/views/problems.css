@@ -12,6 +12,7 @@ p { margin: 0; font-size: 13px; line-height: 1.35; color: var(--muted-foreground
 .proposal {
   display: grid;
   justify-content: stretch;
+  align-content: start;
   gap: 1px;
   padding: 7px 10px;
   font-size: 13px;
@@ -25,6 +26,7 @@ p { margin: 0; font-size: 13px; line-height: 1.35; color: var(--muted-foreground
 
 .proposal:hover, .proposal:focus-visible { background: var(--trial-wash); border-color: var(--rail) }
 small { font-size: 12px; color: var(--bad) }
+small.muted { color: var(--muted-foreground) }
 small.good { color: var(--good) }
 
 @media print {

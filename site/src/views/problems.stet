@@ -1,17 +1,22 @@
 // This lists the saved plan's problems on both days, so it holds still during a preview or a
 // switch.
 import icons { Icon }
+import ../rules/both_days { BothDays }
 import ../rules/card { Card, cards_of }
 import ../rules/days { DayKind }
+import ../rules/edits { Edit }
 import ../rules/entry { Cell }
 import ../rules/plan { Plan }
 import ../rules/proposal { Proposal, proposals_for }
+import ../rules/report { Report }
 import ../rules/waits
 import ../rules/words
 import ../state/playback
+import ../state/preview
+import ../state/screen
 import ../state/timetable
 import ../state/typing
-import ./edit_button { EditButton, LazyEditButton }
+import ./edit_button { EditButton }
 
 pub view Problems() {
   live cards = cards_of(timetable.both)
@@ -24,7 +29,11 @@ pub view Problems() {
       if not @cards.is_empty() {
         <span class="badge danger">"{@cards.size} to solve"</span>
       }
-      if @cards.any(card => card.is_conflict()) { <AddWaits is_possible={@can_add_waits}/> }
+      if @cards.any(card => card.is_conflict()) {
+        <EditButton class="small add" change={:add_waits} is_possible={@can_add_waits}>
+          "Add the waits"
+        </EditButton>
+      }
     </header>
     if @cards.is_empty() {
       <div class="all-clear">
@@ -36,15 +45,6 @@ pub view Problems() {
       for i, card in @cards key i { <ProblemCard card={card} proposals={@proposals[i]}/> }
     </div>
   </section>
-}
-
-// The whole result isn't worked out until the button is used, so that it doesn't slow other edits.
-view AddWaits(is_possible: Bool) {
-  live next: Plan? = if is_possible { waits.add_all(timetable.both).plan() } else { none }
-
-  <LazyEditButton class="small add" disabled={not is_possible} next={() => @next}>
-    "Add the waits"
-  </LazyEditButton>
 }
 
 view ProblemCard(card: Card, proposals: [Proposal]) {
@@ -61,7 +61,7 @@ view ProblemCard(card: Card, proposals: [Proposal]) {
     <p>{card.detail}</p>
     // With this key, a button that's half pressed can't turn into a different proposal.
     for proposal in proposals key words.remedy(timetable.both.plan().line, proposal.remedy) {
-      <ProposalButton proposal={proposal}/>
+      <ProposalButton proposal={proposal} card_title={card.title}/>
     }
     if proposals.is_empty() { <p>{words.no_remedy(timetable.both.plan(), problem)}</p> }
   </article>
@@ -74,16 +74,37 @@ fn show(kind: DayKind, cell: Cell?, time: Int) {
   playback.set(time)
 }
 
-view ProposalButton(proposal: Proposal) {
-  <EditButton class="plain proposal" next={proposal.plan}>
+// While a time is being typed, it says what that and the proposal would do together. That's slow to
+// work out, so it waits to be pointed at, if there's anything to point with.
+view ProposalButton(proposal: Proposal, card_title: Str) {
+  live change = Edit.take_proposal(card_title, proposal.remedy)
+  live follows_typing =
+    typing.reading is :accepted(_) and (preview.pointed == @change or screen.is_touch)
+  live next: Plan? = if @follows_typing { preview.plan_after(@change) } else { none }
+  live report = if @follows_typing {
+    Report(timetable.both, @next.map(plan => BothDays(plan)) else typing.both)
+  } else {
+    proposal.report
+  }
+
+  // If it then shrank from under the pointer, it would flicker.
+  var usual_height = 0.0
+
+  <EditButton
+    class="plain proposal"
+    change={@change}
+    style.min-height="{if @follows_typing { @usual_height } else { 0.0 }}px"
+    on.pointerenter={@usual_height = event.height}
+  >
     <strong>{words.remedy(timetable.both.plan().line, proposal.remedy)}</strong>
-    if proposal.report.lost.is_empty() { <small class="good">"Loses no connections"</small> }
-    for lost in proposal.report.lost { <small>{words.effect("Loses", lost)}</small> }
-    for gained in proposal.report.gained {
+    if @follows_typing and @next is none {
+      <small class="muted">"Only keeps your time, which takes this away"</small>
+    }
+    if @report.lost.is_empty() { <small class="good">"Loses no connections"</small> }
+    for lost in @report.lost { <small>{words.effect("Loses", lost)}</small> }
+    for gained in @report.gained {
       <small class="good">{words.effect("Restores", gained)}</small>
     }
-    for i, raised in proposal.report.raised key i {
-      <small>"Then {words.title_with_day(raised)}"</small>
-    }
+    for i, raised in @report.raised key i { <small>"Then {words.title_with_day(raised)}"</small> }
   </EditButton>
 }

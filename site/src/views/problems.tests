@@ -1,8 +1,10 @@
 import test_tabs { BrowserTab, css, open_tab, role }
 import ../helpers {
-  card, column, day_shown, enter, headings, impact, link, proposed, show_day, tab_with,
+  card, column, day_shown, enter, headings, impact, link, proposed, saved_plan, show_day, tab_with,
 }
+import ../rules/clock { at }
 import ../rules/fixtures { sample_with }
+import ../rules/sample
 
 with test_tabs
 
@@ -79,7 +81,11 @@ test "a click doesn't take a different proposal that the typing before it has pu
   tab.point_at(proposed(hold_103), 20.0, 8.0)
   tab.pointer_down()
   tab.pointer_up()
-  expect tab.texts(css(".problem h3")) == ["102D and 101D conflict", "104D and 103D conflict"]
+  expect tab.texts(css(".problem h3")) == ["102D and 101D conflict"]
+  var expected = sample.plan()
+  expected.services[101].typed[0] = at(5, 58)
+  expected.services[103].typed[2] = at(7, 49)
+  expect saved_plan(tab) == expected
 }
 
 test "Show goes to a problem's cell and its moment, and a proposal says what it restores" {

@@ -1,8 +1,8 @@
 // The things that can be done to the train whose cell has the cursor.
 import ../rules/days { Days }
+import ../rules/edits { Edit }
 import ../rules/entry { Cell }
 import ../rules/plan { Plan }
-import ../rules/service { Service }
 import ../rules/trip { Trip }
 import ../rules/words
 import ../state/timetable
@@ -18,7 +18,7 @@ pub view TrainBar() {
         <strong class="car-{trip.car.name}">"{words.train(number)} "</strong>
         {words.call_detail(timetable.today, trip, cell.station)}
       </p>
-      <Actions plan={timetable.today.plan} trip={trip} station={cell.station}/>
+      <Actions trip={trip} station={cell.station}/>
       <DayActions plan={timetable.today.plan} number={number} station={cell.station}/>
     } else {
       <p class="muted">
@@ -28,23 +28,17 @@ pub view TrainBar() {
   </div>
 }
 
-view Actions(plan: Plan, trip: Trip, station: Size) {
-  number = trip.number
+view Actions(trip: Trip, station: Size) {
+  (number, other_car) = (trip.number, trip.car.other())
 
   <div class="actions" role="group" aria-label="Change {words.train(number)}">
-    <Action next={plan.changing(number, it => it.shifted(-1))} label="−1 min" repeats/>
-    <Action next={plan.changing(number, it => it.shifted(1))} label="+1 min" repeats/>
-    <Action
-      next={plan.changing(number, it => Service { ..it, car: it.car.other() })}
-      label="Use Car {trip.car.other().letter}"
-    />
-    <Action
-      next={plan.changing(number, it => it.starting_at(station, try trip.call_at(station)?.time))}
-      label="Start here"
-    />
-    <Action next={plan.changing(number, it => it.ending_at(station))} label="End here"/>
-    <Action next={timetable.today.with_return_of(trip)} label="Add return"/>
-    <Action next={plan.without_service(number)} label="Delete"/>
+    <Action change={:shift(number, -1)} label="−1 min" repeats/>
+    <Action change={:shift(number, 1)} label="+1 min" repeats/>
+    <Action change={:use_car(number, other_car)} label="Use Car {other_car.letter}"/>
+    <Action change={:start_at(number, station)} label="Start here"/>
+    <Action change={:end_at(number, station)} label="End here"/>
+    <Action change={:add_return(number)} label="Add return"/>
+    <Action change={:delete(number)} label="Delete"/>
   </div>
 }
 
@@ -55,26 +49,26 @@ view DayActions(plan: Plan, number: Size, station: Size) {
   <div class="actions day-actions" role="group" aria-label="Days of {words.train(number)}">
     <div class="segmented">
       for days in Days.all {
-        <EditButton
-          class="small"
+        <Action
+          change={:set_days(number, days)}
+          label={days.label}
           aria-pressed={days == service.days}
-          next={plan.with_days(number, days)}
-        >
-          {days.label}
-        </EditButton>
+        />
       }
     </div>
     // On Holidays the copy takes the train's place in the grid, so the cursor goes with it.
-    <EditButton
-      class="small"
-      next={plan.with_split(number)}
+    <Action
+      change={:split(number)}
+      label="Split by day"
       on.click={if timetable.day_shown == :holidays { typing.visit(copy_cell) }}
-    >
-      "Split by day"
-    </EditButton>
+    />
   </div>
 }
 
-view Action(next: Plan?, label: Str, repeats: Bool = false) {
-  <EditButton class="small" next={next} repeats={repeats}>{label}</EditButton>
+view Action(change: Edit, label: Str, repeats: Bool = false, ...button) {
+  is_possible = change.applied_to(timetable.both, timetable.day_shown) is not none
+
+  <EditButton class="small" change={change} is_possible={is_possible} repeats={repeats} ...>
+    {label}
+  </EditButton>
 }
