@@ -1,5 +1,5 @@
-import test_tabs { css, open_tab }
-import ../helpers { impact, show_day, tab_with }
+import test_tabs { BrowserTab, css, open_tab }
+import ../helpers { enter, impact, phone, point_to, saved_plan, show_day, tab_with }
 import ../rules/days { DayKind }
 import ../rules/fixtures { sample_with }
 
@@ -69,4 +69,35 @@ test "taking a day from a connection isn't a loss, and nor is giving it one that
     tab.click("Save")
     expect impact(tab) == ["Last edit", "Lost no connections"]
   }
+}
+
+// Taps this point of the window, whatever is there.
+fn tap_at(tab: BrowserTab, x: F64, y: F64) {
+  tab.finger_down(css(".page"), x, y - tab.bounding_box(css(".page")).y)
+  tab.finger_up()
+}
+
+test "a tap on the bar doesn't press the button behind it" {
+  tab = phone()
+  enter(tab, "101D at Minase", "610")
+  before = (saved_plan(tab), impact(tab))
+  chip = tab.bounding_box(css(".impact .chip", text: "102D and 101D conflict"))
+  expect chip.overlaps(tab.bounding_box("Holidays only"))
+  tap_at(tab, chip.x + chip.width / 2.0, chip.y + chip.height / 2.0)
+  expect (saved_plan(tab), impact(tab)) == before and tab.value("101D at Minase") == "6:10"
+}
+
+test "Delete is neither previewed nor pressed through the bar" {
+  tab = open_tab("/")
+  tab.resize(1280, 600)
+  enter(tab, "101D at Minase", "610")
+  before = (saved_plan(tab), impact(tab))
+  delete = tab.bounding_box("Delete")
+  y = delete.y + delete.height - 3.0
+  expect y > tab.bounding_box(css(".impact")).y
+  point_to(tab, delete.x + 20.0, y)
+  expect impact(tab) == before.1
+  tab.pointer_down()
+  tab.pointer_up()
+  expect (saved_plan(tab), impact(tab)) == before
 }
