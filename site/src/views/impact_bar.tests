@@ -1,4 +1,4 @@
-import test_tabs { BrowserTab, css, open_tab }
+import test_tabs { BoundingBox, BrowserTab, css, open_tab, wait }
 import ../helpers { enter, impact, phone, point_to, saved_plan, show_day, tab_with }
 import ../rules/days { DayKind }
 import ../rules/fixtures { sample_with }
@@ -100,4 +100,82 @@ test "Delete is neither previewed nor pressed through the bar" {
   tab.pointer_down()
   tab.pointer_up()
   expect (saved_plan(tab), impact(tab)) == before
+}
+
+const controls = "main :is(button, input)"
+
+test "wherever the bar hides a control, and whatever it says, a press there changes nothing" {
+  set_time_limit(5m)
+  is_finger = each(true, false)
+  tab = if is_finger { phone() } else { open_tab("/") }
+  tab.resize(390, 500)
+  tab.type("104D at Okukiri", "730")
+
+  // The bar then previews the time, reports on it, or previews a button that has the focus.
+  if each(none, some("enter"), some("tab")) is some(key) { tab.press(key) }
+  before = (saved_plan(tab), impact(tab))
+  for row in [css("tbody tr:last-child"), "Delete", "Holidays only", css(".proposal")] {
+    bar = tab.bounding_box(css(".impact"))
+    tab.scroll_by(css(".page"), 0.0, tab.bounding_boxes(row)[0].y - bar.y - 4.0)
+    hidden = tab.bounding_boxes(css(controls)).filter(box => box.overlaps(bar))
+    expect not hidden.is_empty()
+    for box in hidden {
+      (x, y) = (max(box.x, 0.0) + 5.0, max(box.y, bar.y) + 1.0)
+      if x >= bar.width or y >= bar.y + bar.height { continue }
+      if is_finger {
+        tap_at(tab, x, y)
+      } else {
+        point_to(tab, x, y)
+        expect impact(tab) == before.1
+        tab.pointer_down()
+        tab.pointer_up()
+      }
+
+      expect (saved_plan(tab), impact(tab)) == before
+    }
+  }
+}
+
+// The bar covers the button's last few pixels, and has to grow to preview it.
+fn sink_delete(tab: BrowserTab) -> BoundingBox {
+  tab.click("101D at Minase")
+  tab.press("enter")
+  delete = tab.bounding_box("Delete")
+  resting_height = tab.bounding_box(css(".impact")).height
+  tab.resize(390, (delete.y + delete.height - 6.0 + resting_height).to_int_clamped(0, 1000))
+  expect tab.bounding_box("Delete") == delete
+  delete
+}
+
+test "a button keeps the pointer as the bar grows over it, but not where it was hidden already" {
+  tab = open_tab("/")
+  tab.resize(390, 844)
+  delete = sink_delete(tab)
+  for down in [2.0, 5.0, 10.0, 15.0] {
+    point_to(tab, delete.x + 20.0, delete.y + down)
+    always(() => impact(tab)[0] == "Preview", () => wait(300ms))
+    expect tab.bounding_box(css(".impact")).y < delete.y
+  }
+
+  point_to(tab, delete.x + 20.0, delete.y + delete.height - 2.0)
+  expect impact(tab)[0] == "Try it"
+  tab.pointer_down()
+  tab.pointer_up()
+  expect tab.is_disabled("Undo")
+}
+
+test "a button that's just clear of the bar can be pressed, though its preview would cover it" {
+  is_finger = each(true, false)
+  tab = if is_finger { phone() } else { open_tab("/") }
+  tab.resize(390, 844)
+  delete = sink_delete(tab)
+  if is_finger {
+    tap_at(tab, delete.x + 20.0, delete.y + 8.0)
+  } else {
+    point_to(tab, delete.x + 20.0, delete.y + 8.0)
+    tab.pointer_down()
+    tab.pointer_up()
+  }
+
+  expect not saved_plan(tab).services.has(101)
 }
