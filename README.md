@@ -94,6 +94,8 @@ isn't printed.
   timetable, except on a touch screen, where they all allow for the time.
 - Once a button has been pressed, the bar says what that did, so pressing it again has no preview
   until you've left it. Undo and Redo have none.
+- A tap or click on the bottom bar does nothing, and doesn't even keep a time that's being typed. If
+  a preview makes the bar grow over the button that you're pointing at, that button keeps the pointer.
 
 ## The rules, and what's proved
 

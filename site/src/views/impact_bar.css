@@ -11,9 +11,18 @@
   color: #f6f2e4;
   background: var(--forest);
   border-top: 3px solid transparent;
+}
 
-  /* If it grew over the button that's being previewed and took the pointer, it would flicker. */
-  pointer-events: none;
+/* If it grew over the button that's being previewed and took the pointer, it would flicker. So the
+   part that has grown lets the pointer through, until that button is left. */
+.trying.pointing { pointer-events: none }
+
+.trying.pointing::after {
+  content: "";
+  position: absolute;
+  inset: auto 0 0;
+  height: min(var(--height-before), 100% + 3px);
+  pointer-events: auto;
 }
 
 strong { font-size: 11px; letter-spacing: 0.08em; text-transform: uppercase; color: #a5c4b1 }

@@ -1,4 +1,5 @@
 // Says what the edit that's being tried would do, or else what the latest one did.
+import page
 import ../rules/both_days { BothDays }
 import ../rules/clock
 import ../rules/days { Days }
@@ -15,7 +16,23 @@ table step_label(step: Step) -> Str {
 }
 
 pub view ImpactBar() {
-  <div class="impact dark" class.trying={preview.is_trying} role="status">
+  var height_before_pointing = 0.0
+
+  task measure {
+    run while preview.pointed is not none
+
+    @height_before_pointing = (page.rect(".impact") else return).height
+  }
+
+  // A press leaves the focus where it is, since leaving a cell would keep its time.
+  <div
+    class="impact dark"
+    class.trying={preview.is_trying}
+    class.pointing={preview.pointed is not none}
+    style.--height-before="{@height_before_pointing}px"
+    role="status"
+    on.mousedown.prevent={}
+  >
     if typing.rejected is some(refusal) and not preview.is_trying {
       <strong>"Not changed"</strong>
       <span class="chip raised">{refusal.message}</span>
