@@ -131,6 +131,24 @@ try {
     await tab.press("Tab", 9);
   });
   assert(paper.cells.includes("cell-105-0 9:21 typed"));
+
+  await check("partway through a time", async (tab) => {
+    await tab.focus("103D at Sakurazaka");
+    await tab.type("749");
+  });
+
+  // The menu's Print starts inside a handler, where the page can't be redrawn.
+  await check(
+    "Print in the File menu",
+    async (tab) => {
+      await tab.focus("105D at Minase");
+      await tab.focus("File");
+      await tab.press("Enter", 13, "\r");
+      await tab.focus("Print");
+      await tab.pointAt("Delete");
+    },
+    (tab) => tab.press("Enter", 13, "\r"),
+  );
 } finally {
   chromium.kill();
   await once(chromium, "exit");

@@ -1,0 +1,68 @@
+// A print shows the saved timetable, whatever was going on when it began. The previews of buttons
+// need a real print, and are in site/test/print.mjs.
+import test_tabs { BrowserTab, css, open_tab }
+import ./helpers { column, impact, saved_plan }
+import ./rules/sample
+
+with test_tabs
+
+const worded = "h1, th, td.next, .problem h3, .badge, .connection, dialog, [role=menu]"
+const marks = [".typed", ".moved", ".conflict", ".too-fast", ".overlap", ".before", ".unmet"]
+
+fn paper(tab: BrowserTab) -> (List<Text>, List<Int>, List<Text>) {
+  tab.set_printing(true)
+  words = tab.texts(css(worded))
+  counts = marks.map(mark => tab.count(css(mark)))
+  times = ["103D", "105D", "New up train"].map(train => column(tab, train))
+  tab.set_printing(false)
+  (words, counts, times)
+}
+
+fn wide_tab() -> BrowserTab {
+  tab = open_tab("/")
+  tab.resize(1440, 1000)
+  tab
+}
+
+test "a time that's being typed isn't printed, and is still there afterward" {
+  set_time_limit(2m)
+  tab = wide_tab()
+  at_first = paper(tab)
+  (cell, text) = each(
+    ("103D at Sakurazaka", "749"),
+    ("103D at Okukiri", "800"),
+    ("105D at Minase", "9:9"),
+    ("105D at Kawabata", ""),
+    ("New up train at Okukiri", "1030"),
+  )
+  tab.type(cell, text)
+  said = impact(tab)
+  expect paper(tab) == at_first and saved_plan(tab) == sample.plan()
+  expect tab.value(cell) == text and tab.is_focused(cell) and impact(tab) == said
+  tab.press("5")
+  expect tab.value(cell) == "{text}5"
+}
+
+test "a train that's being dragged is printed where it's saved" {
+  tab = wide_tab()
+  at_first = paper(tab)
+  tab.click("Morning")
+  tab.point_at(css(".diagram"), 802.0, 50.0)
+  tab.pointer_down()
+  tab.point_at(css(".diagram"), 722.0, 50.0)
+  expect tab.value("105D at Minase") == "8:50"
+  expect paper(tab) == at_first
+}
+
+test "an open form or menu isn't printed in place of the timetable, or over it" {
+  set_time_limit(2m)
+  tab = wide_tab()
+  at_first = paper(tab)
+  opener = each("Stations", "Add a connection", "File")
+  tab.click(opener)
+  if opener != "File" { tab.type("Name", "Half done") }
+  tab.set_printing(true)
+  expect tab.texts(css(worded)) == at_first.0
+  tab.set_printing(false)
+  if opener != "File" { expect tab.value("Name") == "Half done" }
+}
