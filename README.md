@@ -96,6 +96,8 @@ isn't printed.
   until you've left it. Undo and Redo have none.
 - A tap or click on the bottom bar does nothing, and doesn't even keep a time that's being typed. If
   a preview makes the bar grow over the button that you're pointing at, that button keeps the pointer.
+- A print shows the saved timetable, however it's started. It has no preview, no time that's still
+  being typed, and no open form. Printing saves none of those, and they're still there afterward.
 
 ## The rules, and what's proved
 

@@ -65,4 +65,7 @@ html { scroll-padding-bottom: 80px }
   html, body { background: none }
   .panel { break-inside: avoid; print-color-adjust: exact }
   .valley, .impact, .buttons, .train-bar, .segmented, .proposal, .add, .now { display: none !important }
+
+  /* Stet's look would print an open form in place of the page. */
+  dialog, [popover] { display: none !important }
 }

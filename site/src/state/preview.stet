@@ -4,6 +4,7 @@ import ../rules/edits { Edit }
 import ../rules/entry { Column }
 import ../rules/plan { Plan }
 import ../rules/trip { Trip }
+import ./screen
 import ./timetable
 import ./typing
 
@@ -30,7 +31,11 @@ live edited: Plan? = if @tried is some(change) { plan_after(change) } else { non
 live with_waits = Edit.add_waits.applied_to(typing.both, :school)
 
 pub live is_trying = @edited is not none or typing.reading is :accepted(_)
-pub live both = if @edited is some(next) { BothDays(next) } else { typing.both }
+
+live as_tried = if @edited is some(next) { BothDays(next) } else { typing.both }
+
+// A print has only what's saved.
+pub live both = if screen.is_printing { timetable.both } else { @as_tried }
 pub live shown = @both.on(timetable.day_shown)
 
 // An edit follows the time that's being typed. Returns none if that time rules it out.

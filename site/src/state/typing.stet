@@ -17,6 +17,7 @@ var last_typed: Draft? = none
 
 // A draft lapses if another tab changes the plan, since its cell may have moved or gone.
 pub live is_partway = @last_typed?.revision == timetable.revision
+
 pub live draft: Draft? = if @is_partway and @last_typed?.is_undone == false {
   @last_typed
 } else {
@@ -77,7 +78,9 @@ pub fn write(cell: Cell, text: Str) {
 }
 
 // A draft that's undone counts for nothing, but can be redone until its cell is left.
-pub fn set_undone(is_undone: Bool) { @last_typed = @last_typed.map(it => Draft { ..it, is_undone }) }
+pub fn set_undone(is_undone: Bool) {
+  @last_typed = @last_typed.map(it => Draft { ..it, is_undone })
+}
 
 pub fn cancel() { @last_typed = none }
 

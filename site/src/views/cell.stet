@@ -4,6 +4,7 @@ import ../rules/clock
 import ../rules/entry { Cell }
 import ../rules/words
 import ../state/preview
+import ../state/screen
 import ../state/timetable
 import ../state/typing
 
@@ -16,7 +17,8 @@ pub view TimeCell(cell: Cell, station_name: Str, is_tab_stop: Bool) {
     none
   }
 
-  live text = @draft else @call.map(call => clock.show(call.time)) else ""
+  live time = @call.map(call => clock.show(call.time)) else ""
+  live text = if screen.is_printing { @time } else { @draft else @time }
   live saved_call = if @trip is some(trip) {
     timetable.today.trip(trip.number)?.call_at(cell.station)
   } else {
