@@ -55,8 +55,8 @@ pub view TimeCell(cell: Cell, station_name: Str, is_tab_stop: Bool) {
         typing.visit(cell)
         select_text(cell)
       }
-      on.beforeinput={refuse_history(event.handle)}
-      on.input={typing.write(cell, value)}
+      on.beforeinput={if is_from_history(event.handle) { event.prevent_default() }}
+      on.input={if not is_from_history(event.handle) { typing.write(cell, value) }}
       on.keydown={press(event)}
       on.blur={typing.leave()}
     />
@@ -69,10 +69,10 @@ fn select_text(cell: Cell) {
 }
 
 // A browser may have one undo history for all of a page's fields, so its own Undo and Redo could
-// type in this cell from anywhere.
-fn refuse_history(handle: EventHandle) {
-  event = browser.event_of(handle)?.as<InputEvent>() else return
-  if event.input_type.starts_with("history") { event.prevent_default() }
+// type in this cell from anywhere. They can't always be prevented, so they're also ignored.
+fn is_from_history(handle: EventHandle) -> Bool {
+  event = browser.event_of(handle)?.as<InputEvent>() else return false
+  event.input_type.starts_with("history")
 }
 
 fn press(event: KeyEvent) {
