@@ -7,18 +7,11 @@ arrival to the car's next trip, and shows what an edit would lose before you mak
 It has no server, and keeps your timetable in the browser. It's written in Stet, whose pages are
 experimental, and it has been tried only in Chromium.
 
-    stet run --watch    # serves it at http://127.0.0.1:8080
-    stet test           # runs the tests
-    stet prove          # proves the claims
-    stet release        # writes the site to site/dist
-
-## Open question
-
-**Should "Add the waits" take a wait that replaces a time you typed?** A card may propose one, as in
-"Hold 107D 7 min at Kawabata, to 12:40, in place of your 12:33", and the ticket doesn't rule it out.
-But typed times stay fixed, and a press of the button doesn't say which would go. So for now the
-button passes over such a wait. It holds the other train if that does no harm, and otherwise leaves
-the card for you.
+    stet run --watch       # serves it at http://127.0.0.1:8080
+    stet test              # runs the tests
+    stet test --scripts    # also has Chromium print the built page
+    stet prove             # proves the claims
+    stet release           # writes the site to site/dist
 
 ## Using it
 
@@ -29,8 +22,8 @@ It opens on the imaginary Kirigawa Line, with one conflict to solve.
   beyond a train's end extends it.
 - **Watch the bottom bar.** While you type, drag a train in the diagram or point at a proposal, it
   names the mainline connections and school journeys that would be lost.
-- **Tap or click a train** in the diagram to pick it, or drag it sideways to move it. A finger has to
-  move 16 pixels before it drags, and a mouse 4.
+- **Tap or click a train** in the diagram to pick it, or drag it sideways to move it. A finger has
+  to move 16 pixels before it drags, and a mouse 4.
 - **Add the waits,** at the top of Problems, to settle all the conflicts that need no decision.
 - **Take a proposal** under Problems, or use the buttons below the grid to nudge, shorten, return,
   reassign or delete a train, to choose its days, or to split it by day. Any edit can be undone.
@@ -73,6 +66,8 @@ isn't printed.
 - It never loses a connection or causes a problem, on either day, and never changes a typed time.
 - It goes through both days' conflicts in the order of their cards, and takes the first wait listed
   that does none of those things. It takes no other kind of proposal.
+- It never replaces a typed time, even if that means a longer wait for the other train. A first
+  departure is always typed, so no train is held there.
 - After each wait it starts again from the first card, so a conflict that it had to pass over is
   settled if a later wait makes that harmless. Any that are left keep their cards and proposals.
 - It may lengthen a wait that it added in the same press. Afterward, its waits are typed times like
@@ -84,20 +79,22 @@ isn't printed.
 ## Previews
 
 - Pointing at a button previews what its click will do. While a time is being typed, that's the time
-  and the button's edit together, even if the pointer was there first. The cell keeps what you typed.
+  and the button's edit together, even if the pointer was there first. The cell keeps your text.
 - Pointing saves nothing, so Escape still drops the time, and Enter keeps just the time.
-- The click saves both, and the bar then reports on both. Undo takes back the button's edit, and then
-  the time. Text that isn't a time is dropped.
-- If the time would take the button away, the click only keeps the time. A proposal counts as gone if
-  its words would change. A click on a disabled button only keeps the time too.
+- The click saves both, and the bar then reports on both. Undo takes back the button's edit, and
+  then the time. Text that isn't a time is dropped.
+- If the time would take the button away, the click only keeps the time. A proposal counts as gone
+  if its words would change. A click on a disabled button only keeps the time too.
 - The proposal that you point at gives the same losses as the bar. The others go by the saved
   timetable, except on a touch screen, where they all allow for the time.
 - Once a button has been pressed, the bar says what that did, so pressing it again has no preview
   until you've left it. Undo and Redo have none.
 - A tap or click on the bottom bar does nothing, and doesn't even keep a time that's being typed. If
-  a preview makes the bar grow over the button that you're pointing at, that button keeps the pointer.
+  a preview makes the bar grow over the button that you're pointing at, that button keeps the
+  pointer.
 - A print shows the saved timetable, however it's started. It has no preview, no time that's still
   being typed, and no open form. Printing saves none of those, and they're still there afterward.
+  Its diagram has the hours that are chosen, and its grid and Problems have the whole day.
 
 ## The rules, and what's proved
 
@@ -214,6 +211,15 @@ both are at one in the same minute, with different cars, and going opposite ways
 - Only tested: finding that it's the sample, the question's words, that a yes does replace it, and
   that a yes doesn't cover what another tab has saved since.
 
+**Three rules are about the page itself, and are only tested.**
+
+- A typed time is added or changed only when you ask. The tests try undo and redo in cells and forms,
+  presses on the bar, and short touches in the diagram. After every step of every page test, it's
+  also checked that nothing is being typed away from the cursor.
+- Pressing a button does just what its preview showed, and loses no connection that the preview
+  didn't name. One function works out both, and the tests compare them for every button.
+- A print shows the saved timetable, with every conflict flagged.
+
 **Where the proofs stop.**
 
 - What the page draws is only tested. That includes which edit a button makes, and which edit the
@@ -259,7 +265,8 @@ both are at one in the same minute, with different cars, and going opposite ways
 - A train isn't offered a wait if it starts inside the section, if the wait would end after 27:59,
   or if a time that's typed at a halt would still keep it in the way. No wait moves such a time.
 - A connection is also missed if people would wait longer than its limit. One that's removed, by
-  itself or with the whole timetable, isn't reported as lost. One that you rename counts as new.
+  itself or with the whole timetable, isn't reported as lost. One that you rename counts as new,
+  so it isn't reported as lost even if the same edit makes it missed.
 - A problem is still the same one after an edit if the same trains have it in the same place. If the
   edit adds, removes or renames a station, or opens or closes a loop, the same trains are enough.
 - A typed time changes only when you ask: by retyping it, moving or shortening its train, or taking
@@ -281,6 +288,19 @@ both are at one in the same minute, with different cars, and going opposite ways
   if it changes the stations, or what that form is editing. A tab that missed one refuses its next
   edit, says so, and catches up.
 
+These are known, and left as they are:
+
+- On a phone, one very long station name can leave no room for the grid's times, and on any screen
+  the diagram may cut such a name short.
+- Tab from a train's cell goes to "−1 min", which previews that nudge, and Enter then makes it.
+- Pointing at Add the waits can freeze a very tangled timetable for seconds, or even minutes. On a
+  touch screen, typing a time in one is slow too, since every proposal is worked out again.
+- A copy for a spreadsheet flags no conflict or impossible time.
+- In high contrast, the grid doesn't mark conflicts, impossible times or passes, though Problems and
+  the diagram still show them.
+- By touch there's no pointing, so the buttons below the grid say what was lost only afterward.
+- A very long line prints a first page with only its name, and its grid may run over two more.
+
 ## Stet's parts
 
 The page uses the starter's look, dialog, menus, toasts, tooltips, shortcuts, icons, extra/undo, and
@@ -299,5 +319,5 @@ extra/data_table for the stations. It leaves these:
 
 site/src/rules has the rules, with no vars or views. Begin at day.stet, which works out one kind of
 day from a plan. card.stet and report.stet put the two days' problems and losses together, and
-waits.stet takes the harmless waits. site/src/state has the saved plan and the edit that's being
-tried, and site/src/views draws them.
+waits.stet takes the harmless waits. edits.stet has what each button does. site/src/state has the
+saved plan and the edit that's being tried, and site/src/views draws them.
