@@ -43,6 +43,17 @@ test "a time that's being typed isn't printed, and is still there afterward" {
   expect tab.value(cell) == "{text}5"
 }
 
+test "a time isn't saved behind the paper's back when the print dialog takes the focus" {
+  tab = wide_tab()
+  tab.type("105D at Minase", "921")
+  tab.set_printing(true)
+  tab.fire_event("105D at Minase", "blur")
+  tab.set_printing(false)
+  expect saved_plan(tab) == sample.plan() and tab.value("105D at Minase") == "921"
+  tab.click(css("h1"))
+  expect tab.value("105D at Minase") == "9:21" and tab.is_enabled("Undo")
+}
+
 test "a train that's being dragged is printed where it's saved" {
   tab = wide_tab()
   at_first = paper(tab)

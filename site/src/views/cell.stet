@@ -58,7 +58,8 @@ pub view TimeCell(cell: Cell, station_name: Str, is_tab_stop: Bool) {
       on.beforeinput={if is_from_history(event.handle) { event.prevent_default() }}
       on.input={if not is_from_history(event.handle) { typing.write(cell, value) }}
       on.keydown={press(event)}
-      on.blur={typing.leave()}
+      // The print dialog only borrows the focus, and the paper wouldn't have a time saved then.
+      on.blur={if not screen.is_printing { typing.leave() }}
     />
   </td>
 }

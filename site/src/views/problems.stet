@@ -1,4 +1,4 @@
-// This lists the saved plan's problems on both days, so it holds still during a preview or a
+// This lists the saved plan's problems on both days, so its cards stay put during a preview or a
 // switch.
 import icons { Icon }
 import ../rules/both_days { BothDays }
