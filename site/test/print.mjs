@@ -9,7 +9,7 @@ import http from "node:http";
 import os from "node:os";
 import path from "node:path";
 
-const { SITE, PORT, CHROME, CHROME_PATH } = process.env;
+const { SITE, CHROME, CHROME_PATH } = process.env;
 const types = { ".html": "text/html", ".js": "text/javascript", ".css": "text/css" };
 const server = http.createServer((request, response) => {
   const file = path.join(SITE, request.url === "/" ? "index.html" : request.url);
@@ -17,7 +17,7 @@ const server = http.createServer((request, response) => {
   response.writeHead(200, { "content-type": types[path.extname(file)] ?? "text/plain" });
   response.end(fs.readFileSync(file));
 });
-await once(server.listen(PORT, "127.0.0.1"), "listening");
+await once(server.listen(0, "127.0.0.1"), "listening");
 
 // Chromium can't have its sandbox as root.
 const profile = fs.mkdtempSync(path.join(os.tmpdir(), "print-"));
@@ -77,7 +77,7 @@ async function openTab(browserContextId) {
   await send("Emulation.setFocusEmulationEnabled", { enabled: true });
   await send("Emulation.setDeviceMetricsOverride", { width: 1440, height: 1000, deviceScaleFactor: 1, mobile: false });
   await send("Page.addScriptToEvaluateOnNewDocument", { source: `(${watchPaper})()` });
-  await send("Page.navigate", { url: `http://127.0.0.1:${PORT}/` });
+  await send("Page.navigate", { url: `http://127.0.0.1:${server.address().port}/` });
   await until(`document.querySelector("td input") !== null`);
   return {
     read: () => run("read()"),
