@@ -146,6 +146,14 @@ test "a wait that would replace a typed time is left on its card" {
   expect tab.is_disabled(button)
 }
 
+test "a wait is added even if it makes a listed problem worse" {
+  tab = open_tab("/")
+  enter(tab, "103D at Okukiri", "818")
+  tab.click(button)
+  expect impact(tab) == ["Last edit", "Lost no connections", "Solved 1 problem"]
+  expect tab.texts(css(".problem p")) == ["You typed 8:18, but the earliest it can manage is 8:26."]
+}
+
 test "a press keeps a time that was still being typed, and settles its conflict too" {
   tab = open_tab("/")
   tab.hover(button)

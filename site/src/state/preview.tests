@@ -1,6 +1,9 @@
 import json
 import test_tabs { BrowserTab, css, open_tab }
-import ../helpers { enter, impact, phone, point_toward, proposed, saved_plan, tab_with }
+import ../helpers {
+  card, change, day_shown, enter, impact, phone, point_toward, proposed, saved_plan, show_day,
+  tab_with, trains,
+}
 import ../rules/both_days { BothDays }
 import ../rules/clock { at }
 import ../rules/report { Report }
@@ -176,4 +179,69 @@ test "on a touch screen, where nothing is pointed at, every proposal allows for 
     == "{hold_103} Loses: Town pupils to school Then 103D is too fast to Okukiri"
   tab.tap(proposed(hold_103))
   expect tab.value("103D at Sakurazaka") == "7:49" and tab.value("103D at Okukiri") == "8:20"
+}
+
+test "a button that has been pressed has no preview until it has been left" {
+  tab = open_tab("/")
+  tab.resize(1440, 1000)
+  tab.click("107D at Minase")
+  tab.point_at("+1 min", 10.0, 10.0)
+  expect tab.value("107D at Minase") == "12:06" and impact(tab)[0] == "Preview"
+  tab.pointer_down()
+  tab.pointer_up()
+  tab.point_at("+1 min", 14.0, 12.0)
+  expect tab.value("107D at Minase") == "12:06" and impact(tab)[0] == "Last edit"
+  tab.hover(css("h1"))
+  tab.hover("+1 min")
+  expect tab.value("107D at Minase") == "12:07" and impact(tab)[0] == "Preview"
+  tab.hover(css("h1"))
+  expect tab.value("107D at Minase") == "12:06"
+}
+
+test "a return follows the time that's being typed, and they're two steps to undo" {
+  tab = open_tab("/")
+  tab.type("115D at Minase", "2036")
+  tab.click("Add return")
+  expect tab.value("115D at Minase") == "20:36" and tab.value("118D at Okukiri") == "21:28"
+  tab.click("Undo")
+  expect not trains(tab).has("118D") and tab.value("115D at Minase") == "20:36"
+  tab.click("Undo")
+  expect tab.value("115D at Minase") == "20:33" and tab.is_disabled("Undo")
+}
+
+const trip_home = "Add a trip from Okukiri to Minase at 18:57"
+
+test "a proposed trip is added along with a time that doesn't affect it" {
+  tab = open_tab("/")
+  change(tab, "116D", "Delete")
+  tab.type("105D at Minase", "919")
+  tab.click(proposed(trip_home))
+  expect tab.value("105D at Minase") == "9:19" and tab.value("116D at Okukiri") == "18:57"
+}
+
+test "a proposed trip isn't added if the time would make it leave later" {
+  tab = open_tab("/")
+  change(tab, "116D", "Delete")
+  tab.type("113D at Minase", "1806")
+  tab.hover(proposed(trip_home))
+  expect tab.is_visible("Only keeps your time, which takes this away")
+  tab.click(proposed(trip_home))
+  expect saved_plan(tab)
+    == sample.plan().without_service(116).with_service(113, Service(:a, 0, 8, at(18, 6)))
+  expect card(tab, "Car A doesn't get home", "strong")
+    == ["Add a trip from Okukiri to Minase at 18:58"]
+}
+
+test "a split gives both trains the time that's being typed, and one Undo keeps that time" {
+  tab = open_tab("/")
+  show_day(tab, :holidays)
+  tab.type("107D at Kawabata", "1234")
+  tab.click("Split by day")
+  expect tab.texts(css(".train-bar p")) == ["117D Kawabata 12:27 to 12:34, passes 108D"]
+  show_day(tab, :school)
+  expect tab.value("107D at Kawabata") == "12:34"
+  show_day(tab, :holidays)
+  tab.click("Undo")
+  expect day_shown(tab) == ["Holidays"] and not trains(tab).has("117D")
+  expect tab.value("107D at Kawabata") == "12:34"
 }

@@ -1,5 +1,5 @@
 import test_tabs { css, open_tab }
-import ../helpers { enter, tab_with }
+import ../helpers { enter, impact, tab_with }
 import ../rules/fixtures { sample_with }
 
 with test_tabs
@@ -32,6 +32,17 @@ test "a connection can be changed, left alone or removed" {
   tab.click(css(".missed"))
   tab.click("Remove")
   expect tab.is_visible("9 of 9 kept")
+}
+
+test "a connection that's renamed isn't lost, even if the same edit makes it missed" {
+  tab = open_tab("/")
+  tab.click(css(".connection b", text: "6:47"))
+  tab.type("Name", "Early train")
+  tab.type("It leaves at", "630")
+  tab.click("Save")
+  expect tab.is_visible("6:30 Early train")
+  expect tab.texts(css(".missed small")) == ["102D arrives 6:38, 11 min too late"]
+  expect impact(tab) == ["Last edit", "Lost no connections"]
 }
 
 test "two tabs can each add a connection at once" {

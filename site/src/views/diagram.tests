@@ -42,3 +42,12 @@ test "each mainline train and school bell is marked at its own station and time"
   expect tab.count(css(`.target[transform="translate(600 36)"]`)) == 1  // The express, at 8:09.
   expect tab.count(css(`.target[transform="translate(616 76)"]`)) == 1  // The bell, at 8:15.
 }
+
+test "each choice of hours labels just those hours" {
+  (period, first, last) = each(("All day", 5, 22), ("Midday", 10, 16), ("Evening", 15, 22))
+  tab = open_tab("/")
+  tab.resize(1440, 900)
+  if period != "All day" { tab.click(period) }
+  expect tab.texts(css(".diagram > .axis"))
+    == List.filled_by(last - first + 1, i => "{first + i}:00")
+}

@@ -1,5 +1,5 @@
 import test_tabs { css, open_tab }
-import ../helpers { change, column, enter, impact, labeled, show_day, trains }
+import ../helpers { card, change, column, enter, impact, labeled, show_day, trains }
 
 with test_tabs
 
@@ -33,6 +33,17 @@ test "a car that turns back early has to start its next trip from there" {
   tab.click("Start here")
   expect column(tab, "110D") == "14:28 14:24 14:18 14:13 14:06"
   expect tab.texts(css(".problem h3")) == ["104D and 103D conflict"]
+}
+
+test "a train that's extended again keeps its typed arrival, as a departure that's too fast" {
+  tab = open_tab("/")
+  tab.click("107D at Kawabata")
+  tab.click("End here")
+  enter(tab, "107D at Kawabata", "1227")
+  enter(tab, "107D at Okukiri", "1258")
+  expect column(tab, "107D") == "12:05 12:10 12:16 12:21 12:27 12:33 12:40 12:46 12:58"
+  expect card(tab, "107D is too fast to Kawabata", "p")
+    == ["You typed 12:27, but the earliest it can manage is 12:28."]
 }
 
 test "a car that's left at a halt is in the other's way" {
