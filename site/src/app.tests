@@ -1,6 +1,5 @@
-import json
-import test_tabs { BrowserTab, css, open_blank_tab, open_tab }
-import ./helpers { enter }
+import test_tabs { BrowserTab, css, open_tab }
+import ./helpers { any_form, enter, hold_103, proposed, tab_with, trains }
 import ./rules/days { Days }
 import ./rules/plan { Plan }
 import ./rules/sample
@@ -10,7 +9,7 @@ with test_tabs
 
 test "the grid links each arrival to that car's next trip" {
   tab = open_tab("/")
-  expect tab.texts(css("th.train strong"))[..4] == ["102D", "101D", "104D", "103D"]
+  expect trains(tab)[..4] == ["102D", "101D", "104D", "103D"]
   links = tab.texts(css("td.next"))
   expect links[..4] == ["103D 7:31", "104D 7:12", "105D 9:20", "106D 9:43"]
   expect links[14..16] == ["Day ends", "Day ends"]
@@ -61,16 +60,11 @@ test "two trips of one car that leave a loop together aren't shown passing" {
 test "the sample's first proposal has the two cars pass at Sakurazaka" {
   tab = open_tab("/")
   first = tab.texts(css(".proposal strong"))[0]
-  expect first == "Hold 103D 7 min at Sakurazaka, to 7:49"
-  tab.click(css(".proposal strong", text: first))
+  expect first == hold_103
+  tab.click(proposed(first))
   expect tab.is_visible("All clear")
   expect tab.count(css(".passes #cell-103-2, .passes #cell-104-2")) == 2
   expect tab.count(css(".meet")) == 8
-}
-
-// Each of these opens a form that has a Name field.
-fn any_form() -> Text {
-  each("Stations", "Add a connection", css(".connection b", text: "8:09"))
 }
 
 test "every form outlasts another tab's changes to other things" {
@@ -148,9 +142,7 @@ fn tab_printing(trains: Size) -> BrowserTab {
     plan = plan.with_new_service(Service(:a, 0, 8, 300 + 20 * i, days: days))
   }
 
-  tab = open_blank_tab()
-  tab.store(:local, "plan", json.encode(plan))
-  tab.visit("/")
+  tab = tab_with(plan)
   tab.resize(1062, 730)
   tab.set_printing(true)
   tab

@@ -1,16 +1,12 @@
 // A scheduler's whole jobs with school days and holidays, each from the sample.
 import test_tabs { BrowserTab, css, open_blank_tab, open_tab }
 import ./helpers {
-  card, change, choose, day_shown, enter, headings, impact, labeled, link, open_text, proposed,
-  show_day, trains,
+  card, change, choose, day_shown, enter, headings, hold_104, impact, labeled, link, losses,
+  open_text, proposed, show_day, the_conflict, trains,
 }
 import ./rules/fixtures { old_sample }
 
 with test_tabs
-
-const the_conflict = "104D and 103D conflict"
-
-fn losses(tab: BrowserTab) -> List<Text> { tab.texts(css(".impact .lost")) }
 
 test "the sample's conflict has one card, and a loss on both days is given once" {
   tab = open_tab("/")
@@ -69,7 +65,7 @@ test "a split train's conflict has a card for each day, and its copy can run lat
   expect card(tab, "104D and 117D conflict", ".proposal > *") == [
     "Hold 117D 7 min at Sakurazaka, to 7:49",
     "Loses no connections",
-    "Hold 104D 15 min at Kawabata, to 7:53",
+    hold_104,
     "Loses: Morning express",
     "Loses: Valley pupils to school",
   ]

@@ -1,5 +1,5 @@
 import json
-import test_tabs { BrowserTab, css, open_blank_tab }
+import test_tabs { BrowserTab, css, open_blank_tab, open_tab }
 import ./rules/days { DayKind }
 import ./rules/plan { Plan }
 import ./rules/sample
@@ -8,6 +8,11 @@ const stations = [
   "Minase", "Tanoguchi", "Sakurazaka", "Nakahara", "Kawabata", "Sugisawa", "Yunotaira", "Takimi",
   "Okukiri",
 ]
+
+// These are the sample's one conflict, and its two proposals.
+pub const the_conflict = "104D and 103D conflict"
+pub const hold_103 = "Hold 103D 7 min at Sakurazaka, to 7:49"
+pub const hold_104 = "Hold 104D 15 min at Kawabata, to 7:53"
 
 // Reads one of the grid's columns from top to bottom.
 pub fn column(tab: BrowserTab, train: Str) -> Text {
@@ -21,6 +26,8 @@ pub fn enter(tab: BrowserTab, cell: Str, text: Str) {
 
 pub fn impact(tab: BrowserTab) -> List<Text> { tab.texts(css(".impact > *")) }
 
+pub fn losses(tab: BrowserTab) -> List<Text> { tab.texts(css(".impact .lost")) }
+
 pub fn tab_with(plan: Plan) -> BrowserTab {
   tab = open_blank_tab()
   tab.store(:local, "plan", json.encode(plan))
@@ -32,6 +39,13 @@ pub fn tab_with(plan: Plan) -> BrowserTab {
 pub fn saved_plan(tab: BrowserTab) -> Plan {
   text = tab.stored(:local, "plan") else return sample.plan()
   json.try_decode<Plan>(text) else panic("the page saves only what it can read")
+}
+
+// This window has room for the grid, its buttons and Problems, with no scrolling.
+pub fn wide_tab() -> BrowserTab {
+  tab = open_tab("/")
+  tab.resize(1440, 1000)
+  tab
 }
 
 pub fn phone() -> BrowserTab {
@@ -56,6 +70,11 @@ pub fn point_to(tab: BrowserTab, x: F64, y: F64) {
 pub fn point_toward(tab: BrowserTab, target: Str) {
   box = tab.bounding_box(target)
   point_to(tab, box.x + box.width / 2.0, box.y + box.height / 2.0)
+}
+
+// Each of these opens a form that has a Name field.
+pub fn any_form() -> Text {
+  each("Stations", "Add a connection", css(".connection b", text: "8:09"))
 }
 
 pub fn choose(tab: BrowserTab, item: Str) {

@@ -1,7 +1,7 @@
 // A print shows the saved timetable, whatever was going on when it began. The previews of buttons
 // need a real print, and are in site/test/print.mjs.
 import test_tabs { BrowserTab, css, open_tab }
-import ./helpers { column, impact, saved_plan }
+import ./helpers { column, impact, saved_plan, wide_tab }
 import ./rules/sample
 
 with test_tabs
@@ -16,12 +16,6 @@ fn paper(tab: BrowserTab) -> (List<Text>, List<Int>, List<Text>) {
   times = ["103D", "105D", "New up train"].map(train => column(tab, train))
   tab.set_printing(false)
   (words, counts, times)
-}
-
-fn wide_tab() -> BrowserTab {
-  tab = open_tab("/")
-  tab.resize(1440, 1000)
-  tab
 }
 
 test "a time that's being typed isn't printed, and is still there afterward" {

@@ -1,6 +1,6 @@
 // Undo and redo by keys, while there's text that the browser could undo.
 import test_tabs { BrowserTab, css, open_tab }
-import ./helpers { enter, impact, proposed, saved_plan }
+import ./helpers { any_form, enter, hold_104, impact, losses, proposed, saved_plan }
 import ./rules/clock { at }
 import ./rules/sample
 
@@ -20,8 +20,6 @@ fn tab_after_escape() -> BrowserTab {
   tab
 }
 
-fn any_form() -> Text { each("Stations", css(".connection b", text: "8:09")) }
-
 fn undo_in(tab: BrowserTab, form: Str) {
   tab.click(form)
   tab.press("ctrl+z")
@@ -33,8 +31,8 @@ test "Ctrl+Z in a form starts no preview, and hides no proposal's losses" {
   enter(tab, "105D at Minase", "919")
   undo_in(tab, "Stations")
   expect tab.value("105D at Minase") == "9:19" and impact(tab)[0] == "Last edit"
-  tab.hover(proposed("Hold 104D 15 min at Kawabata, to 7:53"))
-  expect tab.texts(css(".impact .lost"))
+  tab.hover(proposed(hold_104))
+  expect losses(tab)
     == ["Would lose: Morning express, 8:09", "Would lose: Valley pupils to school, 8:15"]
 }
 

@@ -1,14 +1,14 @@
 // A scheduler's whole jobs with "Add the waits", each from the sample.
 import test_tabs { BrowserTab, css, open_tab }
 import ./helpers {
-  card, change, choose, column, day_shown, enter, headings, impact, show_day, tab_with, trains,
+  card, change, choose, column, day_shown, enter, headings, hold_103, hold_104, impact, show_day,
+  tab_with, the_conflict, trains, wide_tab,
 }
 import ./rules/fixtures { hourly, sample_with }
 
 with test_tabs
 
 const button = "Add the waits"
-const the_conflict = "104D and 103D conflict"
 
 test "the sample's wait is previewed and added, and then the button is gone" {
   tab = open_tab("/")
@@ -78,9 +78,9 @@ test "a conflict whose waits both lose something is left, and a later one is sti
   tab.click("Save")
   proposals = card(tab, the_conflict, ".proposal > *")
   expect proposals == [
-    "Hold 103D 7 min at Sakurazaka, to 7:49",
+    hold_103,
     "Loses: Valley bus",
-    "Hold 104D 15 min at Kawabata, to 7:53",
+    hold_104,
     "Loses: Morning express",
     "Loses: Valley pupils to school",
   ]
@@ -173,8 +173,7 @@ test "a press keeps what another tab has changed since the preview" {
 }
 
 test "the keys press it and undo it, whether it then goes or is disabled" {
-  tab = open_tab("/")
-  tab.resize(1440, 1000)
+  tab = wide_tab()
   is_one_left = each(true, false)
   if is_one_left { enter(tab, "103D at Sakurazaka", "743") }
   enter(tab, "110D at Okukiri", "1345")

@@ -1,5 +1,5 @@
 import test_tabs { BrowserTab, css, open_blank_tab, open_tab }
-import ../helpers { impact, phone, saved_plan, scroll_until }
+import ../helpers { impact, phone, saved_plan, scroll_until, wide_tab }
 import ../rules/clock { at }
 import ../rules/sample
 
@@ -11,8 +11,7 @@ fn point_at_minute(tab: BrowserTab, minute: F64) {
 }
 
 fn tab_holding_105() -> BrowserTab {
-  tab = open_tab("/")
-  tab.resize(1440, 1000)
+  tab = wide_tab()
   tab.click("Morning")
   point_at_minute(tab, 25.0)
   tab.pointer_down()

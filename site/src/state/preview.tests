@@ -1,8 +1,8 @@
 import json
 import test_tabs { BrowserTab, css, open_tab }
 import ../helpers {
-  card, change, day_shown, enter, impact, phone, point_toward, proposed, saved_plan, show_day,
-  tab_with, trains,
+  card, change, day_shown, enter, hold_103, impact, losses, phone, point_toward, proposed,
+  saved_plan, show_day, tab_with, trains, wide_tab,
 }
 import ../rules/both_days { BothDays }
 import ../rules/clock { at }
@@ -11,8 +11,6 @@ import ../rules/sample
 import ../rules/service { Service }
 
 with test_tabs
-
-const hold_103 = "Hold 103D 7 min at Sakurazaka, to 7:49"
 
 test "a proposal is previewed together with the time that's being typed" {
   tab = open_tab("/")
@@ -47,8 +45,7 @@ test "Delete names its losses while a time is being typed" {
   tab = open_tab("/")
   tab.type("105D at Minase", "919")
   tab.hover("Delete")
-  expect tab.texts(css(".impact .lost"))
-    == ["Would lose: Hot-spring visitors, 9:11", "Would lose: Midday rapid, 13:02"]
+  expect losses(tab) == ["Would lose: Hot-spring visitors, 9:11", "Would lose: Midday rapid, 13:02"]
 }
 
 test "Add the waits previews the wait that a time being typed will need" {
@@ -132,8 +129,7 @@ test "whatever is being typed, every button does just what it previewed" {
     ("105D", "Kawabata", "9:9"),
     ("New up train", "Kawabata", "2200"),
   )
-  tab = open_tab("/")
-  tab.resize(1440, 1000)
+  tab = wide_tab()
   tab.click("{train} at {station}")
   buttons = tab.texts(css(".train-bar button, .proposal strong, button.add.small:not(.icon)"))
   expect buttons.size >= 3
@@ -153,8 +149,7 @@ test "whatever is being typed, every button does just what it previewed" {
 }
 
 test "a button that the pointer was resting on is previewed with what's typed afterward" {
-  tab = open_tab("/")
-  tab.resize(1440, 1000)
+  tab = wide_tab()
   tab.click("103D at Minase")
   point_toward(tab, each("Delete", "+1 min"))
   if each(false, true) { tab.press("right") }
@@ -163,8 +158,7 @@ test "a button that the pointer was resting on is previewed with what's typed af
 }
 
 test "a disabled button only keeps the time, even if that enables it" {
-  tab = open_tab("/")
-  tab.resize(1440, 1000)
+  tab = wide_tab()
   enter(tab, "101D at Minase", "400")
   tab.type("101D at Minase", "410")
   point_toward(tab, "−1 min")
@@ -182,8 +176,7 @@ test "on a touch screen, where nothing is pointed at, every proposal allows for 
 }
 
 test "a button that has been pressed has no preview until it has been left" {
-  tab = open_tab("/")
-  tab.resize(1440, 1000)
+  tab = wide_tab()
   tab.click("107D at Minase")
   tab.point_at("+1 min", 10.0, 10.0)
   expect tab.value("107D at Minase") == "12:06" and impact(tab)[0] == "Preview"

@@ -1,6 +1,6 @@
 import json
 import test_tabs { css, open_tab }
-import ../helpers { column, enter, impact }
+import ../helpers { column, enter, impact, trains }
 import ../rules/fixtures { short_line }
 import ../rules/plan { Plan }
 
@@ -87,7 +87,7 @@ test "a time in a blank column starts a train, which takes its place in order" {
   tab = open_tab("/")
   enter(tab, "New up train at Okukiri", "1030")
   expect column(tab, "118D") == "11:18 11:14 11:08 11:03 10:56 10:50 10:43 10:37 10:30"
-  expect tab.texts(css("th.train strong"))[5..8] == ["106D", "118D", "107D"]
+  expect trains(tab)[5..8] == ["106D", "118D", "107D"]
   expect tab.texts(css("td.next"))[4..9]
     == ["118D 10:30", "107D 12:05", "109D 13:43", "110D 13:40", "No car"]
   expect tab.is_focused("118D at Takimi") and column(tab, "New up train") == ""
@@ -107,7 +107,7 @@ test "typing is dropped if another tab takes its station away" {
   shorter = Plan { line: short_line, home_a: 0, home_b: 0, services: Map(), connections: Map() }
   tab.store(:local, "plan", json.encode(shorter))
   enter(tab, "New down train at Aki", "600")
-  expect tab.texts(css("th.train strong")) == ["101D"]
+  expect trains(tab) == ["101D"]
 }
 
 test "the keys still work after a time in a blank column is rubbed out" {

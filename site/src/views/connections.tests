@@ -1,5 +1,5 @@
 import test_tabs { css, open_tab }
-import ../helpers { enter }
+import ../helpers { choose, enter }
 
 with test_tabs
 
@@ -37,8 +37,7 @@ test "a missed connection says why" {
 
 test "a connection that no train goes near is missed, and says so" {
   tab = open_tab("/")
-  tab.click("File")
-  tab.click("Clear trains and connections")
+  choose(tab, "Clear trains and connections")
   tab.click("Add a connection")
   tab.type("Name", "Express")
   enter(tab, "It leaves at", "809")

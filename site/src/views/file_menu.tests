@@ -1,5 +1,7 @@
 import test_tabs { BrowserTab, css, open_tab }
-import ../helpers { choose, enter, impact, open_text, tab_with }
+import ../helpers {
+  choose, enter, impact, open_text, proposed, saved_plan, tab_with, the_conflict, trains,
+}
 import ../rules/line { Line }
 
 with test_tabs
@@ -35,10 +37,10 @@ test "a damaged file is refused" {
 test "a timetable can be begun from nothing" {
   tab = open_tab("/")
   choose(tab, "Clear trains and connections")
-  expect tab.count(css("th.train strong")) == 0 and tab.is_visible("0 of 0 kept")
+  expect trains(tab) == [] and tab.is_visible("0 of 0 kept")
   enter(tab, "New down train at Minase", "600")
   expect tab.is_visible("It ends the day at Okukiri, but starts the next at Minase.")
-  tab.click(css(".proposal strong", text: "Add a trip from Okukiri to Minase at 6:52"))
+  tab.click(proposed("Add a trip from Okukiri to Minase at 6:52"))
   expect tab.is_visible("All clear")
   choose(tab, "Copy for a spreadsheet")
   copied = tab.copied() else ""
@@ -64,7 +66,7 @@ test "another timetable's connection isn't taken for the one that has its id" {
   enter(tab, "It leaves at", "809")
   choose(tab, "Restore the sample")
   tab.click("Restore")
-  expect impact(tab) == ["Last edit", "Lost no connections", "104D and 103D conflict"]
+  expect impact(tab) == ["Last edit", "Lost no connections", the_conflict]
   tab.click("Undo")
   expect impact(tab) == ["Undone", "Lost no connections", "Solved 1 problem"]
 }
@@ -87,9 +89,9 @@ test "Clear asks first, and only a yes removes anything" {
   expect tab.value("101D at Minase") == "5:55"
   choose(tab, "Clear trains and connections")
   tab.click("Clear")
-  expect tab.count(css("th.train strong")) == 0 and tab.is_visible("0 of 0 kept")
+  expect trains(tab) == [] and tab.is_visible("0 of 0 kept")
   tab.click("Undo")
-  expect tab.value("101D at Minase") == "5:55" and tab.count(css("th.train strong")) == 16
+  expect tab.value("101D at Minase") == "5:55" and trains(tab).size == 16
   expect tab.is_visible("10 of 10 kept")
 }
 
@@ -126,8 +128,6 @@ fn any_work() -> Plan {
   )
 }
 
-fn saved_in(tab: BrowserTab) -> Plan? { json.try_decode<Plan>(try tab.stored(:local, "plan")) }
-
 // Begins each way of replacing the timetable in turn, and returns the button that says yes.
 fn begin_any_replacement(tab: BrowserTab) -> Text {
   yes = each("Clear", "Restore", "Open")
@@ -145,11 +145,11 @@ test "no kind of work is replaced without a yes, and Undo brings it back after o
   work = any_work()
   tab = tab_with(work)
   yes = begin_any_replacement(tab)
-  expect saved_in(tab) == work
+  expect saved_plan(tab) == work
   tab.click(yes)
-  expect saved_in(tab) != work
+  expect saved_plan(tab) != work
   tab.click("Undo")
-  expect saved_in(tab) == work
+  expect saved_plan(tab) == work
 }
 
 test "Cancel or Escape changes nothing, not even what Undo and Redo would do" {
@@ -157,11 +157,11 @@ test "Cancel or Escape changes nothing, not even what Undo and Redo would do" {
   tab = edited_tab()
   enter(tab, "101D at Minase", "556")
   tab.click("Undo")
-  work = saved_in(tab)
+  work = saved_plan(tab)
   _ = begin_any_replacement(tab)
   tab.press("ctrl+z")
   if each(true, false) { tab.click("Cancel") } else { tab.press("escape") }
-  expect saved_in(tab) == work and question(tab) == []
+  expect saved_plan(tab) == work and question(tab) == []
   tab.click("Redo")
   expect tab.value("101D at Minase") == "5:56"
 }
@@ -173,7 +173,7 @@ test "a yes doesn't replace what another tab has saved since the question was as
   theirs = sample.plan().without_connection(1)
   tab.store(:local, "plan", json.encode(theirs), is_heard: each(true, false))
   tab.click(yes)
-  expect saved_in(tab) == theirs and tab.is_visible("9 of 9 kept")
+  expect saved_plan(tab) == theirs and tab.is_visible("9 of 9 kept")
   expect tab.is_visible("Another tab had changed the timetable, so that wasn't done. Try it again.")
 }
 
@@ -186,7 +186,7 @@ test "nothing is asked if the timetable is exactly the sample, even after edits"
     open_text(tab, json.encode(Plan { ..sample.plan(), services: Map() }))
   }
 
-  expect question(tab) == [] and tab.count(css("th.train strong")) == 0
+  expect question(tab) == [] and trains(tab) == []
 }
 
 test "nothing is asked if nothing would change" {

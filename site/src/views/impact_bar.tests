@@ -1,5 +1,5 @@
 import test_tabs { BoundingBox, BrowserTab, css, open_tab, wait }
-import ../helpers { enter, impact, phone, point_to, saved_plan, show_day, tab_with }
+import ../helpers { enter, impact, losses, phone, point_to, saved_plan, show_day, tab_with }
 import ../rules/days { DayKind }
 import ../rules/fixtures { sample_with }
 
@@ -34,7 +34,7 @@ test "it gives each loss on either day once, whichever is shown" {
   tab = open_tab("/")
   show_day(tab, each(DayKind.school, DayKind.holidays))
   tab.type("104D at Okukiri", "730")
-  expect tab.texts(css(".impact .lost"))
+  expect losses(tab)
     == ["Would lose: Morning express, 8:09", "Would lose: Valley pupils to school, 8:15"]
 }
 

@@ -1,5 +1,5 @@
 import test_tabs { BrowserTab, css, open_tab }
-import ../helpers { column, enter, impact, tab_with }
+import ../helpers { column, enter, impact, tab_with, the_conflict }
 import ../rules/fixtures { sample_with }
 
 with test_tabs
@@ -62,7 +62,7 @@ test "a conflict isn't solved just because its stations have new positions" {
   tab.click("Remove station 2")
   expect tab.texts(css("dialog .effects > *")) == ["Would lose no connections"]
   tab.click("Save")
-  expect tab.texts(css(".problem h3")) == ["104D and 103D conflict"]
+  expect tab.texts(css(".problem h3")) == [the_conflict]
   expect impact(tab) == ["Last edit", "Lost no connections"]
 }
 

@@ -1,6 +1,7 @@
 import test_tabs { BrowserTab, css, open_tab, role }
 import ../helpers {
-  card, column, day_shown, enter, headings, impact, link, proposed, saved_plan, show_day, tab_with,
+  card, choose, column, day_shown, enter, headings, hold_103, hold_104, impact, link, losses,
+  proposed, saved_plan, show_day, tab_with, the_conflict, trains,
 }
 import ../rules/clock { at }
 import ../rules/fixtures { sample_with }
@@ -8,12 +9,9 @@ import ../rules/sample
 
 with test_tabs
 
-const hold_103 = "Hold 103D 7 min at Sakurazaka, to 7:49"
-const hold_104 = "Hold 104D 15 min at Kawabata, to 7:53"
-
 test "a conflict is described, with a wait for each train and what it would lose" {
   tab = open_tab("/")
-  expect tab.texts(css(".problem h3")) == ["104D and 103D conflict"]
+  expect tab.texts(css(".problem h3")) == [the_conflict]
   expect tab.is_visible(
     "Both are on the single track between Sakurazaka and Kawabata from 7:42 to 7:49."
   )
@@ -110,7 +108,7 @@ test "a train isn't held for its own return trip, but is for the other car" {
   expect tab.count(css("td.conflict #cell-101-5, td.conflict #cell-104-5")) == 2
   expect tab.count(css(`.overlap[y="117"]`)) == 1
   expect card(tab, "104D has no car", "strong") == ["Run 104D 45 min later"]
-  expect card(tab, "104D and 103D conflict", "strong") == [hold_103, hold_104]
+  expect card(tab, the_conflict, "strong") == [hold_103, hold_104]
   expect card(tab, "101D and 104D conflict", "strong") == []
 }
 
@@ -130,8 +128,7 @@ const against_parked = "103D and Car A (parked) conflict"
 // Car A stands at Tanoguchi from 6:04 to 7:00, and also has 103D, which leaves Minase at 6:20.
 fn tab_with_parked_car() -> BrowserTab {
   tab = open_tab("/")
-  tab.click("File")
-  tab.click("Clear trains and connections")
+  choose(tab, "Clear trains and connections")
   enter(tab, "New down train at Minase", "600")
   tab.click("101D at Tanoguchi")
   tab.click("End here")
@@ -181,8 +178,7 @@ test "two cars that no wait can part still have no quick fix" {
 
 test "two cars that spend the night at halts in one section are listed, with no train to show" {
   tab = open_tab("/")
-  tab.click("File")
-  tab.click("Clear trains and connections")
+  choose(tab, "Clear trains and connections")
   tab.click("Stations")
   tab.click("Passing at station 3")
   tab.type("Car A overnight", "Tanoguchi")
@@ -198,8 +194,7 @@ test "two cars that spend the night at halts in one section are listed, with no 
 // Car A leaves Minase at 4:00 each morning, and takes 48 minutes to come back from Okukiri.
 fn tab_with_last_train_at(start: Str) -> BrowserTab {
   tab = open_tab("/", browser: start)
-  tab.click("File")
-  tab.click("Clear trains and connections")
+  choose(tab, "Clear trains and connections")
   enter(tab, "New down train at Minase", "400")
   enter(tab, "New up train at Okukiri", "2000")
   tab.click("102D at Okukiri")
@@ -227,15 +222,15 @@ test "a train isn't held to a time before it could get there" {
   enter(tab, "103D at Sakurazaka", "742")
   enter(tab, "103D at Minase", "745")
   expect tab.is_visible("You typed 7:42, but the earliest it can manage is 7:56.")
-  expect card(tab, "104D and 103D conflict", "strong")[0]
+  expect card(tab, the_conflict, "strong")[0]
     == "Hold 103D 14 min at Sakurazaka, to 7:56, in place of your 7:42"
 }
 
 test "one meeting has one card, even if a time at a halt goes backward" {
   tab = open_tab("/")
   enter(tab, "103D at Nakahara", "741")
-  expect tab.texts(css(".problem h3")) == ["104D and 103D conflict", "103D is too fast to Nakahara"]
-  expect card(tab, "104D and 103D conflict", "p")[0]
+  expect tab.texts(css(".problem h3")) == [the_conflict, "103D is too fast to Nakahara"]
+  expect card(tab, the_conflict, "p")[0]
     == "Both are on the single track between Sakurazaka and Kawabata from 7:41 to 7:47."
 }
 
@@ -248,10 +243,8 @@ test "Show goes to one of the train's own times, if it ends inside the section" 
 }
 
 fn carless(tab: BrowserTab) -> List<Text> {
-  tab.texts(css("th.train strong")).filter(train => link(tab, train) == "No car")
+  trains(tab).filter(train => link(tab, train) == "No car")
 }
-
-fn losses(tab: BrowserTab) -> List<Text> { tab.texts(css(".impact .lost")) }
 
 test "a car isn't given a trip that it could only make by running too fast" {
   tab = open_tab("/")
@@ -356,7 +349,7 @@ test "a trip whose car is there but isn't ready is offered the other car" {
 
 test "both days' problems are listed whichever is shown, and Show switches only if it has to" {
   tab = tab_with(sample_with([111], :school_only))
-  listed: List<Text> = ["104D and 103D conflict", "114D has no car", "Holidays"]
+  listed: List<Text> = [the_conflict, "114D has no car", "Holidays"]
   expect headings(tab) == listed and tab.is_visible("2 to solve")
   tab.click(css(".problem:nth-child(2) .show"))
   expect day_shown(tab) == ["Holidays"] and tab.is_focused("114D at Okukiri")

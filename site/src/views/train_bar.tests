@@ -1,5 +1,7 @@
 import test_tabs { css, open_tab }
-import ../helpers { card, change, column, enter, impact, labeled, show_day, trains }
+import ../helpers {
+  card, change, column, enter, impact, labeled, show_day, the_conflict, trains, wide_tab,
+}
 
 with test_tabs
 
@@ -32,7 +34,7 @@ test "a car that turns back early has to start its next trip from there" {
   tab.click("110D at Kawabata")
   tab.click("Start here")
   expect column(tab, "110D") == "14:28 14:24 14:18 14:13 14:06"
-  expect tab.texts(css(".problem h3")) == ["104D and 103D conflict"]
+  expect tab.texts(css(".problem h3")) == [the_conflict]
 }
 
 test "a train that's extended again keeps its typed arrival, as a departure that's too fast" {
@@ -85,7 +87,7 @@ test "a double click nudges twice, but adds only one return trip" {
   tab.click("115D at Minase")
   tab.double_click("+1 min")
   tab.double_click("Add return")
-  expect tab.value("115D at Minase") == "20:35" and tab.count(css("th.train strong")) == 17
+  expect tab.value("115D at Minase") == "20:35" and trains(tab).size == 17
 }
 
 test "a train's days are previewed, labeled and undone like any edit" {
@@ -143,8 +145,7 @@ test "a preview of a train's days moves no button" {
 }
 
 test "picking a train doesn't move the diagram, and its buttons fit a phone" {
-  tab = open_tab("/")
-  tab.resize(1440, 1000)
+  tab = wide_tab()
   at_first = tab.bounding_box(css(".diagram"))
   tab.click("103D at Minase")
   expect tab.bounding_box(css(".diagram")) == at_first
