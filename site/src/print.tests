@@ -1,8 +1,11 @@
-// A print shows the saved timetable, whatever was going on when it began. The previews of buttons
-// need a real print, and are in site/test/print.mjs.
+// A print shows all of the saved timetable, whatever was going on when it began. The previews of
+// buttons need a real print, and are in site/test/print.mjs.
 import test_tabs { BrowserTab, css, open_tab }
-import ./helpers { column, impact, saved_plan, wide_tab }
+import ./helpers { column, impact, saved_plan, tab_with, wide_tab }
+import ./rules/days { Days }
+import ./rules/plan { Plan }
 import ./rules/sample
+import ./rules/service { Service }
 
 with test_tabs
 
@@ -70,4 +73,37 @@ test "an open form or menu isn't printed in place of the timetable, or over it" 
   expect tab.texts(css(worded)) == at_first.0
   tab.set_printing(false)
   if opener != "File" { expect tab.value("Name") == "Half done" }
+}
+
+// The window is as wide as a sheet of A4 on its side, less the margins.
+fn tab_printing(trains: Size) -> BrowserTab {
+  var plan = Plan { ..sample.plan(), services: Map() }
+  plan.line.stations[1].name = "Tanoguchikoukoumae Onsen"
+  for i in 0..trains {
+    days: Days = if i % 3 == 0 { :school_only } else { :every_day }
+    plan = plan.with_new_service(Service(:a, 0, 8, 300 + 20 * i, days: days))
+  }
+
+  tab = tab_with(plan)
+  tab.resize(1062, 730)
+  tab.set_printing(true)
+  tab
+}
+
+test "a busy day's print has every train and every problem" {
+  tab = tab_printing(32)
+  expect not tab.overflows_horizontally(css(".scroller"))
+  last = tab.bounding_box(css(".problem:last-child"))
+  expect last.overlaps(tab.bounding_box(css(".problems")))
+}
+
+test "nothing that's printed is cut off, however many trains there are" {
+  tab = tab_printing(each(1, 16, 29, 60))
+  expect not tab.overflows_horizontally(css("html, .panel, .scroller, th, td, td input"))
+  for name in ["Timetable", "Diagram", "Problems", "Connections"] {
+    panel = tab.bounding_box(css(`[aria-label="` + name + `"]`))
+    parts =
+      tab.bounding_boxes(css(`[aria-label="` + name + `"] :is(td, svg.diagram, .problem, li)`))
+    expect parts.all(part => part.overlaps(panel))
+  }
 }

@@ -74,6 +74,27 @@ test "if the time would take a proposal away, it says so, and the click only kee
   expect saved_plan(tab) == sample.plan().with_service(103, Service(:b, 0, 8, time))
 }
 
+test "taking a proposal keeps a time that was still being typed" {
+  tab = open_tab("/")
+  tab.type("105D at Minase", "921")
+  tab.click(proposed(hold_103))
+  tab.reload()
+  expect tab.value("105D at Minase") == "9:21" and tab.value("103D at Sakurazaka") == "7:49"
+}
+
+test "a click doesn't take a different proposal that the typing before it has put in its place" {
+  tab = open_tab("/")
+  tab.type("101D at Minase", "558")
+  tab.point_at(proposed(hold_103), 20.0, 8.0)
+  tab.pointer_down()
+  tab.pointer_up()
+  expect tab.texts(css(".problem h3")) == ["102D and 101D conflict"]
+  var expected = sample.plan()
+  expected.services[101].typed[0] = at(5, 58)
+  expected.services[103].typed[2] = at(7, 49)
+  expect saved_plan(tab) == expected
+}
+
 test "a proposal that has less to say with the time stays under the pointer" {
   tab = tab_with(sample.plan().with_connection(11, sample.plan().connections[2]))
   expect tab.count(css(".proposal:last-child small")) == 3

@@ -39,6 +39,15 @@ test "no way of saving erases a change that the tab missed" {
   expect tab.stored(:local, "plan") == theirs and tab.is_disabled("Undo")
 }
 
+test "a button that's pressed while a time is being typed erases no change that the tab missed" {
+  tab = open_tab("/")
+  tab.type("103D at Minase", "732")
+  miss_a_change(tab)
+  theirs = tab.stored(:local, "plan")
+  tab.click(each("Delete", "Add the waits"))
+  expect tab.stored(:local, "plan") == theirs and tab.is_disabled("Undo")
+}
+
 test "edits add up while storage is full, and are saved once there's room" {
   tab = open_tab("/")
   enter(tab, "105D at Minase", "921")
@@ -60,13 +69,4 @@ test "a plan that can't be read is set aside at the first edit" {
   enter(tab, "105D at Minase", "921")
   tab.reload()
   expect tab.value("105D at Minase") == "9:21" and tab.stored(:local, "plan.unread") == "damaged"
-}
-
-test "nor does a button that's pressed while a time is being typed" {
-  tab = open_tab("/")
-  tab.type("103D at Minase", "732")
-  miss_a_change(tab)
-  theirs = tab.stored(:local, "plan")
-  tab.click(each("Delete", "Add the waits"))
-  expect tab.stored(:local, "plan") == theirs and tab.is_disabled("Undo")
 }
