@@ -32,11 +32,15 @@ test "a car that stands at a halt blocks its section, but not at a passing stati
   expect against_train_1([], stands: [Stand { ..at_halt, station: 2 }]) == []
 }
 
-type Offset = Int where 0 <= it <= 30
-data Drawn { from: Position, to: Position, start: Offset } where from != to
+type UpToHalfAnHour = Int where 0 <= it <= 30
+data PlainTrain { from: Position, to: Position, start: UpToHalfAnHour } where from != to
 
 // This model knows nothing of sections. It only looks for a loop between the two trains.
-test "trains conflict just when no loop separates them" (loops: [Bool; 5], a: Drawn, b: Drawn) {
+test "trains conflict just when no loop separates them" (
+  loops: [Bool; 5],
+  a: PlainTrain,
+  b: PlainTrain,
+) {
   stations = List.filled_by(5, i => Station { ..short_line.stations[i], can_pass: loops[i] })
   line = Line { ..short_line, stations }
   one = fill_in(line, 1, Service(:a, a.from, a.to, 600 + a.start))

@@ -35,6 +35,10 @@ pub fn sample_with(numbers: [Size], days: Days) -> Plan {
   plan
 }
 
+pub fn sample_moving(number: Size, minutes: Int) -> Plan {
+  sample.plan().changing(number, it => it.shifted(minutes)) else panic("that's within the day")
+}
+
 // A train leaves each end of the sample's line on every hour from 6:00 to 21:00.
 pub fn hourly() -> Plan {
   var plan = Plan { ..sample.plan(), services: Map(), connections: Map() }
@@ -59,6 +63,7 @@ pub fn plain_trip(number: Size, car: Car, from: Size, to: Size, start: Int) -> T
   fill_in(short_line, number, Service(car, from, to, start))
 }
 
+// These are a station of the short line, and a number of minutes.
 pub type Position = Int where 0 <= it <= 4
 pub type Offset = Int where 0 <= it <= 40
 

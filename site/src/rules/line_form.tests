@@ -14,7 +14,7 @@ test "a line can be cut down to two stations, and no fewer" {
   expect shortest.home_a == 1 and shortest.line.stations[1].run == 6
 }
 
-type Step = add_after(u8) | remove(u8)
+type RowChange = add_after(u8) | remove(u8)
 
 fn typed_by_name(plan: Plan) -> List<(Size, Text, Int)> {
   var all = List<(Size, Text, Int)>()
@@ -25,7 +25,9 @@ fn typed_by_name(plan: Plan) -> List<(Size, Text, Int)> {
   all.sorted()
 }
 
-test "whichever stations come and go, each typed time stays under its name" (steps: [Step; 8]) {
+test "whichever stations come and go, each typed time stays under its name" (
+  steps: [RowChange; 8],
+) {
   plan = sample.plan()
   var form = LineForm(plan)
   for i, step in steps {

@@ -1,6 +1,6 @@
 import ./clock { Minute, at }
 import ./days { DayKind, Days }
-import ./fixtures { Muddle, Position }
+import ./fixtures { Muddle, Position, sample_moving }
 import ./line_form { LineForm }
 import ./plan { Plan }
 import ./sample
@@ -12,9 +12,7 @@ fn impact_of(plan: Plan) -> Impact { Impact(Day(sample.plan(), :school), Day(pla
 fn ids(outcomes: [Outcome]) -> List<Size> { outcomes.map(outcome => outcome.id) }
 
 // 102D reaches Minase at 6:38, which leaves six minutes to spare for connection 1.
-fn with_102_moved(minutes: Int) -> Plan {
-  sample.plan().changing(102, it => it.shifted(minutes)) else panic("that's within the day")
-}
+fn with_102_moved(minutes: Int) -> Plan { sample_moving(102, minutes) }
 
 test "a connection is lost by a minute too late, or by a minute too long to wait" {
   expect impact_of(with_102_moved(each(-14, 6))).lost.is_empty()
@@ -42,8 +40,7 @@ test "a conflict that only gets shorter is neither solved nor raised" {
 }
 
 test "the same two trains in another section are another conflict" {
-  impact =
-    impact_of(sample.plan().changing(103, it => it.shifted(15)) else panic("that's within the day"))
+  impact = impact_of(sample_moving(103, 15))
   expect impact.solved is [:conflict(found)] and found.section() == 2
   expect impact.raised is [:conflict(found)] and found.section() == 0
 }

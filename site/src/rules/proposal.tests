@@ -1,16 +1,12 @@
 import ./card { cards_of }
 import ./clock { at }
-import ./fixtures { Muddle, proposals_on, sample_with }
+import ./fixtures { Muddle, proposals_on, sample_moving, sample_with }
 import ./problem { problems_of }
 import ./sample
 
 fn first_proposals(plan: Plan) -> List<Proposal> {
   day = Day(plan, :school)
   proposals_on(day, problems_of(day)[0])
-}
-
-fn moved(number: Size, minutes: Int) -> Plan {
-  sample.plan().changing(number, it => it.shifted(minutes)) else panic("that's within the day")
 }
 
 test "either train can wait, and the wait that loses nothing comes first" {
@@ -23,7 +19,7 @@ test "either train can wait, and the wait that loses nothing comes first" {
 }
 
 test "a wait of 14 minutes comes before one of 8 that would miss the express" {
-  expect first_proposals(moved(103, -7))[0].remedy is :wait(103, _, _)
+  expect first_proposals(sample_moving(103, -7))[0].remedy is :wait(103, _, _)
 }
 
 test "a train is held at its loop, even if an earlier station was typed with the same time" {
@@ -40,7 +36,7 @@ test "a train is held at its loop, even if an earlier station was typed with the
 }
 
 test "a train that leaves before its car is ready can run later" {
-  expect first_proposals(moved(104, -30)).any(it => it.remedy == :run_later(104, 3))
+  expect first_proposals(sample_moving(104, -30)).any(it => it.remedy == :run_later(104, 3))
 }
 
 test "a car that's at the wrong end is fetched just in time" {
@@ -56,7 +52,7 @@ test "a car that ends the day away is sent home" {
 }
 
 test "wherever two opposing trains meet, one wait lets them pass" {
-  day = Day(moved(109, each(0..=90) - 48), :school)
+  day = Day(sample_moving(109, each(0..=90) - 48), :school)
   for found in day.conflicts {
     if not found.involves(:train(109)) { continue }
     waits = proposals_on(day, :conflict(found))
@@ -69,7 +65,7 @@ test "wherever two opposing trains meet, one wait lets them pass" {
 }
 
 test "with any train an hour out, two cars that conflict get two waits, and one car gets none" {
-  day = Day(moved(each(101..=116), each(-60, 60)), :school)
+  day = Day(sample_moving(each(101..=116), each(-60, 60)), :school)
   for found in day.conflicts {
     sides = day.trips.filter(trip => found.involves(:train(trip.number)))
     waits = proposals_on(day, :conflict(found))
@@ -77,15 +73,21 @@ test "with any train an hour out, two cars that conflict get two waits, and one 
   }
 }
 
-type Position = Int where 0 <= it <= 8
-type Offset = Int where 0 <= it <= 120
+// Unlike a Muddle's trains, these are on the sample's line, and may have impossible times.
+type SampleStation = Int where 0 <= it <= 8
+type UpToTwoHours = Int where 0 <= it <= 120
 
-data Drawn { car: Car, from: Position, to: Position, start: Offset, typed: (Position, Offset)? }
-  where from != to
+data MistypedTrain {
+  car: Car,
+  from: SampleStation,
+  to: SampleStation,
+  start: UpToTwoHours,
+  typed: (SampleStation, UpToTwoHours)?,
+} where from != to
 
 test "on any muddled plan, a wait changes one cell, at a passing station" (
-  trains: [Drawn; 4],
-  home: Position,
+  trains: [MistypedTrain; 4],
+  home: SampleStation,
 ) {
   var plan = Plan { ..sample.plan(), home_a: home, services: Map() }
   for train in trains {

@@ -5,12 +5,12 @@ import ./sample
 type Train = Int where 101 <= it <= 116
 type Journey = Int where 1 <= it <= 10
 type Shift = Int where -30 <= it <= 30
-type Edit = run_on(Train, Days) | move(Train, Shift) | want_on(Journey, Days)
+type Tweak = run_on(Train, Days) | move(Train, Shift) | want_on(Journey, Days)
 
-fn edited(plan: Plan, edits: [Edit]) -> Plan {
+fn tweaked(plan: Plan, tweaks: [Tweak]) -> Plan {
   var next = copy plan
-  for step in edits {
-    match step {
+  for tweak in tweaks {
+    match tweak {
       :run_on(number, days) => next.services[number].days = days
       // A move that would leave the day is refused, and changes nothing.
       :move(number, minutes) =>
@@ -35,11 +35,11 @@ fn alone(plan: Plan, days: Days) -> Day {
 fn is_kept(day: Day, id: Size) -> Bool? { day.outcomes.first_where(it => it.id == id)?.is_kept() }
 
 test "an edit loses just what it would in two separate timetables, and says each once" (
-  earlier: [Edit; 3],
-  later: [Edit; 3],
+  earlier: [Tweak; 3],
+  later: [Tweak; 3],
 ) {
-  before = edited(sample.plan(), earlier)
-  after = edited(before, later)
+  before = tweaked(sample.plan(), earlier)
+  after = tweaked(before, later)
   report = Report(BothDays(before), BothDays(after))
   files = [Days.school_only, Days.holidays_only].map(
     days => (days, alone(before, days), alone(after, days))

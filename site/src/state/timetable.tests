@@ -1,13 +1,13 @@
 import json
 import test_tabs { BrowserTab, css, open_tab }
 import ../helpers { enter }
+import ../rules/fixtures { sample_moving }
 
 with test_tabs
 
 // Another tab moves 105D to 9:21 while this one is frozen, so this one isn't told.
 fn miss_a_change(tab: BrowserTab) {
-  theirs = sample.plan().changing(105, it => it.shifted(1)) else panic("that's within the day")
-  tab.store(:local, "plan", json.encode(theirs), is_heard: false)
+  tab.store(:local, "plan", json.encode(sample_moving(105, 1)), is_heard: false)
 }
 
 test "a tab that missed another's change doesn't save over it" {
