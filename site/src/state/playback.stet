@@ -10,12 +10,13 @@ pub var is_playing = false
 
 pub live minute = @now.floor().to_int_clamped(day_start, day_end - 1)
 
-live last_arrival = timetable.today.trips.map(trip => trip.last().arrival).max() else day_end
+live last_arrival = timetable.day_as_saved.trips.map(trip => trip.last().arrival).max() else day_end
 live is_over = @minute >= min(@last_arrival, day_end - 1)
 
 // The clock slows a little before a train leaves, so that its start isn't missed.
-live is_quiet =
-  not timetable.today.trips.any(trip => trip.first().time - 5 <= @minute <= trip.last().arrival)
+live is_quiet = not timetable.day_as_saved.trips.any(
+  trip => trip.first().time - 5 <= @minute <= trip.last().arrival
+)
 
 pub fn set(time: Int) { @now = F64(time) }
 

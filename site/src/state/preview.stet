@@ -28,30 +28,30 @@ live tried: Edit? = if typing.draft is not none {
 live edited: Plan? = if @tried is some(change) { plan_after(change) } else { none }
 
 // This is slow to work out, so it's kept for the next time that it's wanted.
-live with_waits = Edit.add_waits.applied_to(typing.both, :school)
+live with_waits = Edit.add_waits.applied_to(typing.as_typed, :school)
 
 pub live is_trying = @edited is not none or typing.reading is :accepted(_)
 
-live as_tried = if @edited is some(next) { BothDays(next) } else { typing.both }
+live as_tried = if @edited is some(next) { BothDays(next) } else { typing.as_typed }
 
 // A print has only what's saved.
-pub live both = if screen.is_printing { timetable.both } else { @as_tried }
-pub live shown = @both.on(timetable.day_shown)
+pub live as_drawn = if screen.is_printing { timetable.as_saved } else { @as_tried }
+pub live day_as_drawn = @as_drawn.on(timetable.day_shown)
 
 // An edit follows the time that's being typed. Returns none if that time rules it out.
 pub fn plan_after(change: Edit) -> Plan? {
   if change is :add_waits { return @with_waits }
-  change.applied_to(typing.both, timetable.day_shown)
+  change.applied_to(typing.as_typed, timetable.day_shown)
 }
 
 // Saves just what a preview of the edit shows. A typed time is a step of its own to undo.
 pub fn make(change: Edit) {
-  (before, typed) = (copy timetable.both.plan(), copy typing.both.plan())
+  (before, typed) = (copy timetable.plan, copy typing.as_typed.plan())
   next = plan_after(change)
   typing.leave()
 
   // The time is refused if another tab has got in first, and then so is the edit.
-  if timetable.both.plan() != typed { return }
+  if timetable.plan != typed { return }
   timetable.commit(next else return, since: before)
 }
 
@@ -71,9 +71,9 @@ pub fn point_away() {
 // A train that would be added is shown in the blank column for its direction.
 pub fn trip_in(column: Column) -> Trip? {
   match column {
-    :train(number) => @shown.trip(number)
-    :blank(direction) => @shown.trips.first_where(trip => {
-      trip.direction() == direction and not timetable.today.plan.services.has(trip.number)
+    :train(number) => @day_as_drawn.trip(number)
+    :blank(direction) => @day_as_drawn.trips.first_where(trip => {
+      trip.direction() == direction and not timetable.plan.services.has(trip.number)
     })
   }
 }

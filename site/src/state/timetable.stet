@@ -17,8 +17,13 @@ pub var revision = 0
 pub var latest: Latest? = none
 pub var day_shown = DayKind.school
 
-pub live both = BothDays(@saved.value)
-pub live today = @both.on(@day_shown)
+pub live plan = @saved.value
+
+// This is the first of the timetable's three stages. `typing.as_typed` adds the time that's being
+// typed, and `preview.as_drawn` then adds the edit that's being tried.
+pub live as_saved = BothDays(@plan)
+pub live day_as_saved = @as_saved.on(@day_shown)
+
 pub live is_unreadable = @saved.is_unreadable
 pub live is_unsaved = @saved.has_failed
 pub live can_undo = @history.can_undo()

@@ -16,16 +16,17 @@ var last_visited: Cell? = none
 var last_typed: Draft? = none
 
 // A draft lapses if another tab changes the plan, since its cell may have moved or gone.
-pub live is_partway = @last_typed?.revision == timetable.revision
+live unlapsed: Draft? = if @last_typed?.revision == timetable.revision { @last_typed } else { none }
 
-pub live draft: Draft? = if @is_partway and @last_typed?.is_undone == false {
-  @last_typed
-} else {
-  none
-}
+// This is what's being typed. There's none while Ctrl+Z has taken it back.
+pub live draft: Draft? = if @unlapsed?.is_undone == false { @unlapsed } else { none }
+
+// The keys for undo and redo belong to a draft, even one that they've taken back and may type
+// again.
+pub live owns_undo_keys = @unlapsed is not none
 
 // The columns follow the saved plan, so they don't change places during a preview.
-pub live columns: List<Column> = timetable.today.trips.map(trip => Column.train(trip.number))
+pub live columns: List<Column> = timetable.day_as_saved.trips.map(trip => Column.train(trip.number))
   + [Column.blank(:down), Column.blank(:up)]
 
 pub live cursor: Cell? = if @last_visited is some(cell) and is_in_grid(cell) { cell } else { none }
@@ -37,7 +38,7 @@ tested claim if @draft is some(draft) { draft.cell == @cursor }
 pub live reading: Reading = if @draft is some(draft) { read_draft(draft) } else { :idle }
 
 // This is the timetable as it will be once the cell is left.
-pub live both = if @reading is :accepted(next) { BothDays(next) } else { timetable.both }
+pub live as_typed = if @reading is :accepted(next) { BothDays(next) } else { timetable.as_saved }
 
 // This is why the latest entry wasn't saved, until something else is typed or changed.
 pub live rejected: Refusal? = if @last_rejection is some(it) and it.revision == timetable.revision {
@@ -47,11 +48,11 @@ pub live rejected: Refusal? = if @last_rejection is some(it) and it.revision == 
 }
 
 fn is_in_grid(cell: Cell) -> Bool {
-  @columns.has(cell.column) and cell.station <= timetable.today.plan.line.last()
+  @columns.has(cell.column) and cell.station <= timetable.plan.line.last()
 }
 
 fn read_draft(typed: Draft) -> Reading {
-  next = entry.enter(timetable.today, typed.cell, typed.text) catch refusal {
+  next = entry.enter(timetable.day_as_saved, typed.cell, typed.text) catch refusal {
     return :refused(refusal)
   }
 
@@ -95,7 +96,7 @@ fn keep() -> Bool {
     :accepted(next) => {
       // The cursor follows a new train to its place among the others.
       if @cursor is some(cell) and cell.column is :blank(direction) {
-        number = timetable.today.plan.free_number(direction)
+        number = timetable.plan.free_number(direction)
         if next.services.has(number) { visit(Cell { ..cell, column: :train(number) }) }
       }
 
@@ -121,7 +122,7 @@ pub fn move(step: cells.Move) {
   if not keep() { return }
   cell = @cursor else return
   here = cells.Cell { line: cell.station, column: @columns.find(cell.column) else return }
-  last = cells.Cell { line: timetable.today.plan.line.last(), column: @columns.size - 1 }
+  last = cells.Cell { line: timetable.plan.line.last(), column: @columns.size - 1 }
   there = here.after(step, last, last.line)
   go_to(Cell { column: @columns[there.column], station: there.line })
 }
@@ -129,7 +130,7 @@ pub fn move(step: cells.Move) {
 // Moves to the next station in the train's own direction.
 pub fn move_on() {
   direction = match (@cursor else return).column {
-    :train(number) => timetable.today.plan.services[number].direction()
+    :train(number) => timetable.plan.services[number].direction()
     :blank(direction) => direction
   }
 

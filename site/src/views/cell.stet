@@ -20,7 +20,7 @@ pub view TimeCell(cell: Cell, station_name: Str, is_tab_stop: Bool) {
   live time = @call.map(call => clock.show(call.time)) else ""
   live text = if screen.is_printing { @time } else { @draft else @time }
   live saved_call = if @trip is some(trip) {
-    timetable.today.trip(trip.number)?.call_at(cell.station)
+    timetable.day_as_saved.trip(trip.number)?.call_at(cell.station)
   } else {
     none
   }
@@ -38,8 +38,10 @@ pub view TimeCell(cell: Cell, station_name: Str, is_tab_stop: Bool) {
     class.typed={@call?.is_typed else false}
     class.moved={@call?.time != @saved_call?.time}
     class.too-fast={@call?.is_too_fast() else false}
-    class.conflict={@trip is some(trip) and preview.shown.is_in_conflict(trip, cell.station)}
-    class.passes={@trip is some(trip) and preview.shown.passed_at(trip, cell.station) is not none}
+    class.conflict={@trip is some(trip) and preview.day_as_drawn.is_in_conflict(trip, cell.station)}
+    class.passes={
+      @trip is some(trip) and preview.day_as_drawn.passed_at(trip, cell.station) is not none
+    }
   >
     <input
       id={typing.id_of(cell)}
@@ -84,8 +86,8 @@ fn press(event: KeyEvent) {
     "ArrowUp" => typing.move(:up)
     "ArrowDown" => typing.move(:down)
     // Partway through a time, Undo and Redo are for that time, and the other keys edit its text.
-    "z" | "Z" if is_command and typing.is_partway => typing.set_undone(not event.shift)
-    "y" | "Y" if event.ctrl and typing.is_partway => typing.set_undone(false)
+    "z" | "Z" if is_command and typing.owns_undo_keys => typing.set_undone(not event.shift)
+    "y" | "Y" if event.ctrl and typing.owns_undo_keys => typing.set_undone(false)
     _ if typing.draft is not none => return
     "z" | "Z" if is_command => if event.shift {
       timetable.step_forward()

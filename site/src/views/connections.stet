@@ -9,7 +9,7 @@ import ./connection_dialog { ConnectionDialog }
 pub view Connections() {
   var is_adding = false
   var editing: Size? = none
-  live outcomes = preview.shown.outcomes
+  live outcomes = preview.day_as_drawn.outcomes
   live kept = @outcomes.count(outcome => outcome.is_kept())
 
   <section class="panel later" aria-label="Connections">
@@ -43,7 +43,7 @@ pub view Connections() {
 
   // The form starts again if another tab changes what it was filled in from.
   if @is_adding or @editing is not none {
-    plan = timetable.today.plan
+    plan = timetable.plan
     id = @editing else plan.free_connection_id()
     <ConnectionDialog
       key={(plan.line.stations.map(station => station.name), plan.connections.get(id))}
@@ -69,7 +69,7 @@ view ConnectionRow(outcome: Outcome, ...button) {
       if outcome.connection.days != :every_day {
         <span class="days">{outcome.connection.days.label}</span>
       }
-      <small>{words.verdict(preview.shown.plan.line, outcome)}</small>
+      <small>{words.verdict(preview.as_drawn.plan().line, outcome)}</small>
     </span>
     <span class="mark">
       <Icon name={if outcome.is_kept() { icons.check } else { icons.x }}/>

@@ -6,7 +6,7 @@ import ../state/typing
 pub view DaySwitch() {
   <div class="segmented day-switch" role="group" aria-label="Day to show">
     for kind in DayKind.all {
-      missed = preview.both.on(kind).missed_count()
+      missed = preview.as_drawn.on(kind).missed_count()
       <button
         class="small"
         id="show-{kind.name}"

@@ -31,7 +31,10 @@ pub view Diagram() {
         }
       </div>
     </header>
-    <Drawing chart={Chart(timetable.today, @period, screen.picture_width)} day={preview.shown}/>
+    <Drawing
+      chart={Chart(timetable.day_as_saved, @period, screen.picture_width)}
+      day={preview.day_as_drawn}
+    />
   </section>
 }
 
@@ -58,7 +61,7 @@ view Drawing(chart: Chart, day: Day) {
       <Conflicts chart={chart} day={day}/>
       for duty in day.duties key duty.car { <Links chart={chart} duty={duty}/> }
       for outcome in day.outcomes { <Target chart={chart} outcome={outcome}/> }
-      for trip in timetable.today.trips key trip.number {
+      for trip in timetable.day_as_saved.trips key trip.number {
         if day.trip(trip.number) != trip { <polyline class="before" points={chart.points(trip)}/> }
       }
       for column in typing.columns key column {

@@ -41,7 +41,7 @@ pub view FileMenu() {
 }
 
 fn ask_to_replace(next: Plan, question: Str, yes: Str, news: Str) {
-  current = copy timetable.today.plan
+  current = copy timetable.plan
   if next == current { return toasts.show("That's what is already here.") }
   detail = words.replacement(current, next)
   if not timetable.is_sample()
@@ -50,7 +50,7 @@ fn ask_to_replace(next: Plan, question: Str, yes: Str, news: Str) {
   }
 
   // The yes was for the timetable that was here when the question was asked.
-  if timetable.today.plan != current { return timetable.say_edit_is_refused() }
+  if timetable.plan != current { return timetable.say_edit_is_refused() }
   replace_plan(next, news)
 }
 
@@ -61,7 +61,7 @@ fn replace_plan(next: Plan, news: Str) {
 action clear() {
   skip if running
 
-  empty = Plan { ..timetable.today.plan, services: Map(), connections: Map() }
+  empty = Plan { ..timetable.plan, services: Map(), connections: Map() }
   await ask_to_replace(empty, "Clear the timetable?", "Clear", "Cleared.")
 }
 
@@ -72,7 +72,7 @@ action restore() {
 }
 
 fn download() {
-  current = timetable.today.plan
+  current = timetable.plan
   Files.download(File([json.encode(current)], "{current.line.name}.json"))
 }
 
@@ -94,6 +94,6 @@ action open(file: File) {
 action copy_sheet() {
   skip if running
 
-  is_copied = await Clipboard.write(clipboard_text.write(sheet.rows_of(timetable.today)))
+  is_copied = await Clipboard.write(clipboard_text.write(sheet.rows_of(timetable.day_as_saved)))
   toasts.show(if is_copied { "Copied." } else { "This browser wouldn't copy it." })
 }

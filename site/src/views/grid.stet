@@ -39,7 +39,7 @@ pub view Grid() {
           </tr>
         </thead>
         <tbody>
-          for position, station in timetable.today.plan.line.stations key position {
+          for position, station in timetable.plan.line.stations key position {
             <tr class.passing={station.can_pass}>
               <th scope="row" class="station">
                 {station.name}
@@ -88,8 +88,8 @@ view Arrow(direction: Direction) {
 view Heading(column: Column) {
   match column {
     :train(number) => {
-      trip = preview.shown.trip(number) else timetable.today.trip(number) else return
-      service = preview.shown.plan.services.get(number) else timetable.today.plan.services[number]
+      trip = preview.day_as_drawn.trip(number) else timetable.day_as_saved.trip(number) else return
+      service = preview.as_drawn.plan().services.get(number) else timetable.plan.services[number]
       <th
         scope="col"
         class="train car-{trip.car.name}"
@@ -122,7 +122,7 @@ view DaysLabel(days: Days) {
 }
 
 view NextTrip(trip: Trip) {
-  live duty = preview.shown.duty(trip.car)
+  live duty = preview.day_as_drawn.duty(trip.car)
 
   <td class="next car-{trip.car.name}">
     if not @duty.works(trip.number) {

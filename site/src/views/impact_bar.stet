@@ -41,10 +41,10 @@ pub view ImpactBar() {
       <span>{refusal.message}</span>
     } else if preview.is_trying {
       <strong>"Preview"</strong>
-      <Effects before={timetable.both} after={preview.both} is_done={false}/>
+      <Effects before={timetable.as_saved} after={preview.as_drawn} is_done={false}/>
     } else if timetable.latest is some(latest) {
       <strong>{step_label(latest.step)}</strong>
-      <Effects before={BothDays(latest.before)} after={timetable.both} is_done={true}/>
+      <Effects before={BothDays(latest.before)} after={timetable.as_saved} is_done={true}/>
     } else {
       <strong>"Try it"</strong>
       <span>"Type 705 in a cell, and see here what that would lose."</span>

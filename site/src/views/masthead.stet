@@ -8,7 +8,7 @@ pub view Masthead() {
   var is_editing_line = false
 
   <header class="masthead dark">
-    <h1>{timetable.today.plan.line.name}</h1>
+    <h1>{timetable.plan.line.name}</h1>
     <p class="wide-only">"One track, two cars"</p>
     <div class="buttons">
       <button
@@ -39,8 +39,8 @@ pub view Masthead() {
   // The form starts again if another tab changes what it was filled in from.
   if @is_editing_line {
     <LineDialog
-      key={LineForm(timetable.today.plan)}
-      both={timetable.both}
+      key={LineForm(timetable.plan)}
+      both={timetable.as_saved}
       on.close={@is_editing_line = false}
     />
   }

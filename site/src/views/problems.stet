@@ -19,9 +19,9 @@ import ../state/typing
 import ./edit_button { EditButton }
 
 pub view Problems() {
-  live cards = cards_of(timetable.both)
-  live proposals = @cards.map(card => proposals_for(timetable.both, card))
-  live can_add_waits = waits.has_routine(@proposals, timetable.both.plan())
+  live cards = cards_of(timetable.as_saved)
+  live proposals = @cards.map(card => proposals_for(timetable.as_saved, card))
+  live can_add_waits = waits.has_routine(@proposals, timetable.plan)
 
   <section class="panel" aria-label="Problems" tabindex="-1">
     <header>
@@ -49,7 +49,7 @@ pub view Problems() {
 
 view ProblemCard(card: Card, proposals: [Proposal]) {
   (kind, problem) = card.nearest(timetable.day_shown)
-  cell = problem.cell(timetable.both.on(kind))
+  cell = problem.cell(timetable.as_saved.on(kind))
   only_day = card.days().only_day()
 
   <article class="problem">
@@ -60,10 +60,10 @@ view ProblemCard(card: Card, proposals: [Proposal]) {
     }
     <p>{card.detail}</p>
     // With this key, a button that's half pressed can't turn into a different proposal.
-    for proposal in proposals key words.remedy(timetable.both.plan().line, proposal.remedy) {
+    for proposal in proposals key words.remedy(timetable.plan.line, proposal.remedy) {
       <ProposalButton proposal={proposal} card_title={card.title}/>
     }
-    if proposals.is_empty() { <p>{words.no_remedy(timetable.both.plan(), problem)}</p> }
+    if proposals.is_empty() { <p>{words.no_remedy(timetable.plan, problem)}</p> }
   </article>
 }
 
@@ -82,7 +82,7 @@ view ProposalButton(proposal: Proposal, card_title: Str) {
     typing.reading is :accepted(_) and (preview.pointed == @change or screen.is_touch)
   live next: Plan? = if @follows_typing { preview.plan_after(@change) } else { none }
   live report = if @follows_typing {
-    Report(timetable.both, @next.map(plan => BothDays(plan)) else typing.both)
+    Report(timetable.as_saved, @next.map(plan => BothDays(plan)) else typing.as_typed)
   } else {
     proposal.report
   }
@@ -96,7 +96,7 @@ view ProposalButton(proposal: Proposal, card_title: Str) {
     style.min-height="{if @follows_typing { @usual_height } else { 0.0 }}px"
     on.pointerenter={@usual_height = event.height}
   >
-    <strong>{words.remedy(timetable.both.plan().line, proposal.remedy)}</strong>
+    <strong>{words.remedy(timetable.plan.line, proposal.remedy)}</strong>
     if @follows_typing and @next is none {
       <small class="muted">"Only keeps your time, which takes this away"</small>
     }

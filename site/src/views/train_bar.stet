@@ -13,13 +13,13 @@ pub view TrainBar() {
   <div class="train-bar">
     if typing.cursor is some(cell)
         and cell.column is :train(number)
-        and timetable.today.trip(number) is some(trip) {
+        and timetable.day_as_saved.trip(number) is some(trip) {
       <p>
         <strong class="car-{trip.car.name}">"{words.train(number)} "</strong>
-        {words.call_detail(timetable.today, trip, cell.station)}
+        {words.call_detail(timetable.day_as_saved, trip, cell.station)}
       </p>
       <Actions trip={trip} station={cell.station}/>
-      <DayActions plan={timetable.today.plan} number={number} station={cell.station}/>
+      <DayActions plan={timetable.plan} number={number} station={cell.station}/>
     } else {
       <p class="muted">
         "Type over a time to fix it, or clear it to let it fill in. A time in a New column adds a train."
@@ -66,7 +66,7 @@ view DayActions(plan: Plan, number: Size, station: Size) {
 }
 
 view Action(change: Edit, label: Str, repeats: Bool = false, ...button) {
-  is_possible = change.applied_to(timetable.both, timetable.day_shown) is not none
+  is_possible = change.applied_to(timetable.as_saved, timetable.day_shown) is not none
 
   <EditButton class="small" change={change} is_possible={is_possible} repeats={repeats} ...>
     {label}

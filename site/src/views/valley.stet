@@ -46,7 +46,7 @@ pub view Valley() {
         on.input={playback.set(value)}
       />
     </div>
-    <Scene day={preview.shown} width={max(520.0, screen.picture_width - controls_width)}/>
+    <Scene day={preview.day_as_drawn} width={max(520.0, screen.picture_width - controls_width)}/>
   </section>
 }
 
