@@ -246,7 +246,7 @@ pub fn Day.with_return_of(self, trip: Trip) -> Plan? {
 
   claim if result is not none { trip.can_arrive_by(day_end - 1 - @plan.line.turnaround) }
 
-  start = try Minute.of(trip.real_arrival() + @plan.line.turnaround)
+  start = try Minute.of(trip.car_ready_at(@plan.line.turnaround))
   days = @plan.services[trip.number].days
   @plan.with_new_service(
     Service(trip.car, trip.last().station, trip.first().station, start, days: days)

@@ -114,7 +114,7 @@ fn Duty.offer(edit self, trip: Trip) {
   }
 
   start = trip.first()
-  ready = if @trips.last() is some(last) { last.real_arrival() + @turnaround } else { start.time }
+  ready = if @trips.last() is some(last) { last.car_ready_at(@turnaround) } else { start.time }
   if start.station == @ends_at() and start.time >= ready {
     @trips.push(trip)
   } else {

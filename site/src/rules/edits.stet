@@ -6,7 +6,7 @@ import ./days { DayKind, Days }
 import ./line { Line }
 import ./plan { Plan }
 import ./proposal { Remedy, proposals_for }
-import ./service { Car, Service }
+import ./service { Car }
 import ./waits
 import ./words
 
@@ -26,8 +26,8 @@ pub type Edit =
 pub fn Edit.applied_to(self, both: BothDays, shown: DayKind) -> Plan? {
   (plan, day) = (both.plan(), both.on(shown))
   match self {
-    :shift(number, minutes) => plan.changing(number, it => it.shifted(minutes))
-    :use_car(number, car) => plan.changing(number, it => Service { ..it, car })
+    :shift(number, minutes) => plan.with_shift(number, minutes)
+    :use_car(number, car) => plan.with_car(number, car)
     :start_at(number, station) => {
       call = try day.trip(number)?.call_at(station)
       plan.changing(number, it => it.starting_at(station, call.time))

@@ -36,7 +36,7 @@ pub fn sample_with(numbers: [Size], days: Days) -> Plan {
 }
 
 pub fn sample_moving(number: Size, minutes: Int) -> Plan {
-  sample.plan().changing(number, it => it.shifted(minutes)) else panic("that's within the day")
+  sample.plan().with_shift(number, minutes) else panic("that's within the day")
 }
 
 // A train leaves each end of the sample's line on every hour from 6:00 to 21:00.

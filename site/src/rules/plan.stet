@@ -83,6 +83,16 @@ pub fn Plan.changing(self, number: Size, change: fn(Service) -> Service?) -> Pla
   @with_service(number, try change(try @services.get(number)))
 }
 
+// Returns none if there's no such train, or if one of its typed times would leave the day.
+pub fn Plan.with_shift(self, number: Size, minutes: Int) -> Plan? {
+  @changing(number, it => it.shifted(minutes))
+}
+
+// Returns none if there's no such train.
+pub fn Plan.with_car(self, number: Size, car: Car) -> Plan? {
+  @changing(number, it => Service { ..it, car })
+}
+
 // Returns none if there's no such train.
 pub fn Plan.with_days(self, number: Size, days: Days) -> Plan? {
   claim (result is not none) == @services.has(number)

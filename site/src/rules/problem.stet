@@ -157,7 +157,7 @@ fn not_ready_in(day: Day, duty: Duty) -> Problem? {
   claim every problem: Problem { (result == problem) == problem.is_unreadiness_of(day, duty) }
 
   (first, last) = (try day.first_trip_tomorrow(duty.car), try duty.trips.last())
-  ready = last.real_arrival() + duty.turnaround - day_length
+  ready = last.car_ready_at(duty.turnaround) - day_length
   if last.last().station == duty.home and first.first().time < ready {
     Problem.not_ready(first, ready)
   } else {

@@ -289,12 +289,12 @@ fn fetch_car(day: Day, left: Stranded, days: Days) -> Remedy? {
   if needed.station == left.station { return none }
   service =
     Service(left.trip.car, left.station, needed.station, try Minute.of(needed.time), days: days)
-  ready = fill_in(day.plan.line, 0, service).real_arrival() + day.plan.line.turnaround
+  ready = fill_in(day.plan.line, 0, service).car_ready_at(day.plan.line.turnaround)
   Remedy.add_trip(try service.shifted(needed.time - ready))
 }
 
 fn send_home(day: Day, car: Car, station: Size, days: Days) -> Remedy? {
-  ready = (try day.duty(car).trips.last()).real_arrival() + day.plan.line.turnaround
+  ready = (try day.duty(car).trips.last()).car_ready_at(day.plan.line.turnaround)
   Remedy.add_trip(Service(car, station, day.plan.home(car), try Minute.of(ready), days: days))
 }
 
@@ -312,8 +312,8 @@ fn Remedy.applied_to(self, plan: Plan) -> Plan? {
   match self {
     :wait(number, call, until) => plan.changing(number, it => it.with_time(call.station, until))
     :let_fill_in(number, call) => plan.changing(number, it => it.without_time(call.station))
-    :run_later(number, minutes) => plan.changing(number, it => it.shifted(minutes))
-    :use_car(number, car) => plan.changing(number, it => Service { ..it, car })
+    :run_later(number, minutes) => plan.with_shift(number, minutes)
+    :use_car(number, car) => plan.with_car(number, car)
     :add_trip(service) => plan.with_new_service(service)
   }
 }

@@ -13,8 +13,7 @@ fn tweaked(plan: Plan, tweaks: [Tweak]) -> Plan {
     match tweak {
       :run_on(number, days) => next.services[number].days = days
       // A move that would leave the day is refused, and changes nothing.
-      :move(number, minutes) =>
-        next = next.changing(number, it => it.shifted(minutes)) else continue
+      :move(number, minutes) => next = next.with_shift(number, minutes) else continue
       :want_on(id, days) => next.connections[id].days = days
     }
   }

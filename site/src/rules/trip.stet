@@ -99,6 +99,9 @@ pub fn Trip.real_arrival(self) -> Int {
   reached
 }
 
+// When this trip's car could leave on another, once it's really in and has turned round.
+pub fn Trip.car_ready_at(self, turnaround: Size) -> Int { @real_arrival() + turnaround }
+
 // The least time between two neighboring cells of a column is the run and then the stop.
 spec fn minutes_needed(line: Line, service: Service, leg: Size) -> Int {
   require 1 <= leg <= service.leg_count()
