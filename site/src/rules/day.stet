@@ -1,12 +1,11 @@
 // A day is a plan worked out in full, for one kind of day.
-import ./clock { Minute, day_end }
 import ./conflict { Conflict, collide, overlap }
 import ./connection { Connection, Outcome }
 import ./days { DayKind }
 import ./duty { Duty }
 import ./occupancy { Sighting, is_car_there, is_train_there }
 import ./plan { Plan }
-import ./service { Car, Service }
+import ./service { Car }
 import ./trip { Trip, are_in_order, fill_in }
 
 // The plan is the whole of it, so that an edit keeps the other day's trains. The rest is just this
@@ -224,33 +223,6 @@ pub fn Day.first_trip_tomorrow(self, car: Car) -> Trip? {
 
   firsts = [@duties[Int(car)].trips.first(), @other_duties[Int(car)].trips.first()]
   firsts.filter_map(first => first).min_by(first => (first.first().time, first.number))
-}
-
-// Returns the plan with a trip that takes this one's car straight back, on the same days.
-pub fn Day.with_return_of(self, trip: Trip) -> Plan? {
-  require @plan.services.has(trip.number)
-
-  // It leaves in the first minute that the car could, and is refused only if that's out of the day.
-  claim every start: Minute {
-    if trip.can_arrive_by(start - @plan.line.turnaround)
-        and not trip.can_arrive_by(start - @plan.line.turnaround - 1) {
-      result is some(plan) and any back: Service {
-        plan.adds(@plan, back)
-          and (back.car, back.from, back.to)
-            == (trip.car, trip.last().station, trip.first().station)
-          and back.start() == start
-          and back.days == @plan.services[trip.number].days
-      }
-    }
-  }
-
-  claim if result is not none { trip.can_arrive_by(day_end - 1 - @plan.line.turnaround) }
-
-  start = try Minute.of(trip.car_ready_at(@plan.line.turnaround))
-  days = @plan.services[trip.number].days
-  @plan.with_new_service(
-    Service(trip.car, trip.last().station, trip.first().station, start, days: days)
-  )
 }
 
 // Both cars are at one passing station in the same minute, and are going opposite ways.

@@ -1,5 +1,6 @@
-import ./clock { at, day_length, day_start }
+import ./clock { Minute, at, day_length, day_start }
 import ./duty { Stranded }
+import ./edits { with_return_of }
 import ./fixtures { Muddle, Offset, Position, drive, place_of, proposals_on, short_line }
 import ./occupancy { Holder }
 import ./problem { problems_of }
@@ -180,7 +181,7 @@ test "whatever is typed, a car is ready just when it has been driven in and turn
   var station = 0, ready = 0
   for trip in day.trips {
     turned = drive(line, trip) + line.turnaround
-    back = day.with_return_of(trip)?.services.values().last()
+    back = with_return_of(day.plan, trip)?.services.values().last()
     expect back?.start() == Minute.of(turned)
 
     can_work = trip.first().station == station and trip.first().time >= ready

@@ -1,6 +1,6 @@
 // A train that's being dragged along the diagram.
-import ../rules/edits { Edit }
 import ../rules/entry { Cell }
+import ../rules/request { Request }
 import ../rules/trip { Trip }
 import ./preview
 import ./timetable
@@ -15,10 +15,10 @@ data Grip { number: Size, pointer: Int, start_x: F64, revision: Int, minutes: In
 var grip: Grip? = none
 
 // If the plan changes during a drag, as it does at Undo, the drag has no more effect.
-live moved: Edit? = if @grip is some(held)
+live moved: Request? = if @grip is some(held)
     and held.revision == timetable.revision
     and held.minutes is some(minutes) {
-  Edit.shift(held.number, minutes)
+  Request.edit_train(:shift(held.number, minutes))
 } else {
   none
 }
@@ -47,7 +47,7 @@ pub fn move_to(event: PointerEvent, pixels_per_minute: F64) {
 
 pub fn release(event: PointerEvent) {
   if @grip?.pointer != event.id { return }
-  if copy @moved is some(change) { preview.make(change) }
+  if copy @moved is some(request) { preview.make(request) }
   cancel()
 }
 

@@ -1,34 +1,34 @@
 // An edit that's being tried, which the page shows before it's saved.
 import ../rules/both_days { BothDays }
-import ../rules/edits { Edit }
 import ../rules/entry { Column }
 import ../rules/plan { Plan }
+import ../rules/request { Request }
 import ../rules/trip { Trip }
 import ./screen
 import ./timetable
 import ./typing
 
 // An offer lapses as soon as the plan that it was made for has changed.
-data Offer { change: Edit, revision: Int }
+data Offer { request: Request, revision: Int }
 
 var offered: Offer? = none
 
 // This is the edit of the button that's under the pointer, even if the pointer is at rest.
-pub var pointed: Edit? = none
+pub var pointed: Request? = none
 
 // A time that's being typed is previewed anyway, so that has to include whatever a click would add.
-live tried: Edit? = if typing.draft is not none {
+live tried: Request? = if typing.draft is not none {
   @pointed
 } else if @offered is some(it) and it.revision == timetable.revision {
-  it.change
+  it.request
 } else {
   none
 }
 
-live edited: Plan? = if @tried is some(change) { plan_after(change) } else { none }
+live edited: Plan? = if @tried is some(request) { plan_after(request) } else { none }
 
 // This is slow to work out, so it's kept for the next time that it's wanted.
-live with_waits = Edit.add_waits.applied_to(typing.as_typed, :school)
+live with_waits = Request.add_waits.applied_to(typing.as_typed)
 
 pub live is_trying = @edited is not none or typing.reading is :accepted(_)
 
@@ -39,15 +39,15 @@ pub live as_drawn = if screen.is_printing { timetable.as_saved } else { @as_trie
 pub live day_as_drawn = @as_drawn.on(timetable.day_shown)
 
 // An edit follows the time that's being typed. Returns none if that time rules it out.
-pub fn plan_after(change: Edit) -> Plan? {
-  if change is :add_waits { return @with_waits }
-  change.applied_to(typing.as_typed, timetable.day_shown)
+pub fn plan_after(request: Request) -> Plan? {
+  if request is :add_waits { return @with_waits }
+  request.applied_to(typing.as_typed)
 }
 
 // Saves just what a preview of the edit shows. A typed time is a step of its own to undo.
-pub fn make(change: Edit) {
+pub fn make(request: Request) {
   (before, typed) = (copy timetable.plan, copy typing.as_typed.plan())
-  next = plan_after(change)
+  next = plan_after(request)
   typing.leave()
 
   // The time is refused if another tab has got in first, and then so is the edit.
@@ -55,13 +55,13 @@ pub fn make(change: Edit) {
   timetable.commit(next else return, since: before)
 }
 
-pub fn offer(change: Edit?) {
-  @offered = change.map(it => Offer { change: it, revision: timetable.revision })
+pub fn offer(request: Request?) {
+  @offered = request.map(it => Offer { request: it, revision: timetable.revision })
 }
 
 pub fn withdraw() { @offered = none }
 
-pub fn point_at(change: Edit) { @pointed = change }
+pub fn point_at(request: Request) { @pointed = request }
 
 pub fn point_away() {
   @pointed = none

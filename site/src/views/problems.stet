@@ -4,11 +4,11 @@ import icons { Icon }
 import ../rules/both_days { BothDays }
 import ../rules/card { Card, cards_of }
 import ../rules/days { DayKind }
-import ../rules/edits { Edit }
 import ../rules/entry { Cell }
 import ../rules/plan { Plan }
 import ../rules/proposal { Proposal, proposals_for }
 import ../rules/report { Report }
+import ../rules/request { Choice, Request }
 import ../rules/waits
 import ../rules/words
 import ../state/playback
@@ -30,7 +30,7 @@ pub view Problems() {
         <span class="badge danger">"{@cards.size} to solve"</span>
       }
       if @cards.any(card => card.is_conflict()) {
-        <EditButton class="small add" change={:add_waits} is_possible={@can_add_waits}>
+        <EditButton class="small add" request={:add_waits} is_possible={@can_add_waits}>
           "Add the waits"
         </EditButton>
       }
@@ -77,10 +77,10 @@ fn show(kind: DayKind, cell: Cell?, time: Int) {
 // While a time is being typed, it says what that and the proposal would do together. That's slow to
 // work out, so it waits to be pointed at, if there's anything to point with.
 view ProposalButton(proposal: Proposal, card_title: Str) {
-  live change = Edit.take_proposal(card_title, proposal.remedy)
+  live request = Request.take_proposal(Choice { card_title, remedy: proposal.remedy })
   live follows_typing =
-    typing.reading is :accepted(_) and (preview.pointed == @change or screen.is_touch)
-  live next: Plan? = if @follows_typing { preview.plan_after(@change) } else { none }
+    typing.reading is :accepted(_) and (preview.pointed == @request or screen.is_touch)
+  live next: Plan? = if @follows_typing { preview.plan_after(@request) } else { none }
   live report = if @follows_typing {
     Report(timetable.as_saved, @next.map(plan => BothDays(plan)) else typing.as_typed)
   } else {
@@ -92,7 +92,7 @@ view ProposalButton(proposal: Proposal, card_title: Str) {
 
   <EditButton
     class="plain proposal"
-    change={@change}
+    request={@request}
     style.min-height="{if @follows_typing { @usual_height } else { 0.0 }}px"
     on.pointerenter={@usual_height = event.height}
   >

@@ -66,9 +66,15 @@ view DayActions(plan: Plan, number: Size, station: Size) {
 }
 
 view Action(change: Edit, label: Str, repeats: Bool = false, ...button) {
-  is_possible = change.applied_to(timetable.as_saved, timetable.day_shown) is not none
+  is_possible = change.applied_to(timetable.plan) is not none
 
-  <EditButton class="small" change={change} is_possible={is_possible} repeats={repeats} ...>
+  <EditButton
+    class="small"
+    request={:edit_train(change)}
+    is_possible={is_possible}
+    repeats={repeats}
+    ...
+  >
     {label}
   </EditButton>
 }
