@@ -1,7 +1,6 @@
-// What's wrong with a day, and what an edit would do to it.
+// What's wrong with a day.
 import ./clock { day_end, day_length }
 import ./conflict { Conflict }
-import ./connection { Outcome }
 import ./day { Day }
 import ./duty { Duty, Stranded }
 import ./entry { Cell }
@@ -40,13 +39,6 @@ spec fn Problem.is_unreadiness_of(self, day: Day, duty: Duty) -> Bool {
     and duty.trips.last() is some(last)
     and last.last().station == duty.home
     and ready + day_length == last.real_arrival() + duty.turnaround
-}
-
-// This problem, which is from the day `first_seen`, is in `day` too, though perhaps at other times.
-pub spec fn Problem.remains_in(self, day: Day, first_seen: Day) -> Bool {
-  any other: Problem {
-    other.is_in(day) and @is_like(other, day.plan.line.has_layout_of(first_seen.plan.line))
-  }
 }
 
 // Lists the problems in order of time, since an early one is often the cause of later ones.
@@ -141,7 +133,7 @@ pub fn problems_of(day: Day) -> List<Problem> {
   (today + overnight).sorted_by(problem => problem.time())
 }
 
-spec fn is_home_too_late(day: Day, duty: Duty) -> Bool {
+pub spec fn is_home_too_late(day: Day, duty: Duty) -> Bool {
   duty.trips.last() is some(last) and last.last().station == duty.home and any first: Trip {
     day.may_begin_with(duty.car, first)
       and not last.can_arrive_by(first.first().time + day_length - duty.turnaround)
@@ -211,152 +203,4 @@ pub fn Problem.cell(self, day: Day) -> Cell? {
 
 fn start_of(trip: Trip) -> Cell {
   Cell { column: :train(trip.number), station: trip.first().station }
-}
-
-// A problem is still the same one if only its times have changed. Places can't be compared between
-// two layouts, so there it's enough that the same trains have it.
-pub fn Problem.is_like(self, other: Problem, is_same_layout: Bool) -> Bool {
-  match self {
-    :conflict(found) => other is :conflict(theirs)
-      and (theirs.section() == found.section() or not is_same_layout)
-      and theirs.involves(found.first.holder)
-      and theirs.involves(found.second.holder)
-    :too_fast(number, call) => other is :too_fast(theirs, their_call)
-      and theirs == number
-      and (their_call.station == call.station or not is_same_layout)
-    :no_car(left) => other is :no_car(theirs) and theirs.trip.number == left.trip.number
-    :overrun(trip) => other is :overrun(theirs) and theirs.number == trip.number
-    :not_ready(first, _) => other is :not_ready(theirs, _) and theirs.car == first.car
-    :away(car, _) => other is :away(theirs, _) and theirs == car
-  }
-}
-
-pub fn Problem.is_solved(self, before: Day, after: Day) -> Bool {
-  claim result == (@is_in(before) and not @remains_in(after, before))
-
-  is_same_layout = after.plan.line.has_layout_of(before.plan.line)
-  problems_of(before).has(self)
-    and not problems_of(after).any(other => @is_like(other, is_same_layout))
-}
-
-pub data Impact {
-  lost: List<Outcome>,
-  gained: List<Outcome>,
-  raised: List<Problem>,
-  solved: List<Problem>,
-}
-
-// A connection isn't lost if it has been removed or is no longer for this day, and nor is another
-// that has taken its id.
-pub spec fn is_lost(id: Size, before: Day, after: Day) -> Bool {
-  before.keeps(id)
-    and after.plan.connections.get(id)?.name == before.plan.connections.get(id)?.name
-    and after.misses(id)
-}
-
-pub spec fn raises_nothing(before: Day, after: Day) -> Bool {
-  every problem: Problem {
-    if problem.is_in(after) { problem.remains_in(before, after) }
-  }
-}
-
-// Looks at just the train, time or car that the problem is about, and not at any list of problems.
-spec fn Problem.is_put_right_in(self, day: Day) -> Bool {
-  match self {
-    :conflict(found) => not any still in day.conflicts {
-      still.section() == found.section()
-        and still.involves(found.first.holder)
-        and still.involves(found.second.holder)
-    }
-    :too_fast(number, call) => not any trip in day.trips {
-      trip.number == number
-        and any now in trip.calls { now.station == call.station and now.is_too_fast() }
-    }
-    :no_car(left) => not any duty in day.duties { duty.strands(left.trip.number) }
-    :overrun(late) => not any trip in day.trips {
-      trip.number == late.number and trip.latest_time() >= day_end
-    }
-    :not_ready(first, _) => not any duty in day.duties {
-      day.first_trip_tomorrow(duty.car)?.car == first.car and is_home_too_late(day, duty)
-    }
-    :away(car, _) => not any duty in day.duties { duty.car == car and duty.ends_at() != duty.home }
-  }
-}
-
-pub fn Impact.new(before: Day, after: Day) -> Impact {
-  claim every id: Size {
-    (any lost in result.lost { lost.id == id }) == is_lost(id, before, after)
-  }
-
-  claim every lost in result.lost { after.outcomes.has(lost) }
-
-  // What an edit gains is what undoing it would lose.
-  claim every id: Size {
-    (any gained in result.gained { gained.id == id }) == is_lost(id, after, before)
-  }
-
-  claim every gained in result.gained { before.outcomes.has(gained) }
-
-  // What's named as lost really was kept before, and what's named as restored really is kept now.
-  claim every lost in result.lost {
-    any was in before.outcomes {
-      was.is_kept() and was.connection.name == lost.connection.name
-    }
-  }
-
-  claim every gained in result.gained {
-    any now in after.outcomes {
-      now.is_kept() and now.connection.name == gained.connection.name
-    }
-  }
-
-  // A problem is solved only once it has gone, and is raised only if it's new.
-  claim every problem: Problem {
-    result.solved.has(problem) == (problem.is_in(before) and not problem.remains_in(after, before))
-  }
-
-  claim every problem: Problem {
-    result.raised.has(problem) == (problem.is_in(after) and not problem.remains_in(before, after))
-  }
-
-  // Two trains aren't said to be parted while they still conflict in the same place. If stations
-  // have come or gone, any section may be that place.
-  claim every found in before.conflicts {
-    every still in after.conflicts {
-      if still.involves(found.first.holder)
-          and still.involves(found.second.holder)
-          and (still.section() == found.section()
-            or before.plan.line.last() != after.plan.line.last()) {
-        not result.solved.has(:conflict(found))
-      }
-    }
-  }
-
-  // Putting one problem right counts as solving it, even if another of its kind remains.
-  claim every problem: Problem {
-    if problem.is_in(before)
-        and problem.is_put_right_in(after)
-        and after.plan.line.has_layout_of(before.plan.line) {
-      result.solved.has(problem)
-    }
-  }
-
-  (earlier, later) = (problems_of(before), problems_of(after))
-  prove every problem in earlier {
-    if problem.is_put_right_in(after) {
-      not any other in later { problem.is_like(other, true) }
-    }
-  }
-
-  is_same_layout = after.plan.line.has_layout_of(before.plan.line)
-  Impact {
-    lost: connection.lost(before.outcomes, after.outcomes),
-    gained: connection.lost(after.outcomes, before.outcomes),
-    raised: later.filter(
-      problem => not earlier.any(other => problem.is_like(other, is_same_layout))
-    ),
-    solved: earlier.filter(
-      problem => not later.any(other => problem.is_like(other, is_same_layout))
-    ),
-  }
 }

@@ -3,12 +3,13 @@ import ./both_days { BothDays }
 import ./card { Card }
 import ./clock { Minute }
 import ./day { Day }
+import ./day_impact { remains_in }
 import ./days { DayKind, Days }
 import ./duty { Stranded }
+import ./impact { Impact }
 import ./occupancy { Occupancy }
 import ./plan { Plan }
 import ./problem { Problem }
-import ./report { Report }
 import ./service { Car, Service }
 import ./trip { Call, fill_in }
 
@@ -19,7 +20,7 @@ pub type Remedy =
   | use_car(number: Size, car: Car)
   | add_trip(Service)
 
-pub data Proposal { remedy: Remedy, plan: Plan, report: Report }
+pub data Proposal { remedy: Remedy, plan: Plan, impact: Impact }
 
 // The one that does the least harm comes first.
 pub fn proposals_for(both: BothDays, card: Card) -> List<Proposal> {
@@ -79,14 +80,19 @@ pub spec fn Proposal.works(self, both: BothDays, card: Card) -> Bool {
   @remedy.solves(both, card)
     and identical(@remedy.applied_to(both.plan()), some(@plan))
     and @remedy.days_after(both.plan()) is some(after)
-    and @report == Report(both, after)
-    and @report.hides_no_harm(both, after)
+    and @impact == Impact(both, after)
+    and @impact.hides_no_harm(both, after)
 }
 
-// Working out a proposal's plan again gives the days that its report was made from.
-pub proof fn reports_its_plan(proposal: Proposal, both: BothDays, card: Card, after: BothDays) {
+// Working out a proposal's plan again gives the days that its impact was made from.
+pub proof fn impact_is_of_its_plan(
+  proposal: Proposal,
+  both: BothDays,
+  card: Card,
+  after: BothDays,
+) {
   require proposal.works(both, card), identical(after, BothDays(proposal.plan))
-  claim proposal.report.hides_no_harm(both, after)
+  claim proposal.impact.hides_no_harm(both, after)
   claim if proposal.remedy is :wait(number, call, until) {
     both.plan().services.has(number)
       and retypes(both.plan(), after.plan(), number, call.station, until)
@@ -120,17 +126,19 @@ fn Remedy.tried(self, both: BothDays, card: Card) -> Proposal? {
 
   after = try @days_after(both.plan())
   if not is_solved(card, both, after) { return none }
-  Proposal { remedy: self, plan: after.plan(), report: Report(both, after) }
+  Proposal { remedy: self, plan: after.plan(), impact: Impact(both, after) }
 }
 
 fn is_solved(card: Card, before: BothDays, after: BothDays) -> Bool {
   claim result == is_gone(card, before, after)
 
-  if card.school is some(problem) and not problem.is_solved(before.school, after.school) {
+  if card.school is some(problem)
+      and not day_impact.is_solved(problem, before.school, after.school) {
     return false
   }
 
-  if card.holidays is some(problem) and not problem.is_solved(before.holidays, after.holidays) {
+  if card.holidays is some(problem)
+      and not day_impact.is_solved(problem, before.holidays, after.holidays) {
     return false
   }
 
@@ -182,7 +190,7 @@ spec fn is_gone(card: Card, before: BothDays, after: BothDays) -> Bool {
 
 spec fn has_left(listed: Problem?, before: Day, after: Day) -> Bool {
   if listed is some(problem) {
-    problem.is_in(before) and not problem.remains_in(after, before)
+    problem.is_in(before) and not remains_in(problem, after, before)
   }
 }
 
@@ -217,7 +225,7 @@ spec fn Remedy.holds(self, day: Day, ours: Occupancy, theirs: Occupancy) -> Bool
 
 fn Proposal.harm(self) -> (Int, Int, Int) {
   delay = if @remedy is :wait(_, call, until) { until - call.time } else { 0 }
-  (@report.lost.size, @report.raised.size, delay)
+  (@impact.lost.size, @impact.raised.size, delay)
 }
 
 // A trip that's added is for these days.

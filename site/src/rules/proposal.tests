@@ -12,9 +12,9 @@ fn first_proposals(plan: Plan) -> List<Proposal> {
 test "either train can wait, and the wait that loses nothing comes first" {
   [best, worse] = first_proposals(sample.plan()) else panic("there should be two")
   expect best.remedy is :wait(103, call, until) and call.station == 2 and until == at(7, 49)
-  expect best.report.lost.is_empty() and problems_of(Day(best.plan, :school)).is_empty()
+  expect best.impact.lost.is_empty() and problems_of(Day(best.plan, :school)).is_empty()
   expect worse.remedy is :wait(104, call, until) and call.station == 4 and until == at(7, 53)
-  expect worse.report.lost.map(lost => lost.connection.name)
+  expect worse.impact.lost.map(lost => lost.connection.name)
     == ["Morning express", "Valley pupils to school"]
 }
 

@@ -2,8 +2,8 @@
 import ./both_days { BothDays }
 import ./card { Card, cards_of }
 import ./day { Day }
+import ./day_impact { raises_nothing }
 import ./plan { Plan }
-import ./problem { raises_nothing }
 import ./proposal { Proposal, proposals_for }
 
 pub fn add_all(start: BothDays) -> BothDays {
@@ -95,9 +95,9 @@ proof fn routine_wait_is_safe(
   claim does_no_harm(now.school, next.school) and does_no_harm(now.holidays, next.holidays)
   claim if only_adds_waits(entered, now.plan()) { only_adds_waits(entered, next.plan()) }
 
-  proposal.reports_its_plan(wait, now, card, next)
-  unfold wait.report.hides_none_on(now.school, next.school)
-  unfold wait.report.hides_none_on(now.holidays, next.holidays)
+  proposal.impact_is_of_its_plan(wait, now, card, next)
+  unfold wait.impact.hides_none_on(now.school, next.school)
+  unfold wait.impact.hides_none_on(now.holidays, next.holidays)
   unfold does_no_harm(now.school, next.school)
   unfold does_no_harm(now.holidays, next.holidays)
 }
@@ -110,7 +110,7 @@ pub fn has_routine(listed: [List<Proposal>], entered: Plan) -> Bool {
 // This is a wait that does no harm, and replaces none of the times that the scheduler has entered.
 fn is_routine(proposal: Proposal, entered: Plan) -> Bool {
   proposal.remedy is :wait(number, call, _)
-    and proposal.report.lost.is_empty()
-    and proposal.report.raised.is_empty()
+    and proposal.impact.lost.is_empty()
+    and proposal.impact.raised.is_empty()
     and entered.services.get(number)?.typed.get(call.station) is none
 }

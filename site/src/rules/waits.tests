@@ -1,9 +1,9 @@
 import ./clock { at }
 import ./connection { Connection }
 import ./day { Day }
+import ./day_impact { DayImpact }
 import ./days { DayKind, Days }
 import ./fixtures { Offset, hourly }
-import ./problem { Impact }
 import ./sample
 import ./service { Car, Service }
 
@@ -92,7 +92,7 @@ fn Morning.plan(self) -> Plan {
 
 fn does_harm(before: Plan, after: Plan) -> Bool {
   DayKind.all.any(kind => {
-    impact = Impact(Day(before, kind), Day(after, kind))
+    impact = DayImpact(Day(before, kind), Day(after, kind))
     impact.lost.size + impact.raised.size > 0
   })
 }

@@ -7,12 +7,12 @@ import ./day { Day }
 import ./days { DayKind }
 import ./duty
 import ./entry { Column }
+import ./impact { Affected }
 import ./line { Line }
 import ./occupancy { Holder }
 import ./plan { Plan }
 import ./problem { Problem }
 import ./proposal { Remedy }
-import ./report { Affected }
 import ./trip { Trip }
 
 // The D is for diesel railcar, as in any Japanese train number.
@@ -49,8 +49,8 @@ pub fn problem_title(line: Line, problem: Problem) -> Text {
 pub fn title_with_day(card: Card) -> Text { "{card.title}{on_day(card.days().only_day())}" }
 
 // This gives "Lost: Midday rapid", or "Lost on Holidays: Midday rapid".
-pub fn effect(verb: Str, affected: Affected) -> Text {
-  "{verb}{on_day(affected.day_to_name())}: {affected.connection.name}"
+pub fn affected(verb: Str, journey: Affected) -> Text {
+  "{verb}{on_day(journey.day_to_name())}: {journey.connection.name}"
 }
 
 pub fn problem_detail(plan: Plan, problem: Problem) -> Text {

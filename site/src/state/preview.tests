@@ -6,7 +6,7 @@ import ../helpers {
 }
 import ../rules/both_days { BothDays }
 import ../rules/clock { at }
-import ../rules/report { Report }
+import ../rules/impact as impacts { Impact }
 import ../rules/sample
 import ../rules/service { Service }
 
@@ -132,7 +132,7 @@ fn press_as_previewed(tab: BrowserTab, station: Str) {
   expect times.size == 8 and saved_plan(tab) == before.plan()
   tab.pointer_down()
   tab.pointer_up()
-  lost = Report(before, BothDays(saved_plan(tab))).lost
+  lost = Impact(before, BothDays(saved_plan(tab))).lost
   expect losses == lost.map(it => "{it.connection.name}, {clock.show(it.connection.time)}")
   expect times == times_shown(tab, station) and connections == tab.texts(css(".connection"))
   if saved_plan(tab) != before.plan() {

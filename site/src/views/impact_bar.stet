@@ -3,7 +3,7 @@ import page
 import ../rules/both_days { BothDays }
 import ../rules/clock
 import ../rules/days { Days }
-import ../rules/report { Report }
+import ../rules/impact { Impact }
 import ../rules/words
 import ../state/preview
 import ../state/timetable { Step }
@@ -41,10 +41,10 @@ pub view ImpactBar() {
       <span>{refusal.message}</span>
     } else if preview.is_trying {
       <strong>"Preview"</strong>
-      <Effects before={timetable.as_saved} after={preview.as_drawn} is_done={false}/>
+      <ImpactSummary before={timetable.as_saved} after={preview.as_drawn} is_done={false}/>
     } else if timetable.latest is some(latest) {
       <strong>{step_label(latest.step)}</strong>
-      <Effects before={BothDays(latest.before)} after={timetable.as_saved} is_done={true}/>
+      <ImpactSummary before={BothDays(latest.before)} after={timetable.as_saved} is_done={true}/>
     } else {
       <strong>"Try it"</strong>
       <span>"Type 705 in a cell, and see here what that would lose."</span>
@@ -52,32 +52,34 @@ pub view ImpactBar() {
   </div>
 }
 
-pub view Effects(before: BothDays, after: BothDays, is_done: Bool) {
-  report = Report(before, after)
+pub view ImpactSummary(before: BothDays, after: BothDays, is_done: Bool) {
+  impact = Impact(before, after)
   (lose, restore, solve) = if is_done {
     ("Lost", "Restored", "Solved")
   } else {
     ("Would lose", "Would restore", "Would solve")
   }
 
-  if report.lost.is_empty() { <span>"{lose} no connections"</span> }
-  for lost in report.lost {
-    <span class="chip lost">"{words.effect(lose, lost)}, {clock.show(lost.connection.time)}"</span>
+  if impact.lost.is_empty() { <span>"{lose} no connections"</span> }
+  for lost in impact.lost {
+    <span class="chip lost">
+      "{words.affected(lose, lost)}, {clock.show(lost.connection.time)}"
+    </span>
   }
-  for gained in report.gained {
-    <span class="chip good">{words.effect(restore, gained)}</span>
+  for gained in impact.gained {
+    <span class="chip good">{words.affected(restore, gained)}</span>
   }
   for days in Days.all {
-    count = report.solved.count(card => card.days() == days)
+    count = impact.solved.count(card => card.days() == days)
     if count == 0 { continue }
     <span class="chip good">
       "{solve} {count.with_noun("problem", "problems")}{words.on_day(days.only_day())}"
     </span>
   }
-  if report.raised.first() is some(first) {
+  if impact.raised.first() is some(first) {
     <span class="chip raised">
       {words.title_with_day(first)}
-      if report.raised.size > 1 { ", and {report.raised.size - 1} more" }
+      if impact.raised.size > 1 { ", and {impact.raised.size - 1} more" }
     </span>
   }
 }

@@ -5,7 +5,7 @@ import ../rules/line_form { LineForm, Row }
 import ../rules/plan { Plan }
 import ../state/timetable
 import ./form_dialog { FormDialog }
-import ./impact_bar { Effects }
+import ./impact_bar { ImpactSummary }
 
 pub view LineDialog(both: BothDays, on.close) {
   var draft = LineForm(both.plan())
@@ -37,7 +37,7 @@ pub view LineDialog(both: BothDays, on.close) {
       </small>
       <div class="effects" role="status">
         if @edited is some(next) {
-          <Effects before={both} after={BothDays(next)} is_done={false}/>
+          <ImpactSummary before={both} after={BothDays(next)} is_done={false}/>
         } else if @draft.is_complete() {
           <span class="danger">"Another tab now uses a station that you removed."</span>
         } else {

@@ -5,9 +5,9 @@ import ../rules/both_days { BothDays }
 import ../rules/card { Card, cards_of }
 import ../rules/days { DayKind }
 import ../rules/entry { Cell }
+import ../rules/impact { Impact }
 import ../rules/plan { Plan }
 import ../rules/proposal { Proposal, proposals_for }
-import ../rules/report { Report }
 import ../rules/request { Choice, Request }
 import ../rules/waits
 import ../rules/words
@@ -81,10 +81,10 @@ view ProposalButton(proposal: Proposal, card_title: Str) {
   live follows_typing =
     typing.reading is :accepted(_) and (preview.pointed == @request or screen.is_touch)
   live next: Plan? = if @follows_typing { preview.plan_after(@request) } else { none }
-  live report = if @follows_typing {
-    Report(timetable.as_saved, @next.map(plan => BothDays(plan)) else typing.as_typed)
+  live impact = if @follows_typing {
+    Impact(timetable.as_saved, @next.map(plan => BothDays(plan)) else typing.as_typed)
   } else {
-    proposal.report
+    proposal.impact
   }
 
   // If it then shrank from under the pointer, it would flicker.
@@ -100,11 +100,11 @@ view ProposalButton(proposal: Proposal, card_title: Str) {
     if @follows_typing and @next is none {
       <small class="muted">"Only keeps your time, which takes this away"</small>
     }
-    if @report.lost.is_empty() { <small class="good">"Loses no connections"</small> }
-    for lost in @report.lost { <small>{words.effect("Loses", lost)}</small> }
-    for gained in @report.gained {
-      <small class="good">{words.effect("Restores", gained)}</small>
+    if @impact.lost.is_empty() { <small class="good">"Loses no connections"</small> }
+    for lost in @impact.lost { <small>{words.affected("Loses", lost)}</small> }
+    for gained in @impact.gained {
+      <small class="good">{words.affected("Restores", gained)}</small>
     }
-    for i, raised in @report.raised key i { <small>"Then {words.title_with_day(raised)}"</small> }
+    for i, raised in @impact.raised key i { <small>"Then {words.title_with_day(raised)}"</small> }
   </EditButton>
 }

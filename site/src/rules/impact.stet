@@ -3,8 +3,8 @@ import ./both_days { BothDays }
 import ./card { Card, give_just }
 import ./connection { Connection, Outcome }
 import ./day { Day }
+import ./day_impact { DayImpact, is_lost, raises_nothing }
 import ./days { DayKind, Days }
-import ./problem { Impact, is_lost, raises_nothing }
 
 // This connection is lost or restored on these days, which may be fewer than its own.
 pub data Affected { key id: Size, connection: Connection, days: Days }
@@ -14,7 +14,7 @@ pub fn Affected.day_to_name(self) -> DayKind? {
   if @connection.days == :every_day { @days.only_day() } else { none }
 }
 
-pub data Report {
+pub data Impact {
   lost: List<Affected>,
   gained: List<Affected>,
   raised: List<Card>,
@@ -26,18 +26,18 @@ pub spec fn names(all: [Affected], id: Size, kind: DayKind) -> Bool {
 }
 
 // If it names no loss there's none on either day, and the same goes for new problems.
-pub spec fn Report.hides_no_harm(self, before: BothDays, after: BothDays) -> Bool {
+pub spec fn Impact.hides_no_harm(self, before: BothDays, after: BothDays) -> Bool {
   @hides_none_on(before.school, after.school) and @hides_none_on(before.holidays, after.holidays)
 }
 
-pub spec fn Report.hides_none_on(self, before: Day, after: Day) -> Bool {
+pub spec fn Impact.hides_none_on(self, before: Day, after: Day) -> Bool {
   opaque
 
   (not @lost.is_empty() or every id: Size { not is_lost(id, before, after) })
     and (not @raised.is_empty() or raises_nothing(before, after))
 }
 
-pub fn Report.new(before: BothDays, after: BothDays) -> Report {
+pub fn Impact.new(before: BothDays, after: BothDays) -> Impact {
   // No edit loses a connection on either day without saying so, and nothing else is called lost.
   claim every kind: DayKind {
     every id: Size {
@@ -49,28 +49,28 @@ pub fn Report.new(before: BothDays, after: BothDays) -> Report {
   claim every it in result.lost { after.plan().connections.get(it.id) == it.connection }
   claim every it in result.gained { before.plan().connections.get(it.id) == it.connection }
   claim every kind: DayKind {
-    impact = Impact(before.on(kind), after.on(kind))
-    give_just(result.raised, after.plan(), kind, impact.raised)
-      and give_just(result.solved, before.plan(), kind, impact.solved)
+    on_day = DayImpact(before.on(kind), after.on(kind))
+    give_just(result.raised, after.plan(), kind, on_day.raised)
+      and give_just(result.solved, before.plan(), kind, on_day.solved)
   }
 
   claim result.hides_no_harm(before, after)
 
   (school, holidays) =
-    (Impact(before.school, after.school), Impact(before.holidays, after.holidays))
+    (DayImpact(before.school, after.school), DayImpact(before.holidays, after.holidays))
   prove if school.raised.is_empty() { raises_nothing(before.school, after.school) }
   prove if holidays.raised.is_empty() { raises_nothing(before.holidays, after.holidays) }
-  report = Report {
+  impact = Impact {
     lost: affected(school.lost, holidays.lost),
     gained: affected(school.gained, holidays.gained),
     raised: card.merge(after.plan(), school.raised, holidays.raised),
     solved: card.merge(before.plan(), school.solved, holidays.solved),
   }
 
-  prove if report.raised.is_empty() { school.raised.is_empty() and holidays.raised.is_empty() }
-  prove report.hides_none_on(before.school, after.school)
-  prove report.hides_none_on(before.holidays, after.holidays)
-  report
+  prove if impact.raised.is_empty() { school.raised.is_empty() and holidays.raised.is_empty() }
+  prove impact.hides_none_on(before.school, after.school)
+  prove impact.hides_none_on(before.holidays, after.holidays)
+  impact
 }
 
 fn affected(school: [Outcome], holidays: [Outcome]) -> List<Affected> {

@@ -39,14 +39,14 @@ test "an edit loses just what it would in two separate timetables, and says each
 ) {
   before = tweaked(sample.plan(), earlier)
   after = tweaked(before, later)
-  report = Report(BothDays(before), BothDays(after))
+  impact = Impact(BothDays(before), BothDays(after))
   files = [Days.school_only, Days.holidays_only].map(
     days => (days, alone(before, days), alone(after, days))
   )
   for id in 1..=10 {
     lost_on =
       files.filter(((_, was, now)) => is_kept(was, id) == true and is_kept(now, id) == false)
-    expect report.lost.filter(it => it.id == id).map(it => it.days)
+    expect impact.lost.filter(it => it.id == id).map(it => it.days)
       == if lost_on.size == 2 { [Days.every_day] } else { lost_on.map(file => file.0) }
   }
 }
