@@ -1,8 +1,10 @@
 import ./card { cards_of }
 import ./clock { at }
+import ./days { Days }
 import ./fixtures { Muddle, proposals_on, sample_moving, sample_with }
 import ./problem { problems_of }
 import ./sample
+import ./service { Car, Service }
 
 fn first_proposals(plan: Plan) -> List<Proposal> {
   day = Day(plan, :school)

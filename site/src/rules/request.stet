@@ -5,7 +5,8 @@ import ./card { cards_of }
 import ./edits { Edit }
 import ./line { Line }
 import ./plan { Plan }
-import ./proposal { Proposal, Remedy, proposals_for }
+import ./proposal { Proposal, proposals_for }
+import ./remedy { Remedy }
 import ./waits
 import ./words
 

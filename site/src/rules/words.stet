@@ -12,7 +12,7 @@ import ./line { Line }
 import ./occupancy { Holder }
 import ./plan { Plan }
 import ./problem { Problem }
-import ./proposal { Remedy }
+import ./remedy { Remedy }
 import ./trip { Trip }
 
 // The D is for diesel railcar, as in any Japanese train number.
