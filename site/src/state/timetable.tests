@@ -1,6 +1,6 @@
 import json
 import test_tabs { BrowserTab, css, open_tab }
-import ../helpers { enter }
+import ../helpers { enter, saved_plan }
 import ../rules/fixtures { sample_moving }
 
 with test_tabs
@@ -46,6 +46,14 @@ test "a button that's pressed while a time is being typed erases no change that 
   theirs = tab.stored(:local, "plan")
   tab.click(each("Delete", "Add the waits"))
   expect tab.stored(:local, "plan") == theirs and tab.is_disabled("Undo")
+}
+
+test "a button's edit is still made if the change that was missed is the very time being typed" {
+  tab = open_tab("/")
+  tab.type("105D at Minase", "921")
+  miss_a_change(tab)
+  tab.click("+1 min")
+  expect saved_plan(tab) == sample_moving(105, 2)
 }
 
 test "edits add up while storage is full, and are saved once there's room" {
