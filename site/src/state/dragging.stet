@@ -4,6 +4,7 @@ import ../rules/request { Request }
 import ../rules/trip { Trip }
 import ./preview
 import ./timetable
+import ./trial
 import ./typing
 
 // A press has to move this many pixels before it counts as a drag.
@@ -42,7 +43,7 @@ pub fn move_to(event: PointerEvent, pixels_per_minute: F64) {
   if held.minutes is none and distance.abs() < slack { return }
   minutes = (distance / pixels_per_minute).round().to_int() else return
   @grip = Grip { ..held, minutes }
-  preview.offer(@moved)
+  trial.notice(if @moved is some(request) { :drag(request) } else { :let_go })
 }
 
 pub fn release(event: PointerEvent) {
@@ -51,7 +52,8 @@ pub fn release(event: PointerEvent) {
   cancel()
 }
 
+// Escape comes here too, so it also ends a button's preview.
 pub fn cancel() {
   @grip = none
-  preview.withdraw()
+  trial.notice(:let_go)
 }

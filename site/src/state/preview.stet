@@ -1,4 +1,4 @@
-// An edit that's being tried, which the page shows before it's saved.
+// The timetable as the page draws it, with what's being typed and tried before that's saved.
 import ../rules/both_days { BothDays }
 import ../rules/entry { Column }
 import ../rules/plan { Plan }
@@ -6,26 +6,10 @@ import ../rules/request { Request }
 import ../rules/trip { Trip }
 import ./screen
 import ./timetable
+import ./trial
 import ./typing
 
-// An offer lapses as soon as the plan that it was made for has changed.
-data Offer { request: Request, revision: Int }
-
-var offered: Offer? = none
-
-// This is the edit of the button that's under the pointer, even if the pointer is at rest.
-pub var pointed: Request? = none
-
-// A time that's being typed is previewed anyway, so that has to include whatever a click would add.
-live tried: Request? = if typing.draft is not none {
-  @pointed
-} else if @offered is some(it) and it.revision == timetable.revision {
-  it.request
-} else {
-  none
-}
-
-live edited: Plan? = if @tried is some(request) { plan_after(request) } else { none }
+live edited: Plan? = if trial.request is some(request) { plan_after(request) } else { none }
 
 // This is slow to work out, so it's kept for the next time that it's wanted.
 live with_waits = Request.add_waits.applied_to(typing.as_typed)
@@ -53,19 +37,6 @@ pub fn make(request: Request) {
   // The time is refused if another tab has got in first, and then so is the edit.
   if timetable.plan != typed { return }
   timetable.commit(next else return, since: before)
-}
-
-pub fn offer(request: Request?) {
-  @offered = request.map(it => Offer { request: it, revision: timetable.revision })
-}
-
-pub fn withdraw() { @offered = none }
-
-pub fn point_at(request: Request) { @pointed = request }
-
-pub fn point_away() {
-  @pointed = none
-  withdraw()
 }
 
 // A train that would be added is shown in the blank column for its direction.

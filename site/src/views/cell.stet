@@ -6,6 +6,7 @@ import ../rules/words
 import ../state/preview
 import ../state/screen
 import ../state/timetable
+import ../state/trial
 import ../state/typing
 
 pub view TimeCell(cell: Cell, station_name: Str, is_tab_stop: Bool) {
@@ -53,7 +54,7 @@ pub view TimeCell(cell: Cell, station_name: Str, is_tab_stop: Bool) {
       tabindex={if is_tab_stop { 0 } else { -1 }}
       value={@text}
       on.focus={
-        preview.withdraw()
+        trial.notice(:focus_cell)
         typing.visit(cell)
         select_text(cell)
       }

@@ -1,6 +1,7 @@
 import browser
 import ../rules/request { Request }
 import ../state/preview
+import ../state/trial { Button, Gesture }
 
 // Shows its edit on the page while it's pointed at or focused, and makes it when it's pressed.
 // A double click counts as one press, unless the button `repeats`.
@@ -13,54 +14,45 @@ pub view EditButton(
 ) {
   // Pressing a disabled button keeps a typed time, which may enable it. With this key it's then
   // another button, so the press isn't finished.
-  <Button key={is_possible} request={request} is_possible={is_possible} repeats={repeats} ...>
+  <KeyedButton key={is_possible} request={request} is_possible={is_possible} repeats={repeats} ...>
     children()
-  </Button>
+  </KeyedButton>
 }
 
-view Button(request: Request, is_possible: Bool, repeats: Bool, children: view(), ...button) {
-  var is_under_pointer = false
+view KeyedButton(request: Request, is_possible: Bool, repeats: Bool, children: view(), ...button) {
+  var id = 0
+  live this = Button { id: @id, request }
 
-  // After a press, the bar goes on saying what that did until the button has been left.
-  var was_pressed = false
-
-  task follow_pointer {
-    run while @is_under_pointer and is_possible
-    restart on request
-
-    preview.point_at(request)
-    on_exit(() => preview.point_away())
-    await until false
+  fn tell(gesture: Gesture) {
+    if is_possible { trial.notice(gesture) }
   }
 
-  fn offer() {
-    if is_possible and not @was_pressed { preview.offer(request) }
+  // The browser sends no event if a button changes or goes under a resting pointer.
+  task tell_of_changes {
+    @id = trial.new_button_id()
+    on_exit(() => tell(:point_away(@this)))
+    loop {
+      known = copy @this
+      await until @this != known
+      tell(:change(@this))
+    }
   }
 
-  // It waits for the pointer to move. Otherwise Undo would seem to do nothing, whenever it put a
-  // button back under a resting pointer.
-  //
   // It takes the focus only once it's clicked. Any sooner would keep a typed time by itself, and
   // that could move the button from under the click.
   <button
     disabled={not is_possible}
-    on.pointerenter={
-      @is_under_pointer = true
-      @was_pressed = false
-    }
-    on.pointermove={offer()}
-    on.pointerleave={@is_under_pointer = false}
-    on.focus={offer()}
-    on.blur={
-      preview.withdraw()
-      @was_pressed = false
-    }
+    on.pointerenter={tell(:point_at(@this))}
+    on.pointermove={tell(:move_over(@this))}
+    on.pointerleave={tell(:point_away(@this))}
+    on.focus={tell(:focus(@this))}
+    on.blur={tell(:blur(@this))}
     on.mousedown.prevent={}
     on.click={
-      @was_pressed = true
+      tell(:press(@this))
       if repeats or event.click_count < 2 { preview.make(request) }
-      button = browser.event_of(event.handle)?.target?.as<Element>()?.closest("button")
-      button?.focus(focus_visible: event.click_count == 0, prevent_scroll: true)
+      element = browser.event_of(event.handle)?.target?.as<Element>()?.closest("button")
+      element?.focus(focus_visible: event.click_count == 0, prevent_scroll: true)
     }
     ...
   >

@@ -7,6 +7,7 @@ import ../rules/impact { Impact }
 import ../rules/words
 import ../state/preview
 import ../state/timetable { Step }
+import ../state/trial
 import ../state/typing
 
 table step_label(step: Step) -> Str {
@@ -19,7 +20,7 @@ pub view ImpactBar() {
   var height_before_pointing = 0.0
 
   task measure {
-    run while preview.pointed is not none
+    run while trial.is_pointing
 
     @height_before_pointing = (page.rect(".impact") else return).height
   }
@@ -28,7 +29,7 @@ pub view ImpactBar() {
   <div
     class="impact dark"
     class.trying={preview.is_trying}
-    class.pointing={preview.pointed is not none}
+    class.pointing={trial.is_pointing}
     style.--height-before="{@height_before_pointing}px"
     role="status"
     on.mousedown.prevent={}

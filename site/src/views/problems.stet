@@ -15,6 +15,7 @@ import ../state/playback
 import ../state/preview
 import ../state/screen
 import ../state/timetable
+import ../state/trial
 import ../state/typing
 import ./edit_button { EditButton }
 
@@ -79,7 +80,7 @@ fn show(kind: DayKind, cell: Cell?, time: Int) {
 view ProposalButton(proposal: Proposal, card_title: Str) {
   live request = Request.take_proposal(Choice { card_title, remedy: proposal.remedy })
   live follows_typing =
-    typing.reading is :accepted(_) and (preview.pointed == @request or screen.is_touch)
+    typing.reading is :accepted(_) and (trial.request == @request or screen.is_touch)
   live next: Plan? = if @follows_typing { preview.plan_after(@request) } else { none }
   live impact = if @follows_typing {
     Impact(timetable.as_saved, @next.map(plan => BothDays(plan)) else typing.as_typed)
