@@ -7,7 +7,7 @@ import ../rules/trip { Trip }
 import ./screen
 import ./timetable
 import ./trial
-import ./typing
+import ./typing { Draft }
 
 live edited: Plan? = if trial.request is some(request) { plan_after(request) } else { none }
 
@@ -18,8 +18,10 @@ pub live is_trying = @edited is not none or typing.reading is :accepted(_)
 
 live as_tried = if @edited is some(next) { BothDays(next) } else { typing.as_typed }
 
-// A print has only what's saved.
+// A print has only what's saved, so the views draw unsaved times and text from these two alone.
 pub live as_drawn = if screen.is_printing { timetable.as_saved } else { @as_tried }
+pub live draft_as_drawn: Draft? = if screen.is_printing { none } else { typing.draft }
+
 pub live day_as_drawn = @as_drawn.on(timetable.day_shown)
 
 // An edit follows the time that's being typed. Returns none if that time rules it out.
@@ -30,12 +32,10 @@ pub fn plan_after(request: Request) -> Plan? {
 
 // Saves just what a preview of the edit shows. A typed time is a step of its own to undo.
 pub fn make(request: Request) {
-  (before, typed) = (copy timetable.plan, copy typing.as_typed.plan())
-  next = plan_after(request)
-  typing.leave()
+  (before, next) = (copy timetable.plan, plan_after(request))
 
   // The time is refused if another tab has got in first, and then so is the edit.
-  if timetable.plan != typed { return }
+  if not typing.leave() { return }
   timetable.commit(next else return, since: before)
 }
 

@@ -85,13 +85,17 @@ pub fn set_undone(is_undone: Bool) {
 
 pub fn cancel() { @last_typed = none }
 
-// Saves the draft. If it's refused, it stays to be corrected, and this returns false.
-fn keep() -> Bool {
+// A draft that's `refused` stays to be corrected. One that's `overtaken` has been dropped, since
+// another tab had changed the plan first.
+type Keeping = done | refused | overtaken
+
+// Saves the draft, if there is one.
+fn keep() -> Keeping {
   match copy @reading {
     :idle => cancel()
     :refused(refusal) => {
       @last_rejection = Rejection { refusal, revision: timetable.revision }
-      return false
+      return :refused
     }
     :accepted(next) => {
       // The cursor follows a new train to its place among the others.
@@ -101,15 +105,20 @@ fn keep() -> Bool {
       }
 
       cancel()
-      timetable.commit(next)
+
+      // Nothing is lost if the other tab's change was this very time.
+      if not timetable.commit(next) and timetable.plan != next { return :overtaken }
     }
   }
 
-  true
+  :done
 }
 
-pub fn leave() {
-  if not keep() { cancel() }
+// Saves the draft, or drops one that's refused. Returns false if another tab had got in first.
+pub fn leave() -> ignorable Bool {
+  keeping = keep()
+  cancel()
+  keeping != :overtaken
 }
 
 // A draft is kept first, since it was typed for the day that's being left.
@@ -119,7 +128,7 @@ pub fn switch_to(kind: DayKind) {
 }
 
 pub fn move(step: cells.Move) {
-  if not keep() { return }
+  if keep() == :refused { return }
   cell = @cursor else return
   here = cells.Cell { line: cell.station, column: @columns.find(cell.column) else return }
   last = cells.Cell { line: timetable.plan.line.last(), column: @columns.size - 1 }

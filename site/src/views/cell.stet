@@ -12,14 +12,17 @@ import ../state/typing
 pub view TimeCell(cell: Cell, station_name: Str, is_tab_stop: Bool) {
   live trip = preview.trip_in(cell.column)
   live call = @trip?.call_at(cell.station)
-  live draft: Text? = if typing.draft is some(typed) and typed.cell == cell {
+  live draft: Text? = if preview.draft_as_drawn is some(typed) and typed.cell == cell {
     typed.text
   } else {
     none
   }
 
+  // A draft is always in the tab stop, and is still there while a print hides it.
+  live is_being_typed = is_tab_stop and typing.draft is not none
+
   live time = @call.map(call => clock.show(call.time)) else ""
-  live text = if screen.is_printing { @time } else { @draft else @time }
+  live text = @draft else @time
   live saved_call = if @trip is some(trip) {
     timetable.day_as_saved.trip(trip.number)?.call_at(cell.station)
   } else {
@@ -28,7 +31,7 @@ pub view TimeCell(cell: Cell, station_name: Str, is_tab_stop: Bool) {
 
   // Typing should replace the whole time, even after Escape or Undo has rewritten it.
   task keep_selected {
-    run while is_tab_stop and @draft is none
+    run while is_tab_stop and not @is_being_typed
     restart on @text
 
     await next_draw()
@@ -47,7 +50,7 @@ pub view TimeCell(cell: Cell, station_name: Str, is_tab_stop: Bool) {
     <input
       id={typing.id_of(cell)}
       aria-label="{words.column(cell.column)} at {station_name}"
-      aria-invalid={@draft is not none and typing.rejected is not none}
+      aria-invalid={@is_being_typed and typing.rejected is not none}
       inputmode="numeric"
       autocomplete="off"
       placeholder="··"
