@@ -70,7 +70,8 @@ pub fn cards_of(both: BothDays) -> List<Card> {
     }
   }
 
-  // Above all, no conflict on either day goes unlisted.
+  // No conflict on either day goes unlisted. These two follow from the first, and stay because they
+  // pin down `is_in` and `on` for the rule that matters most.
   claim every found in both.school.conflicts {
     is_listed(result, both.plan(), :school, :conflict(found))
   }

@@ -63,7 +63,7 @@ pub spec fn Connection.is_served_by(self, trip: Trip) -> Bool {
 
 fn Connection.ride_on(self, trip: Trip) -> Ride? {
   // Nobody is promised a train that skips their station, goes the wrong way or leaves no time to
-  // walk.
+  // walk. This follows from the claims below, and stays because it pins down `can_ride` and `wait`.
   claim if result is some(ride) and ride.spare >= 0 {
     any j, alights in trip.calls {
       any i, boards in trip.calls {
@@ -112,9 +112,6 @@ fn Connection.best_ride(self, trips: [Trip]) -> Ride? {
 
 // `running` has those of the `planned` trips that have a car and can keep their times.
 pub fn Connection.judge(self, planned: [Trip], running: [Trip]) -> Verdict {
-  claim (result is :kept(_))
-    == any trip in running { @ride_on(trip) is some(ride) and @suits(ride) }
-
   // Each verdict is given just when it's true of the trains' own calls.
   claim (result is :kept(_)) == any trip in running { @is_served_by(trip) }
   claim if result is not :kept(_) {

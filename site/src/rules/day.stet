@@ -92,10 +92,11 @@ pub fn Day.new(plan: Plan, kind: DayKind) -> Day {
     }
   }
 
-  // The day shows every typed time just as it was typed.
+  // The day shows every typed time just as it was typed. This pins down `is_filled_in`.
   claim every trip in result.trips { shows_typed_times(plan, trip) }
 
-  // Each car has a duty, which begins at its home and keeps to the line's turnaround time.
+  // Each car has a duty, which begins at its home and keeps to the line's turnaround time. The
+  // second claim is covered by the third, and stays because it pins down `Plan.home`.
   claim result.duties.size == Car.all.size
   claim result.duties[0].home == plan.home_a and result.duties[1].home == plan.home_b
   claim every i, duty in result.duties {

@@ -67,17 +67,17 @@ pub spec fn Duty.was_offered(self, trip: Trip) -> Bool {
 pub fn Duty.new(car: Car, home: Size, turnaround: Size, trips: [Trip]) -> Duty {
   claim result.car == car and result.home == home and result.turnaround == turnaround
 
-  // No trip is quietly dropped.
-  claim every trip in trips {
-    if trip.car == car { result.works(trip.number) or result.strands(trip.number) }
-  }
-
-  // Nor is any altered, made up, or both worked and refused.
+  // This is the rule: no trip is dropped, altered, made up, or both worked and refused.
   claim every trip: Trip {
     result.was_offered(trip) == (trips.has(trip) and trip.car == car)
   }
 
   claim result.trips.size + result.stranded.size == trips.count(trip => trip.car == car)
+
+  // This follows from it, and stays because it pins down `works` and `strands`, which go by number.
+  claim every trip in trips {
+    if trip.car == car { result.works(trip.number) or result.strands(trip.number) }
+  }
 
   var duty = Duty { car, home, turnaround }
   queue = trips.sorted_by(trip => (trip.first().time, trip.number))

@@ -45,9 +45,8 @@ pub spec fn Plan.adds(self, before: Plan, service: Service) -> Bool {
 
 pub fn Plan.with_service(self, number: Size, service: Service) -> Plan {
   // Changing one train never touches a time that was typed for another.
-  claim result.services.get(number) == service
-  claim every other, kept in @services { other == number or result.services.get(other) == kept }
   claim result.differs_only_in_train(self, number)
+  claim result.services.get(number) == service
 
   var services = @services
   services[number] = service
@@ -70,7 +69,6 @@ pub fn Plan.free_number(self, direction: Direction) -> Size {
 }
 
 pub fn Plan.with_new_service(self, service: Service) -> Plan {
-  claim every number, kept in @services { result.services.get(number) == kept }
   claim result.adds(self, service)
 
   @with_service(@free_number(service.direction()), service)

@@ -43,21 +43,11 @@ spec fn Problem.is_unreadiness_of(self, day: Day, duty: Duty) -> Bool {
 
 // Lists the problems in order of time, since an early one is often the cause of later ones.
 pub fn problems_of(day: Day) -> List<Problem> {
-  claim every found in day.conflicts { result.has(:conflict(found)) }
-  claim every trip in day.trips {
-    every call in trip.calls {
-      if call.is_too_fast() { result.has(:too_fast(trip.number, call)) }
-    }
-  }
-
-  claim every duty in day.duties {
-    every left in duty.stranded { result.has(:no_car(left)) }
-  }
-
-  // A car that doesn't get home is listed too, and nothing else is.
+  // This is the rule: every problem of the day is listed, and nothing else is.
   claim every problem: Problem { result.has(problem) == problem.is_in(day) }
 
-  // A day that's all clear can be run again tomorrow. No train is left on the line to meet the
+  // The rest follow from it, and stay because they pin down what `is_in` counts overnight. First, a
+  // day that's all clear can be run again tomorrow. No train is left on the line to meet the
   // morning's, and each car can get from its last trip to its first.
   claim if result.is_empty() {
     every trip in day.trips {
