@@ -14,7 +14,7 @@ pub type Gesture =
   | focus(Button)
   | blur(Button)
   | press(Button)
-  // The button has come to ask for something else, as when the cursor moves to another train.
+  // The button under the pointer now asks for something else, as when the cursor changes trains.
   | change(Button)
   | focus_cell
   | drag(Request)
@@ -26,7 +26,7 @@ data Trial { request: Request, revision: Int }
 var started: Trial? = none
 
 // The pointer can rest on one button while the focus previews another, so it's followed by itself.
-var under_pointer: Button? = none
+pub var under_pointer: Button? = none
 
 // After a press, the bar goes on saying what that did until the button has been left.
 var pressed_id: Int? = none
@@ -56,7 +56,7 @@ pub fn notice(gesture: Gesture) {
     :move_over(button) | :focus(button) => if button.id != @pressed_id { start(button.request) }
     :drag(moved) => start(moved)
     :press(button) => @pressed_id = button.id
-    :change(button) => if button.id == @under_pointer?.id {
+    :change(button) => {
       @under_pointer = button
       end()
     }

@@ -32,8 +32,7 @@ view KeyedButton(request: Request, is_possible: Bool, repeats: Bool, children: v
     @id = trial.new_button_id()
     on_exit(() => tell(:point_away(@this)))
     loop {
-      known = copy @this
-      await until @this != known
+      await until trial.under_pointer is some(known) and known.id == @id and known != @this
       tell(:change(@this))
     }
   }
