@@ -1,5 +1,8 @@
 import test_tabs { css, open_tab }
-import ./helpers { any_form, enter, trains }
+import ./helpers {
+  any_form, card, enter, headings, hold_103, hold_104, impact, losses, proposed, the_conflict,
+  trains, wide_tab,
+}
 
 with test_tabs
 
@@ -9,6 +12,24 @@ test "the grid links each arrival to that car's next trip" {
   links = tab.texts(css("td.next"))
   expect links[..4] == ["103D 7:31", "104D 7:12", "105D 9:20", "106D 9:43"]
   expect links[14..16] == ["Day ends", "Day ends"]
+}
+
+test "README.md's example runs as it's shown" {
+  tab = wide_tab()
+  expect card(tab, the_conflict, "p")
+    == ["Both are on the single track between Sakurazaka and Kawabata from 7:42 to 7:49."]
+  tab.hover(proposed(hold_104))
+  expect losses(tab)
+    == ["Would lose: Morning express, 8:09", "Would lose: Valley pupils to school, 8:15"]
+  tab.click(proposed(hold_103))
+  expect tab.value("103D at Sakurazaka") == "7:49" and tab.value("103D at Okukiri") == "8:26"
+  expect impact(tab) == ["Last edit", "Lost no connections", "Solved 1 problem"]
+  expect tab.is_visible("All clear")
+  tab.click("Undo")
+  expect headings(tab) == [the_conflict]
+  tab.click("103D at Sakurazaka")
+  for key in ["7", "4", "9", "enter"] { tab.press(key) }
+  expect tab.value("103D at Okukiri") == "8:26" and tab.is_visible("All clear")
 }
 
 test "the page fits a phone" {
