@@ -41,12 +41,12 @@ The page opens on the imaginary Kirigawa Line, which has one conflict to solve.
 4. Press Undo, and the conflict comes back. To solve it by hand, click 103D at Sakurazaka, type
    `749` and press Enter. The later times fill in, and it's "All clear" again.
 
-There's more that you can do from here, and any edit can be undone.
+You can also do these, and any edit can be undone.
 
 - Press **Add the waits**, at the top of Problems, to settle all the conflicts that need no
   decision.
 - Use the buttons below the grid to nudge, shorten, return, reassign or delete a train, to choose
-  its days, or to split it by day. You can also drag a train sideways in the diagram.
+  its days, or to split it by day. To move one further, drag it sideways in the diagram.
 - Switch between **School days** and **Holidays** above the grid. Both are always checked.
 - Press play to watch the two cars run the day.
 - Make it your own line under **Stations**, and click a connection to change it. The **File** menu
@@ -215,7 +215,7 @@ These add to the rules above.
 - There are two kinds of day, School days and Holidays, with no calendar. Each is worked out from
   its own trains, with the same stations and the same homes for the cars.
 - Every train and connection is for Every day, School days only or Holidays only, and one that isn't
-  for every day is labeled. A new one starts as Every day, but a return has its train's days.
+  for every day is labeled. A new connection starts as Every day.
 - A train has the same number, car and typed times on all its days, so an edit or a proposal changes
   it on all of them. One that's taken off the day shown leaves the grid.
 - Split by day makes an every-day train School days only, and adds a copy for Holidays only, with
@@ -226,10 +226,10 @@ These add to the rules above.
 
 ### Connections
 
-- A train with no car or an impossible time keeps no connections. One that only has a conflict does.
+- A train that has a conflict still keeps its connections.
 - An every-day connection is judged on each day, and its form has a verdict for each if they differ.
-- Giving a connection a day, or taking one away, is reported as neither losing nor restoring it. One
-  that's removed, by itself or with the whole timetable, isn't reported as lost.
+- Giving a connection a day, or taking one away, is reported as neither losing nor restoring it. Nor
+  is it lost if the whole timetable is replaced without it.
 
 ### Cards and proposals
 
@@ -246,14 +246,11 @@ These add to the rules above.
 - It goes through both days' conflicts in the order of their cards. It takes the first wait listed
   that loses no connection, causes no problem and replaces no typed time, and takes no other kind of
   proposal. As in the bar, a wait that only changes the times of a listed problem doesn't cause it.
-- It leaves a typed time alone even if that means a longer wait for the other train. A first
-  departure is always typed, so no train is held there.
 - After each wait it starts again from the first card, so a conflict that it had to pass over is
   settled if a later wait makes that harmless. Any that are left keep their cards and proposals.
 - It may lengthen a wait that it added in the same press. Afterward, its waits are typed times like
   any other.
-- Pointing at it or focusing it previews the whole result. One press is one edit, and one Undo takes
-  all of it back.
+- All of its waits are one edit, with one preview and one step to undo.
 
 ### The bar at the bottom
 
@@ -271,8 +268,9 @@ These add to the rules above.
 
 ### Previews
 
-- Pointing at a button previews what its click will do. While a time is being typed, that's the time
-  and the button's edit together, even if the pointer was there first. The cell keeps your text.
+- Pointing at a button, or focusing it, previews what its click will do. While a time is being
+  typed, that's the time and the edit of the button under the pointer, even if the pointer was there
+  first. The cell keeps your text.
 - Pointing saves nothing, so Escape still drops the time, and Enter keeps just the time.
 - The click saves both, and the bar then reports on both. Undo takes back the button's edit, and
   then the time. Text that isn't a time is dropped.
@@ -323,8 +321,8 @@ These add to the rules above.
   still missed once you've put the train right.
 - Add the waits may make a listed problem worse, as when a time that was 1 minute too fast becomes
   8. The bar doesn't say so.
-- Add the waits may take a long wait where a short one is listed first, if the short one would
-  replace a typed time or a first departure.
+- Add the waits leaves a typed time alone even if that means a far longer wait for the other train.
+  A first departure is always typed, so it holds no train there.
 - Pointing at Add the waits can freeze a very tangled timetable for seconds, or even minutes. On a
   touch screen, typing a time in one is slow too, since every proposal is worked out again.
 - Tab from a train's cell goes to "−1 min", which previews that nudge, and Enter then makes it.
