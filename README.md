@@ -13,8 +13,8 @@ It has no server, and keeps your timetable in the browser. These are the words t
   Two trains in one section at once are a **conflict**.
 - A **connection** is a journey that people depend on, to or from a mainline train or a school bell.
   It's kept if some train gets them there in time and without too long a wait, and otherwise missed.
-- A **card** describes one problem, such as a conflict, in the Problems panel. Its buttons are
-  **proposals**, and each is a way to solve that problem.
+- A **card** describes one problem, such as a conflict, in the Problems panel. It may offer
+  **proposals**, which are buttons that each solve that problem.
 
 ## Run it
 
