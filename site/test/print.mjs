@@ -24,8 +24,13 @@ const profile = fs.mkdtempSync(path.join(os.tmpdir(), "print-"));
 const flags = ["--headless", "--remote-debugging-pipe", `--user-data-dir=${profile}`];
 if (process.getuid() === 0) flags.push("--no-sandbox");
 const chromium = spawn(CHROME ?? CHROME_PATH ?? "chromium", flags, {
-  stdio: ["ignore", "ignore", "ignore", "pipe", "pipe"],
+  stdio: ["ignore", "ignore", "pipe", "pipe", "pipe"],
 });
+
+// Chromium's helpers outlive it, and go on writing to the profile. They all share its stderr, so
+// "close" comes only once the last of them has gone, whereas "exit" doesn't wait for them.
+chromium.stderr.resume();
+const allGone = once(chromium, "close");
 
 const waiting = [];
 let unread = "";
@@ -147,7 +152,7 @@ try {
   assert.equal((await tab.read()).conflicts, 0);
 } finally {
   chromium.kill();
-  await once(chromium, "exit");
+  await allGone;
   server.close();
-  fs.rmSync(profile, { recursive: true, force: true, maxRetries: 10 });
+  fs.rmSync(profile, { recursive: true, force: true });
 }
